@@ -1,0 +1,22 @@
+# Notes
+
+## Open questions
+- **Which end is the urgent one?** SPEC.md doesn't say. Here the smallest priority is the best, as
+  with a deadline, and a priority is an Int.
+- **Does a reprioritized item arrive again?** Here it doesn't. It keeps its first arrival, so among
+  its new equals it goes ahead of those that were added after it.
+- **How does a caller supply the array?** A Stet record can't hold a writable borrow, so the queue
+  takes over a List of slots that the caller has made. Passing the array to every call would also
+  allow one on the stack, but any slip with it between calls would break the rules below.
+
+## Rules that must always hold
+1. The best and worst items are the first and last of the contents, sorted by priority and then by
+   arrival.
+2. A full queue admits a newcomer only if it outranks the worst item, and that's the one that goes.
+   A queue with room turns nobody away.
+3. A handle refers to its own item for as long as that's queued. After that, it never finds, changes
+   or removes anything.
+4. No item is lost or doubled. Each is still queued, or has been handed back once.
+5. Loading a batch has the same outcome as adding its items one at a time.
+6. Draining leaves every item in the array, in order from best to worst.
+7. The queue never allocates.
