@@ -1,0 +1,134 @@
+// The interval heap. Nothing here knows about values or handles, and only keys are moved.
+//
+// The heap is the first `size` positions of the array. Node n has its low key at position 2n and
+// its high key at 2n + 1, and its children are the nodes 2n + 1 and 2n + 2. Every key beneath a
+// node lies between that node's two. So the even positions form a min-heap, and the odd ones a
+// max-heap. If the size is odd, the last node has a single key, which is both its low and its high.
+//
+// A change takes a key out, and moves the hole that it leaves. Each step is then one write, where a
+// swap would be two.
+
+part of twoends
+
+// What the heap orders. `home` is the slot that holds the item's value.
+type Key { priority: Int, arrival: Int, home: u32 }
+
+// No two items have the same arrival, so of any two keys, exactly one outranks the other.
+inline fn Key.outranks(self, other: Key) -> Bool {
+  if @priority == other.priority { @arrival < other.arrival } else { @priority < other.priority }
+}
+
+inline fn Slot.key(self) -> Key { Key { priority: @priority, arrival: @arrival, home: @home } }
+
+// Writes a key, and tells its home where it now is.
+inline fn put_key<T: Owned>(edit slots: [Slot<T>], position: Size, key: Key) {
+  edit slot = slots[position]
+  slot.priority = key.priority
+  slot.arrival = key.arrival
+  slot.home = key.home
+  slots[key.home].position = u32(position)
+}
+
+inline fn move_key<T: Owned>(edit slots: [Slot<T>], source: Size, target: Size) {
+  put_key(edit slots, target, slots[source].key())
+}
+
+// The position of the low key in the node above this position's.
+inline fn parent_low(position: Size) -> Size {
+  require position >= 2
+
+  ((position - 2) >> 2) * 2
+}
+
+// Overwrites the key at a position, and restores the order.
+//
+// The hole goes all the way down before the key is looked at. Most keys belong near the bottom, so
+// this takes one comparison for each level, where sinking the key itself would take three.
+fn replace_key<T: Owned>(edit slots: [Slot<T>], size: Size, position: Size, key: Key) {
+  require position < size <= slots.size
+
+  leaf = if position % 2 == 0 {
+    sink_low_hole(edit slots, size, position)
+  } else {
+    sink_high_hole(edit slots, size, position)
+  }
+
+  fill_leaf(edit slots, size, leaf, key)
+}
+
+// Moves a hole from a low position down to a leaf, and returns where it ends up.
+inline fn sink_low_hole<T: Owned>(edit slots: [Slot<T>], size: Size, start: Size) -> Size {
+  var hole = start
+  while 2 * hole + 4 < size {
+    decreases size - hole
+
+    left = 2 * hole + 2
+    prefetch_children(slots, 2 * left + 2)
+    child = left + 2 * Int(slots[left + 2].key().outranks(slots[left].key()))
+    move_key(edit slots, child, hole)
+    hole = child
+  }
+
+  only_child = 2 * hole + 2
+  if only_child >= size { return hole }
+  move_key(edit slots, only_child, hole)
+  only_child
+}
+
+// The same for a high position. The hole ends up at a low one if it reaches a single key.
+inline fn sink_high_hole<T: Owned>(edit slots: [Slot<T>], size: Size, start: Size) -> Size {
+  var hole = start
+  while 2 * hole + 3 < size {
+    decreases size - hole
+
+    left = 2 * hole + 1
+    prefetch_children(slots, 2 * left + 1)
+    child = left + 2 * Int(slots[left].key().outranks(slots[left + 2].key()))
+    move_key(edit slots, child, hole)
+    hole = child
+  }
+
+  if 2 * hole >= size { return hole }
+
+  // The heap ends among the children, so its last key is the high of one of them.
+  left = min(2 * hole + 1, size - 1)
+  child = if slots[left].key().outranks(slots[size - 1].key()) { size - 1 } else { left }
+  move_key(edit slots, child, hole)
+  child
+}
+
+// Asks for the four keys that the next level may compare. A sinking hole picks its child without a
+// branch, so the processor wouldn't run ahead to them. This halves the time in a large queue.
+inline fn prefetch_children<T: Owned>(slots: [Slot<T>], first: Int) {
+  for k in 0..4 { slots.prefetch(first + 2 * k) }
+}
+
+// Puts a key in the heap, given a hole in a leaf.
+fn fill_leaf<T: Owned>(edit slots: [Slot<T>], size: Size, leaf: Size, key: Key) {
+  require leaf < size <= slots.size
+
+  // If the key belongs on the other side of the leaf, its neighbor crosses over.
+  var hole = leaf
+  neighbor = leaf ^ 1
+  if neighbor < size and key.outranks(slots[neighbor].key()) == (neighbor < leaf) {
+    move_key(edit slots, neighbor, hole)
+    hole = neighbor
+  }
+
+  // The key can be outside its parent's interval on one side only, so at most one loop runs.
+  while hole >= 2 and key.outranks(slots[parent_low(hole)].key()) {
+    decreases hole
+
+    move_key(edit slots, parent_low(hole), hole)
+    hole = parent_low(hole)
+  }
+
+  while hole >= 2 and slots[parent_low(hole) + 1].key().outranks(key) {
+    decreases hole
+
+    move_key(edit slots, parent_low(hole) + 1, hole)
+    hole = parent_low(hole) + 1
+  }
+
+  put_key(edit slots, hole, key)
+}
