@@ -14,6 +14,18 @@ pub const max_capacity = 1 << 32
 // An item that's outside the queue.
 pub data Item<T: Owned> { priority: Int, value: T }
 
+// Refers to an item for as long as it's queued, and to nothing after that. Use it only with the
+// queue that it came from, since another would take it for one of its own.
+//
+// A queue never gives out the same arrival twice, so that alone identifies the item. The home says
+// where to look for it.
+pub type Handle<T> { arrival: Int, home: u32 }
+
+Handle is Equal
+
+// A look at an item that's still in the queue.
+pub data Entry<T: Owned> { handle: Handle<T>, priority: Int, value: read T }
+
 // Room for one item. It takes 24 bytes, and those of a `T?`.
 //
 // A slot does two unrelated jobs. It's a position in the heap, and it's the home of some item's
@@ -57,29 +69,74 @@ pub fn Queue.capacity(self) -> Size { @slots.size }
 pub fn Queue.is_empty(self) -> Bool { @size == 0 }
 pub fn Queue.is_full(self) -> Bool { @size == @slots.size }
 
+// The item with the smallest priority, or the earliest of several.
+pub fn Queue.best(self) -> Entry<T>? {
+  if @is_empty() { none } else { @entry_at(0) }
+}
+
+// The item with the largest priority, or the latest of several.
+pub fn Queue.worst(self) -> Entry<T>? {
+  if @is_empty() { none } else { @entry_at(@worst_position()) }
+}
+
+// A handle's item, or none if it has left the queue.
+pub fn Queue.get(self, handle: Handle<T>) -> Entry<T>? { @entry_at(try @position_of(handle)) }
+
+pub fn Queue.has(self, handle: Handle<T>) -> Bool { @position_of(handle) is not none }
+
 // Adds an item, in O(log n) time.
-pub fn Queue.add(edit self, priority: Int, take value: T) {
+pub fn Queue.add(edit self, priority: Int, take value: T) -> Handle<T> {
   require not @is_full()
 
   key = @move_in(priority, value)
   fill_leaf(edit @slots, @size, @size - 1, key)
+  key.handle()
 }
 
-// Removes and returns the item with the smallest priority, or the earliest of several. It takes
-// O(log n) time.
+// Removes and returns the best item, in O(log n) time.
 pub fn Queue.pop_best(edit self) -> Item<T>? {
   if @is_empty() { none } else { @remove_at(0) }
 }
 
-// Removes and returns the item with the largest priority, or the latest of several. It takes
-// O(log n) time.
+// Removes and returns the worst item, in O(log n) time.
 pub fn Queue.pop_worst(edit self) -> Item<T>? {
   if @is_empty() { none } else { @remove_at(@worst_position()) }
+}
+
+// Removes and returns a handle's item, in O(log n) time. Returns none if it had already left.
+pub fn Queue.remove(edit self, handle: Handle<T>) -> Item<T>? {
+  @remove_at(try @position_of(handle))
+}
+
+// Changes an item's priority in O(log n) time, and returns its old one. The item keeps its handle
+// and its arrival. Returns none, and changes nothing, if it has left the queue.
+pub fn Queue.reprioritize(edit self, handle: Handle<T>, priority: Int) -> Int? {
+  position = try @position_of(handle)
+  key = @slots[position].key()
+  replace_key(edit @slots, @size, position, Key { ..key, priority })
+  key.priority
 }
 
 fn Queue.worst_position(self) -> Size {
   if @size > 1 { 1 } else { 0 }
 }
+
+// Once an item has left, its home's position is stale or belongs to a newer item. Either way, it
+// doesn't lead to a key in the heap with this arrival.
+fn Queue.position_of(self, handle: Handle<T>) -> Size? {
+  position = (try @slots.get(handle.home)).position
+  if position < @size and @slots[position].arrival == handle.arrival { position } else { none }
+}
+
+fn Queue.entry_at(self, position: Size) -> Entry<T> {
+  require position < @size
+
+  key = @slots[position].key()
+  value = @slots[key.home].content else panic("a queued item's home holds its value")
+  Entry { handle: key.handle(), priority: key.priority, value }
+}
+
+fn Key.handle<T>(self) -> Handle<T> { Handle { arrival: @arrival, home: @home } }
 
 // Gives a value a home, and grows the heap by a hole. The caller has to put the key in the heap.
 inline fn Queue.move_in(edit self, priority: Int, take value: T) -> Key {

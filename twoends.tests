@@ -1,11 +1,12 @@
 fn queue_of(capacity: Size, priorities: [Int]) -> Queue<Int> {
   var queue = Queue<Int>.new(empty_slots(capacity))
-  for number, priority in priorities { queue.add(priority, number) }
+  for number, priority in priorities { _ = queue.add(priority, number) }
   queue
 }
 
 test "an empty queue has no ends" {
   var queue = queue_of(each(0, 3), [])
+  expect queue.best() is none and queue.worst() is none
   expect queue.pop_best() is none and queue.pop_worst() is none and queue.is_empty()
 }
 
@@ -31,7 +32,31 @@ unique type Ticket { number: Int }
 
 test "a value needn't be one that can be copied" {
   var queue = Queue<Ticket>.new(empty_slots(2))
-  queue.add(2, Ticket { number: 20 })
-  queue.add(1, Ticket { number: 10 })
+  _ = queue.add(2, Ticket { number: 20 })
+  _ = queue.add(1, Ticket { number: 10 })
+  expect queue.worst()?.value.number == 20
   expect queue.pop_best()?.value.number == 10
+}
+
+test "a removed item's handle doesn't touch the item that takes its slot" {
+  var queue = Queue<Text>.new(empty_slots(1))
+  gone = queue.add(5, "gone")
+  expect queue.remove(gone) == Item<Text> { priority: 5, value: "gone" }
+  kept = queue.add(5, "kept")
+  expect kept.home == gone.home
+  expect not queue.has(gone) and queue.get(gone) is none
+  expect queue.reprioritize(gone, 1) is none and queue.remove(gone) is none
+  expect queue.get(kept)?.priority == 5
+}
+
+test "a reprioritized item keeps its handle and its arrival" {
+  var queue = queue_of(3, [1, 9, 1])
+  handle = try queue.worst()?.handle
+  expect queue.reprioritize(handle, 1) == 9
+  expect queue.pop_best()?.value == 0 and queue.best()?.handle == handle
+}
+
+test "a handle from a larger queue doesn't reach outside this one's array" {
+  handle = try queue_of(3, [1, 2, 3]).worst()?.handle
+  expect not queue_of(1, [1]).has(handle)
 }

@@ -1,6 +1,6 @@
 // Compares the queue with a plain list, which is written from SPEC.md and shares no code with it.
 import random
-import twoends { Item, Queue }
+import twoends { Entry, Handle, Item, Queue }
 
 // Each value is the number of items that were offered before it, so it also gives the arrival.
 type Model { capacity: Size, items: List<Item<Int>> = [] }
@@ -14,10 +14,28 @@ fn Model.pop_best(edit self) -> Item<Int>? {
   if @items.is_empty() { none } else { @items.remove(0) }
 }
 
-type Step = add(Int) | pop_best | pop_worst
+fn Model.get(self, value: Int) -> Item<Int>? { @items.first_where(item => item.value == value) }
 
-// A queue and its model, which take each step together.
-type Pair { queue: Queue<Int>, model: Model, offered: Size = 0 }
+fn Model.remove(edit self, value: Int) -> Item<Int>? {
+  @items.remove(try @items.find_where(item => item.value == value))
+}
+
+fn Model.reprioritize(edit self, value: Int, priority: Int) -> Int? {
+  item = try @remove(value)
+  @insert(Item { priority, value })
+  item.priority
+}
+
+// A u16 picks one of the handles that have been given out, whether or not its item has left.
+type Step = add(Int) | pop_best | pop_worst | remove(u16) | reprioritize(u16, Int)
+
+// A queue and its model, which take each step together. `handles` has each handle with its value.
+type Pair {
+  queue: Queue<Int>,
+  model: Model,
+  offered: Size = 0,
+  handles: List<(Handle<Int>, Int)> = [],
+}
 
 fn Pair.new(capacity: Size) -> Pair {
   Pair { queue: Queue.new(twoends.empty_slots(capacity)), model: Model { capacity } }
@@ -26,30 +44,62 @@ fn Pair.new(capacity: Size) -> Pair {
 fn Pair.step(edit self, step: Step) {
   match step {
     :add(priority) => if @model.items.size < @model.capacity {
-      @queue.add(priority, @offered)
+      @handles.push((@queue.add(priority, @offered), @offered))
       @model.insert(Item { priority, value: @offered })
       @offered += 1
     }
     :pop_best => expect @queue.pop_best() == @model.pop_best()
     :pop_worst => expect @queue.pop_worst() == @model.items.pop()
+    :remove(pick) => if @picked(pick) is some((handle, value)) {
+      expect @queue.remove(handle) == @model.remove(value)
+    }
+    :reprioritize(pick, priority) => if @picked(pick) is some((handle, value)) {
+      expect @queue.reprioritize(handle, priority) == @model.reprioritize(value, priority)
+    }
   }
 
   expect @queue.size == @model.items.size
+  expect item_of(@queue.best()) == @model.items.first()
+  expect item_of(@queue.worst()) == @model.items.last()
+}
+
+fn Pair.picked(self, pick: u16) -> (Handle<Int>, Int)? {
+  if @handles.is_empty() { none } else { @handles[Int(pick) % @handles.size] }
+}
+
+fn item_of(found: Entry<Int>?) -> Item<Int>? {
+  entry = try found
+  Item { priority: entry.priority, value: entry.value }
+}
+
+fn Pair.check_handles(self) {
+  for (handle, value) in @handles {
+    expect item_of(@queue.get(handle)) == @model.get(value)
+    expect @queue.has(handle) == (@model.get(value) is not none)
+    if @queue.get(handle) is some(entry) { expect entry.handle == handle }
+  }
 }
 
 // Takes everything out from both ends, which shows a key that's out of place deep in the heap.
 fn Pair.finish(edit self) {
+  @check_handles()
   while not @model.items.is_empty() {
     @step(:pop_best)
     @step(:pop_worst)
   }
+
+  @check_handles()
 }
 
 type Capacity = Int where 0 <= it <= 12
 
 test "a small queue agrees with the model" (capacity: Capacity, steps: List<Step>) {
   var pair = Pair(capacity)
-  for step in steps { pair.step(step) }
+  for step in steps {
+    pair.step(step)
+    pair.check_handles()
+  }
+
   pair.finish()
 }
 
@@ -57,6 +107,8 @@ fn random_step(edit rng: random.Rng, priorities: Int) -> Step {
   match rng.below(10) {
     0 => :pop_best
     1 => :pop_worst
+    2 => :remove(u16(rng.below(1 << 16)))
+    3 | 4 => :reprioritize(u16(rng.below(1 << 16)), rng.below(priorities))
     else => :add(rng.below(priorities))
   }
 }
@@ -76,6 +128,20 @@ test "every way to fill a queue with up to 7 items, of 3 priorities, agrees with
       var pair = Pair(size)
       for digit in 0..size { pair.step(:add(code / 3.pow(digit) % 3)) }
       pair.finish()
+    }
+  }
+}
+
+test "any item of a small heap can be removed, or moved to any rank" {
+  for size in 1..=17 {
+    var filled = Pair(size)
+    for number in 0..size { filled.step(:add(number * 7 % 17)) }
+    for pick in 0..u16(size) {
+      for step in [Step.remove(pick)] + List.filled_by(19, n => Step.reprioritize(pick, n - 1)) {
+        var pair = copy filled
+        pair.step(step)
+        pair.finish()
+      }
     }
   }
 }
