@@ -26,6 +26,20 @@ Handle is Equal
 // A look at an item that's still in the queue.
 pub data Entry<T: Owned> { handle: Handle<T>, priority: Int, value: read T }
 
+// What became of a newcomer. If the queue was full, one item comes back.
+pub type Admission<T: Owned> =
+  | added(Handle<T>)
+  | replaced(Handle<T>, Item<T>)  // The newcomer's handle, and the item that it evicted.
+  | refused(Item<T>)              // The newcomer itself.
+
+// The newcomer's handle, if it got in.
+pub fn Admission.handle(self) -> Handle<T>? {
+  match self {
+    :added(handle) | :replaced(handle, _) => handle
+    :refused(_) => none
+  }
+}
+
 // Room for one item. It takes 24 bytes, and those of a `T?`.
 //
 // A slot does two unrelated jobs. It's a position in the heap, and it's the home of some item's
@@ -84,13 +98,18 @@ pub fn Queue.get(self, handle: Handle<T>) -> Entry<T>? { @entry_at(try @position
 
 pub fn Queue.has(self, handle: Handle<T>) -> Bool { @position_of(handle) is not none }
 
-// Adds an item, in O(log n) time.
-pub fn Queue.add(edit self, priority: Int, take value: T) -> Handle<T> {
-  require not @is_full()
-
-  key = @move_in(priority, value)
-  fill_leaf(edit @slots, @size, @size - 1, key)
-  key.handle()
+// Adds an item, in O(log n) time. A full queue admits it only if its priority is smaller than the
+// worst item's, and then evicts that one. A tie goes to the item that's already there.
+pub fn Queue.add(edit self, priority: Int, take value: T) -> Admission<T> {
+  if not @is_full() {
+    key = @move_in(priority, value)
+    fill_leaf(edit @slots, @size, @size - 1, key)
+    :added(key.handle())
+  } else if @size > 0 and priority < @slots[@worst_position()].priority {
+    @replace_worst(priority, value)
+  } else {
+    :refused(Item { priority, value })
+  }
 }
 
 // Removes and returns the best item, in O(log n) time.
@@ -149,6 +168,25 @@ inline fn Queue.move_in(edit self, priority: Int, take value: T) -> Key {
   @new_key(priority, home)
 }
 
+// The newcomer takes over the worst item's home and its position.
+fn Queue.replace_worst(edit self, priority: Int, take value: T) -> Admission<T> {
+  require not @is_empty()
+
+  position = @worst_position()
+  worst = @slots[position].key()
+  evicted = @move_out(worst)
+  @slots[worst.home].content = value
+  key = @new_key(priority, worst.home)
+  replace_key(edit @slots, @size, position, key)
+  :replaced(key.handle(), evicted)
+}
+
+// Empties an item's home. The caller has to take the key out of the heap.
+inline fn Queue.move_out(edit self, key: Key) -> Item<T> {
+  value = @slots[key.home].content.take() else panic("a queued item's home holds its value")
+  Item { priority: key.priority, value }
+}
+
 inline fn Queue.new_key(edit self, priority: Int, home: u32) -> Key {
   @next_arrival += 1
   Key { priority, arrival: @next_arrival - 1, home }
@@ -158,10 +196,9 @@ fn Queue.remove_at(edit self, position: Size) -> Item<T> {
   require position < @size
 
   key = @slots[position].key()
-  value = @slots[key.home].content.take() else panic("a queued item's home holds its value")
   @size -= 1
   last = @slots[@size].key()
   @slots[@size].home = key.home  // This lists the home as vacant.
   if position < @size { replace_key(edit @slots, @size, position, last) }
-  Item { priority: key.priority, value }
+  @move_out(key)
 }

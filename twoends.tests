@@ -40,9 +40,9 @@ test "a value needn't be one that can be copied" {
 
 test "a removed item's handle doesn't touch the item that takes its slot" {
   var queue = Queue<Text>.new(empty_slots(1))
-  gone = queue.add(5, "gone")
+  gone = try queue.add(5, "gone").handle()
   expect queue.remove(gone) == Item<Text> { priority: 5, value: "gone" }
-  kept = queue.add(5, "kept")
+  kept = try queue.add(5, "kept").handle()
   expect kept.home == gone.home
   expect not queue.has(gone) and queue.get(gone) is none
   expect queue.reprioritize(gone, 1) is none and queue.remove(gone) is none
@@ -59,4 +59,23 @@ test "a reprioritized item keeps its handle and its arrival" {
 test "a handle from a larger queue doesn't reach outside this one's array" {
   handle = try queue_of(3, [1, 2, 3]).worst()?.handle
   expect not queue_of(1, [1]).has(handle)
+}
+
+test "a full queue evicts the latest of its worst items for a better one" {
+  var queue = queue_of(3, [8, 1, 8])
+  evicted = try queue.worst()?.handle
+  expect queue.add(7, 3) is :replaced(_, Item { priority: 8, value: 2 })
+  expect queue.size == 3 and queue.worst()?.value == 0 and not queue.has(evicted)
+}
+
+test "a full queue refuses a newcomer that ties with its worst item, or is worse" {
+  var queue = queue_of(2, [1, 8])
+  priority = each(8, 9)
+  expect queue.add(priority, 2) == :refused(Item { priority, value: 2 })
+  expect queue.worst()?.value == 1
+}
+
+test "a queue with no slots refuses everything" {
+  var queue = queue_of(0, [])
+  expect queue.add(Int.min_value(), 0) is :refused(_)
 }

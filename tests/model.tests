@@ -1,6 +1,6 @@
 // Compares the queue with a plain list, which is written from SPEC.md and shares no code with it.
 import random
-import twoends { Entry, Handle, Item, Queue }
+import twoends { Admission, Entry, Handle, Item, Queue }
 
 // Each value is the number of items that were offered before it, so it also gives the arrival.
 type Model { capacity: Size, items: List<Item<Int>> = [] }
@@ -8,6 +8,12 @@ type Model { capacity: Size, items: List<Item<Int>> = [] }
 fn Model.insert(edit self, item: Item<Int>) {
   ahead = @items.count(other => (other.priority, other.value) < (item.priority, item.value))
   @items.insert(ahead, item)
+}
+
+// Returns the item that there's no room for, which may be the new one.
+fn Model.add(edit self, item: Item<Int>) -> Item<Int>? {
+  @insert(item)
+  if @items.size > @capacity { @items.pop() } else { none }
 }
 
 fn Model.pop_best(edit self) -> Item<Int>? {
@@ -43,11 +49,7 @@ fn Pair.new(capacity: Size) -> Pair {
 
 fn Pair.step(edit self, step: Step) {
   match step {
-    :add(priority) => if @model.items.size < @model.capacity {
-      @handles.push((@queue.add(priority, @offered), @offered))
-      @model.insert(Item { priority, value: @offered })
-      @offered += 1
-    }
+    :add(priority) => @check_admission(priority, @queue.add(priority, @offered))
     :pop_best => expect @queue.pop_best() == @model.pop_best()
     :pop_worst => expect @queue.pop_worst() == @model.items.pop()
     :remove(pick) => if @picked(pick) is some((handle, value)) {
@@ -61,6 +63,20 @@ fn Pair.step(edit self, step: Step) {
   expect @queue.size == @model.items.size
   expect item_of(@queue.best()) == @model.items.first()
   expect item_of(@queue.worst()) == @model.items.last()
+}
+
+// Adds an item to the model, and expects the same to happen as did in the queue.
+fn Pair.check_admission(edit self, priority: Int, admission: Admission<Int>) {
+  item = Item<Int> { priority, value: @offered }
+  @offered += 1
+  left_out = @model.add(item)
+  match admission {
+    :added(_) => expect left_out is none
+    :replaced(_, evicted) => expect left_out == evicted and evicted != item
+    :refused(refused) => expect left_out == item and refused == item
+  }
+
+  if admission.handle() is some(handle) { @handles.push((handle, item.value)) }
 }
 
 fn Pair.picked(self, pick: u16) -> (Handle<Int>, Int)? {
@@ -122,10 +138,11 @@ test "a deep queue agrees with the model, with many ties or few" (seed: u32) {
   pair.finish()
 }
 
-test "every way to fill a queue with up to 7 items, of 3 priorities, agrees with the model" {
+test "every way to offer up to 7 items, of 3 priorities, agrees with the model" {
+  capacity = each(1..=7)
   for size in 0..=7 {
     for code in 0..3.pow(size) {
-      var pair = Pair(size)
+      var pair = Pair(capacity)
       for digit in 0..size { pair.step(:add(code / 3.pow(digit) % 3)) }
       pair.finish()
     }
