@@ -40,11 +40,18 @@ inline fn parent_low(position: Size) -> Size {
   ((position - 2) >> 2) * 2
 }
 
-// Overwrites the key at a position, and restores the order.
+// Overwrites the key at a position, and restores the order. Nothing above the node `top` is
+// touched.
 //
 // The hole goes all the way down before the key is looked at. Most keys belong near the bottom, so
 // this takes one comparison for each level, where sinking the key itself would take three.
-fn replace_key<T: Owned>(edit slots: [Slot<T>], size: Size, position: Size, key: Key) {
+fn replace_key<T: Owned>(
+  edit slots: [Slot<T>],
+  size: Size,
+  position: Size,
+  key: Key,
+  top: Size = 0,
+) {
   require position < size <= slots.size
 
   leaf = if position % 2 == 0 {
@@ -53,7 +60,7 @@ fn replace_key<T: Owned>(edit slots: [Slot<T>], size: Size, position: Size, key:
     sink_high_hole(edit slots, size, position)
   }
 
-  fill_leaf(edit slots, size, leaf, key)
+  fill_leaf(edit slots, size, leaf, key, top)
 }
 
 // Moves a hole from a low position down to a leaf, and returns where it ends up.
@@ -103,8 +110,8 @@ inline fn prefetch_children<T: Owned>(slots: [Slot<T>], first: Int) {
   for k in 0..4 { slots.prefetch(first + 2 * k) }
 }
 
-// Puts a key in the heap, given a hole in a leaf.
-fn fill_leaf<T: Owned>(edit slots: [Slot<T>], size: Size, leaf: Size, key: Key) {
+// Puts a key in the heap, given a hole in a leaf. It rises no higher than the node `top`.
+fn fill_leaf<T: Owned>(edit slots: [Slot<T>], size: Size, leaf: Size, key: Key, top: Size = 0) {
   require leaf < size <= slots.size
 
   // If the key belongs on the other side of the leaf, its neighbor crosses over.
@@ -116,14 +123,14 @@ fn fill_leaf<T: Owned>(edit slots: [Slot<T>], size: Size, leaf: Size, key: Key) 
   }
 
   // The key can be outside its parent's interval on one side only, so at most one loop runs.
-  while hole >= 2 and key.outranks(slots[parent_low(hole)].key()) {
+  while hole >= 2 * top + 2 and key.outranks(slots[parent_low(hole)].key()) {
     decreases hole
 
     move_key(edit slots, parent_low(hole), hole)
     hole = parent_low(hole)
   }
 
-  while hole >= 2 and slots[parent_low(hole) + 1].key().outranks(key) {
+  while hole >= 2 * top + 2 and slots[parent_low(hole) + 1].key().outranks(key) {
     decreases hole
 
     move_key(edit slots, parent_low(hole) + 1, hole)
@@ -131,4 +138,36 @@ fn fill_leaf<T: Owned>(edit slots: [Slot<T>], size: Size, leaf: Size, key: Key) 
   }
 
   put_key(edit slots, hole, key)
+}
+
+// Makes a heap of the first `size` keys, given that those before `start` are one already.
+//
+// This is Floyd's bottom-up build, but of just the new nodes and their ancestors. For k new keys it
+// takes O(k + log² size) time.
+fn rebuild<T: Owned>(edit slots: [Slot<T>], start: Size, size: Size) {
+  require start < size <= slots.size
+
+  var first = start / 2, last = (size - 1) / 2
+  loop {
+    decreases first
+
+    for node in reverse first..last + 1 { settle_node(edit slots, size, node) }
+    if first == 0 { return }
+    (first, last) = ((first - 1) / 2, min((last - 1) / 2, first - 1))
+  }
+}
+
+// Makes a heap of a node and all beneath it, given that each of its children heads one.
+inline fn settle_node<T: Owned>(edit slots: [Slot<T>], size: Size, node: Size) {
+  (low, high) = (2 * node, 2 * node + 1)
+  if high >= size { return }
+
+  // With the node's own keys in order, neither can displace the other as it comes back up.
+  (a, b) = (slots[low].key(), slots[high].key())
+  (better, worse) = if a.outranks(b) { (a, b) } else { (b, a) }
+  put_key(edit slots, low, better)
+  put_key(edit slots, high, worse)
+  if 2 * low + 2 >= size { return }
+  replace_key(edit slots, size, low, better, top: node)
+  replace_key(edit slots, size, high, worse, top: node)
 }

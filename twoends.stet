@@ -112,6 +112,46 @@ pub fn Queue.add(edit self, priority: Int, take value: T) -> Admission<T> {
   }
 }
 
+// Adds copies of a batch of items, with the same outcome as calling `add` on each in turn. `report`
+// is given each one's index and what became of it, in order.
+//
+// The k items that there's room for take O(k + log² n) time, whatever their order. After those,
+// each that evicts another takes O(log n), and each that's refused takes O(1).
+pub fn Queue.load<T: Owned + Copy>(
+  edit self,
+  batch: [Item<T>],
+  report: fn(Int, take Admission<T>),
+) {
+  @load_by(batch.size, index => batch[index], report)
+}
+
+// Like `load`, but calls `item_at` once for each index below `count`, in order. So the batch needs
+// no list, and its values aren't copied.
+pub fn Queue.load_by(
+  edit self,
+  count: Size,
+  item_at: fn(Int) -> Item<T>,
+  report: fn(Int, take Admission<T>),
+) {
+  start = @size
+  fitting = min(count, @capacity() - start)
+
+  // A rebuild works on every level of the heap, which only pays with a few items for each.
+  in_bulk = if fitting > 4 * start.bit_width() { fitting } else { 0 }
+  for index in 0..in_bulk {
+    Item { priority, value } = item_at(index)
+    key = @move_in(priority, value)
+    put_key(edit @slots, @size - 1, key)
+    report(index, :added(key.handle()))
+  }
+
+  if in_bulk > 0 { rebuild(edit @slots, start, @size) }
+  for index in in_bulk..count {
+    Item { priority, value } = item_at(index)
+    report(index, @add(priority, value))
+  }
+}
+
 // Removes and returns the best item, in O(log n) time.
 pub fn Queue.pop_best(edit self) -> Item<T>? {
   if @is_empty() { none } else { @remove_at(0) }

@@ -79,3 +79,28 @@ test "a queue with no slots refuses everything" {
   var queue = queue_of(0, [])
   expect queue.add(Int.min_value(), 0) is :refused(_)
 }
+
+test "a batch that overflows the queue reports on each item, in order" {
+  var queue = Queue<Text>.new(empty_slots(2)), reports = List<Text>()
+  batch: List<Item<Text>> = [(5, "a"), (9, "b"), (9, "c"), (1, "d")].map(((priority, name)) => {
+    Item<Text> { priority, value: name }
+  })
+
+  queue.load(batch, (index, take admission) => reports.push(match admission {
+    :added(_) => "{index} added"
+    :replaced(_, item) => "{index} evicted {item.value}"
+    :refused(item) => "{index} refused {item.value}"
+  }))
+
+  expect reports == ["0 added", "1 added", "2 refused c", "3 evicted b"]
+}
+
+test "a batch can be made as it's loaded, of values that can't be copied" {
+  var queue = Queue<Ticket>.new(empty_slots(50))
+  queue.load_by(
+    99,
+    number => Item { priority: -number, value: Ticket { number } },
+    (_, take _) => {},
+  )
+  expect queue.best()?.value.number == 98 and queue.worst()?.value.number == 49
+}

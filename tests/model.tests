@@ -33,7 +33,7 @@ fn Model.reprioritize(edit self, value: Int, priority: Int) -> Int? {
 }
 
 // A u16 picks one of the handles that have been given out, whether or not its item has left.
-type Step = add(Int) | pop_best | pop_worst | remove(u16) | reprioritize(u16, Int)
+type Step = add(Int) | load(List<Int>) | pop_best | pop_worst | remove(u16) | reprioritize(u16, Int)
 
 // A queue and its model, which take each step together. `handles` has each handle with its value.
 type Pair {
@@ -50,6 +50,7 @@ fn Pair.new(capacity: Size) -> Pair {
 fn Pair.step(edit self, step: Step) {
   match step {
     :add(priority) => @check_admission(priority, @queue.add(priority, @offered))
+    :load(priorities) => @load(priorities)
     :pop_best => expect @queue.pop_best() == @model.pop_best()
     :pop_worst => expect @queue.pop_worst() == @model.items.pop()
     :remove(pick) => if @picked(pick) is some((handle, value)) {
@@ -63,6 +64,20 @@ fn Pair.step(edit self, step: Step) {
   expect @queue.size == @model.items.size
   expect item_of(@queue.best()) == @model.items.first()
   expect item_of(@queue.worst()) == @model.items.last()
+}
+
+// The model has no batches, and takes the items one at a time.
+fn Pair.load(edit self, priorities: [Int]) {
+  batch =
+    List.filled_by(priorities.size, i => Item<Int> { priority: priorities[i], value: @offered + i })
+  var admissions = List<Admission<Int>>()
+  @queue.load(batch, (index, take admission) => {
+    expect index == admissions.size
+    admissions.push(admission)
+  })
+
+  expect admissions.size == batch.size
+  for index, admission in admissions { @check_admission(priorities[index], admission) }
 }
 
 // Adds an item to the model, and expects the same to happen as did in the queue.
@@ -120,6 +135,10 @@ test "a small queue agrees with the model" (capacity: Capacity, steps: List<Step
 }
 
 fn random_step(edit rng: random.Rng, priorities: Int) -> Step {
+  if rng.below(40) == 0 {
+    return :load(List.filled_by(rng.below(70), _ => rng.below(priorities)))
+  }
+
   match rng.below(10) {
     0 => :pop_best
     1 => :pop_worst
@@ -140,10 +159,17 @@ test "a deep queue agrees with the model, with many ties or few" (seed: u32) {
 
 test "every way to offer up to 7 items, of 3 priorities, agrees with the model" {
   capacity = each(1..=7)
+  as_batch = each(false, true)
   for size in 0..=7 {
     for code in 0..3.pow(size) {
       var pair = Pair(capacity)
-      for digit in 0..size { pair.step(:add(code / 3.pow(digit) % 3)) }
+      priorities = List.filled_by(size, digit => code / 3.pow(digit) % 3)
+      if as_batch {
+        pair.step(:load(priorities))
+      } else {
+        for priority in priorities { pair.step(:add(priority)) }
+      }
+
       pair.finish()
     }
   }
@@ -159,6 +185,20 @@ test "any item of a small heap can be removed, or moved to any rank" {
         pair.step(step)
         pair.finish()
       }
+    }
+  }
+}
+
+// The sizes lie on both sides of where a batch sets off a rebuild.
+test "a batch of any size can join a queue of any size" {
+  var rng = random.new(each(1, 2))
+  for queued in 0..34 {
+    var filled = Pair(80)
+    for _ in 0..queued { filled.step(:add(40 + rng.below(20))) }
+    for count in 0..40 {
+      var pair = copy filled
+      pair.step(:load(List.filled_by(count, _ => rng.below(100))))
+      pair.finish()
     }
   }
 }
