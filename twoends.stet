@@ -8,6 +8,8 @@ pub module
 
 part heap
 
+import sorted
+
 // Positions are stored in 32 bits, to keep a slot small.
 pub const max_capacity = 1 << 32
 
@@ -42,11 +44,12 @@ pub fn Admission.handle(self) -> Handle<T>? {
 
 // Room for one item. It takes 24 bytes, and those of a `T?`.
 //
-// A slot does two unrelated jobs. It's a position in the heap, and it's the home of some item's
-// value, which stays put while that item's key moves about.
+// In a queue, a slot does two unrelated jobs. It's a position in the heap, and it's the home of
+// some item's value, which stays put while that item's key moves about. In a slot that a caller can
+// see, the priority and the value are those of one item.
 pub type Slot<T: Owned> {
   // The key at this position. These aren't a Key, whose padding would make a slot larger.
-  priority: Int,
+  pub readonly priority: Int,
   arrival: Int,
   home: u32,
   // The item whose home this is, and where its key is.
@@ -57,6 +60,20 @@ pub type Slot<T: Owned> {
 pub fn Slot.empty() -> Slot<T> {
   Slot { priority: 0, arrival: 0, home: 0, position: 0, content: none }
 }
+
+// The value of the item that a drain left here.
+pub fn Slot.value(self) -> read T {
+  require not @is_empty()
+
+  @content else never
+}
+
+// Moves the item out of a slot, or returns none if it's empty.
+pub fn Slot.take_item(edit self) -> Item<T>? {
+  Item { priority: @priority, value: try @content.take() }
+}
+
+pub fn Slot.is_empty(self) -> Bool { @content is none }
 
 // Allocates an array for `Queue.new`.
 pub fn empty_slots<T: Owned>(count: Size) -> List<Slot<T>> {
@@ -174,6 +191,44 @@ pub fn Queue.reprioritize(edit self, handle: Handle<T>, priority: Int) -> Int? {
   key = @slots[position].key()
   replace_key(edit @slots, @size, position, Key { ..key, priority })
   key.priority
+}
+
+// Empties the queue, and returns the start of its array, which now holds the items from best to
+// worst. It takes O(n log n) time. A value that isn't taken out of its slot is dropped when the
+// queue next fills that slot.
+pub fn Queue.drain(edit self) -> edit [Slot<T>] {
+  count = @sort_and_empty()
+  @slots[..count]
+}
+
+// Returns how many items there were.
+fn Queue.sort_and_empty(edit self) -> Size {
+  count = @size
+  gather_values(edit @slots, count)
+
+  // This is several times faster than a heapsort, which jumps all over a large array.
+  sorted.sort_unstable(edit @slots[..count], (a, b) => a.key().outranks(b.key()))
+  @size = 0
+  @homes_used = 0
+  count
+}
+
+// Brings each value to the slot that has its key, so that a slot can then be moved as a whole.
+fn gather_values<T: Owned>(edit slots: [Slot<T>], size: Size) {
+  require size <= slots.size
+
+  for position in 0..size {
+    home = slots[position].home
+    if home == position { continue }
+    slots.edit_two(position, home, (edit a, edit b) => swap(edit a.content, edit b.content))
+
+    // If this slot was the home of an item further on, that item has now moved to the other slot.
+    displaced = slots[position].position
+    if position < displaced < size and slots[displaced].home == position {
+      slots[displaced].home = home
+      slots[home].position = displaced
+    }
+  }
 }
 
 fn Queue.worst_position(self) -> Size {

@@ -104,3 +104,23 @@ test "a batch can be made as it's loaded, of values that can't be copied" {
   )
   expect queue.best()?.value.number == 98 and queue.worst()?.value.number == 49
 }
+
+test "draining sorts the queue's own array, and leaves the queue ready for more" {
+  var queue = queue_of(6, [0, 3, 1, 3, 2, 1])
+  _ = queue.pop_best()
+  handle = try queue.best()?.handle
+  expect queue.drain().map(slot => (slot.priority, slot.value()))
+    == [(1, 2), (1, 5), (2, 4), (3, 1), (3, 3)]
+  expect queue.slots[..5].map(slot => slot.value()) == [2, 5, 4, 1, 3]
+  expect queue.is_empty() and queue.drain().is_empty()
+  for number in 0..6 { expect queue.add(1, number) is :added(_) }
+  expect not queue.has(handle)
+}
+
+test "a drained item can be taken from its slot, once" {
+  var queue = Queue<Ticket>.new(empty_slots(1))
+  _ = queue.add(1, Ticket { number: 10 })
+  edit slot = queue.drain()[0]
+  expect slot.take_item()?.value.number == 10
+  expect slot.is_empty() and slot.take_item() is none
+}

@@ -33,7 +33,14 @@ fn Model.reprioritize(edit self, value: Int, priority: Int) -> Int? {
 }
 
 // A u16 picks one of the handles that have been given out, whether or not its item has left.
-type Step = add(Int) | load(List<Int>) | pop_best | pop_worst | remove(u16) | reprioritize(u16, Int)
+type Step =
+  | add(Int)
+  | load(List<Int>)
+  | pop_best
+  | pop_worst
+  | drain
+  | remove(u16)
+  | reprioritize(u16, Int)
 
 // A queue and its model, which take each step together. `handles` has each handle with its value.
 type Pair {
@@ -51,6 +58,7 @@ fn Pair.step(edit self, step: Step) {
   match step {
     :add(priority) => @check_admission(priority, @queue.add(priority, @offered))
     :load(priorities) => @load(priorities)
+    :drain => @drain()
     :pop_best => expect @queue.pop_best() == @model.pop_best()
     :pop_worst => expect @queue.pop_worst() == @model.items.pop()
     :remove(pick) => if @picked(pick) is some((handle, value)) {
@@ -78,6 +86,16 @@ fn Pair.load(edit self, priorities: [Int]) {
 
   expect admissions.size == batch.size
   for index, admission in admissions { @check_admission(priorities[index], admission) }
+}
+
+// Afterward this shuffles the slots and leaves values in half of them, as a caller might.
+fn Pair.drain(edit self) {
+  edit slots = @queue.drain()
+  expect slots.map(slot => Item<Int> { priority: slot.priority, value: slot.value() })
+    == @model.items
+  for index in 0..slots.size by 2 { expect slots[index].take_item() == @model.items[index] }
+  slots.reverse()
+  @model.items.clear()
 }
 
 // Adds an item to the model, and expects the same to happen as did in the queue.
@@ -112,8 +130,11 @@ fn Pair.check_handles(self) {
 }
 
 // Takes everything out from both ends, which shows a key that's out of place deep in the heap.
+// A copy is drained as well.
 fn Pair.finish(edit self) {
   @check_handles()
+  var other = copy self
+  other.step(:drain)
   while not @model.items.is_empty() {
     @step(:pop_best)
     @step(:pop_worst)
@@ -139,6 +160,7 @@ fn random_step(edit rng: random.Rng, priorities: Int) -> Step {
     return :load(List.filled_by(rng.below(70), _ => rng.below(priorities)))
   }
 
+  if rng.below(150) == 0 { return :drain }
   match rng.below(10) {
     0 => :pop_best
     1 => :pop_worst
