@@ -89,11 +89,29 @@ pub type Queue<T: Owned> {
   next_arrival: Int,
 } where size <= homes_used <= slots.size <= max_capacity
 
-// Makes an empty queue, with room for an item in each slot.
+// Makes an empty queue, with room for an item in each slot. It drops whatever the slots hold.
 pub fn Queue.new(take slots: List<Slot<T>>) -> Queue<T> {
   require slots.size <= max_capacity
 
-  Queue { slots, size: 0, homes_used: 0, next_arrival: 0 }
+  // Arrivals carry on from the array's last queue, so that none of that one's handles works here.
+  var next_arrival = 0
+  for edit slot in slots {
+    next_arrival = max(next_arrival, slot.arrival)
+    slot.content = none
+  }
+
+  Queue { slots, size: 0, homes_used: 0, next_arrival }
+}
+
+// Gives the array back. It starts with the queue's items, from best to worst, and the rest of its
+// slots are empty.
+pub fn Queue.into_slots(take self) -> List<Slot<T>> {
+  count = @sort_and_empty()
+  for edit slot in @slots[count..] { slot.content = none }
+
+  // Every slot has the number, since the caller may build a queue on only some of them.
+  for edit slot in @slots { slot.arrival = @next_arrival }
+  @slots
 }
 
 pub fn Queue.capacity(self) -> Size { @slots.size }

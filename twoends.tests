@@ -124,3 +124,20 @@ test "a drained item can be taken from its slot, once" {
   expect slot.take_item()?.value.number == 10
   expect slot.is_empty() and slot.take_item() is none
 }
+
+test "the array comes back with the queued items in order, and nothing from an earlier drain" {
+  var queue = queue_of(4, [1, 2, 3, 4])
+  _ = queue.drain()
+  for number, priority in [9, 7] { _ = queue.add(priority, number) }
+  expect queue.into_slots().map(slot => slot.content) == [some(1), some(0), none, none]
+}
+
+test "a handle doesn't come back to life in a new queue on the same slots" {
+  var first = Queue<Int>.new(empty_slots(2))
+  handle = try first.add(1, 0).handle()
+  var slots = first.into_slots()
+  _ = slots.remove(each(0, 1))
+  var second = Queue<Int>.new(slots)
+  expect second.is_empty() and second.add(1, 0) is :added(_)
+  expect not second.has(handle)
+}

@@ -39,6 +39,7 @@ type Step =
   | pop_best
   | pop_worst
   | drain
+  | start_over
   | remove(u16)
   | reprioritize(u16, Int)
 
@@ -59,6 +60,12 @@ fn Pair.step(edit self, step: Step) {
     :add(priority) => @check_admission(priority, @queue.add(priority, @offered))
     :load(priorities) => @load(priorities)
     :drain => @drain()
+    :start_over => {
+      var slots = @queue.into_slots()
+      for index in 0..slots.size { expect slots[index].take_item() == @model.items.get(index) }
+      @queue = Queue.new(slots)
+      @model.items.clear()
+    }
     :pop_best => expect @queue.pop_best() == @model.pop_best()
     :pop_worst => expect @queue.pop_worst() == @model.items.pop()
     :remove(pick) => if @picked(pick) is some((handle, value)) {
