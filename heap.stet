@@ -163,8 +163,8 @@ inline fn settle_node<T: Owned>(edit slots: [Slot<T>], size: Size, node: Size) {
   if high >= size { return }
 
   // With the node's own keys in order, neither can displace the other as it comes back up.
-  (a, b) = (slots[low].key(), slots[high].key())
-  (better, worse) = if a.outranks(b) { (a, b) } else { (b, a) }
+  swapped = Int(slots[high].key().outranks(slots[low].key()))
+  (better, worse) = (slots[low + swapped].key(), slots[high - swapped].key())
   put_key(edit slots, low, better)
   put_key(edit slots, high, worse)
   if 2 * low + 2 >= size { return }
