@@ -92,6 +92,7 @@ pub type Queue<T: Owned> {
 // Makes an empty queue, with room for an item in each slot. It drops whatever the slots hold.
 pub fn Queue.new(take slots: List<Slot<T>>) -> Queue<T> {
   require slots.size <= max_capacity
+  claim result.size == 0 and result.capacity() == old slots.size
 
   // Arrivals carry on from the array's last queue, so that none of that one's handles works here.
   var next_arrival = 0
@@ -129,13 +130,35 @@ pub fn Queue.worst(self) -> Entry<T>? {
 }
 
 // A handle's item, or none if it has left the queue.
-pub fn Queue.get(self, handle: Handle<T>) -> Entry<T>? { @entry_at(try @position_of(handle)) }
+pub fn Queue.get(self, handle: Handle<T>) -> Entry<T>? {
+  claim (result is not none) == @has(handle)
+  claim if result is some(entry) { entry.handle.arrival == handle.arrival }
+
+  @entry_at(try @position_of(handle))
+}
 
 pub fn Queue.has(self, handle: Handle<T>) -> Bool { @position_of(handle) is not none }
 
 // Adds an item, in O(log n) time. A full queue admits it only if its priority is smaller than the
 // worst item's, and then evicts that one. A tie goes to the item that's already there.
 pub fn Queue.add(edit self, priority: Int, take value: T) -> Admission<T> {
+  claim (result is :added(_)) == (old @size < old @capacity())
+  claim (result is :replaced(_, _))
+    == (old @size == old @capacity()
+      and (old self).worst() is some(worst)
+      and priority < worst.priority)
+  claim if result is :replaced(_, evicted) {
+    (old self).worst() is some(worst)
+      and evicted.priority == worst.priority
+      and identical(evicted.value, worst.value)
+  }
+
+  claim if result is :refused(item) {
+    identical(self, old self) and item.priority == priority and identical(item.value, old value)
+  }
+
+  claim @size == min(old @size + 1, old @capacity()) and @capacity() == old @capacity()
+
   if not @is_full() {
     key = @move_in(priority, value)
     fill_leaf(edit @slots, @size, @size - 1, key)
@@ -199,12 +222,18 @@ pub fn Queue.pop_worst(edit self) -> Item<T>? {
 
 // Removes and returns a handle's item, in O(log n) time. Returns none if it had already left.
 pub fn Queue.remove(edit self, handle: Handle<T>) -> Item<T>? {
+  claim (result is not none) == (old self).has(handle)
+  claim if result is none { identical(self, old self) } else { @size == old @size - 1 }
+
   @remove_at(try @position_of(handle))
 }
 
 // Changes an item's priority in O(log n) time, and returns its old one. The item keeps its handle
 // and its arrival. Returns none, and changes nothing, if it has left the queue.
 pub fn Queue.reprioritize(edit self, handle: Handle<T>, priority: Int) -> Int? {
+  claim (result is not none) == (old self).has(handle)
+  claim if result is none { identical(self, old self) } else { @size == old @size }
+
   position = try @position_of(handle)
   key = @slots[position].key()
   replace_key(edit @slots, @size, position, Key { ..key, priority })

@@ -1,0 +1,39 @@
+// This file is only here for its proofs, and the package's users can't import it.
+import ./twoends { Handle, Item, Queue, Slot }
+
+// Makes every call that the queue has. The values are Texts, so that copying one would allocate.
+pub fn use_every_call(
+  take slots: List<Slot<Text>>,
+  take value: Text,
+  edit batch: [Text],
+  priority: Int,
+  handle: Handle<Text>,
+) -> List<Slot<Text>> {
+  require slots.size <= twoends.max_capacity
+  claim never allocates
+  claim terminates
+
+  var queue = Queue<Text>.new(slots)
+  _ = queue.add(priority, value).handle()
+  queue.load_by(
+    batch.size,
+    i => Item { priority: i, value: replace(edit batch[i], Text()) },
+    (_, take _) => {},
+  )
+  _ = (queue.capacity(), queue.is_empty(), queue.is_full(), queue.has(handle))
+  _ = (queue.best(), queue.worst(), queue.get(handle))
+  _ = queue.reprioritize(handle, priority)
+  _ = queue.remove(handle)
+  _ = queue.pop_best()
+  _ = queue.pop_worst()
+  for edit slot in queue.drain() { _ = slot.take_item() }
+  queue.into_slots()
+}
+
+// `load` copies its values, so it's free of allocation only if they're plain.
+pub fn load_numbers(edit queue: Queue<Int>, batch: [Item<Int>]) {
+  claim never allocates
+  claim terminates
+
+  queue.load(batch, (_, take _) => {})
+}
