@@ -6,7 +6,7 @@
 
 pub module
 
-part heap
+part heap, rules
 
 import sorted
 
@@ -158,6 +158,12 @@ pub fn Queue.add(edit self, priority: Int, take value: T) -> Admission<T> {
   }
 
   claim @size == min(old @size + 1, old @capacity()) and @capacity() == old @capacity()
+  tested claim if (old self).is_sound() { @is_sound() and @revives_nothing(old self) }
+
+  // Nothing is thrown out while something less urgent stays.
+  tested claim if (old self).is_sound() and result is (:replaced(_, item) | :refused(item)) {
+    every slot in @slots[..@size] { slot.priority <= item.priority }
+  }
 
   if not @is_full() {
     key = @move_in(priority, value)
@@ -191,6 +197,8 @@ pub fn Queue.load_by(
   item_at: fn(Int) -> Item<T>,
   report: fn(Int, take Admission<T>),
 ) {
+  tested claim if (old self).is_sound() { @is_sound() and @revives_nothing(old self) }
+
   start = @size
   fitting = min(count, @capacity() - start)
 
@@ -233,6 +241,7 @@ pub fn Queue.remove(edit self, handle: Handle<T>) -> Item<T>? {
 pub fn Queue.reprioritize(edit self, handle: Handle<T>, priority: Int) -> Int? {
   claim (result is not none) == (old self).has(handle)
   claim if result is none { identical(self, old self) } else { @size == old @size }
+  tested claim if (old self).is_sound() { @is_sound() and @revives_nothing(old self) }
 
   position = try @position_of(handle)
   key = @slots[position].key()
@@ -336,6 +345,7 @@ inline fn Queue.new_key(edit self, priority: Int, home: u32) -> Key {
 
 fn Queue.remove_at(edit self, position: Size) -> Item<T> {
   require position < @size
+  tested claim if (old self).is_sound() { @is_sound() and @revives_nothing(old self) }
 
   key = @slots[position].key()
   @size -= 1
