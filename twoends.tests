@@ -141,3 +141,8 @@ test "a handle doesn't come back to life in a new queue on the same slots" {
   expect second.is_empty() and second.add(1, 0) is :added(_)
   expect not second.has(handle)
 }
+
+test "a new queue drops the values that its slots held" {
+  queue = Queue<Int>.new(queue_of(2, [1, 2]).into_slots())
+  expect queue.is_empty() and queue.slots.all(slot => slot.is_empty())
+}
