@@ -1,19 +1,17 @@
 // This file is only here for its proofs, and the package's users can't import it.
-import ./twoends { Handle, Item, Queue, Slot }
+import ./twoends { Handle, Item, Queue }
 
 // Makes every call that the queue has. The values are Texts, so that copying one would allocate.
 pub fn use_every_call(
-  take slots: List<Slot<Text>>,
+  take queue: Queue<Text>,
   take value: Text,
   edit batch: [Text],
   priority: Int,
   handle: Handle<Text>,
-) -> List<Slot<Text>> {
-  require slots.size <= twoends.max_capacity
+) -> Queue<Text> {
   claim never allocates
   claim terminates
 
-  var queue = Queue<Text>.new(slots)
   _ = queue.add(priority, value).handle()
   queue.load_by(
     batch.size,
@@ -27,7 +25,7 @@ pub fn use_every_call(
   _ = queue.pop_best()
   _ = queue.pop_worst()
   for edit slot in queue.drain() { _ = slot.take_item() }
-  queue.into_slots()
+  Queue.new(queue.into_slots())
 }
 
 // `load` copies its values, so it's free of allocation only if they're plain.
