@@ -20,3 +20,11 @@
 5. Loading a batch has the same outcome as adding its items one at a time.
 6. Draining leaves every item in the array, in order from best to worst.
 7. The queue never allocates.
+
+## Other rules
+- A queue with no slots is allowed, and refuses everything.
+- `Queue.new` drops any values that its slots hold.
+- A value that's left in a drained slot is dropped when the queue next fills that slot, or when the
+  array is given back or dropped.
+- An item in a batch may be reported as admitted, and then evicted by a later one in the same batch.
+- A copy of a queue is a separate queue. Handles from before the copy work in both.
