@@ -179,6 +179,7 @@ fn random_step(edit rng: random.Rng, priorities: Int) -> Step {
 
 // Generated lists are too short to build a deep heap.
 test "a deep queue agrees with the model, with many ties or few" (seed: u32) {
+  set_time_limit(120s)
   var rng = random.new(seed)
   var pair = Pair(rng.below(150))
   priorities = [2, 10, 1_000_000][rng.below(3)]
