@@ -26,7 +26,29 @@ inline fn put_key<T: Owned>(edit slots: [Slot<T>], position: Size, key: Key) {
   slot.priority = key.priority
   slot.arrival = key.arrival
   slot.home = key.home
-  slots[key.home].position = u32(position)
+  slots[key.home].set_hint(position)
+}
+
+// A home has room for only the low 24 bits of its key's position, which is its hint. That's the
+// whole position in a queue of up to 2^24 slots. In a larger one it leaves up to 256 to try.
+const hint_range = 1 << 24
+
+inline fn Slot.hint(self) -> Size { Int(@hint_low) | Int(@hint_high) << 16 }
+
+inline fn Slot.set_hint(edit self, position: Size) {
+  @hint_low = u16.wrap(position)
+  @hint_high = u8.wrap(position >> 16)
+}
+
+// The position of a home's key, or none if the home has no key in the heap.
+inline fn find_key<T: Owned>(slots: [Slot<T>], size: Size, home: u32) -> Size? {
+  var position = slots[home].hint()
+  while position < size {
+    if slots[position].home == home { return position }
+    position += hint_range
+  }
+
+  none
 }
 
 inline fn move_key<T: Owned>(edit slots: [Slot<T>], source: Size, target: Size) {

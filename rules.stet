@@ -22,7 +22,7 @@ spec fn rank<T: Owned>(slot: Slot<T>) -> (Int, Int) { (slot.priority, slot.arriv
 spec fn Queue.homes_are_sound(self) -> Bool {
   @slots[..@homes_used].map(slot => Int(slot.home)).sorted() == range_list(0, @homes_used)
     and every position, slot in @slots[..@size] {
-      @slots[slot.home].position == position and @slots[slot.home].content is not none
+      @slots[slot.home].hint() == position % hint_range and @slots[slot.home].content is not none
     }
 }
 

@@ -10,7 +10,7 @@ part heap, rules
 
 import sorted
 
-// Positions are stored in 32 bits, to keep a slot small.
+// Homes are stored in 32 bits, to keep a slot small.
 pub const max_capacity = 1 << 32
 
 // An item that's outside the queue.
@@ -42,7 +42,7 @@ pub fn Admission.handle(self) -> Handle<T>? {
   }
 }
 
-// Room for one item. It takes 24 bytes, and those of a `T?`.
+// Room for one item. It takes 23 bytes, and those of a `T?`, so with an Int it's just 32.
 //
 // In a queue, a slot does two unrelated jobs. It's a position in the heap, and it's the home of
 // some item's value, which stays put while that item's key moves about. In a slot that a caller can
@@ -53,12 +53,13 @@ pub type Slot<T: Owned> {
   arrival: Int,
   home: u32,
   // The item whose home this is, and where its key is.
-  position: u32,
+  hint_low: u16,
+  hint_high: u8,
   content: T?,
 }
 
 pub fn Slot.empty() -> Slot<T> {
-  Slot { priority: 0, arrival: 0, home: 0, position: 0, content: none }
+  Slot { priority: 0, arrival: 0, home: 0, hint_low: 0, hint_high: 0, content: none }
 }
 
 // The value of the item that a drain left here.
@@ -131,8 +132,8 @@ pub fn Queue.worst(self) -> Entry<T>? {
 
 // A handle's item, or none if it has left the queue.
 pub fn Queue.get(self, handle: Handle<T>) -> Entry<T>? {
-  claim (result is not none) == @has(handle)
-  claim if result is some(entry) { entry.handle.arrival == handle.arrival }
+  tested claim (result is not none) == @has(handle)
+  tested claim if result is some(entry) { entry.handle.arrival == handle.arrival }
 
   @entry_at(try @position_of(handle))
 }
@@ -142,22 +143,22 @@ pub fn Queue.has(self, handle: Handle<T>) -> Bool { @position_of(handle) is not 
 // Adds an item, in O(log n) time. A full queue admits it only if its priority is smaller than the
 // worst item's, and then evicts that one. A tie goes to the item that's already there.
 pub fn Queue.add(edit self, priority: Int, take value: T) -> Admission<T> {
-  claim (result is :added(_)) == (old @size < old @capacity())
-  claim (result is :replaced(_, _))
+  tested claim (result is :added(_)) == (old @size < old @capacity())
+  tested claim (result is :replaced(_, _))
     == (old @size == old @capacity()
       and (old self).worst() is some(worst)
       and priority < worst.priority)
-  claim if result is :replaced(_, evicted) {
+  tested claim if result is :replaced(_, evicted) {
     (old self).worst() is some(worst)
       and evicted.priority == worst.priority
       and identical(evicted.value, worst.value)
   }
 
-  claim if result is :refused(item) {
+  tested claim if result is :refused(item) {
     identical(self, old self) and item.priority == priority and identical(item.value, old value)
   }
 
-  claim @size == min(old @size + 1, old @capacity()) and @capacity() == old @capacity()
+  tested claim @size == min(old @size + 1, old @capacity()) and @capacity() == old @capacity()
   tested claim if (old self).is_sound() { @is_sound() and @revives_nothing(old self) }
 
   // Nothing is thrown out while something less urgent stays.
@@ -230,8 +231,8 @@ pub fn Queue.pop_worst(edit self) -> Item<T>? {
 
 // Removes and returns a handle's item, in O(log n) time. Returns none if it had already left.
 pub fn Queue.remove(edit self, handle: Handle<T>) -> Item<T>? {
-  claim (result is not none) == (old self).has(handle)
-  claim if result is none { identical(self, old self) } else { @size == old @size - 1 }
+  tested claim (result is not none) == (old self).has(handle)
+  tested claim if result is none { identical(self, old self) } else { @size == old @size - 1 }
 
   @remove_at(try @position_of(handle))
 }
@@ -239,8 +240,8 @@ pub fn Queue.remove(edit self, handle: Handle<T>) -> Item<T>? {
 // Changes an item's priority in O(log n) time, and returns its old one. The item keeps its handle
 // and its arrival. Returns none, and changes nothing, if it has left the queue.
 pub fn Queue.reprioritize(edit self, handle: Handle<T>, priority: Int) -> Int? {
-  claim (result is not none) == (old self).has(handle)
-  claim if result is none { identical(self, old self) } else { @size == old @size }
+  tested claim (result is not none) == (old self).has(handle)
+  tested claim if result is none { identical(self, old self) } else { @size == old @size }
   tested claim if (old self).is_sound() { @is_sound() and @revives_nothing(old self) }
 
   position = try @position_of(handle)
@@ -279,11 +280,12 @@ fn gather_values<T: Owned>(edit slots: [Slot<T>], size: Size) {
     slots.edit_two(position, home, (edit a, edit b) => swap(edit a.content, edit b.content))
 
     // If this slot was the home of an item further on, that item has now moved to the other slot.
-    displaced = slots[position].position
-    if position < displaced < size and slots[displaced].home == position {
+    if find_key(slots, size, u32(position)) is some(displaced) {
       slots[displaced].home = home
-      slots[home].position = displaced
+      slots[home].set_hint(displaced)
     }
+
+    slots[position].home = u32(position)
   }
 }
 
@@ -291,11 +293,12 @@ fn Queue.worst_position(self) -> Size {
   if @size > 1 { 1 } else { 0 }
 }
 
-// Once an item has left, its home's position is stale or belongs to a newer item. Either way, it
-// doesn't lead to a key in the heap with this arrival.
+// Once an item has left, its home is vacant or belongs to a newer item. Either way, it has no key
+// in the heap with this arrival.
 fn Queue.position_of(self, handle: Handle<T>) -> Size? {
-  position = (try @slots.get(handle.home)).position
-  if position < @size and @slots[position].arrival == handle.arrival { position } else { none }
+  if handle.home >= @slots.size { return none }
+  position = try find_key(@slots, @size, handle.home)
+  if @slots[position].arrival == handle.arrival { position } else { none }
 }
 
 fn Queue.entry_at(self, position: Size) -> Entry<T> {
