@@ -18,6 +18,18 @@ inline fn Key.outranks(self, other: Key) -> Bool {
   if @priority == other.priority { @arrival < other.arrival } else { @priority < other.priority }
 }
 
+// An end of the queue, and the keys that face it. The best is at the low end.
+type Side = Int where 0 <= it <= 1
+const low = 0
+const high = 1
+
+inline fn opposite(side: Side) -> Side { 1 - side }
+
+// Whether this key is nearer to one end of the queue than another key is.
+inline fn Key.is_beyond(self, other: Key, side: Side) -> Bool {
+  if side == low { @outranks(other) } else { other.outranks(self) }
+}
+
 inline fn Slot.key(self) -> Key { Key { priority: @priority, arrival: @arrival, home: @home } }
 
 // Writes a key, and tells its home where it now is.
@@ -83,6 +95,21 @@ fn replace_key<T: Owned>(
   }
 
   fill_leaf(edit slots, size, leaf, key, top)
+}
+
+// Takes a key out of a heap of `size` keys, which is then one shorter.
+inline fn remove_key<T: Owned>(edit slots: [Slot<T>], size: Size, position: Size) {
+  if position < size - 1 {
+    replace_key(edit slots, size - 1, position, slots[size - 1].key())
+  }
+}
+
+// Takes out the key at one end.
+inline fn pop_key<T: Owned>(edit slots: [Slot<T>], size: Size, side: Side) -> Key {
+  position = min(side, size - 1)
+  key = slots[position].key()
+  remove_key(edit slots, size, position)
+  key
 }
 
 // Moves a hole from a low position down to a leaf, and returns where it ends up.
@@ -181,15 +208,15 @@ fn rebuild<T: Owned>(edit slots: [Slot<T>], start: Size, size: Size) {
 
 // Makes a heap of a node and all beneath it, given that each of its children heads one.
 inline fn settle_node<T: Owned>(edit slots: [Slot<T>], size: Size, node: Size) {
-  (low, high) = (2 * node, 2 * node + 1)
-  if high >= size { return }
+  (first, second) = (2 * node, 2 * node + 1)
+  if second >= size { return }
 
   // With the node's own keys in order, neither can displace the other as it comes back up.
-  swapped = Int(slots[high].key().outranks(slots[low].key()))
-  (better, worse) = (slots[low + swapped].key(), slots[high - swapped].key())
-  put_key(edit slots, low, better)
-  put_key(edit slots, high, worse)
-  if 2 * low + 2 >= size { return }
-  replace_key(edit slots, size, low, better, top: node)
-  replace_key(edit slots, size, high, worse, top: node)
+  swapped = Int(slots[second].key().outranks(slots[first].key()))
+  (better, worse) = (slots[first + swapped].key(), slots[second - swapped].key())
+  put_key(edit slots, first, better)
+  put_key(edit slots, second, worse)
+  if 2 * first + 2 >= size { return }
+  replace_key(edit slots, size, first, better, top: node)
+  replace_key(edit slots, size, second, worse, top: node)
 }

@@ -4,33 +4,70 @@ part of twoends
 
 // What each call relies on, and has to leave true.
 spec fn Queue.is_sound(self) -> Bool {
-  is_interval_heap(@slots[..@size]) and @homes_are_sound() and @arrivals_are_sound()
+  @tree.heap_size <= @size
+    and @keys().size == @size
+    and is_interval_heap(@heap_keys())
+    and @root_is_sound()
+    and @homes_are_sound()
+    and @arrivals_are_sound()
+}
+
+spec fn Queue.run(self, side: Side) -> List<Key> {
+  @tree.runs[side].keys[..@tree.runs[side].size].list()
+}
+
+spec fn Queue.heap_keys(self) -> List<Key> { @slots[..@tree.heap_size].map(slot => slot.key()) }
+spec fn Queue.keys(self) -> List<Key> { @run(low) + @heap_keys() + @run(high) }
+
+// The runs are sorted and enclose the heap. Each has room, and is empty only if it has to be.
+spec fn Queue.root_is_sound(self) -> Bool {
+  (@run(low).reversed() + @run(high)).map(rank).is_sorted()
+    and @run(low).size < run_capacity
+    and @run(high).size < run_capacity
+    and if @run(low).is_empty() or @run(high).is_empty() {
+      @size <= 1 and @tree.heap_size == 0
+    } else {
+      every slot in @slots[..@tree.heap_size] {
+        rank(@tree.runs[low].keys[0]) < rank(slot.key()) < rank(@tree.runs[high].keys[0])
+      }
+    }
 }
 
 // Each node's two keys are in order, and enclose those of its children.
-spec fn is_interval_heap<T: Owned>(heap: [Slot<T>]) -> Bool {
-  (every high in 1..heap.size { high % 2 == 0 or rank(heap[high - 1]) < rank(heap[high]) })
+spec fn is_interval_heap(heap: [Key]) -> Bool {
+  (every second in 1..heap.size {
+    second % 2 == 0 or rank(heap[second - 1]) < rank(heap[second])
+  })
     and every position in 2..heap.size {
       rank(heap[(position / 2 - 1) / 2 * 2]) < rank(heap[position])
         and rank(heap[position]) < rank(heap[(position / 2 - 1) / 2 * 2 + 1])
     }
 }
 
-spec fn rank<T: Owned>(slot: Slot<T>) -> (Int, Int) { (slot.priority, slot.arrival) }
+spec fn rank(key: Key) -> (Int, Int) { (key.priority, key.arrival) }
 
 // Each key's home has a value and leads back to the key, and no home is listed twice.
 spec fn Queue.homes_are_sound(self) -> Bool {
-  @slots[..@homes_used].map(slot => Int(slot.home)).sorted() == range_list(0, @homes_used)
-    and every position, slot in @slots[..@size] {
-      @slots[slot.home].hint() == position % hint_range and @slots[slot.home].content is not none
-    }
+  (
+    @keys().map(key => Int(key.home)) + @slots[@size..@homes_used].map(slot => Int(slot.home))
+  ).sorted() == range_list(0, @homes_used)
+    and @homes_lead_to(@run(low), 0)
+    and @homes_lead_to(@run(high), run_capacity)
+    and @homes_lead_to(@heap_keys(), 0)
+}
+
+spec fn Queue.homes_lead_to(self, keys: [Key], first_hint: Int) -> Bool {
+  every index, key in keys {
+    @slots[key.home].hint() == (first_hint + index) % hint_range
+      and @slots[key.home].content is not none
+  }
 }
 
 spec fn Queue.arrivals_are_sound(self) -> Bool {
-  @arrivals().size == @size and every slot in @slots[..@size] { slot.arrival < @next_arrival }
+  @arrivals().size == @size and every key in @keys() { key.arrival < @next_arrival }
 }
 
-spec fn Queue.arrivals(self) -> Set<Int> { Set.of(@slots[..@size].map(slot => slot.arrival)) }
+spec fn Queue.arrivals(self) -> Set<Int> { Set.of(@keys().map(key => key.arrival)) }
 
 // If this holds across each change, an arrival that has left never comes back.
 spec fn Queue.revives_nothing(self, before: Queue<T>) -> Bool {

@@ -6,7 +6,7 @@
 
 pub module
 
-part heap, rules
+part heap, tree, rules
 
 import sorted
 
@@ -83,6 +83,7 @@ pub fn empty_slots<T: Owned>(count: Size) -> List<Slot<T>> {
 
 pub type Queue<T: Owned> {
   slots: List<Slot<T>>,
+  tree: Tree,
   pub readonly size: Size,
   // The homes below this have been given out. Those that are vacant again are listed in the `home`
   // fields of the positions `size..homes_used`, which the heap isn't using.
@@ -102,7 +103,7 @@ pub fn Queue.new(take slots: List<Slot<T>>) -> Queue<T> {
     slot.content = none
   }
 
-  Queue { slots, size: 0, homes_used: 0, next_arrival }
+  Queue { slots, tree: Tree.new(), size: 0, homes_used: 0, next_arrival }
 }
 
 // Gives the array back. It starts with the queue's items, from best to worst, and the rest of its
@@ -122,12 +123,12 @@ pub fn Queue.is_full(self) -> Bool { @size == @slots.size }
 
 // The item with the smallest priority, or the earliest of several.
 pub fn Queue.best(self) -> Entry<T>? {
-  if @is_empty() { none } else { @entry_at(0) }
+  if @is_empty() { none } else { @entry_of(@tree.end(low)) }
 }
 
 // The item with the largest priority, or the latest of several.
 pub fn Queue.worst(self) -> Entry<T>? {
-  if @is_empty() { none } else { @entry_at(@worst_position()) }
+  if @is_empty() { none } else { @entry_of(@tree.end(high)) }
 }
 
 // A handle's item, or none if it has left the queue.
@@ -135,10 +136,10 @@ pub fn Queue.get(self, handle: Handle<T>) -> Entry<T>? {
   tested claim (result is not none) == @has(handle)
   tested claim if result is some(entry) { entry.handle.arrival == handle.arrival }
 
-  @entry_at(try @position_of(handle))
+  @entry_of(@tree.key_at(@slots, try @place_of(handle)))
 }
 
-pub fn Queue.has(self, handle: Handle<T>) -> Bool { @position_of(handle) is not none }
+pub fn Queue.has(self, handle: Handle<T>) -> Bool { @place_of(handle) is not none }
 
 // Adds an item, in O(log n) time. A full queue admits it only if its priority is smaller than the
 // worst item's, and then evicts that one. A tie goes to the item that's already there.
@@ -163,14 +164,14 @@ pub fn Queue.add(edit self, priority: Int, take value: T) -> Admission<T> {
 
   // Nothing is thrown out while something less urgent stays.
   tested claim if (old self).is_sound() and result is (:replaced(_, item) | :refused(item)) {
-    every slot in @slots[..@size] { slot.priority <= item.priority }
+    every key in @keys() { key.priority <= item.priority }
   }
 
   if not @is_full() {
     key = @move_in(priority, value)
-    fill_leaf(edit @slots, @size, @size - 1, key)
+    @tree.insert(edit @slots, key)
     :added(key.handle())
-  } else if @size > 0 and priority < @slots[@worst_position()].priority {
+  } else if @size > 0 and priority < @tree.end(high).priority {
     @replace_worst(priority, value)
   } else {
     :refused(Item { priority, value })
@@ -200,19 +201,19 @@ pub fn Queue.load_by(
 ) {
   tested claim if (old self).is_sound() { @is_sound() and @revives_nothing(old self) }
 
-  start = @size
-  fitting = min(count, @capacity() - start)
+  start = @tree.heap_size
+  fitting = min(count, @capacity() - @size)
 
-  // A rebuild works on every level of the heap, which only pays with a few items for each.
-  in_bulk = if fitting > 4 * start.bit_width() { fitting } else { 0 }
+  // A rebuild works on the root's keys and on every level of the heap, so a few items don't pay.
+  in_bulk = if fitting > @size - start + 4 * start.bit_width() { fitting } else { 0 }
   for index in 0..in_bulk {
     Item { priority, value } = item_at(index)
     key = @move_in(priority, value)
-    put_key(edit @slots, @size - 1, key)
+    @tree.append(edit @slots, key)
     report(index, :added(key.handle()))
   }
 
-  if in_bulk > 0 { rebuild(edit @slots, start, @size) }
+  if in_bulk > 0 { @tree.reorder(edit @slots, start) }
   for index in in_bulk..count {
     Item { priority, value } = item_at(index)
     report(index, @add(priority, value))
@@ -221,20 +222,24 @@ pub fn Queue.load_by(
 
 // Removes and returns the best item, in O(log n) time.
 pub fn Queue.pop_best(edit self) -> Item<T>? {
-  if @is_empty() { none } else { @remove_at(0) }
+  if @is_empty() { none } else { @pop(low) }
 }
 
 // Removes and returns the worst item, in O(log n) time.
 pub fn Queue.pop_worst(edit self) -> Item<T>? {
-  if @is_empty() { none } else { @remove_at(@worst_position()) }
+  if @is_empty() { none } else { @pop(high) }
 }
 
 // Removes and returns a handle's item, in O(log n) time. Returns none if it had already left.
 pub fn Queue.remove(edit self, handle: Handle<T>) -> Item<T>? {
   tested claim (result is not none) == (old self).has(handle)
   tested claim if result is none { identical(self, old self) } else { @size == old @size - 1 }
+  tested claim if (old self).is_sound() { @is_sound() and @revives_nothing(old self) }
 
-  @remove_at(try @position_of(handle))
+  place = try @place_of(handle)
+  key = @tree.key_at(@slots, place)
+  @tree.remove(edit @slots, place)
+  @vacate(key)
 }
 
 // Changes an item's priority in O(log n) time, and returns its old one. The item keeps its handle
@@ -244,9 +249,9 @@ pub fn Queue.reprioritize(edit self, handle: Handle<T>, priority: Int) -> Int? {
   tested claim if result is none { identical(self, old self) } else { @size == old @size }
   tested claim if (old self).is_sound() { @is_sound() and @revives_nothing(old self) }
 
-  position = try @position_of(handle)
-  key = @slots[position].key()
-  replace_key(edit @slots, @size, position, Key { ..key, priority })
+  place = try @place_of(handle)
+  key = @tree.key_at(@slots, place)
+  @tree.replace(edit @slots, place, Key { ..key, priority })
   key.priority
 }
 
@@ -261,10 +266,12 @@ pub fn Queue.drain(edit self) -> edit [Slot<T>] {
 // Returns how many items there were.
 fn Queue.sort_and_empty(edit self) -> Size {
   count = @size
+  @tree.append_runs(edit @slots)
   gather_values(edit @slots, count)
 
   // This is several times faster than a heapsort, which jumps all over a large array.
   sorted.sort_unstable(edit @slots[..count], (a, b) => a.key().outranks(b.key()))
+  @tree.heap_size = 0
   @size = 0
   @homes_used = 0
   count
@@ -289,29 +296,22 @@ fn gather_values<T: Owned>(edit slots: [Slot<T>], size: Size) {
   }
 }
 
-fn Queue.worst_position(self) -> Size {
-  if @size > 1 { 1 } else { 0 }
-}
-
 // Once an item has left, its home is vacant or belongs to a newer item. Either way, it has no key
-// in the heap with this arrival.
-fn Queue.position_of(self, handle: Handle<T>) -> Size? {
+// in the tree with this arrival.
+inline fn Queue.place_of(self, handle: Handle<T>) -> Place? {
   if handle.home >= @slots.size { return none }
-  position = try find_key(@slots, @size, handle.home)
-  if @slots[position].arrival == handle.arrival { position } else { none }
+  place = try @tree.find(@slots, handle.home)
+  if @tree.key_at(@slots, place).arrival == handle.arrival { place } else { none }
 }
 
-fn Queue.entry_at(self, position: Size) -> Entry<T> {
-  require position < @size
-
-  key = @slots[position].key()
+fn Queue.entry_of(self, key: Key) -> Entry<T> {
   value = @slots[key.home].content else panic("a queued item's home holds its value")
   Entry { handle: key.handle(), priority: key.priority, value }
 }
 
 fn Key.handle<T>(self) -> Handle<T> { Handle { arrival: @arrival, home: @home } }
 
-// Gives a value a home, and grows the heap by a hole. The caller has to put the key in the heap.
+// Gives a value a home. The caller has to put the key in the tree.
 inline fn Queue.move_in(edit self, priority: Int, take value: T) -> Key {
   require not @is_full()
 
@@ -322,20 +322,19 @@ inline fn Queue.move_in(edit self, priority: Int, take value: T) -> Key {
   @new_key(priority, home)
 }
 
-// The newcomer takes over the worst item's home and its position.
+// The newcomer takes over the worst item's home.
 fn Queue.replace_worst(edit self, priority: Int, take value: T) -> Admission<T> {
   require not @is_empty()
 
-  position = @worst_position()
-  worst = @slots[position].key()
+  worst = @tree.pop(edit @slots, high)
   evicted = @move_out(worst)
   @slots[worst.home].content = value
   key = @new_key(priority, worst.home)
-  replace_key(edit @slots, @size, position, key)
+  @tree.insert(edit @slots, key)
   :replaced(key.handle(), evicted)
 }
 
-// Empties an item's home. The caller has to take the key out of the heap.
+// Empties an item's home. The caller has to take the key out of the tree.
 inline fn Queue.move_out(edit self, key: Key) -> Item<T> {
   value = @slots[key.home].content.take() else panic("a queued item's home holds its value")
   Item { priority: key.priority, value }
@@ -346,14 +345,16 @@ inline fn Queue.new_key(edit self, priority: Int, home: u32) -> Key {
   Key { priority, arrival: @next_arrival - 1, home }
 }
 
-fn Queue.remove_at(edit self, position: Size) -> Item<T> {
-  require position < @size
+inline fn Queue.pop(edit self, side: Side) -> Item<T> {
+  require not @is_empty()
   tested claim if (old self).is_sound() { @is_sound() and @revives_nothing(old self) }
 
-  key = @slots[position].key()
+  @vacate(@tree.pop(edit @slots, side))
+}
+
+// Returns the item of a key that has left the tree, and lists its home as vacant.
+inline fn Queue.vacate(edit self, key: Key) -> Item<T> {
   @size -= 1
-  last = @slots[@size].key()
-  @slots[@size].home = key.home  // This lists the home as vacant.
-  if position < @size { replace_key(edit @slots, @size, position, last) }
+  @slots[@size].home = key.home
   @move_out(key)
 }
