@@ -1,100 +1,60 @@
-// The interval heap. Nothing here knows about values or handles, and only keys are moved.
+// The interval heap beneath the root. Nothing here knows about values or handles, and only keys are
+// moved.
 //
-// The heap is the first `size` positions of the array. Node n has its low key at position 2n and
-// its high key at 2n + 1, and its children are the nodes 2n + 1 and 2n + 2. Every key beneath a
-// node lies between that node's two. So the even positions form a min-heap, and the odd ones a
-// max-heap. If the size is odd, the last node has a single key, which is both its low and its high.
+// The heap is the first `size` positions of the array. Each node has a low key and a high key, and
+// every key beneath it lies between the two. So the low keys form a min-heap, and the high ones a
+// max-heap.
+//
+// A node has four children, which are stored together as a family: their four low keys, and then
+// their four high ones. The first family is the root's, and the children of node n are family
+// n + 1. The last family may be short. A node there may have a single key, which is both its low
+// and its high.
 //
 // A change takes a key out, and moves the hole that it leaves. Each step is then one write, where a
 // swap would be two.
 
 part of twoends
 
-// What the heap orders. `home` is the slot that holds the item's value.
-type Key { priority: Int, arrival: Int, home: u32 }
+const siblings = 4
+const family_size = 2 * siblings
 
-// No two items have the same arrival, so of any two keys, exactly one outranks the other.
-inline fn Key.outranks(self, other: Key) -> Bool {
-  if @priority == other.priority { @arrival < other.arrival } else { @priority < other.priority }
+inline fn side_of(position: Size) -> Side { position / siblings % 2 }
+
+// The position of the other key in the same node.
+inline fn partner_of(position: Size) -> Size { position ^ siblings }
+
+// Where the family of this position's children starts.
+inline fn children_of(position: Size) -> Int {
+  (position / family_size * siblings + position % siblings + 1) * family_size
 }
 
-// An end of the queue, and the keys that face it. The best is at the low end.
-type Side = Int where 0 <= it <= 1
-const low = 0
-const high = 1
+// The position of one of the keys in the node above.
+inline fn parent_of(position: Size, side: Side) -> Size {
+  require position >= family_size
 
-inline fn opposite(side: Side) -> Side { 1 - side }
-
-// Whether this key is nearer to one end of the queue than another key is.
-inline fn Key.is_beyond(self, other: Key, side: Side) -> Bool {
-  if side == low { @outranks(other) } else { other.outranks(self) }
+  node = position / family_size - 1
+  node / siblings * family_size + side * siblings + node % siblings
 }
 
-inline fn Slot.key(self) -> Key { Key { priority: @priority, arrival: @arrival, home: @home } }
-
-// Writes a key, and tells its home where it now is.
-inline fn put_key<T: Owned>(edit slots: [Slot<T>], position: Size, key: Key) {
-  edit slot = slots[position]
-  slot.priority = key.priority
-  slot.arrival = key.arrival
-  slot.home = key.home
-  slots[key.home].set_hint(position)
+// The position of the key that's nearest to one end, in a whole family. It takes no branch, since
+// the processor couldn't predict one.
+inline fn pick_in_family<T: Owned>(slots: [Slot<T>], family: Size, side: Side) -> Size {
+  first = family + side * siblings
+  keys = slots[first..first + siblings]
+  left = Int(keys[1].key().is_beyond(keys[0].key(), side))
+  right = 2 + Int(keys[3].key().is_beyond(keys[2].key(), side))
+  first + if keys[right].key().is_beyond(keys[left].key(), side) { right } else { left }
 }
 
-// A home has room for only the low 24 bits of its key's position, which is its hint. That's the
-// whole position in a queue of up to 2^24 slots. In a larger one it leaves up to 256 to try.
-const hint_range = 1 << 24
-
-inline fn Slot.hint(self) -> Size { Int(@hint_low) | Int(@hint_high) << 16 }
-
-inline fn Slot.set_hint(edit self, position: Size) {
-  @hint_low = u16.wrap(position)
-  @hint_high = u8.wrap(position >> 16)
-}
-
-// The position of a home's key, or none if the home has no key in the heap.
-inline fn find_key<T: Owned>(slots: [Slot<T>], size: Size, home: u32) -> Size? {
-  var position = slots[home].hint()
-  while position < size {
-    if slots[position].home == home { return position }
-    position += hint_range
+// The same for any family in the heap. In a short one, a single key counts for both sides.
+inline fn pick<T: Owned>(slots: [Slot<T>], size: Size, family: Size, side: Side) -> Size {
+  if family + family_size <= size { return pick_in_family(slots, family, side) }
+  var picked = family
+  for position in family + 1..size {
+    if slots[position].key().is_beyond(slots[picked].key(), side) { picked = position }
   }
 
-  none
-}
-
-inline fn move_key<T: Owned>(edit slots: [Slot<T>], source: Size, target: Size) {
-  put_key(edit slots, target, slots[source].key())
-}
-
-// The position of the low key in the node above this position's.
-inline fn parent_low(position: Size) -> Size {
-  require position >= 2
-
-  ((position - 2) >> 2) * 2
-}
-
-// Overwrites the key at a position, and restores the order. Nothing above the node `top` is
-// touched.
-//
-// The hole goes all the way down before the key is looked at. Most keys belong near the bottom, so
-// this takes one comparison for each level, where sinking the key itself would take three.
-fn replace_key<T: Owned>(
-  edit slots: [Slot<T>],
-  size: Size,
-  position: Size,
-  key: Key,
-  top: Size = 0,
-) {
-  require position < size <= slots.size
-
-  leaf = if position % 2 == 0 {
-    sink_low_hole(edit slots, size, position)
-  } else {
-    sink_high_hole(edit slots, size, position)
-  }
-
-  fill_leaf(edit slots, size, leaf, key, top)
+  picked
 }
 
 // Takes a key out of a heap of `size` keys, which is then one shorter.
@@ -106,117 +66,122 @@ inline fn remove_key<T: Owned>(edit slots: [Slot<T>], size: Size, position: Size
 
 // Takes out the key at one end.
 inline fn pop_key<T: Owned>(edit slots: [Slot<T>], size: Size, side: Side) -> Key {
-  position = min(side, size - 1)
+  position = pick(slots, size, 0, side)
   key = slots[position].key()
-  remove_key(edit slots, size, position)
+  if position < size - 1 {
+    last = slots[size - 1].key()
+    fill_leaf(edit slots, size - 1, sink_hole(edit slots, size - 1, position, side), last)
+  }
+
   key
 }
 
-// Moves a hole from a low position down to a leaf, and returns where it ends up.
-inline fn sink_low_hole<T: Owned>(edit slots: [Slot<T>], size: Size, start: Size) -> Size {
+// Overwrites the key at a position, and restores the order.
+//
+// The hole goes all the way down before the key is looked at. Most keys belong near the bottom, so
+// that saves comparing it at each level.
+fn replace_key<T: Owned>(edit slots: [Slot<T>], size: Size, position: Size, key: Key) {
+  require position < size <= slots.size
+
+  leaf = if side_of(position) == low {
+    sink_hole(edit slots, size, position, low)
+  } else {
+    sink_hole(edit slots, size, position, high)
+  }
+
+  fill_leaf(edit slots, size, leaf, key)
+}
+
+// Moves a hole down one side to a leaf, and returns where it ends up.
+inline fn sink_hole<T: Owned>(edit slots: [Slot<T>], size: Size, start: Size, side: Side) -> Size {
   var hole = start
-  while 2 * hole + 4 < size {
+  while children_of(hole) < size {
     decreases size - hole
 
-    left = 2 * hole + 2
-    prefetch_children(slots, 2 * left + 2)
-    child = left + 2 * Int(slots[left + 2].key().outranks(slots[left].key()))
+    child = pick(slots, size, children_of(hole), side)
     move_key(edit slots, child, hole)
     hole = child
   }
 
-  only_child = 2 * hole + 2
-  if only_child >= size { return hole }
-  move_key(edit slots, only_child, hole)
-  only_child
+  hole
 }
 
-// The same for a high position. The hole ends up at a low one if it reaches a single key.
-inline fn sink_high_hole<T: Owned>(edit slots: [Slot<T>], size: Size, start: Size) -> Size {
-  var hole = start
-  while 2 * hole + 3 < size {
-    decreases size - hole
-
-    left = 2 * hole + 1
-    prefetch_children(slots, 2 * left + 1)
-    child = left + 2 * Int(slots[left].key().outranks(slots[left + 2].key()))
-    move_key(edit slots, child, hole)
-    hole = child
-  }
-
-  if 2 * hole >= size { return hole }
-
-  // The heap ends among the children, so its last key is the high of one of them.
-  left = min(2 * hole + 1, size - 1)
-  child = if slots[left].key().outranks(slots[size - 1].key()) { size - 1 } else { left }
-  move_key(edit slots, child, hole)
-  child
-}
-
-// Asks for the four keys that the next level may compare. A sinking hole picks its child without a
-// branch, so the processor wouldn't run ahead to them. This halves the time in a large queue.
-inline fn prefetch_children<T: Owned>(slots: [Slot<T>], first: Int) {
-  for k in 0..4 { slots.prefetch(first + 2 * k) }
-}
-
-// Puts a key in the heap, given a hole in a leaf. It rises no higher than the node `top`.
-fn fill_leaf<T: Owned>(edit slots: [Slot<T>], size: Size, leaf: Size, key: Key, top: Size = 0) {
+// Puts a key in the heap, given a hole in a leaf. It rises no higher than the family at `top`.
+inline fn fill_leaf<T: Owned>(
+  edit slots: [Slot<T>],
+  size: Size,
+  leaf: Size,
+  key: Key,
+  top: Size = 0,
+) {
   require leaf < size <= slots.size
 
-  // If the key belongs on the other side of the leaf, its neighbor crosses over.
+  // If the key belongs on the other side of the leaf, its partner crosses over.
   var hole = leaf
-  neighbor = leaf ^ 1
-  if neighbor < size and key.outranks(slots[neighbor].key()) == (neighbor < leaf) {
-    move_key(edit slots, neighbor, hole)
-    hole = neighbor
+  partner = partner_of(leaf)
+  if partner < size and key.outranks(slots[partner].key()) == (partner < leaf) {
+    move_key(edit slots, partner, hole)
+    hole = partner
   }
 
   // The key can be outside its parent's interval on one side only, so at most one loop runs.
-  while hole >= 2 * top + 2 and key.outranks(slots[parent_low(hole)].key()) {
-    decreases hole
-
-    move_key(edit slots, parent_low(hole), hole)
-    hole = parent_low(hole)
-  }
-
-  while hole >= 2 * top + 2 and slots[parent_low(hole) + 1].key().outranks(key) {
-    decreases hole
-
-    move_key(edit slots, parent_low(hole) + 1, hole)
-    hole = parent_low(hole) + 1
-  }
-
+  hole = raise_hole(edit slots, hole, key, low, top)
+  hole = raise_hole(edit slots, hole, key, high, top)
   put_key(edit slots, hole, key)
+}
+
+// Moves a hole up one side, past each key that `key` is beyond, and returns where it ends up.
+inline fn raise_hole<T: Owned>(
+  edit slots: [Slot<T>],
+  start: Size,
+  key: Key,
+  side: Side,
+  top: Size,
+) -> Size {
+  var hole = start
+  while hole >= top + family_size and key.is_beyond(slots[parent_of(hole, side)].key(), side) {
+    decreases hole
+
+    move_key(edit slots, parent_of(hole, side), hole)
+    hole = parent_of(hole, side)
+  }
+
+  hole
 }
 
 // Makes a heap of the first `size` keys, given that those before `start` are one already.
 //
-// This is Floyd's bottom-up build, but of just the new nodes and their ancestors. For k new keys it
-// takes O(k + log² size) time.
+// This is Floyd's bottom-up build, but of just the new families and their ancestors. For k new keys
+// it takes O(k + log² size) time.
 fn rebuild<T: Owned>(edit slots: [Slot<T>], start: Size, size: Size) {
   require start < size <= slots.size
 
-  var first = start / 2, last = (size - 1) / 2
+  var first = start / family_size, last = (size - 1) / family_size
   loop {
     decreases first
 
-    for node in reverse first..last + 1 { settle_node(edit slots, size, node) }
+    for family in reverse first..last + 1 {
+      for node in 0..siblings { settle_node(edit slots, size, family * family_size + node) }
+    }
+
     if first == 0 { return }
-    (first, last) = ((first - 1) / 2, min((last - 1) / 2, first - 1))
+    (first, last) = ((first - 1) / siblings, min((last - 1) / siblings, first - 1))
   }
 }
 
-// Makes a heap of a node and all beneath it, given that each of its children heads one.
-inline fn settle_node<T: Owned>(edit slots: [Slot<T>], size: Size, node: Size) {
-  (first, second) = (2 * node, 2 * node + 1)
-  if second >= size { return }
+// Makes a heap of the node whose low key is at `position`, given that each of its children heads
+// one.
+inline fn settle_node<T: Owned>(edit slots: [Slot<T>], size: Size, position: Size) {
+  partner = position + siblings
+  if partner >= size { return }
 
   // With the node's own keys in order, neither can displace the other as it comes back up.
-  swapped = Int(slots[second].key().outranks(slots[first].key()))
-  (better, worse) = (slots[first + swapped].key(), slots[second - swapped].key())
-  put_key(edit slots, first, better)
-  put_key(edit slots, second, worse)
-  if 2 * first + 2 >= size { return }
-  replace_key(edit slots, size, first, better, top: node)
-  replace_key(edit slots, size, second, worse, top: node)
+  swapped = siblings * Int(slots[partner].key().outranks(slots[position].key()))
+  (better, worse) = (slots[position + swapped].key(), slots[partner - swapped].key())
+  put_key(edit slots, position, better)
+  put_key(edit slots, partner, worse)
+  if children_of(position) >= size { return }
+  top = position - position % family_size
+  fill_leaf(edit slots, size, sink_hole(edit slots, size, position, low), better, top)
+  fill_leaf(edit slots, size, sink_hole(edit slots, size, partner, high), worse, top)
 }

@@ -35,14 +35,15 @@ spec fn Queue.root_is_sound(self) -> Bool {
 
 // Each node's two keys are in order, and enclose those of its children.
 spec fn is_interval_heap(heap: [Key]) -> Bool {
-  (every second in 1..heap.size {
-    second % 2 == 0 or rank(heap[second - 1]) < rank(heap[second])
+  (every position in 4..heap.size {
+    position % 8 < 4 or rank(heap[position - 4]) < rank(heap[position])
   })
-    and every position in 2..heap.size {
-      rank(heap[(position / 2 - 1) / 2 * 2]) < rank(heap[position])
-        and rank(heap[position]) < rank(heap[(position / 2 - 1) / 2 * 2 + 1])
+    and every position in 8..heap.size {
+      rank(heap[low_above(position)]) < rank(heap[position]) < rank(heap[low_above(position) + 4])
     }
 }
+
+spec fn low_above(position: Int) -> Int { (position - 8) / 32 * 8 + (position - 8) / 8 % 4 }
 
 spec fn rank(key: Key) -> (Int, Int) { (key.priority, key.arrival) }
 

@@ -6,9 +6,10 @@
 
 pub module
 
-part heap, tree, rules
+part keys, heap, tree, rules
 
 import sorted
+import u128 { U128 }
 
 // Homes are stored in 32 bits, to keep a slot small.
 pub const max_capacity = 1 << 32
