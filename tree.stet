@@ -13,7 +13,7 @@ part of twoends
 const run_capacity = 32
 
 // How many keys an empty run takes from the heap.
-const refill_size = 8
+const refill_size = 16
 
 type RunSize = Int where 0 <= it <= run_capacity
 
@@ -173,11 +173,9 @@ inline fn Tree.refill<T: Owned>(edit self, edit slots: [Slot<T>], side: Side) {
   }
 
   count = min(refill_size, @heap_size)
-  for index in reverse 0..count {
-    @put(edit slots, side, index, pop_key(edit slots, @heap_size, side))
-    @heap_size -= 1
-  }
-
+  pop_keys(edit slots, @heap_size, side, edit @runs[side].keys[..count])
+  for index in 0..count { @put(edit slots, side, index, @runs[side].keys[index]) }
+  @heap_size -= count
   @runs[side].size = count
 }
 

@@ -6,7 +6,7 @@
 
 pub module
 
-part keys, heap, tree, rules
+part keys, heap, popping, tree, rules
 
 import sorted
 import u128 { U128 }

@@ -146,3 +146,26 @@ test "a new queue drops the values that its slots held" {
   queue = Queue<Int>.new(queue_of(2, [1, 2]).into_slots())
   expect queue.is_empty() and queue.slots.all(slot => slot.is_empty())
 }
+
+// Scattered keys send the holes down separate paths. Sorted ones send them down the same one.
+test "a large heap gives up its keys in order, several at a time" {
+  set_time_limit(120s)
+  (side, step) = (each(low, high), each(0, 1, -1, 7919))
+  count = 4 * top_size + 2000
+  var slots = empty_slots<Int>(count), ranks = List<(Int, Int)>()
+  for number in 0..count {
+    key = Key { priority: number * step % count, arrival: number, home: u32(number) }
+    put_key(edit slots, number, key)
+    ranks.push((key.priority, number))
+  }
+
+  rebuild(edit slots, 0, count)
+  ranks.sort()
+  if side == high { ranks.reverse() }
+  var keys = [slots[0].key(); refill_size]
+  for done in 0..3200 by refill_size {
+    pop_keys(edit slots, count - done, side, edit keys)
+    expect keys.reversed().map(key => (key.priority, key.arrival))
+      == ranks[done..done + refill_size]
+  }
+}

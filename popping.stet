@@ -1,0 +1,108 @@
+// Takes several keys at once from one end of the heap.
+//
+// In a large heap, most of a pop's time goes in waiting for the lowest levels to come from memory.
+// So each hole first sinks only through the top of the heap, which stays in the cache. The holes
+// then go the rest of the way side by side, and all their waits overlap.
+
+part of twoends
+
+// The number of positions that count as the top. It's a whole number of families.
+const top_size = 4096
+
+// Fills `keys` from one end of a heap of `size` keys, with the outermost last.
+inline fn pop_keys<T: Owned>(edit slots: [Slot<T>], size: Size, side: Side, edit keys: [Key]) {
+  require keys.size <= min(size, refill_size)
+
+  if size < 4 * top_size {
+    for done in 0..keys.size {
+      keys[keys.size - 1 - done] = pop_key(edit slots, size - done, side)
+    }
+
+    return
+  }
+
+  var holes = [Size(0); refill_size], done = 0
+  while done < keys.size {
+    var open = 0
+    while done + open < keys.size {
+      hole = end_of_path(slots, side)
+
+      // A hole still has a copy of the key that moved up from it. A path that leads to one has to
+      // wait until it's filled.
+      if open > 0 and slots[hole].arrival == slots[parent_of(hole, side)].arrival { break }
+      prefetch_side(slots, children_of(hole), side)
+      keys[keys.size - 1 - done - open] = shift_path_up(edit slots, hole, side)
+      holes[open] = hole
+      open += 1
+    }
+
+    sink_holes(edit slots, size - done, edit holes[..open], side)
+    fill_holes(edit slots, size - done, edit holes[..open])
+    done += open
+  }
+}
+
+// The last position in the top that the next pop's hole would pass through.
+inline fn end_of_path<T: Owned>(slots: [Slot<T>], side: Side) -> Size {
+  var position = pick_in_family(slots, 0, side)
+  while children_of(position) < top_size {
+    position = pick_in_family(slots, children_of(position), side)
+  }
+
+  position
+}
+
+// Moves the key at `start` and each one above it up a level, and returns the one that was topmost.
+inline fn shift_path_up<T: Owned>(edit slots: [Slot<T>], start: Size, side: Side) -> Key {
+  var position = start, rising = slots[start].key()
+  slots.prefetch(rising.home)
+  while position >= family_size {
+    position = parent_of(position, side)
+    above = slots[position].key()
+    put_key(edit slots, position, rising)
+    rising = above
+  }
+
+  rising
+}
+
+// Moves holes down to leaves, each a level at a time. None may be beneath another.
+inline fn sink_holes<T: Owned>(edit slots: [Slot<T>], size: Size, edit holes: [Size], side: Side) {
+  var is_sinking = true
+  while is_sinking {
+    is_sinking = false
+    for edit hole in holes {
+      if children_of(hole) >= size { continue }
+      child = pick(slots, size, children_of(hole), side)
+      slots.prefetch(slots[child].home)
+      if children_of(child) < size {
+        prefetch_side(slots, children_of(child), side)
+        is_sinking = true
+      } else {
+        slots.prefetch(partner_of(child))
+        slots.prefetch(partner_of(hole))
+        slots.prefetch(parent_of(hole, opposite(side)))
+      }
+
+      move_key(edit slots, child, hole)
+      hole = child
+    }
+  }
+}
+
+// Fills holes in different leaves with the heap's last keys.
+inline fn fill_holes<T: Owned>(edit slots: [Slot<T>], size: Size, edit holes: [Size]) {
+  // A hole among those last positions has to go before it's taken for a key.
+  if holes.any(hole => hole >= size - holes.size) {
+    sorted.sort_unstable(edit holes, (a, b) => a > b)
+  }
+
+  for index, hole in holes {
+    last = size - 1 - index
+    if hole < last { fill_leaf(edit slots, last, hole, slots[last].key()) }
+  }
+}
+
+inline fn prefetch_side<T: Owned>(slots: [Slot<T>], family: Int, side: Side) {
+  for node in 0..siblings { slots.prefetch(family + side * siblings + node) }
+}
