@@ -36,6 +36,23 @@ inline fn parent_of(position: Size, side: Side) -> Size {
   node / siblings * family_size + side * siblings + node % siblings
 }
 
+// The position of a home's key, or none if the home has no key in the heap. The heap may have
+// shrunk since the hint was given.
+inline fn find_key<T: Owned>(slots: [Slot<T>], size: Size, home: u32) -> Size? {
+  for hinted in slots[home].hint()..slots.size by hint_range {
+    var position = hinted
+    loop {
+      decreases position
+
+      if position < size and slots[position].home == home { return position }
+      if position < family_size { break }
+      position = parent_of(position, side_of(position))
+    }
+  }
+
+  none
+}
+
 // The position of the key that's nearest to one end, in a whole family. It takes no branch, since
 // the processor couldn't predict one.
 inline fn pick_in_family<T: Owned>(slots: [Slot<T>], family: Size, side: Side) -> Size {
@@ -46,15 +63,35 @@ inline fn pick_in_family<T: Owned>(slots: [Slot<T>], family: Size, side: Side) -
   first + if keys[right].key().is_beyond(keys[left].key(), side) { right } else { left }
 }
 
-// The same for any family in the heap. In a short one, a single key counts for both sides.
-inline fn pick<T: Owned>(slots: [Slot<T>], size: Size, family: Size, side: Side) -> Size {
-  if family + family_size <= size { return pick_in_family(slots, family, side) }
+// The same for a short family at the end of the heap, where a single key counts for both sides.
+fn pick_in_last_family<T: Owned>(slots: [Slot<T>], size: Size, family: Size, side: Side) -> Size {
   var picked = family
   for position in family + 1..size {
     if slots[position].key().is_beyond(slots[picked].key(), side) { picked = position }
   }
 
   picked
+}
+
+// Fills a hole from its whole family of children, and returns the hole that this leaves.
+inline fn lift_child<T: Owned>(edit slots: [Slot<T>], hole: Size, side: Side) -> Size {
+  child = pick_in_family(slots, children_of(hole), side)
+  slots[hole].set_key(slots[child].key())
+  child
+}
+
+// The same for a hole with a short family, or with none. A single key may change sides as it rises,
+// so its hint has to follow.
+inline fn lift_last_child<T: Owned>(
+  edit slots: [Slot<T>],
+  size: Size,
+  hole: Size,
+  side: Side,
+) -> Size {
+  if children_of(hole) >= size { return hole }
+  child = pick_in_last_family(slots, size, children_of(hole), side)
+  move_key(edit slots, child, hole)
+  child
 }
 
 // Takes a key out of a heap of `size` keys, which is then one shorter.
@@ -66,7 +103,12 @@ inline fn remove_key<T: Owned>(edit slots: [Slot<T>], size: Size, position: Size
 
 // Takes out the key at one end.
 inline fn pop_key<T: Owned>(edit slots: [Slot<T>], size: Size, side: Side) -> Key {
-  position = pick(slots, size, 0, side)
+  position = if size >= family_size {
+    pick_in_family(slots, 0, side)
+  } else {
+    pick_in_last_family(slots, size, 0, side)
+  }
+
   key = slots[position].key()
   if position < size - 1 {
     last = slots[size - 1].key()
@@ -95,15 +137,13 @@ fn replace_key<T: Owned>(edit slots: [Slot<T>], size: Size, position: Size, key:
 // Moves a hole down one side to a leaf, and returns where it ends up.
 inline fn sink_hole<T: Owned>(edit slots: [Slot<T>], size: Size, start: Size, side: Side) -> Size {
   var hole = start
-  while children_of(hole) < size {
+  while children_of(hole) + family_size <= size {
     decreases size - hole
 
-    child = pick(slots, size, children_of(hole), side)
-    move_key(edit slots, child, hole)
-    hole = child
+    hole = lift_child(edit slots, hole, side)
   }
 
-  hole
+  lift_last_child(edit slots, size, hole, side)
 }
 
 // Puts a key in the heap, given a hole in a leaf. It rises no higher than the family at `top`.

@@ -28,17 +28,12 @@ inline fn Key.is_beyond(self, other: Key, side: Side) -> Bool {
 
 inline fn Slot.key(self) -> Key { Key { priority: @priority, arrival: @arrival, home: @home } }
 
-// Writes a key, and tells its home where it now is.
-inline fn put_key<T: Owned>(edit slots: [Slot<T>], position: Size, key: Key) {
-  edit slot = slots[position]
-  slot.priority = key.priority
-  slot.arrival = key.arrival
-  slot.home = key.home
-  slots[key.home].set_hint(position)
-}
-
-// A home has room for only the low 24 bits of its key's position, which is its hint. That's the
-// whole position in a queue of up to 2^24 slots. In a larger one it leaves up to 256 to try.
+// A home has a hint of where its item's key is. Most moves take a key straight toward an end of the
+// queue, and those leave the hint alone, which in a large queue saves a cache miss for each. So the
+// key is where the hint says, or further along that way.
+//
+// There's room for only 24 bits. That's a whole position in a queue of up to 2^24 slots, and in a
+// larger one it leaves up to 256 to try.
 const hint_range = 1 << 24
 
 inline fn Slot.hint(self) -> Size { Int(@hint_low) | Int(@hint_high) << 16 }
@@ -48,15 +43,16 @@ inline fn Slot.set_hint(edit self, position: Size) {
   @hint_high = u8.wrap(position >> 16)
 }
 
-// The position of a home's key, or none if the home has no key in the heap.
-inline fn find_key<T: Owned>(slots: [Slot<T>], size: Size, home: u32) -> Size? {
-  var position = slots[home].hint()
-  while position < size {
-    if slots[position].home == home { return position }
-    position += hint_range
-  }
+inline fn Slot.set_key(edit self, key: Key) {
+  @priority = key.priority
+  @arrival = key.arrival
+  @home = key.home
+}
 
-  none
+// Writes a key, and tells its home where it now is.
+inline fn put_key<T: Owned>(edit slots: [Slot<T>], position: Size, key: Key) {
+  slots[position].set_key(key)
+  slots[key.home].set_hint(position)
 }
 
 inline fn move_key<T: Owned>(edit slots: [Slot<T>], source: Size, target: Size) {

@@ -31,7 +31,9 @@ inline fn pop_keys<T: Owned>(edit slots: [Slot<T>], size: Size, side: Side, edit
       // wait until it's filled.
       if open > 0 and slots[hole].arrival == slots[parent_of(hole, side)].arrival { break }
       prefetch_side(slots, children_of(hole), side)
-      keys[keys.size - 1 - done - open] = shift_path_up(edit slots, hole, side)
+      key = shift_path_up(edit slots, hole, side)
+      slots.prefetch(key.home)
+      keys[keys.size - 1 - done - open] = key
       holes[open] = hole
       open += 1
     }
@@ -55,11 +57,10 @@ inline fn end_of_path<T: Owned>(slots: [Slot<T>], side: Side) -> Size {
 // Moves the key at `start` and each one above it up a level, and returns the one that was topmost.
 inline fn shift_path_up<T: Owned>(edit slots: [Slot<T>], start: Size, side: Side) -> Key {
   var position = start, rising = slots[start].key()
-  slots.prefetch(rising.home)
   while position >= family_size {
     position = parent_of(position, side)
     above = slots[position].key()
-    put_key(edit slots, position, rising)
+    slots[position].set_key(rising)
     rising = above
   }
 
@@ -72,20 +73,21 @@ inline fn sink_holes<T: Owned>(edit slots: [Slot<T>], size: Size, edit holes: [S
   while is_sinking {
     is_sinking = false
     for edit hole in holes {
-      if children_of(hole) >= size { continue }
-      child = pick(slots, size, children_of(hole), side)
-      slots.prefetch(slots[child].home)
-      if children_of(child) < size {
-        prefetch_side(slots, children_of(child), side)
-        is_sinking = true
-      } else {
-        slots.prefetch(partner_of(child))
-        slots.prefetch(partner_of(hole))
-        slots.prefetch(parent_of(hole, opposite(side)))
+      if children_of(hole) + family_size > size {
+        hole = lift_last_child(edit slots, size, hole, side)
+        continue
       }
 
-      move_key(edit slots, child, hole)
-      hole = child
+      parent = hole
+      hole = lift_child(edit slots, parent, side)
+      if children_of(hole) < size {
+        prefetch_side(slots, children_of(hole), side)
+        is_sinking = true
+      } else {
+        slots.prefetch(partner_of(hole))
+        slots.prefetch(partner_of(parent))
+        slots.prefetch(parent_of(parent, opposite(side)))
+      }
     }
   }
 }

@@ -52,16 +52,9 @@ spec fn Queue.homes_are_sound(self) -> Bool {
   (
     @keys().map(key => Int(key.home)) + @slots[@size..@homes_used].map(slot => Int(slot.home))
   ).sorted() == range_list(0, @homes_used)
-    and @homes_lead_to(@run(low), 0)
-    and @homes_lead_to(@run(high), run_capacity)
-    and @homes_lead_to(@heap_keys(), 0)
-}
-
-spec fn Queue.homes_lead_to(self, keys: [Key], first_hint: Int) -> Bool {
-  every index, key in keys {
-    @slots[key.home].hint() == (first_hint + index) % hint_range
-      and @slots[key.home].content is not none
-  }
+    and every key in @keys() {
+      @tree.find(@slots, key.home) is some(place) and @tree.key_at(@slots, place) == key
+    }
 }
 
 spec fn Queue.arrivals_are_sound(self) -> Bool {

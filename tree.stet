@@ -52,11 +52,12 @@ inline fn Tree.key_at<T: Owned>(self, slots: [Slot<T>], place: Place) -> Key {
 // The place of a home's key, or none if it has no key. For a key in a run, a home's hint counts
 // through the low run and then the high one.
 inline fn Tree.find<T: Owned>(self, slots: [Slot<T>], home: u32) -> Place? {
+  if slots[home].is_empty() { return none }
   hint = slots[home].hint()
   if hint < 2 * run_capacity {
-    (side, index) = (hint / run_capacity, hint % run_capacity)
-    if index < @runs[side].size and @runs[side].keys[index].home == home {
-      return :in_run(side, index)
+    side = hint / run_capacity
+    for index in hint % run_capacity..@runs[side].size {
+      if @runs[side].keys[index].home == home { return :in_run(side, index) }
     }
   }
 
@@ -91,7 +92,7 @@ inline fn Tree.insert_in_run<T: Owned>(edit self, edit slots: [Slot<T>], side: S
   var index: Size = @runs[side].size
   @runs[side].size += 1
   while index > 0 and @runs[side].keys[index - 1].is_beyond(key, side) {
-    @put(edit slots, side, index, @runs[side].keys[index - 1])
+    @runs[side].keys[index] = @runs[side].keys[index - 1]
     index -= 1
   }
 
