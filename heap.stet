@@ -18,6 +18,9 @@ part of twoends
 const siblings = 4
 const family_size = 2 * siblings
 
+// A node's number in its family.
+type Sibling = Int where 0 <= it < siblings
+
 inline fn side_of(position: Size) -> Side { position / siblings % 2 }
 
 // The position of the other key in the same node.
@@ -25,7 +28,12 @@ inline fn partner_of(position: Size) -> Size { position ^ siblings }
 
 // Where the family of this position's children starts.
 inline fn children_of(position: Size) -> Int {
-  (position / family_size * siblings + position % siblings + 1) * family_size
+  children_in(position - position % family_size, position % siblings)
+}
+
+// The same for a node of the family that starts at `family`.
+inline fn children_in(family: Size, sibling: Sibling) -> Int {
+  family * siblings + family_size + sibling * family_size
 }
 
 // The position of one of the keys in the node above.
@@ -53,14 +61,26 @@ inline fn find_key<T: Owned>(slots: [Slot<T>], size: Size, home: u32) -> Size? {
   none
 }
 
-// The position of the key that's nearest to one end, in a whole family. It takes no branch, since
-// the processor couldn't predict one.
-inline fn pick_in_family<T: Owned>(slots: [Slot<T>], family: Size, side: Side) -> Size {
+// Which node of a whole family has the key that's nearest to one end. The processor couldn't
+// predict that, so the only branch is on whether priorities tie.
+inline fn pick_sibling<T: Owned>(slots: [Slot<T>], family: Size, side: Side) -> Sibling {
   first = family + side * siblings
   keys = slots[first..first + siblings]
-  left = Int(keys[1].key().is_beyond(keys[0].key(), side))
-  right = 2 + Int(keys[3].key().is_beyond(keys[2].key(), side))
-  first + if keys[right].key().is_beyond(keys[left].key(), side) { right } else { left }
+  (a, b, c, d) = (keys[0].priority, keys[1].priority, keys[2].priority, keys[3].priority)
+  (ab, cd) = if side == low { (min(a, b), min(c, d)) } else { (max(a, b), max(c, d)) }
+  if a != b and c != d and ab != cd {
+    (left, right) = (Int(is_beyond(b, a, side)), 2 + Int(is_beyond(d, c, side)))
+    if is_beyond(cd, ab, side) { right } else { left }
+  } else {
+    left = Int(keys[1].key().is_beyond(keys[0].key(), side))
+    right = 2 + Int(keys[3].key().is_beyond(keys[2].key(), side))
+    if keys[right].key().is_beyond(keys[left].key(), side) { right } else { left }
+  }
+}
+
+// The position of that key.
+inline fn pick_in_family<T: Owned>(slots: [Slot<T>], family: Size, side: Side) -> Size {
+  family + side * siblings + pick_sibling(slots, family, side)
 }
 
 // The same for a short family at the end of the heap, where a single key counts for both sides.
@@ -119,31 +139,55 @@ inline fn pop_key<T: Owned>(edit slots: [Slot<T>], size: Size, side: Side) -> Ke
 }
 
 // Overwrites the key at a position, and restores the order.
-//
-// The hole goes all the way down before the key is looked at. Most keys belong near the bottom, so
-// that saves comparing it at each level.
 fn replace_key<T: Owned>(edit slots: [Slot<T>], size: Size, position: Size, key: Key) {
   require position < size <= slots.size
 
-  leaf = if side_of(position) == low {
-    sink_hole(edit slots, size, position, low)
+  if side_of(position) == low {
+    replace_on_side(edit slots, size, position, key, low)
   } else {
-    sink_hole(edit slots, size, position, high)
+    replace_on_side(edit slots, size, position, key, high)
   }
+}
 
-  fill_leaf(edit slots, size, leaf, key)
+// Unless the key can only rise, the hole goes all the way down before the key is looked at again.
+// Most keys belong near the bottom, so that saves comparing it at each level.
+inline fn replace_on_side<T: Owned>(
+  edit slots: [Slot<T>],
+  size: Size,
+  position: Size,
+  key: Key,
+  side: Side,
+) {
+  if key.is_beyond(slots[position].key(), side) {
+    put_key(edit slots, raise_hole(edit slots, position, key, side, 0), key)
+  } else {
+    fill_leaf(edit slots, size, sink_hole(edit slots, size, position, side), key)
+  }
 }
 
 // Moves a hole down one side to a leaf, and returns where it ends up.
 inline fn sink_hole<T: Owned>(edit slots: [Slot<T>], size: Size, start: Size, side: Side) -> Size {
-  var hole = start
-  while children_of(hole) + family_size <= size {
-    decreases size - hole
+  var hole = start, family = children_of(start)
+  while family + family_size <= size {
+    decreases size - family
 
-    hole = lift_child(edit slots, hole, side)
+    if family >= cached_size and siblings * family < size { prefetch_below(slots, family) }
+    sibling = pick_sibling(slots, family, side)
+    child = family + side * siblings + sibling
+    slots[hole].set_key(slots[child].key())
+    (hole, family) = (child, children_in(family, sibling))
   }
 
   lift_last_child(edit slots, size, hole, side)
+}
+
+// The number of positions that are likely to stay in the processor's cache.
+const cached_size = 1 << 14
+
+// Asks for the children of all four nodes of a family, before a hole has picked one. They lie
+// together, and when keys leave in the order that they came, the next holes need the others.
+inline fn prefetch_below<T: Owned>(slots: [Slot<T>], family: Size) {
+  for offset in 0..siblings * family_size by 2 { slots.prefetch(children_in(family, 0) + offset) }
 }
 
 // Puts a key in the heap, given a hole in a leaf. It rises no higher than the family at `top`.

@@ -21,6 +21,11 @@ const high = 1
 
 inline fn opposite(side: Side) -> Side { 1 - side }
 
+// Whether one priority is nearer to an end of the queue than another is.
+inline fn is_beyond(priority: Int, other: Int, side: Side) -> Bool {
+  if side == low { priority < other } else { priority > other }
+}
+
 // Whether this key is nearer to one end of the queue than another key is.
 inline fn Key.is_beyond(self, other: Key, side: Side) -> Bool {
   if side == low { @outranks(other) } else { other.outranks(self) }

@@ -6,23 +6,15 @@
 
 part of twoends
 
-// The number of positions that count as the top. It's a whole number of families.
-const top_size = 4096
+// The number of positions that count as the top. That's five whole levels.
+const top_size = 2728
 
 // Fills `keys` from one end of a heap of `size` keys, with the outermost last.
 inline fn pop_keys<T: Owned>(edit slots: [Slot<T>], size: Size, side: Side, edit keys: [Key]) {
   require keys.size <= min(size, refill_size)
 
-  if size < 4 * top_size {
-    for done in 0..keys.size {
-      keys[keys.size - 1 - done] = pop_key(edit slots, size - done, side)
-    }
-
-    return
-  }
-
   var holes = [Size(0); refill_size], done = 0
-  while done < keys.size {
+  while size >= 2 * top_size and done < keys.size {
     var open = 0
     while done + open < keys.size {
       hole = end_of_path(slots, side)
@@ -41,17 +33,24 @@ inline fn pop_keys<T: Owned>(edit slots: [Slot<T>], size: Size, side: Side, edit
     sink_holes(edit slots, size - done, edit holes[..open], side)
     fill_holes(edit slots, size - done, edit holes[..open])
     done += open
+
+    // Keys that came in order lie beneath one another, so their holes can't sink side by side.
+    if open == 1 { break }
+  }
+
+  for index in done..keys.size {
+    keys[keys.size - 1 - index] = pop_key(edit slots, size - index, side)
   }
 }
 
 // The last position in the top that the next pop's hole would pass through.
 inline fn end_of_path<T: Owned>(slots: [Slot<T>], side: Side) -> Size {
-  var position = pick_in_family(slots, 0, side)
-  while children_of(position) < top_size {
-    position = pick_in_family(slots, children_of(position), side)
+  var family = 0
+  loop {
+    sibling = pick_sibling(slots, family, side)
+    if children_in(family, sibling) >= top_size { return family + side * siblings + sibling }
+    family = children_in(family, sibling)
   }
-
-  position
 }
 
 // Moves the key at `start` and each one above it up a level, and returns the one that was topmost.

@@ -10,10 +10,10 @@
 part of twoends
 
 // The most keys that a run holds. A full run spills half of them into the heap.
-const run_capacity = 32
+const run_capacity = 64
 
 // How many keys an empty run takes from the heap.
-const refill_size = 16
+const refill_size = 32
 
 type RunSize = Int where 0 <= it <= run_capacity
 
