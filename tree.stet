@@ -118,7 +118,7 @@ inline fn Tree.pop<T: Owned>(edit self, edit slots: [Slot<T>], side: Side) -> Ke
   key
 }
 
-fn Tree.remove<T: Owned>(edit self, edit slots: [Slot<T>], place: Place) {
+inline fn Tree.remove<T: Owned>(edit self, edit slots: [Slot<T>], place: Place) {
   match place {
     :in_run(side, index) => {
       @remove_from_run(edit slots, side, index, 1)
@@ -132,7 +132,7 @@ fn Tree.remove<T: Owned>(edit self, edit slots: [Slot<T>], place: Place) {
 }
 
 // Replaces the key at a place with one that may belong anywhere.
-fn Tree.replace<T: Owned>(edit self, edit slots: [Slot<T>], place: Place, key: Key) {
+inline fn Tree.replace<T: Owned>(edit self, edit slots: [Slot<T>], place: Place, key: Key) {
   if place is :in_heap(position)
       and @runs[low].keys[0].outranks(key)
       and key.outranks(@runs[high].keys[0]) {

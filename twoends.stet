@@ -144,7 +144,7 @@ pub fn Queue.has(self, handle: Handle<T>) -> Bool { @place_of(handle) is not non
 
 // Adds an item, in O(log n) time. A full queue admits it only if its priority is smaller than the
 // worst item's, and then evicts that one. A tie goes to the item that's already there.
-pub fn Queue.add(edit self, priority: Int, take value: T) -> Admission<T> {
+pub inline fn Queue.add(edit self, priority: Int, take value: T) -> Admission<T> {
   tested claim (result is :added(_)) == (old @size < old @capacity())
   tested claim (result is :replaced(_, _))
     == (old @size == old @capacity()
@@ -222,17 +222,17 @@ pub fn Queue.load_by(
 }
 
 // Removes and returns the best item, in O(log n) time.
-pub fn Queue.pop_best(edit self) -> Item<T>? {
+pub inline fn Queue.pop_best(edit self) -> Item<T>? {
   if @is_empty() { none } else { @pop(low) }
 }
 
 // Removes and returns the worst item, in O(log n) time.
-pub fn Queue.pop_worst(edit self) -> Item<T>? {
+pub inline fn Queue.pop_worst(edit self) -> Item<T>? {
   if @is_empty() { none } else { @pop(high) }
 }
 
 // Removes and returns a handle's item, in O(log n) time. Returns none if it had already left.
-pub fn Queue.remove(edit self, handle: Handle<T>) -> Item<T>? {
+pub inline fn Queue.remove(edit self, handle: Handle<T>) -> Item<T>? {
   tested claim (result is not none) == (old self).has(handle)
   tested claim if result is none { identical(self, old self) } else { @size == old @size - 1 }
   tested claim if (old self).is_sound() { @is_sound() and @revives_nothing(old self) }
@@ -245,7 +245,7 @@ pub fn Queue.remove(edit self, handle: Handle<T>) -> Item<T>? {
 
 // Changes an item's priority in O(log n) time, and returns its old one. The item keeps its handle
 // and its arrival. Returns none, and changes nothing, if it has left the queue.
-pub fn Queue.reprioritize(edit self, handle: Handle<T>, priority: Int) -> Int? {
+pub inline fn Queue.reprioritize(edit self, handle: Handle<T>, priority: Int) -> Int? {
   tested claim (result is not none) == (old self).has(handle)
   tested claim if result is none { identical(self, old self) } else { @size == old @size }
   tested claim if (old self).is_sound() { @is_sound() and @revives_nothing(old self) }
@@ -324,7 +324,7 @@ inline fn Queue.move_in(edit self, priority: Int, take value: T) -> Key {
 }
 
 // The newcomer takes over the worst item's home.
-fn Queue.replace_worst(edit self, priority: Int, take value: T) -> Admission<T> {
+inline fn Queue.replace_worst(edit self, priority: Int, take value: T) -> Admission<T> {
   require not @is_empty()
 
   worst = @tree.pop(edit @slots, high)
