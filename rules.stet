@@ -19,13 +19,13 @@ spec fn Queue.run(self, side: Side) -> List<Key> {
 spec fn Queue.heap_keys(self) -> List<Key> { @slots[..@tree.heap_size].map(slot => slot.key()) }
 spec fn Queue.keys(self) -> List<Key> { @run(low) + @heap_keys() + @run(high) }
 
-// The runs are sorted and enclose the heap. Each has room, and is empty only if it has to be.
+// The runs are sorted and enclose the heap. Each has room, and is empty only if the heap is.
 spec fn Queue.root_is_sound(self) -> Bool {
   (@run(low).reversed() + @run(high)).map(rank).is_sorted()
     and @run(low).size < run_capacity
     and @run(high).size < run_capacity
     and if @run(low).is_empty() or @run(high).is_empty() {
-      @size <= 1 and @tree.heap_size == 0
+      @tree.heap_size == 0
     } else {
       every slot in @slots[..@tree.heap_size] {
         rank(@tree.runs[low].keys[0]) < rank(slot.key()) < rank(@tree.runs[high].keys[0])

@@ -20,7 +20,7 @@ type RunSize = Int where 0 <= it <= run_capacity
 // The keys at one end, from the innermost to the outermost, so that a pop moves none.
 type Run { keys: [Key; run_capacity], size: RunSize }
 
-// The runs are indexed by their Side. Neither is empty if the tree has two keys or more.
+// The runs are indexed by their Side. Neither is empty unless the heap is.
 type Tree { runs: [Run; 2], heap_size: Size }
 
 // Where a key is.
@@ -31,15 +31,10 @@ fn Tree.new() -> Tree {
   Tree { runs: [run; 2], heap_size: 0 }
 }
 
-// The run that has the key at this end. That's the other side's only if it has the tree's one key.
-inline fn Tree.run_at(self, side: Side) -> Side {
-  if @runs[side].size > 0 { side } else { opposite(side) }
-}
-
 // The best or the worst key, of a tree that isn't empty.
 inline fn Tree.end(self, side: Side) -> Key {
-  run = @runs[@run_at(side)]
-  run.keys[run.size - 1]
+  size = @runs[side].size
+  if size > 0 { @runs[side].keys[size - 1] } else { @runs[opposite(side)].keys[0] }
 }
 
 inline fn Tree.key_at<T: Owned>(self, slots: [Slot<T>], place: Place) -> Key {
@@ -71,21 +66,20 @@ inline fn Tree.put<T: Owned>(edit self, edit slots: [Slot<T>], side: Side, index
 }
 
 inline fn Tree.insert<T: Owned>(edit self, edit slots: [Slot<T>], key: Key) {
-  if @runs[low].size == 0 or @runs[high].size == 0 {
-    @insert_and_restock(edit slots, key)
-  } else if key.is_beyond(@runs[low].keys[0], low) {
+  if @belongs_in_run(low, key) {
     @insert_in_run(edit slots, low, key)
-  } else if key.is_beyond(@runs[high].keys[0], high) {
+  } else if @belongs_in_run(high, key) {
     @insert_in_run(edit slots, high, key)
-  } else {
+  } else if @heap_size > 0 {
     @insert_in_heap(edit slots, key)
+  } else {
+    // The key is between the runs, so either can take it. A short queue never uses the heap.
+    @insert_in_run(edit slots, if @runs[low].size <= @runs[high].size { low } else { high }, key)
   }
 }
 
-// For a tree with fewer than two keys.
-fn Tree.insert_and_restock<T: Owned>(edit self, edit slots: [Slot<T>], key: Key) {
-  @insert_in_run(edit slots, @run_at(low), key)
-  @restock(edit slots)
+inline fn Tree.belongs_in_run(self, side: Side, key: Key) -> Bool {
+  @runs[side].size > 0 and key.is_beyond(@runs[side].keys[0], side)
 }
 
 inline fn Tree.insert_in_run<T: Owned>(edit self, edit slots: [Slot<T>], side: Side, key: Key) {
@@ -97,7 +91,7 @@ inline fn Tree.insert_in_run<T: Owned>(edit self, edit slots: [Slot<T>], side: S
   }
 
   @put(edit slots, side, index, key)
-  if @runs[side].size == run_capacity { @spill(edit slots, side, run_capacity / 2) }
+  if @runs[side].size == run_capacity { @spill(edit slots, side) }
 }
 
 inline fn Tree.insert_in_heap<T: Owned>(edit self, edit slots: [Slot<T>], key: Key) {
@@ -107,14 +101,10 @@ inline fn Tree.insert_in_heap<T: Owned>(edit self, edit slots: [Slot<T>], key: K
 
 // Removes the best or the worst key, from a tree that isn't empty.
 inline fn Tree.pop<T: Owned>(edit self, edit slots: [Slot<T>], side: Side) -> Key {
-  key = @end(side)
-  if @runs[side].size > 1 {
-    @runs[side].size -= 1
-  } else {
-    @runs[@run_at(side)].size = 0
-    @restock(edit slots)
-  }
-
+  if @runs[side].size == 0 { @share_run(edit slots, side) }
+  @runs[side].size -= 1
+  key = @runs[side].keys[@runs[side].size]
+  if @runs[side].size == 0 and @heap_size > 0 { @restock(edit slots) }
   key
 }
 
@@ -122,7 +112,7 @@ inline fn Tree.remove<T: Owned>(edit self, edit slots: [Slot<T>], place: Place) 
   match place {
     :in_run(side, index) => {
       @remove_from_run(edit slots, side, index, 1)
-      if @runs[side].size == 0 { @restock(edit slots) }
+      if @runs[side].size == 0 and @heap_size > 0 { @restock(edit slots) }
     }
     :in_heap(position) => {
       remove_key(edit slots, @heap_size, position)
@@ -156,23 +146,32 @@ inline fn Tree.remove_from_run<T: Owned>(
   }
 }
 
-// Moves a run's innermost keys to the heap.
-fn Tree.spill<T: Owned>(edit self, edit slots: [Slot<T>], side: Side, count: Size) {
-  for index in 0..count { @insert_in_heap(edit slots, @runs[side].keys[index]) }
-  @remove_from_run(edit slots, side, 0, count)
+// Moves the inner half of a full run to the heap.
+fn Tree.spill<T: Owned>(edit self, edit slots: [Slot<T>], side: Side) {
+  for index in 0..run_capacity / 2 { @insert_in_heap(edit slots, @runs[side].keys[index]) }
+  @remove_from_run(edit slots, side, 0, run_capacity / 2)
+  @restock(edit slots)
 }
 
-// Gives each empty run some keys, from the heap or else from the other run.
+// Gives an empty run the inner half of the other, when there's nothing between them.
+fn Tree.share_run<T: Owned>(edit self, edit slots: [Slot<T>], side: Side) {
+  other = opposite(side)
+  count = (@runs[other].size + 1) / 2
+  for index in 0..count {
+    @put(edit slots, side, count - 1 - index, @runs[other].keys[index])
+  }
+
+  @runs[side].size = count
+  @remove_from_run(edit slots, other, 0, count)
+}
+
+// Gives each empty run some keys from the heap.
 fn Tree.restock<T: Owned>(edit self, edit slots: [Slot<T>]) {
   if @runs[low].size == 0 { @refill(edit slots, low) }
   if @runs[high].size == 0 { @refill(edit slots, high) }
 }
 
 inline fn Tree.refill<T: Owned>(edit self, edit slots: [Slot<T>], side: Side) {
-  if @heap_size == 0 {
-    @spill(edit slots, opposite(side), @runs[opposite(side)].size / 2)
-  }
-
   count = min(refill_size, @heap_size)
   pop_keys(edit slots, @heap_size, side, edit @runs[side].keys[..count])
   for index in 0..count { @put(edit slots, side, index, @runs[side].keys[index]) }
