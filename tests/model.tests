@@ -187,6 +187,33 @@ test "a deep queue agrees with the model, with many ties or few" (seed: u32) {
   pair.finish()
 }
 
+// The queue fills and empties in turn, so its root's runs spill into the heap, are refilled from
+// it, and share their keys once it's gone.
+test "a queue that outgrows its root agrees with the model" {
+  set_time_limit(120s)
+  (capacity, priorities) = (each(70, 140, 400), each(2, 10, 1_000_000))
+  var rng = random.new(u64(capacity + priorities)), pair = Pair(capacity)
+  for round in 0..4 {
+    if round % 2 == 1 {
+      pair.step(:load(List.filled_by(capacity, _ => rng.below(priorities))))
+    }
+
+    for _ in 0..capacity {
+      pair.step(:add(rng.below(priorities)))
+      recent = u16(pair.handles.size - 1 - rng.below(min(capacity, pair.handles.size)))
+      if rng.below(4) == 0 { pair.step(:remove(recent)) }
+      if rng.below(2) == 0 { pair.step(:reprioritize(recent, rng.below(priorities))) }
+    }
+
+    pair.check_handles()
+    while pair.queue.size > round {
+      pair.step(if round < 2 { :pop_best } else { :pop_worst })
+    }
+  }
+
+  pair.finish()
+}
+
 test "every way to offer up to 7 items, of 3 priorities, agrees with the model" {
   capacity = each(1..=7)
   as_batch = each(false, true)
