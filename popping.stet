@@ -6,7 +6,7 @@
 
 part of twoends
 
-// The number of positions that count as the top. That's five whole levels.
+// The number of positions that count as the top. It has to be whole levels, and this is five.
 const top_size = 2728
 
 // Fills `keys` from one end of a heap of `size` keys, with the outermost last.
@@ -66,11 +66,13 @@ inline fn shift_path_up<T: Owned>(edit slots: [Slot<T>], start: Size, side: Side
   rising
 }
 
-// Moves holes down to leaves, each a level at a time. None may be beneath another.
+// Moves holes from the last level of the top down to leaves, each a level at a time.
 inline fn sink_holes<T: Owned>(edit slots: [Slot<T>], size: Size, edit holes: [Size], side: Side) {
-  var is_sinking = true
-  while is_sinking {
-    is_sinking = false
+  var next_level: Int = top_size
+  while next_level < size {
+    decreases size - next_level
+
+    next_level = children_of(next_level)
     for edit hole in holes {
       if children_of(hole) + family_size > size {
         hole = lift_last_child(edit slots, size, hole, side)
@@ -81,7 +83,6 @@ inline fn sink_holes<T: Owned>(edit slots: [Slot<T>], size: Size, edit holes: [S
       hole = lift_child(edit slots, parent, side)
       if children_of(hole) < size {
         prefetch_side(slots, children_of(hole), side)
-        is_sinking = true
       } else {
         slots.prefetch(partner_of(hole))
         slots.prefetch(partner_of(parent))

@@ -134,8 +134,8 @@ pub fn Queue.worst(self) -> Entry<T>? {
 
 // A handle's item, or none if it has left the queue.
 pub fn Queue.get(self, handle: Handle<T>) -> Entry<T>? {
-  tested claim (result is not none) == @has(handle)
-  tested claim if result is some(entry) { entry.handle.arrival == handle.arrival }
+  claim (result is not none) == @has(handle)
+  claim if result is some(entry) { entry.handle.arrival == handle.arrival }
 
   @entry_of(@tree.key_at(@slots, try @place_of(handle)))
 }
@@ -145,22 +145,22 @@ pub fn Queue.has(self, handle: Handle<T>) -> Bool { @place_of(handle) is not non
 // Adds an item, in O(log n) time. A full queue admits it only if its priority is smaller than the
 // worst item's, and then evicts that one. A tie goes to the item that's already there.
 pub inline fn Queue.add(edit self, priority: Int, take value: T) -> Admission<T> {
-  tested claim (result is :added(_)) == (old @size < old @capacity())
-  tested claim (result is :replaced(_, _))
+  claim (result is :added(_)) == (old @size < old @capacity())
+  claim (result is :replaced(_, _))
     == (old @size == old @capacity()
       and (old self).worst() is some(worst)
       and priority < worst.priority)
-  tested claim if result is :replaced(_, evicted) {
+  claim if result is :replaced(_, evicted) {
     (old self).worst() is some(worst)
       and evicted.priority == worst.priority
       and identical(evicted.value, worst.value)
   }
 
-  tested claim if result is :refused(item) {
+  claim if result is :refused(item) {
     identical(self, old self) and item.priority == priority and identical(item.value, old value)
   }
 
-  tested claim @size == min(old @size + 1, old @capacity()) and @capacity() == old @capacity()
+  claim @size == min(old @size + 1, old @capacity()) and @capacity() == old @capacity()
   tested claim if (old self).is_sound() { @is_sound() and @revives_nothing(old self) }
 
   // Nothing is thrown out while something less urgent stays.
@@ -233,8 +233,8 @@ pub inline fn Queue.pop_worst(edit self) -> Item<T>? {
 
 // Removes and returns a handle's item, in O(log n) time. Returns none if it had already left.
 pub inline fn Queue.remove(edit self, handle: Handle<T>) -> Item<T>? {
-  tested claim (result is not none) == (old self).has(handle)
-  tested claim if result is none { identical(self, old self) } else { @size == old @size - 1 }
+  claim (result is not none) == (old self).has(handle)
+  claim if result is none { identical(self, old self) } else { @size == old @size - 1 }
   tested claim if (old self).is_sound() { @is_sound() and @revives_nothing(old self) }
 
   place = try @place_of(handle)
@@ -246,8 +246,8 @@ pub inline fn Queue.remove(edit self, handle: Handle<T>) -> Item<T>? {
 // Changes an item's priority in O(log n) time, and returns its old one. The item keeps its handle
 // and its arrival. Returns none, and changes nothing, if it has left the queue.
 pub inline fn Queue.reprioritize(edit self, handle: Handle<T>, priority: Int) -> Int? {
-  tested claim (result is not none) == (old self).has(handle)
-  tested claim if result is none { identical(self, old self) } else { @size == old @size }
+  claim (result is not none) == (old self).has(handle)
+  claim if result is none { identical(self, old self) } else { @size == old @size }
   tested claim if (old self).is_sound() { @is_sound() and @revives_nothing(old self) }
 
   place = try @place_of(handle)
