@@ -278,11 +278,19 @@ fn Queue.sort_and_empty(edit self) -> Size {
   count
 }
 
+// How many slots ahead `gather_values` asks for the two scattered slots that each one needs.
+const gather_lookahead = 16
+
 // Brings each value to the slot that has its key, so that a slot can then be moved as a whole.
 fn gather_values<T: Owned>(edit slots: [Slot<T>], size: Size) {
   require size <= slots.size
 
   for position in 0..size {
+    if position + gather_lookahead < size {
+      slots.prefetch(slots[position + gather_lookahead].home)
+      slots.prefetch(slots[position + gather_lookahead].hint())
+    }
+
     home = slots[position].home
     if home == position { continue }
     slots.edit_two(position, home, (edit a, edit b) => swap(edit a.content, edit b.content))
