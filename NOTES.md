@@ -8,6 +8,9 @@
 - **How does a caller supply the array?** A Stet record can't hold a writable borrow, so the queue
   takes over a List of slots that the caller has made. Passing the array to every call would also
   allow one on the stack, but any slip with it between calls would break the rules below.
+- **Must every key be in the array, with two at each node?** Here every value is in the array, and
+  so is every node but the root. For speed, the root holds the best and worst few keys in the
+  `Queue` itself, and a node has four children. Each node still encloses everything beneath it.
 
 ## Rules that must always hold
 1. The best and worst items are the first and last of the contents, sorted by priority and then by

@@ -28,8 +28,9 @@ That prints `dropped cleanup`, `1 backup` and `5 alert`. demo/main.stet is a lon
 |-|-|-|
 | `Queue.new(slots)` | Makes an empty queue in a List of up to 2^32 slots | O(capacity) |
 | `add(priority, value)` | Returns `:added(handle)`. A full queue returns `:replaced(handle, evicted)` if the newcomer's priority is smaller than the worst item's, or else `:refused(item)` | O(log n) |
-| `best()`, `worst()`, `get(handle)` | Show an item's handle, priority and value | O(1) |
-| `has(handle)`, `size`, `capacity()`, `is_empty()`, `is_full()` | | O(1) |
+| `best()`, `worst()` | Show an item's handle, priority and value | O(1) |
+| `get(handle)`, `has(handle)` | Show a handle's item, or say whether it's still queued | O(log n), and usually a step or two |
+| `size`, `capacity()`, `is_empty()`, `is_full()` | | O(1) |
 | `pop_best()`, `pop_worst()`, `remove(handle)` | Take an item out and return it | O(log n) |
 | `reprioritize(handle, priority)` | Returns the old priority. The item keeps its handle and its arrival | O(log n) |
 | `load(batch, report)` | Has the outcome of adding a copy of each item in turn, and tells `report` what became of each | O(k + log² n) for the k that fit, and as `add` for the rest |
@@ -37,18 +38,45 @@ That prints `dropped cleanup`, `1 backup` and `5 alert`. demo/main.stet is a lon
 | `drain()` | Empties the queue, and lends you its array, sorted in place from best to worst. Read a slot's `priority` and `value()`, or call `take_item()` | O(n log n) |
 | `into_slots()` | Sorts in the same way, and gives you the whole array back | O(capacity + n log n) |
 
+In a queue of more than 2^24 slots, looking up a handle may take one search for each 2^24 of them.
+A drain does such a lookup for each item.
+
 A call returns none if the queue is empty, or if its handle's item has left. Use a handle only with
 the queue that it came from, since another queue may take it for one of its own.
 
-## Speed
-A slot takes 24 bytes, and those of a `T?`. These are nanoseconds for an item, with random
-priorities and u32 values, on one core of a Xeon server. To measure your own machine, run
-`stet build bench/main.stet -o tmp/bench && tmp/bench`.
+## How it works
+Each node of the heap has a low and a high key, which enclose everything in its four children. Only
+keys move, and a value stays in its slot until a drain (heap.stet, keys.stet).
+
+The root is wider. It has a sorted run of up to 64 keys at each end, which are kept in the `Queue`
+itself (tree.stet). In a busy queue, many items come and go without leaving the root. A run trades
+32 keys at a time with the heap, so that their cache misses overlap (popping.stet). That makes most
+calls very quick, but an occasional one does the work of a few dozen.
+
+## Memory and speed
+A slot takes 23 bytes, those of a `T?` and any padding. That's 32 bytes for a u32 or an Int, and 48
+for a Text. The `Queue` itself takes about 3 KB, whatever its capacity.
+
+These times are from one core of a shared Xeon server. At a million items they depend mostly on
+memory, and vary by 2x with the machine's other work. To measure your own machine, run
+`stet build bench/main.stet -o tmp/bench && tmp/bench`, or the same with bench/work_queue.stet.
+
+bench/main.stet times each call alone. These are nanoseconds for an item, with random priorities and
+u32 values:
 
 | Items | `add` | `add`, evicting | `load` | pop | `remove` | `reprioritize` | `drain` |
 |-:|-:|-:|-:|-:|-:|-:|-:|
-| 1,000 | 30 | 75 | 20 | 55 | 40 | 55 | 30 |
-| 1,000,000 | 35 | 340 | 30 | 250 | 100 | 160 | 65 |
+| 1,000 | 50 | 100 | 20 | 50 | 55 | 65 | 40 |
+| 1,000,000 | 50 | 360 | 55 | 260 | 305 | 415 | 125 |
+
+bench/work_queue.stet is a busy queue that's often full. These are seconds for ten million mixed
+calls, eleven batches and a drain. About 0.2 s of each is the caller's own work.
+
+| Capacity | Eight levels | Deadlines | Random priorities |
+|-:|-:|-:|-:|
+| 1,000 | 0.5 | 0.8 | 0.5 |
+| 65,536 | 0.7 | 1.1 | 0.6 |
+| 1,000,000 | 2.2 | 2.8 | 2.0 |
 
 ## What's proved
 These are proved for a queue of Text, or of Int in the case of `load`. The last two are about calls
@@ -67,9 +95,10 @@ that return.
   a drain too, and in a new queue on the slots from `into_slots`.
 - No item is lost or doubled, a batch has the outcome of single adds, and a drain is sorted.
 
-tests/model.tests compares every call with a plain sorted list, the heap's structure (rules.stet) is
-checked as those tests run, and test/large.stet uses a queue of a million items. The times in the
-table of calls aren't proved.
+tests/model.tests compares every call with a plain sorted list, and the heap's structure (rules.stet)
+is checked as those tests run. test/busy.stet compares a busy queue with a plain sorted set,
+test/large.stet runs a million items through every call, and test/huge.stet uses more than 2^24
+slots. The times in the table of calls aren't proved.
 
 Indexes into the array are checked at run time, wherever they aren't proved. `Queue.new` panics on
 more than 2^32 slots, and `value()` panics on a slot that's empty.

@@ -132,7 +132,7 @@ pub fn Queue.worst(self) -> Entry<T>? {
   if @is_empty() { none } else { @entry_of(@tree.end(high)) }
 }
 
-// A handle's item, or none if it has left the queue.
+// A handle's item, or none if it has left the queue. It takes O(log n) time at worst.
 pub fn Queue.get(self, handle: Handle<T>) -> Entry<T>? {
   claim (result is not none) == @has(handle)
   claim if result is some(entry) { entry.handle.arrival == handle.arrival }
