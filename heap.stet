@@ -21,13 +21,23 @@ const family_size = 2 * siblings
 // A node's number in its family.
 type Sibling = Int where 0 <= it < siblings
 
-inline fn side_of(position: Size) -> Side { position / siblings % 2 }
+inline fn side_of(position: Size) -> Side {
+  claim result == side_at(position)
+
+  position / siblings % 2
+}
 
 // The position of the other key in the same node.
-inline fn partner_of(position: Size) -> Size { position ^ siblings }
+inline fn partner_of(position: Size) -> Size {
+  claim result == partner_at(position)
+
+  position ^ siblings
+}
 
 // Where the family of this position's children starts.
 inline fn children_of(position: Size) -> Int {
+  claim result == below(position) by { unfold below(position) }
+
   children_in(position - position % family_size, position % siblings)
 }
 
@@ -39,6 +49,7 @@ inline fn children_in(family: Size, sibling: Sibling) -> Int {
 // The position of one of the keys in the node above.
 inline fn parent_of(position: Size, side: Side) -> Size {
   require position >= family_size
+  claim result == above(position) + 4 * side by { unfold above(position) }
 
   node = position / family_size - 1
   node / siblings * family_size + side * siblings + node % siblings
@@ -64,6 +75,8 @@ inline fn find_key<T: Owned>(slots: [Slot<T>], size: Size, home: u32) -> Size? {
 // Which node of a whole family has the key that's nearest to one end. The processor couldn't
 // predict that, so the only branch is on whether priorities tie.
 inline fn pick_sibling<T: Owned>(slots: [Slot<T>], family: Size, side: Side) -> Sibling {
+  claim is_pick(keys_in(slots), family + 4 * side + result, family, side)
+
   first = family + side * siblings
   keys = slots[first..first + siblings]
   (a, b, c, d) = (keys[0].priority, keys[1].priority, keys[2].priority, keys[3].priority)
@@ -85,8 +98,13 @@ inline fn pick_in_family<T: Owned>(slots: [Slot<T>], family: Size, side: Side) -
 
 // The same for a short family at the end of the heap, where a single key counts for both sides.
 fn pick_in_last_family<T: Owned>(slots: [Slot<T>], size: Size, family: Size, side: Side) -> Size {
+  proved require family < size <= slots.size
+  claim is_nearest(keys_in(slots), result, family, size, side)
+
   var picked = family
   for position in family + 1..size {
+    invariant is_nearest(keys_in(slots), picked, family, position, side)
+
     if slots[position].key().is_beyond(slots[picked].key(), side) { picked = position }
   }
 
@@ -96,7 +114,7 @@ fn pick_in_last_family<T: Owned>(slots: [Slot<T>], size: Size, family: Size, sid
 // Fills a hole from its whole family of children, and returns the hole that this leaves.
 inline fn lift_child<T: Owned>(edit slots: [Slot<T>], hole: Size, side: Side) -> Size {
   child = pick_in_family(slots, children_of(hole), side)
-  slots[hole].set_key(slots[child].key())
+  lift_key(edit slots, hole, slots[child].key())
   child
 }
 
@@ -107,15 +125,28 @@ inline fn lift_last_child<T: Owned>(
   size: Size,
   hole: Size,
   side: Side,
+  scope: ProofOnly<Scope> = everywhere(),
 ) -> Size {
+  proved require can_sink(keys_in(slots), size, scope, hole), below(hole) + 8 > size
+  proved require side_at(hole) == side or below(hole) >= size
+  claim is_ordered(keys_in(slots), size, scope, -1)
+    and changed_within(keys_in(old slots), keys_in(slots), size, scope)
+  claim result < size <= below(result) and scope.has(result)
+
   if children_of(hole) >= size { return hole }
   child = pick_in_last_family(slots, size, children_of(hole), side)
+  proof lifting_restores_order(keys_in(slots), size, scope, hole, child)
   move_key(edit slots, child, hole)
   child
 }
 
 // Takes a key out of a heap of `size` keys, which is then one shorter.
 inline fn remove_key<T: Owned>(edit slots: [Slot<T>], size: Size, position: Size) {
+  proved require is_heap(keys_in(slots), size), position < size
+  claim is_heap(keys_in(slots), size - 1)
+    and changed_within(keys_in(old slots), keys_in(slots), size, whole_heap)
+
+  proof less_is_ordered(keys_in(slots), size, whole_heap, size - 1, -1)
   if position < size - 1 {
     replace_key(edit slots, size - 1, position, slots[size - 1].key())
   }
@@ -123,6 +154,13 @@ inline fn remove_key<T: Owned>(edit slots: [Slot<T>], size: Size, position: Size
 
 // Takes out the key at one end.
 inline fn pop_key<T: Owned>(edit slots: [Slot<T>], size: Size, side: Side) -> Key {
+  proved require is_heap(keys_in(slots), size), size > 0
+  claim is_heap(keys_in(slots), size - 1)
+    and changed_within(keys_in(old slots), keys_in(slots), size, whole_heap)
+  claim every position in 0..size {
+    distance(result, side) <= distance(keys_in(old slots)[position], side)
+  }
+
   position = if size >= family_size {
     pick_in_family(slots, 0, side)
   } else {
@@ -130,6 +168,8 @@ inline fn pop_key<T: Owned>(edit slots: [Slot<T>], size: Size, side: Side) -> Ke
   }
 
   key = slots[position].key()
+  proof first_family_decides(keys_in(slots), size, position, side)
+  proof less_is_ordered(keys_in(slots), size, whole_heap, size - 1, -1)
   if position < size - 1 {
     last = slots[size - 1].key()
     fill_leaf(edit slots, size - 1, sink_hole(edit slots, size - 1, position, side), last)
@@ -141,6 +181,9 @@ inline fn pop_key<T: Owned>(edit slots: [Slot<T>], size: Size, side: Side) -> Ke
 // Overwrites the key at a position, and restores the order.
 fn replace_key<T: Owned>(edit slots: [Slot<T>], size: Size, position: Size, key: Key) {
   require position < size <= slots.size
+  proved require is_heap(keys_in(slots), size), position < size
+  claim is_heap(keys_in(slots), size)
+    and changed_within(keys_in(old slots), keys_in(slots), size, whole_heap)
 
   if side_of(position) == low {
     replace_on_side(edit slots, size, position, key, low)
@@ -158,27 +201,57 @@ inline fn replace_on_side<T: Owned>(
   key: Key,
   side: Side,
 ) {
+  proved require is_heap(keys_in(slots), size), position < size, side_at(position) == side
+  claim is_heap(keys_in(slots), size)
+    and changed_within(keys_in(old slots), keys_in(slots), size, whole_heap)
+
   if key.is_beyond(slots[position].key(), side) {
-    put_key(edit slots, raise_hole(edit slots, position, key, side, 0), key)
+    proof {
+      unfold can_rise(keys_in(slots), size, whole_heap, position, key)
+      parent_encloses(keys_in(slots), size, whole_heap, position)
+    }
+
+    hole = raise_hole(edit slots, position, key, side, 0, proof_only(size))
+    proof stopping_restores_order(keys_in(slots), size, whole_heap, hole, key)
+    put_key(edit slots, hole, key)
   } else {
     fill_leaf(edit slots, size, sink_hole(edit slots, size, position, side), key)
   }
 }
 
 // Moves a hole down one side to a leaf, and returns where it ends up.
-inline fn sink_hole<T: Owned>(edit slots: [Slot<T>], size: Size, start: Size, side: Side) -> Size {
+inline fn sink_hole<T: Owned>(
+  edit slots: [Slot<T>],
+  size: Size,
+  start: Size,
+  side: Side,
+  scope: ProofOnly<Scope> = everywhere(),
+) -> Size {
+  proved require can_sink(keys_in(slots), size, scope, start)
+  proved require side_at(start) == side or below(start) >= size
+  claim is_ordered(keys_in(slots), size, scope, result)
+    and changed_within(keys_in(old slots), keys_in(slots), size, scope)
+  claim result < size <= below(result) and scope.has(result)
+
   var hole = start, family = children_of(start)
   while family + family_size <= size {
     decreases size - family
+    invariant family == below(hole) and (side_at(hole) == side or family >= size)
+    invariant can_sink(keys_in(slots), size, scope, hole)
+    invariant changed_within(keys_in(old slots), keys_in(slots), size, scope)
 
     if family >= cached_size and siblings * family < size { prefetch_below(slots, family) }
     sibling = pick_sibling(slots, family, side)
     child = family + side * siblings + sibling
-    slots[hole].set_key(slots[child].key())
+    proof lifting_one_side_restores_order(keys_in(slots), size, scope, hole, child)
+    prove below(child) == children_in(family, sibling) by { unfold below(child) }
+    lift_key(edit slots, hole, slots[child].key())
     (hole, family) = (child, children_in(family, sibling))
   }
 
-  lift_last_child(edit slots, size, hole, side)
+  leaf = lift_last_child(edit slots, size, hole, side, scope)
+  proof less_is_ordered(keys_in(slots), size, scope, size, leaf)
+  leaf
 }
 
 // The number of positions that are likely to stay in the processor's cache.
@@ -197,20 +270,28 @@ inline fn fill_leaf<T: Owned>(
   leaf: Size,
   key: Key,
   top: Size = 0,
+  scope: ProofOnly<Scope> = everywhere(),
 ) {
   require leaf < size <= slots.size
+  proved require can_fill(keys_in(slots), size, scope, leaf),
+    stays_in_scope(keys_in(slots), scope, key),
+    top == scope.top()
+  claim is_ordered(keys_in(slots), size, scope, -1)
+    and changed_within(keys_in(old slots), keys_in(slots), size, scope)
 
   // If the key belongs on the other side of the leaf, its partner crosses over.
   var hole = leaf
   partner = partner_of(leaf)
+  proof leaf_has_room(keys_in(slots), size, scope, leaf, key)
   if partner < size and key.outranks(slots[partner].key()) == (partner < leaf) {
     move_key(edit slots, partner, hole)
     hole = partner
   }
 
   // The key can be outside its parent's interval on one side only, so at most one loop runs.
-  hole = raise_hole(edit slots, hole, key, low, top)
-  hole = raise_hole(edit slots, hole, key, high, top)
+  hole = raise_hole(edit slots, hole, key, low, top, proof_only(size), scope)
+  hole = raise_hole(edit slots, hole, key, high, top, proof_only(size), scope)
+  proof stopping_restores_order(keys_in(slots), size, scope, hole, key)
   put_key(edit slots, hole, key)
 }
 
@@ -221,11 +302,29 @@ inline fn raise_hole<T: Owned>(
   key: Key,
   side: Side,
   top: Size,
+  size: ProofOnly<Size>,
+  scope: ProofOnly<Scope> = everywhere(),
 ) -> Size {
+  proved require can_rise(keys_in(slots), size, scope, start, key), top == scope.top()
+  claim can_rise(keys_in(slots), size, scope, result, key)
+  claim stops_at(keys_in(slots), scope, result, key, side)
+  claim if stops_at(keys_in(old slots), scope, start, key, 1 - side) {
+    stops_at(keys_in(slots), scope, result, key, 1 - side)
+  }
+
+  claim changed_within(keys_in(old slots), keys_in(slots), size, scope)
+
   var hole = start
   while hole >= top + family_size and key.is_beyond(slots[parent_of(hole, side)].key(), side) {
     decreases hole
+    invariant can_rise(keys_in(slots), size, scope, hole, key)
+    invariant if stops_at(keys_in(old slots), scope, start, key, 1 - side) {
+      stops_at(keys_in(slots), scope, hole, key, 1 - side)
+    }
 
+    invariant changed_within(keys_in(old slots), keys_in(slots), size, scope)
+
+    proof rising_keeps_order(keys_in(slots), size, scope, hole, key, side)
     move_key(edit slots, parent_of(hole, side), hole)
     hole = parent_of(hole, side)
   }
@@ -239,24 +338,59 @@ inline fn raise_hole<T: Owned>(
 // it takes O(k + log² size) time.
 fn rebuild<T: Owned>(edit slots: [Slot<T>], start: Size, size: Size) {
   require start < size <= slots.size
+  proved require is_heap(keys_in(slots), start)
+  claim is_heap(keys_in(slots), size)
+    and changed_within(keys_in(old slots), keys_in(slots), size, whole_heap)
 
+  proof old_nodes_are_settled(keys_in(slots), start, size)
   var first = start / family_size, last = (size - 1) / family_size
   loop {
     decreases first
+    invariant 0 <= first <= last and is_settled(keys_in(slots), size, before_level(first, last))
+    invariant changed_within(keys_in(old slots), keys_in(slots), size, whole_heap)
 
     for family in reverse first..last + 1 {
-      for node in 0..siblings { settle_node(edit slots, size, family * family_size + node) }
+      invariant is_settled(keys_in(slots), size, Progress { first, last, family, nodes: 4 })
+      invariant changed_within(keys_in(old slots), keys_in(slots), size, whole_heap)
+
+      proof progress_is_the_same(
+        keys_in(slots),
+        size,
+        Progress { first, last, family: family + 1, nodes: 4 },
+        Progress { first, last, family, nodes: 0 },
+      )
+      for node in 0..siblings {
+        spec progress = Progress { first, last, family, nodes: node }
+
+        invariant is_settled(keys_in(slots), size, progress)
+        invariant changed_within(keys_in(old slots), keys_in(slots), size, whole_heap)
+
+        spec before = keys_in(slots)
+        proof later_families_are_ordered(before, size, progress)
+        settle_node(edit slots, size, family * family_size + node)
+        proof settling_makes_progress(before, keys_in(slots), size, progress, 8 * family + node)
+      }
     }
 
+    proof if first == 0 { nothing_is_pending(keys_in(slots), size, last) }
+    spec level_done = Progress { first, last, family: first, nodes: 4 }
     if first == 0 { return }
     (first, last) = ((first - 1) / siblings, min((last - 1) / siblings, first - 1))
+    proof progress_is_the_same(keys_in(slots), size, level_done, before_level(first, last))
   }
 }
 
 // Makes a heap of the node whose low key is at `position`, given that each of its children heads
 // one.
 inline fn settle_node<T: Owned>(edit slots: [Slot<T>], size: Size, position: Size) {
+  proved require side_at(position) == low,
+    size <= slots.size,
+    is_ordered_from(keys_in(slots), position - position % 8 + 8, size)
+  claim is_ordered(keys_in(slots), size, Scope { root: position }, -1)
+  claim changed_within(keys_in(old slots), keys_in(slots), size, Scope { root: position })
+
   partner = position + siblings
+  proof node_can_settle(keys_in(slots), keys_in(slots), size, position)
   if partner >= size { return }
 
   // With the node's own keys in order, neither can displace the other as it comes back up.
@@ -264,8 +398,38 @@ inline fn settle_node<T: Owned>(edit slots: [Slot<T>], size: Size, position: Siz
   (better, worse) = (slots[position + swapped].key(), slots[partner - swapped].key())
   put_key(edit slots, position, better)
   put_key(edit slots, partner, worse)
+  proof node_can_settle(keys_in(old slots), keys_in(slots), size, position)
+  proof scope_has_its_root(position)
   if children_of(position) >= size { return }
-  top = position - position % family_size
-  fill_leaf(edit slots, size, sink_hole(edit slots, size, position, low), better, top)
-  fill_leaf(edit slots, size, sink_hole(edit slots, size, partner, high), worse, top)
+  resink(
+    edit slots,
+    size,
+    position,
+    better,
+    low,
+    proof_only(Scope { root: position, loose: partner }),
+  )
+  proof loose_key_becomes_a_hole(keys_in(slots), size, position)
+  resink(edit slots, size, partner, worse, high, proof_only(Scope { root: position }))
+}
+
+// Takes one of a node's keys out, and puts it back where it belongs in that node's own heap.
+inline fn resink<T: Owned>(
+  edit slots: [Slot<T>],
+  size: Size,
+  position: Size,
+  key: Key,
+  side: Side,
+  scope: ProofOnly<Scope>,
+) {
+  proved require can_sink(keys_in(slots), size, scope, position), side_at(position) == side
+  proved require scope.root == node_of(position),
+    below(position) < size,
+    stays_in_scope(keys_in(slots), scope, key)
+  claim is_ordered(keys_in(slots), size, scope, -1)
+    and changed_within(keys_in(old slots), keys_in(slots), size, scope)
+
+  leaf = sink_hole(edit slots, size, position, side, scope)
+  proof scope_has_relatives(scope, position)
+  fill_leaf(edit slots, size, leaf, key, position - position % family_size, scope)
 }

@@ -6,7 +6,14 @@ part of twoends
 type Key { priority: Int, arrival: Int, home: u32 }
 
 // No two items have the same arrival, so of any two keys, exactly one outranks the other.
-inline fn Key.outranks(self, other: Key) -> Bool { @rank().less(other.rank()) }
+inline fn Key.outranks(self, other: Key) -> Bool {
+  claim result == (rank(self) < rank(other)) by {
+    unfold rank(self)
+    unfold rank(other)
+  }
+
+  @rank().less(other.rank())
+}
 
 // The priority and then the arrival, as one number. Comparing two of these takes no branch, however
 // often priorities tie. Flipping the sign bit puts the Ints in order as u64s.
@@ -28,6 +35,8 @@ inline fn is_beyond(priority: Int, other: Int, side: Side) -> Bool {
 
 // Whether this key is nearer to one end of the queue than another key is.
 inline fn Key.is_beyond(self, other: Key, side: Side) -> Bool {
+  claim result == (distance(self, side) < distance(other, side))
+
   if side == low { @outranks(other) } else { other.outranks(self) }
 }
 
@@ -56,10 +65,27 @@ inline fn Slot.set_key(edit self, key: Key) {
 
 // Writes a key, and tells its home where it now is.
 inline fn put_key<T: Owned>(edit slots: [Slot<T>], position: Size, key: Key) {
+  claim position < slots.size
+      and keys_in(slots) == keys_in(old slots).with_item_at(position, key) by {
+    unfold layout(slots)
+    unfold layout(old slots)
+  }
+
   slots[position].set_key(key)
   slots[key.home].set_hint(position)
 }
 
 inline fn move_key<T: Owned>(edit slots: [Slot<T>], source: Size, target: Size) {
   put_key(edit slots, target, slots[source].key())
+}
+
+// Writes a key that has moved straight toward an end, so that its hint can stay as it is.
+inline fn lift_key<T: Owned>(edit slots: [Slot<T>], position: Size, key: Key) {
+  claim position < slots.size
+      and keys_in(slots) == keys_in(old slots).with_item_at(position, key) by {
+    unfold layout(slots)
+    unfold layout(old slots)
+  }
+
+  slots[position].set_key(key)
 }

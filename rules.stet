@@ -21,14 +21,16 @@ spec fn Queue.keys(self) -> List<Key> { @run(low) + @heap_keys() + @run(high) }
 
 // The runs are sorted and enclose the heap. Each has room, and is empty only if the heap is.
 spec fn Queue.root_is_sound(self) -> Bool {
-  (@run(low).reversed() + @run(high)).map(rank).is_sorted()
+  (@run(low).reversed() + @run(high)).map(standing).is_sorted()
     and @run(low).size < run_capacity
     and @run(high).size < run_capacity
     and if @run(low).is_empty() or @run(high).is_empty() {
       @tree.heap_size == 0
     } else {
       every slot in @slots[..@tree.heap_size] {
-        rank(@tree.runs[low].keys[0]) < rank(slot.key()) < rank(@tree.runs[high].keys[0])
+        standing(@tree.runs[low].keys[0])
+          < standing(slot.key())
+          < standing(@tree.runs[high].keys[0])
       }
     }
 }
@@ -36,16 +38,18 @@ spec fn Queue.root_is_sound(self) -> Bool {
 // Each node's two keys are in order, and enclose those of its children.
 spec fn is_interval_heap(heap: [Key]) -> Bool {
   (every position in 4..heap.size {
-    position % 8 < 4 or rank(heap[position - 4]) < rank(heap[position])
+    position % 8 < 4 or standing(heap[position - 4]) < standing(heap[position])
   })
     and every position in 8..heap.size {
-      rank(heap[low_above(position)]) < rank(heap[position]) < rank(heap[low_above(position) + 4])
+      standing(heap[low_above(position)])
+        < standing(heap[position])
+        < standing(heap[low_above(position) + 4])
     }
 }
 
 spec fn low_above(position: Int) -> Int { (position - 8) / 32 * 8 + (position - 8) / 8 % 4 }
 
-spec fn rank(key: Key) -> (Int, Int) { (key.priority, key.arrival) }
+spec fn standing(key: Key) -> (Int, Int) { (key.priority, key.arrival) }
 
 // Each key's home has a value and leads back to the key, and no home is listed twice.
 spec fn Queue.homes_are_sound(self) -> Bool {

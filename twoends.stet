@@ -7,6 +7,7 @@
 pub module
 
 part keys, heap, popping, tree, rules
+part proofs/layout, proofs/order, proofs/rebuilding
 
 import sorted
 import u128 { U128 }
