@@ -58,10 +58,27 @@ inline fn parent_of(position: Size, side: Side) -> Size {
 // The position of a home's key, or none if the home has no key in the heap. The heap may have
 // shrunk since the hint was given.
 inline fn find_key<T: Owned>(slots: [Slot<T>], size: Size, home: u32) -> Size? {
+  claim if result is some(position) {
+    position < min(size, slots.size) and slots[position].home == home
+  }
+
+  claim if result is none {
+    every position in 0..min(size, slots.size) {
+      slots[position].home != home or not leads_to(slots[home].hinted(), position, slots.size)
+    }
+  }
+
   for hinted in slots[home].hint()..slots.size by hint_range {
+    invariant hinted % hint_range == slots[home].hinted()
+    invariant every start in 0..hinted {
+      if start % hint_range == slots[home].hinted() { not meets(keys_in(slots), size, home, start) }
+    }
+
     var position = hinted
     loop {
       decreases position
+      invariant meets(keys_in(slots), size, home, position)
+        == meets(keys_in(slots), size, home, hinted)
 
       if position < size and slots[position].home == home { return position }
       if position < family_size { break }
@@ -69,6 +86,7 @@ inline fn find_key<T: Owned>(slots: [Slot<T>], size: Size, home: u32) -> Size? {
     }
   }
 
+  proof search_misses_nothing(keys_in(slots), size, home, slots[home].hinted())
   none
 }
 
@@ -114,7 +132,7 @@ fn pick_in_last_family<T: Owned>(slots: [Slot<T>], size: Size, family: Size, sid
 // Fills a hole from its whole family of children, and returns the hole that this leaves.
 inline fn lift_child<T: Owned>(edit slots: [Slot<T>], hole: Size, side: Side) -> Size {
   child = pick_in_family(slots, children_of(hole), side)
-  lift_key(edit slots, hole, slots[child].key())
+  set_key(edit slots, hole, slots[child].key())
   child
 }
 
@@ -132,6 +150,14 @@ inline fn lift_last_child<T: Owned>(
   claim is_ordered(keys_in(slots), size, scope, -1)
     and changed_within(keys_in(old slots), keys_in(slots), size, scope)
   claim result < size <= below(result) and scope.has(result)
+  claim if below(hole) >= size {
+    result == hole and layout(slots) == layout(old slots)
+  } else {
+    result >= below(hole)
+      and layout(slots) == layout(old slots).put(hole, keys_in(old slots)[result])
+  }
+
+  claim identical(values(slots), values(old slots))
 
   if children_of(hole) >= size { return hole }
   child = pick_in_last_family(slots, size, children_of(hole), side)
@@ -145,8 +171,16 @@ inline fn remove_key<T: Owned>(edit slots: [Slot<T>], size: Size, position: Size
   proved require is_heap(keys_in(slots), size), position < size
   claim is_heap(keys_in(slots), size - 1)
     and changed_within(keys_in(old slots), keys_in(slots), size, whole_heap)
+  proved require is_linked(slots, size)
+  claim now_holds(
+    old slots,
+    slots,
+    Filled { end: size - 1 },
+    without_key(heap_table(old slots, size), keys_in(old slots)[position]),
+  )
 
   proof less_is_ordered(keys_in(slots), size, whole_heap, size - 1, -1)
+  proof last_key_is_spare(layout(slots), size, position)
   if position < size - 1 {
     replace_key(edit slots, size - 1, position, slots[size - 1].key())
   }
@@ -157,9 +191,15 @@ inline fn pop_key<T: Owned>(edit slots: [Slot<T>], size: Size, side: Side) -> Ke
   proved require is_heap(keys_in(slots), size), size > 0
   claim is_heap(keys_in(slots), size - 1)
     and changed_within(keys_in(old slots), keys_in(slots), size, whole_heap)
-  claim every position in 0..size {
-    distance(result, side) <= distance(keys_in(old slots)[position], side)
-  }
+  proved require is_linked(slots, size)
+  claim lists(heap_table(old slots, size), result)
+    and bounds(result, heap_table(old slots, size), side)
+  claim now_holds(
+    old slots,
+    slots,
+    Filled { end: size - 1 },
+    without_key(heap_table(old slots, size), result),
+  )
 
   position = if size >= family_size {
     pick_in_family(slots, 0, side)
@@ -170,6 +210,8 @@ inline fn pop_key<T: Owned>(edit slots: [Slot<T>], size: Size, side: Side) -> Ke
   key = slots[position].key()
   proof first_family_decides(keys_in(slots), size, position, side)
   proof less_is_ordered(keys_in(slots), size, whole_heap, size - 1, -1)
+  proof last_key_is_spare(layout(slots), size, position)
+  proof key_bounds_table(keys_in(slots), Filled { end: size }, slots.size, key, side)
   if position < size - 1 {
     last = slots[size - 1].key()
     fill_leaf(edit slots, size - 1, sink_hole(edit slots, size - 1, position, side), last)
@@ -180,10 +222,14 @@ inline fn pop_key<T: Owned>(edit slots: [Slot<T>], size: Size, side: Side) -> Ke
 
 // Overwrites the key at a position, and restores the order.
 fn replace_key<T: Owned>(edit slots: [Slot<T>], size: Size, position: Size, key: Key) {
+  spec filled = Filled { end: size, hole: position }
+  spec table = layout(old slots).table(filled)
   require position < size <= slots.size
   proved require is_heap(keys_in(slots), size), position < size
   claim is_heap(keys_in(slots), size)
     and changed_within(keys_in(old slots), keys_in(slots), size, whole_heap)
+  proved require layout(slots).is_linked(filled), is_vacant(table, key.home)
+  claim now_holds(old slots, slots, Filled { end: size }, with_key(table, key))
 
   if side_of(position) == low {
     replace_on_side(edit slots, size, position, key, low)
@@ -201,9 +247,13 @@ inline fn replace_on_side<T: Owned>(
   key: Key,
   side: Side,
 ) {
+  spec filled = Filled { end: size, hole: position }
+  spec table = layout(old slots).table(filled)
   proved require is_heap(keys_in(slots), size), position < size, side_at(position) == side
   claim is_heap(keys_in(slots), size)
     and changed_within(keys_in(old slots), keys_in(slots), size, whole_heap)
+  proved require layout(slots).is_linked(filled), is_vacant(table, key.home)
+  claim now_holds(old slots, slots, Filled { end: size }, with_key(table, key))
 
   if key.is_beyond(slots[position].key(), side) {
     proof {
@@ -213,6 +263,7 @@ inline fn replace_on_side<T: Owned>(
 
     hole = raise_hole(edit slots, position, key, side, 0, proof_only(size))
     proof stopping_restores_order(keys_in(slots), size, whole_heap, hole, key)
+    proof heap_gains_key(layout(slots), Filled { end: size, hole }, Filled { end: size }, hole, key)
     put_key(edit slots, hole, key)
   } else {
     fill_leaf(edit slots, size, sink_hole(edit slots, size, position, side), key)
@@ -232,6 +283,13 @@ inline fn sink_hole<T: Owned>(
   claim is_ordered(keys_in(slots), size, scope, result)
     and changed_within(keys_in(old slots), keys_in(slots), size, scope)
   claim result < size <= below(result) and scope.has(result)
+  proved require layout(slots).is_linked(Filled { end: size, hole: start })
+  claim now_holds(
+    old slots,
+    slots,
+    Filled { end: size, hole: result },
+    layout(old slots).table(Filled { end: size, hole: start }),
+  )
 
   var hole = start, family = children_of(start)
   while family + family_size <= size {
@@ -239,17 +297,26 @@ inline fn sink_hole<T: Owned>(
     invariant family == below(hole) and (side_at(hole) == side or family >= size)
     invariant can_sink(keys_in(slots), size, scope, hole)
     invariant changed_within(keys_in(old slots), keys_in(slots), size, scope)
+    invariant now_holds(
+      old slots,
+      slots,
+      Filled { end: size, hole },
+      layout(old slots).table(Filled { end: size, hole: start }),
+    )
 
     if family >= cached_size and siblings * family < size { prefetch_below(slots, family) }
     sibling = pick_sibling(slots, family, side)
     child = family + side * siblings + sibling
     proof lifting_one_side_restores_order(keys_in(slots), size, scope, hole, child)
     prove below(child) == children_in(family, sibling) by { unfold below(child) }
-    lift_key(edit slots, hole, slots[child].key())
+    proof lifting_keeps_keys(layout(slots), Filled { end: size, hole }, child)
+    set_key(edit slots, hole, slots[child].key())
     (hole, family) = (child, children_in(family, sibling))
   }
 
+  spec sunk = layout(slots)
   leaf = lift_last_child(edit slots, size, hole, side, scope)
+  proof if leaf != hole { moving_keeps_keys(sunk, Filled { end: size, hole }, leaf) }
   proof less_is_ordered(keys_in(slots), size, scope, size, leaf)
   leaf
 }
@@ -271,27 +338,43 @@ inline fn fill_leaf<T: Owned>(
   key: Key,
   top: Size = 0,
   scope: ProofOnly<Scope> = everywhere(),
+  others: ProofOnly<Holes> = no_holes(),
 ) {
+  spec filled = Filled { end: size, hole: leaf, holes: others.positions }
+  spec table = layout(old slots).table(filled)
   require leaf < size <= slots.size
   proved require can_fill(keys_in(slots), size, scope, leaf),
     stays_in_scope(keys_in(slots), scope, key),
     top == scope.top()
   claim is_ordered(keys_in(slots), size, scope, -1)
     and changed_within(keys_in(old slots), keys_in(slots), size, scope)
+  proved require layout(slots).is_linked(filled), is_vacant(table, key.home)
+  proved require others.are_leaves(size),
+    not others.positions.has(leaf),
+    not others.positions.has(partner_at(leaf))
+  claim now_holds(old slots, slots, Filled { ..filled, hole: -1 }, with_key(table, key))
 
   // If the key belongs on the other side of the leaf, its partner crosses over.
   var hole = leaf
   partner = partner_of(leaf)
   proof leaf_has_room(keys_in(slots), size, scope, leaf, key)
   if partner < size and key.outranks(slots[partner].key()) == (partner < leaf) {
+    proof moving_keeps_keys(layout(slots), filled, partner)
     move_key(edit slots, partner, hole)
     hole = partner
   }
 
   // The key can be outside its parent's interval on one side only, so at most one loop runs.
-  hole = raise_hole(edit slots, hole, key, low, top, proof_only(size), scope)
-  hole = raise_hole(edit slots, hole, key, high, top, proof_only(size), scope)
+  hole = raise_hole(edit slots, hole, key, low, top, proof_only(size), scope, others)
+  hole = raise_hole(edit slots, hole, key, high, top, proof_only(size), scope, others)
   proof stopping_restores_order(keys_in(slots), size, scope, hole, key)
+  proof heap_gains_key(
+    layout(slots),
+    Filled { ..filled, hole },
+    Filled { ..filled, hole: -1 },
+    hole,
+    key,
+  )
   put_key(edit slots, hole, key)
 }
 
@@ -304,7 +387,9 @@ inline fn raise_hole<T: Owned>(
   top: Size,
   size: ProofOnly<Size>,
   scope: ProofOnly<Scope> = everywhere(),
+  others: ProofOnly<Holes> = no_holes(),
 ) -> Size {
+  spec filled = Filled { end: size, hole: start, holes: others.positions }
   proved require can_rise(keys_in(slots), size, scope, start, key), top == scope.top()
   claim can_rise(keys_in(slots), size, scope, result, key)
   claim stops_at(keys_in(slots), scope, result, key, side)
@@ -313,6 +398,16 @@ inline fn raise_hole<T: Owned>(
   }
 
   claim changed_within(keys_in(old slots), keys_in(slots), size, scope)
+  proved require layout(slots).is_linked(filled),
+    others.are_leaves(size),
+    not others.positions.has(start)
+  claim now_holds(
+    old slots,
+    slots,
+    Filled { ..filled, hole: result },
+    layout(old slots).table(filled),
+  )
+  claim not others.positions.has(result)
 
   var hole = start
   while hole >= top + family_size and key.is_beyond(slots[parent_of(hole, side)].key(), side) {
@@ -323,8 +418,17 @@ inline fn raise_hole<T: Owned>(
     }
 
     invariant changed_within(keys_in(old slots), keys_in(slots), size, scope)
+    invariant now_holds(
+      old slots,
+      slots,
+      Filled { ..filled, hole },
+      layout(old slots).table(filled),
+    )
+    invariant not others.positions.has(hole)
 
     proof rising_keeps_order(keys_in(slots), size, scope, hole, key, side)
+    proof above_undoes_below(parent_of(hole, side), hole)
+    proof moving_keeps_keys(layout(slots), Filled { ..filled, hole }, parent_of(hole, side))
     move_key(edit slots, parent_of(hole, side), hole)
     hole = parent_of(hole, side)
   }
@@ -341,6 +445,8 @@ fn rebuild<T: Owned>(edit slots: [Slot<T>], start: Size, size: Size) {
   proved require is_heap(keys_in(slots), start)
   claim is_heap(keys_in(slots), size)
     and changed_within(keys_in(old slots), keys_in(slots), size, whole_heap)
+  proved require is_linked(slots, size)
+  claim now_holds(old slots, slots, Filled { end: size }, heap_table(old slots, size))
 
   proof old_nodes_are_settled(keys_in(slots), start, size)
   var first = start / family_size, last = (size - 1) / family_size
@@ -348,10 +454,12 @@ fn rebuild<T: Owned>(edit slots: [Slot<T>], start: Size, size: Size) {
     decreases first
     invariant 0 <= first <= last and is_settled(keys_in(slots), size, before_level(first, last))
     invariant changed_within(keys_in(old slots), keys_in(slots), size, whole_heap)
+    invariant now_holds(old slots, slots, Filled { end: size }, heap_table(old slots, size))
 
     for family in reverse first..last + 1 {
       invariant is_settled(keys_in(slots), size, Progress { first, last, family, nodes: 4 })
       invariant changed_within(keys_in(old slots), keys_in(slots), size, whole_heap)
+      invariant now_holds(old slots, slots, Filled { end: size }, heap_table(old slots, size))
 
       proof progress_is_the_same(
         keys_in(slots),
@@ -364,6 +472,7 @@ fn rebuild<T: Owned>(edit slots: [Slot<T>], start: Size, size: Size) {
 
         invariant is_settled(keys_in(slots), size, progress)
         invariant changed_within(keys_in(old slots), keys_in(slots), size, whole_heap)
+        invariant now_holds(old slots, slots, Filled { end: size }, heap_table(old slots, size))
 
         spec before = keys_in(slots)
         proof later_families_are_ordered(before, size, progress)
@@ -388,6 +497,8 @@ inline fn settle_node<T: Owned>(edit slots: [Slot<T>], size: Size, position: Siz
     is_ordered_from(keys_in(slots), position - position % 8 + 8, size)
   claim is_ordered(keys_in(slots), size, Scope { root: position }, -1)
   claim changed_within(keys_in(old slots), keys_in(slots), size, Scope { root: position })
+  proved require is_linked(slots, size)
+  claim now_holds(old slots, slots, Filled { end: size }, heap_table(old slots, size))
 
   partner = position + siblings
   proof node_can_settle(keys_in(slots), keys_in(slots), size, position)
@@ -396,6 +507,7 @@ inline fn settle_node<T: Owned>(edit slots: [Slot<T>], size: Size, position: Siz
   // With the node's own keys in order, neither can displace the other as it comes back up.
   swapped = siblings * Int(slots[partner].key().outranks(slots[position].key()))
   (better, worse) = (slots[position + swapped].key(), slots[partner - swapped].key())
+  proof node_keeps_keys(layout(slots), size, position, better, worse)
   put_key(edit slots, position, better)
   put_key(edit slots, partner, worse)
   proof node_can_settle(keys_in(old slots), keys_in(slots), size, position)
@@ -428,7 +540,15 @@ inline fn resink<T: Owned>(
     stays_in_scope(keys_in(slots), scope, key)
   claim is_ordered(keys_in(slots), size, scope, -1)
     and changed_within(keys_in(old slots), keys_in(slots), size, scope)
+  proved require is_linked(slots, size), keys_in(slots)[position] == key
+  claim now_holds(old slots, slots, Filled { end: size }, heap_table(old slots, size))
 
+  proof heap_loses_key(
+    layout(slots),
+    Filled { end: size },
+    Filled { end: size, hole: position },
+    position,
+  )
   leaf = sink_hole(edit slots, size, position, side, scope)
   proof scope_has_relatives(scope, position)
   fill_leaf(edit slots, size, leaf, key, position - position % family_size, scope)

@@ -50,42 +50,55 @@ inline fn Slot.key(self) -> Key { Key { priority: @priority, arrival: @arrival, 
 // larger one it leaves up to 256 to try.
 const hint_range = 1 << 24
 
-inline fn Slot.hint(self) -> Size { Int(@hint_low) | Int(@hint_high) << 16 }
+inline fn Slot.hint(self) -> Size {
+  claim result == @hinted()
 
-inline fn Slot.set_hint(edit self, position: Size) {
-  @hint_low = u16.wrap(position)
-  @hint_high = u8.wrap(position >> 16)
+  Int(@hint_low) | Int(@hint_high) << 16
 }
 
-inline fn Slot.set_key(edit self, key: Key) {
-  @priority = key.priority
-  @arrival = key.arrival
-  @home = key.home
+inline fn set_hint<T: Owned>(edit slots: [Slot<T>], home: u32, position: Size) {
+  claim home < slots.size and layout(slots) == layout(old slots).hint(home, position) by {
+    unfold layout(slots)
+    unfold layout(old slots)
+  }
+
+  claim identical(values(slots), values(old slots)) by {
+    unfold values(slots)
+    unfold values(old slots)
+  }
+
+  edit slot = slots[home]
+  slot.hint_low = u16.wrap(position)
+  slot.hint_high = u8.wrap(position >> 16)
+}
+
+// Writes a key, and leaves its home's hint as it is.
+inline fn set_key<T: Owned>(edit slots: [Slot<T>], position: Size, key: Key) {
+  claim position < slots.size and layout(slots) == layout(old slots).set(position, key) by {
+    unfold layout(slots)
+    unfold layout(old slots)
+  }
+
+  claim identical(values(slots), values(old slots)) by {
+    unfold values(slots)
+    unfold values(old slots)
+  }
+
+  edit slot = slots[position]
+  slot.priority = key.priority
+  slot.arrival = key.arrival
+  slot.home = key.home
 }
 
 // Writes a key, and tells its home where it now is.
 inline fn put_key<T: Owned>(edit slots: [Slot<T>], position: Size, key: Key) {
-  claim position < slots.size
-      and keys_in(slots) == keys_in(old slots).with_item_at(position, key) by {
-    unfold layout(slots)
-    unfold layout(old slots)
-  }
+  claim position < slots.size and layout(slots) == layout(old slots).put(position, key)
+  claim identical(values(slots), values(old slots))
 
-  slots[position].set_key(key)
-  slots[key.home].set_hint(position)
+  set_key(edit slots, position, key)
+  set_hint(edit slots, key.home, position)
 }
 
 inline fn move_key<T: Owned>(edit slots: [Slot<T>], source: Size, target: Size) {
   put_key(edit slots, target, slots[source].key())
-}
-
-// Writes a key that has moved straight toward an end, so that its hint can stay as it is.
-inline fn lift_key<T: Owned>(edit slots: [Slot<T>], position: Size, key: Key) {
-  claim position < slots.size
-      and keys_in(slots) == keys_in(old slots).with_item_at(position, key) by {
-    unfold layout(slots)
-    unfold layout(old slots)
-  }
-
-  slots[position].set_key(key)
 }

@@ -59,7 +59,7 @@ inline fn shift_path_up<T: Owned>(edit slots: [Slot<T>], start: Size, side: Side
   while position >= family_size {
     position = parent_of(position, side)
     above = slots[position].key()
-    lift_key(edit slots, position, rising)
+    set_key(edit slots, position, rising)
     rising = above
   }
 

@@ -62,7 +62,7 @@ inline fn Tree.find<T: Owned>(self, slots: [Slot<T>], home: u32) -> Place? {
 // Writes a key in a run, and tells its home where it now is.
 inline fn Tree.put<T: Owned>(edit self, edit slots: [Slot<T>], side: Side, index: Size, key: Key) {
   @runs[side].keys[index] = key
-  slots[key.home].set_hint(side * run_capacity + index)
+  set_hint(edit slots, key.home, side * run_capacity + index)
 }
 
 inline fn Tree.insert<T: Owned>(edit self, edit slots: [Slot<T>], key: Key) {

@@ -7,7 +7,7 @@
 pub module
 
 part keys, heap, popping, tree, rules
-part proofs/layout, proofs/order, proofs/rebuilding
+part proofs/layout, proofs/order, proofs/rebuilding, proofs/tables, proofs/hints
 
 import sorted
 import u128 { U128 }
@@ -299,7 +299,7 @@ fn gather_values<T: Owned>(edit slots: [Slot<T>], size: Size) {
     // If this slot was the home of an item further on, that item has now moved to the other slot.
     if find_key(slots, size, u32(position)) is some(displaced) {
       slots[displaced].home = home
-      slots[home].set_hint(displaced)
+      set_hint(edit slots, home, displaced)
     }
 
     slots[position].home = u32(position)

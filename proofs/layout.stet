@@ -11,10 +11,18 @@ spec fn layout<T: Owned>(slots: [Slot<T>]) -> Layout {
 
   claim result.keys.size == slots.size and result.hints.size == slots.size
 
-  Layout { keys: slots.map(slot => slot.key()), hints: slots.map(slot => Int(slot.hint())) }
+  Layout { keys: slots.map(slot => slot.key()), hints: slots.map(slot => slot.hinted()) }
 }
 
 spec fn keys_in<T: Owned>(slots: [Slot<T>]) -> List<Key> { layout(slots).keys }
+
+spec fn values<T: Owned>(slots: [Slot<T>]) -> List<T?> {
+  opaque
+
+  claim result.size == slots.size
+
+  slots.map(slot => slot.content)
+}
 
 proof fn slot_is_laid_out<T: Owned>(slots: [Slot<T>], index: Int) {
   about layout(slots), slots[index]
@@ -22,8 +30,34 @@ proof fn slot_is_laid_out<T: Owned>(slots: [Slot<T>], index: Int) {
   require 0 <= index < slots.size
 
   claim keys_in(slots)[index] == slots[index].key()
+    and layout(slots).hints[index] == slots[index].hinted()
 
   unfold layout(slots)
+}
+
+spec fn Slot.hinted(self) -> Int { @hint_low + @hint_high * 65_536 }
+
+// What `set_key` does.
+spec fn Layout.set(self, position: Int, key: Key) -> Layout {
+  if 0 <= position < @keys.size {
+    Layout { ..self, keys: @keys.with_item_at(position, key) }
+  } else {
+    self
+  }
+}
+
+// What `set_hint` does.
+spec fn Layout.hint(self, home: Int, position: Int) -> Layout {
+  if 0 <= home < @hints.size {
+    Layout { ..self, hints: @hints.with_item_at(home, position % (1 << 24)) }
+  } else {
+    self
+  }
+}
+
+// What `put_key` does.
+spec fn Layout.put(self, position: Int, key: Key) -> Layout {
+  @set(position, key).hint(key.home, position)
 }
 
 // A key's priority and then its arrival, as one number.

@@ -196,3 +196,23 @@ proof fn pair_is_on_one_side(progress: Progress, root: Size, upper: Int, lower: 
   partners_go_together(node_of(upper), root)
   if lower >= 8 { parent_family(lower) }
 }
+
+// A node's two keys can be written back either way round.
+proof fn node_keeps_keys(heap: Layout, size: Int, node: Size, better: Key, worse: Key) {
+  spec all = Filled { end: size }
+  spec after = heap.put(node, better).put(node + 4, worse)
+
+  require heap.is_linked(all), node + 4 < size
+  require (better, worse) == (heap.keys[node], heap.keys[node + 4])
+    or (worse, better) == (heap.keys[node], heap.keys[node + 4])
+
+  claim after.is_linked(all) and after.table(all) == heap.table(all)
+  claim lists(heap.table(all), better) and lists(heap.table(all), worse)
+
+  one_out = Filled { end: size, hole: node + 4 }
+  both_out = Filled { ..one_out, holes: [node] }
+  heap_loses_key(heap, all, one_out, node + 4)
+  heap_loses_key(heap, one_out, both_out, node)
+  heap_gains_key(heap, both_out, one_out, node, better)
+  heap_gains_key(heap.put(node, better), one_out, all, node + 4, worse)
+}
