@@ -153,7 +153,7 @@ inline fn lift_last_child<T: Owned>(
   claim if below(hole) >= size {
     result == hole and layout(slots) == layout(old slots)
   } else {
-    result >= below(hole)
+    below(hole) <= result < below(hole) + 8
       and layout(slots) == layout(old slots).put(hole, keys_in(old slots)[result])
   }
 

@@ -7,7 +7,7 @@
 pub module
 
 part keys, heap, popping, tree, rules
-part proofs/layout, proofs/order, proofs/rebuilding, proofs/tables, proofs/hints
+part proofs/layout, proofs/order, proofs/rebuilding, proofs/tables, proofs/hints, proofs/holes
 
 import sorted
 import u128 { U128 }

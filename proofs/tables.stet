@@ -227,3 +227,35 @@ proof fn key_bounds_table(keys: [Key], filled: Filled, capacity: Int, key: Key, 
     listed_key_is_there(keys, filled, capacity, home)
   }
 }
+
+spec fn is_part(piece: [Key?], whole: [Key?]) -> Bool {
+  piece.size == whole.size
+    and every home in 0..whole.size { piece[home] is none or piece[home] == whole[home] }
+}
+
+// Whether each of a table's keys is in exactly one of two others, which have no more.
+spec fn splits(whole: [Key?], a: [Key?], b: [Key?]) -> Bool {
+  a.size == whole.size and b.size == whole.size and every home in 0..whole.size {
+    (a[home] is none and whole[home] == b[home]) or (b[home] is none and whole[home] == a[home])
+  }
+}
+
+proof fn table_is_empty(keys: [Key], filled: Filled, capacity: Int) {
+  require 0 <= filled.start, filled.end <= min(filled.start, keys.size)
+  claim has_distinct_homes(keys, filled, capacity) by {
+    unfold has_distinct_homes(keys, filled, capacity)
+  }
+
+  claim every home in 0..capacity { table_of(keys, filled, capacity)[home] is none } by {
+    listed_key_is_there(keys, filled, capacity, home)
+  }
+}
+
+// Whether each key is at least as near to one end as those before it.
+spec fn is_sorted_toward(keys: [Key], filled: Filled, side: Int) -> Bool {
+  every b in 0..keys.size {
+    every a in 0..b {
+      if filled.has(a) and filled.has(b) { distance(keys[b], side) <= distance(keys[a], side) }
+    }
+  }
+}
