@@ -64,7 +64,8 @@ inline fn find_key<T: Owned>(slots: [Slot<T>], size: Size, home: u32) -> Size? {
 
   claim if result is none {
     every position in 0..min(size, slots.size) {
-      slots[position].home != home or not leads_to(slots[home].hinted(), position, slots.size)
+      keys_in(slots)[position].home != home
+        or not leads_to(slots[home].hinted(), position, slots.size)
     }
   }
 

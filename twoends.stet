@@ -8,6 +8,7 @@ pub module
 
 part keys, heap, popping, tree, rules
 part proofs/layout, proofs/order, proofs/rebuilding, proofs/tables, proofs/hints, proofs/holes
+part proofs/runs, proofs/root
 
 import sorted
 import u128 { U128 }

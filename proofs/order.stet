@@ -462,3 +462,21 @@ proof fn first_family_encloses(keys: [Key], size: Int, picked: Int, side: Side, 
     first_family_encloses(keys, size, picked, side, above(other) + 4 * side)
   }
 }
+
+proof fn heap_can_grow(keys: [Key], size: Int) {
+  require is_heap(keys, size), size < keys.size
+  claim is_ordered(keys, size + 1, whole_heap, size)
+
+  unfold is_ordered(keys, size, whole_heap, -1)
+  unfold is_ordered(keys, size + 1, whole_heap, size)
+}
+
+proof fn heap_is_untouched(before: [Key], after: [Key], size: Int) {
+  require is_heap(before, size),
+    after.size == before.size,
+    every position in 0..size { after[position] == before[position] }
+  claim is_heap(after, size)
+
+  unfold is_ordered(before, size, whole_heap, -1)
+  unfold is_ordered(after, size, whole_heap, -1)
+}

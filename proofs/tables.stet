@@ -93,7 +93,7 @@ proof fn listed_key_is_there(keys: [Key], filled: Filled, capacity: Int, home: I
 // A table depends only on the keys at the filled positions.
 proof fn table_is_the_same(before: [Key], was: Filled, after: [Key], now: Filled, capacity: Int) {
   require has_distinct_homes(before, was, capacity),
-    after.size == before.size,
+    was.end <= after.size,
     0 <= now.start,
     now.end <= after.size
   require every position in 0..after.size {
