@@ -90,6 +90,20 @@ inline fn set_key<T: Owned>(edit slots: [Slot<T>], position: Size, key: Key) {
   slot.home = key.home
 }
 
+inline fn set_home<T: Owned>(edit slots: [Slot<T>], position: Size, home: u32) {
+  claim position < slots.size and layout(slots) == layout(old slots).rehome(position, home) by {
+    unfold layout(slots)
+    unfold layout(old slots)
+  }
+
+  claim identical(values(slots), values(old slots)) by {
+    unfold values(slots)
+    unfold values(old slots)
+  }
+
+  slots[position].home = home
+}
+
 // Writes a key, and tells its home where it now is.
 inline fn put_key<T: Owned>(edit slots: [Slot<T>], position: Size, key: Key) {
   claim position < slots.size and layout(slots) == layout(old slots).put(position, key)

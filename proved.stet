@@ -1,5 +1,5 @@
 // This file is only here for its proofs, and the package's users can't import it.
-import ./twoends { Handle, Item, Queue }
+import ./twoends { Admission, Handle, Item, Queue }
 
 // Makes every call that the queue has. The values are Texts, so that copying one would allocate.
 pub fn use_every_call(
@@ -34,4 +34,125 @@ pub fn load_numbers(edit queue: Queue<Int>, batch: [Item<Int>]) {
   claim terminates
 
   queue.load(batch, (_, take _) => {})
+}
+
+// No item that a handle can find is better than the best, or worse than the worst.
+pub fn lies_between_the_ends(queue: Queue<Text>, handle: Handle<Text>) -> Bool {
+  claim result
+
+  proof unfold queue.plain.is_valid()
+  entry = queue.get(handle) else return true
+  queue.best() is some(best)
+    and queue.worst() is some(worst)
+    and best.priority <= entry.priority <= worst.priority
+}
+
+// A newcomer never goes ahead of an equal that's already waiting.
+pub fn waits_its_turn(edit queue: Queue<Text>, waiting: Handle<Text>, take value: Text) -> Bool {
+  claim result
+
+  proof unfold queue.plain.is_valid()
+  priority = queue.get(waiting)?.priority else return true
+  newcomer = queue.add(priority, value).handle() else return true
+  proof unfold queue.plain.is_valid()
+  queue.has(waiting) and queue.best()?.handle != newcomer
+}
+
+// `drain` lends a place, so it can't have claims of its own. Each slot that it lends has the item
+// of that rank, and it leaves the queue empty.
+pub fn drain_and_take(edit queue: Queue<Text>, rank: Size) -> Item<Text>? {
+  claim result == (old queue.plain).items.get(rank)?.item and queue.is_empty()
+
+  edit drained = queue.drain()
+  if rank < drained.size { drained[rank].take_item() } else { none }
+}
+
+pub fn drain_and_count(edit queue: Queue<Text>) -> Size {
+  claim result == old queue.size
+
+  queue.drain().size
+}
+
+// `load` reports on each item once, in order, and says just what `add` would have returned.
+pub fn load_and_list(edit queue: Queue<Int>, batch: [Item<Int>]) -> List<(Int, Admission<Int>)> {
+  spec before = old queue.plain
+  claim result.size == batch.size
+  claim every k in 0..batch.size {
+    result[k] == (k, before.after_offers(batch, k).offer(batch[k]).admission)
+  }
+
+  var reports = List<(Int, Admission<Int>)>()
+  prove range_list(0, batch.size).map(k => batch[k]) == batch
+  queue.load(batch, (index, take admission) => {
+    invariant reports.size == index
+    invariant every k in 0..index {
+      reports[k] == (k, before.after_offers(batch, k).offer(batch[k]).admission)
+    }
+
+    reports.push((index, admission))
+  })
+
+  reports
+}
+
+pub type Change =
+  | add(Item<Int>)
+  | load(List<Item<Int>>)
+  | pop_best
+  | pop_worst
+  | remove(Handle<Int>)
+  | reprioritize(Handle<Int>, Int)
+  | drain
+  | start_over
+
+fn make_change(edit queue: Queue<Int>, change: Change) {
+  claim queue.plain.follows(old queue.plain)
+
+  match change {
+    :add(item) => _ = queue.add(item.priority, item.value)
+    :load(batch) => queue.load(batch, (_, take _) => {})
+    :pop_best => _ = queue.pop_best()
+    :pop_worst => _ = queue.pop_worst()
+    :remove(handle) => _ = queue.remove(handle)
+    :reprioritize(handle, priority) => _ = queue.reprioritize(handle, priority)
+    :drain => queue.drain().reverse()
+    // A queue with no slots has nowhere to keep its arrivals, and has given out no handles.
+    :start_over => if queue.capacity() > 0 {
+      slots = queue.into_slots()
+      prove slots.first() is not none
+      queue = Queue.new(slots)
+      proof unfold queue.plain.follows(old queue.plain)
+    }
+  }
+}
+
+fn make_changes(edit queue: Queue<Int>, changes: [Change]) {
+  claim queue.plain.follows(old queue.plain)
+
+  for change in changes {
+    invariant queue.plain.follows(old queue.plain)
+
+    make_change(edit queue, change)
+  }
+}
+
+// After any calls at all, a handle finds its own value or nothing. Once it finds nothing, no
+// further calls make it find anything.
+pub fn handle_stays_true(
+  edit queue: Queue<Int>,
+  handle: Handle<Int>,
+  changes: [Change],
+  later_changes: [Change],
+) -> Bool {
+  claim result
+
+  proof unfold queue.plain.is_valid()
+  value: Int = queue.get(handle)?.value else return true
+  make_changes(edit queue, changes)
+  proof unfold queue.plain.follows(old queue.plain)
+  if queue.get(handle) is some(entry) { return entry.value == value }
+  spec without_it = queue.plain
+  make_changes(edit queue, later_changes)
+  proof unfold queue.plain.follows(without_it)
+  not queue.has(handle)
 }

@@ -1,74 +1,164 @@
-// The terms that the queue's claims are written in. None of this is compiled.
+// A plain queue, which is just a sorted list. Each call on a Queue is proved to do what this does.
+// None of it is compiled.
 
 part of twoends
 
-// What each call relies on, and has to leave true.
-spec fn Queue.is_sound(self) -> Bool {
-  @tree.heap_size <= @size
-    and @keys().size == @size
-    and is_interval_heap(@heap_keys())
-    and @root_is_sound()
-    and @homes_are_sound()
-    and @arrivals_are_sound()
+pub spec data Queued<T: Owned> { handle: Handle<T>, item: Item<T> }
+
+pub spec fn Queued.outranks(self, other: Queued<T>) -> Bool {
+  @item.priority < other.item.priority
+    or (@item.priority == other.item.priority and @handle.arrival < other.handle.arrival)
 }
 
-spec fn Queue.run(self, side: Side) -> List<Key> {
-  @tree.runs[side].keys[..@tree.runs[side].size].list()
-}
+// The items are in order from best to worst. A newcomer's handle is made of the next arrival and
+// the first vacant home.
+pub spec data PlainQueue<T: Owned> { items: List<Queued<T>>, vacant: List<u32>, next_arrival: Int }
 
-spec fn Queue.heap_keys(self) -> List<Key> { @slots[..@tree.heap_size].map(slot => slot.key()) }
-spec fn Queue.keys(self) -> List<Key> { @run(low) + @heap_keys() + @run(high) }
+// Whether the items are in order, and no arrival or home is used twice.
+pub spec fn PlainQueue.is_valid(self) -> Bool {
+  opaque
 
-// The runs are sorted and enclose the heap. Each has room, and is empty only if the heap is.
-spec fn Queue.root_is_sound(self) -> Bool {
-  (@run(low).reversed() + @run(high)).map(standing).is_sorted()
-    and @run(low).size < run_capacity
-    and @run(high).size < run_capacity
-    and if @run(low).is_empty() or @run(high).is_empty() {
-      @tree.heap_size == 0
-    } else {
-      every slot in @slots[..@tree.heap_size] {
-        standing(@tree.runs[low].keys[0])
-          < standing(slot.key())
-          < standing(@tree.runs[high].keys[0])
+  claim if result { @next_arrival >= 0 }
+
+  @next_arrival >= 0
+    and (every i in 0..@items.size { 0 <= @items[i].handle.arrival < @next_arrival })
+    and (every j in 0..@items.size {
+      every i in 0..j {
+        @items[i].outranks(@items[j])
+          and @items[i].handle.arrival != @items[j].handle.arrival
+          and @items[i].handle.home != @items[j].handle.home
       }
+    })
+    and (every j in 0..@vacant.size {
+      every i in 0..j { @vacant[i] != @vacant[j] }
+    })
+    and every i in 0..@items.size {
+      every j in 0..@vacant.size { @items[i].handle.home != @vacant[j] }
     }
 }
 
-// Each node's two keys are in order, and enclose those of its children.
-spec fn is_interval_heap(heap: [Key]) -> Bool {
-  (every position in 4..heap.size {
-    position % 8 < 4 or standing(heap[position - 4]) < standing(heap[position])
+pub spec fn empty_queue<T: Owned>(capacity: Int, next_arrival: Int) -> PlainQueue<T> {
+  PlainQueue {
+    items: [],
+    vacant: range_list(0, capacity).map(home => u32.of(home) else 0),
+    next_arrival,
+  }
+}
+
+pub spec fn PlainQueue.index_of(self, handle: Handle<T>) -> Int? {
+  @items.find_where(queued => queued.handle == handle)
+}
+
+pub spec fn PlainQueue.get(self, handle: Handle<T>) -> Item<T>? {
+  @items[try @index_of(handle)].item
+}
+
+// Takes an item out, and frees its home.
+pub spec fn PlainQueue.without(self, index: Int) -> PlainQueue<T> {
+  opaque
+
+  require 0 <= index < @items.size
+
+  PlainQueue { ..self, items: @items.without(index), vacant: [@items[index].handle.home] + @vacant }
+}
+
+// Puts an item ahead of the first one that it outranks, and uses up a home.
+pub spec fn PlainQueue.including(self, queued: Queued<T>) -> PlainQueue<T> {
+  opaque
+
+  index = @place_for(queued)
+  PlainQueue {
+    ..self,
+    items: @items[..index] + [queued] + @items[index..],
+    vacant: @vacant[min(1, @vacant.size)..],
+  }
+}
+
+pub spec fn PlainQueue.place_for(self, queued: Queued<T>) -> Int {
+  @items.find_where(other => queued.outranks(other)) else @items.size
+}
+
+// A real queue panics before its arrivals run out, so the clamp never changes one.
+pub spec fn PlainQueue.next_handle(self) -> Handle<T> {
+  Handle { arrival: @next_arrival.clamp(0, Int.max_value()), home: @vacant.first() else 0 }
+}
+
+pub spec fn PlainQueue.admitting(self, item: Item<T>) -> PlainQueue<T> {
+  (PlainQueue { ..self, next_arrival: @next_arrival + 1 }).including(Queued {
+    handle: @next_handle(),
+    item,
   })
-    and every position in 8..heap.size {
-      standing(heap[low_above(position)])
-        < standing(heap[position])
-        < standing(heap[low_above(position) + 4])
+}
+
+// What becomes of a newcomer, and the queue that this leaves.
+pub spec data Offer<T: Owned> { admission: Admission<T>, queue: PlainQueue<T> }
+
+pub spec fn PlainQueue.offer(self, item: Item<T>) -> Offer<T> {
+  opaque
+
+  if not @vacant.is_empty() {
+    Offer { admission: :added(@next_handle()), queue: @admitting(item) }
+  } else if @items.last() is some(worst) and item.priority < worst.item.priority {
+    rest = @without(@items.size - 1)
+    Offer { admission: :replaced(rest.next_handle(), worst.item), queue: rest.admitting(item) }
+  } else {
+    Offer { admission: :refused(item), queue: self }
+  }
+}
+
+// The queue once the first `count` items of a batch have been offered, one at a time.
+pub spec fn PlainQueue.after_offers(self, batch: [Item<T>], count: Int) -> PlainQueue<T> {
+  if 0 < count <= batch.size {
+    @after_offers(batch, count - 1).offer(batch[count - 1]).queue
+  } else {
+    self
+  }
+}
+
+pub spec fn PlainQueue.reprioritized(self, index: Int, priority: Int) -> PlainQueue<T> {
+  require 0 <= index < @items.size
+
+  Queued { handle, item } = @items[index]
+  @without(index).including(Queued { handle, item: Item { ..item, priority } })
+}
+
+// Whether one handle now gets `item`, and every other gets just what it did before.
+pub spec fn PlainQueue.differs_from(
+  self,
+  before: PlainQueue<T>,
+  handle: Handle<T>,
+  item: Item<T>?,
+) -> Bool {
+  every other: Handle<T> {
+    identical(@get(other), if other == handle { item } else { before.get(other) })
+  }
+}
+
+// Whether a handle's turn to be given out has passed.
+pub spec fn PlainQueue.has_issued(self, handle: Handle<T>) -> Bool {
+  handle.arrival < @next_arrival
+}
+
+// Whether each handle from before still has the same value or none, so that none has come back.
+pub spec fn PlainQueue.follows(self, before: PlainQueue<T>) -> Bool {
+  opaque
+
+  @next_arrival >= before.next_arrival and every handle: Handle<T> {
+    if before.has_issued(handle) and @get(handle) is some(item) {
+      identical(before.get(handle)?.value, some(item.value))
     }
+  }
 }
 
-spec fn low_above(position: Int) -> Int { (position - 8) / 32 * 8 + (position - 8) / 8 % 4 }
-
-spec fn standing(key: Key) -> (Int, Int) { (key.priority, key.arrival) }
-
-// Each key's home has a value and leads back to the key, and no home is listed twice.
-spec fn Queue.homes_are_sound(self) -> Bool {
-  (
-    @keys().map(key => Int(key.home)) + @slots[@size..@homes_used].map(slot => Int(slot.home))
-  ).sorted() == range_list(0, @homes_used)
-    and every key in @keys() {
-      @tree.find(@slots, key.home) is some(place) and @tree.key_at(@slots, place) == key
-    }
+// Whether an entry is a look at an item, or both are none.
+pub spec fn shows<T: Owned>(entry: Entry<T>?, queued: Queued<T>?) -> Bool {
+  if entry is some(seen) and queued is some(Queued { handle, item }) {
+    seen.handle == handle and seen.priority == item.priority and identical(seen.value, item.value)
+  } else {
+    entry is none and queued is none
+  }
 }
 
-spec fn Queue.arrivals_are_sound(self) -> Bool {
-  @arrivals().size == @size and every key in @keys() { key.arrival < @next_arrival }
-}
-
-spec fn Queue.arrivals(self) -> Set<Int> { Set.of(@keys().map(key => key.arrival)) }
-
-// If this holds across each change, an arrival that has left never comes back.
-spec fn Queue.revives_nothing(self, before: Queue<T>) -> Bool {
-  @next_arrival >= before.next_arrival
-    and before.arrivals().has_all(@arrivals().filter(arrival => arrival < before.next_arrival))
+pub spec fn Slot.holds(self, item: Item<T>) -> Bool {
+  @priority == item.priority and identical(@content, some(item.value))
 }

@@ -449,6 +449,26 @@ inline fn Tree.append<T: Owned>(edit self, edit slots: [Slot<T>], key: Key) {
   @heap_size += 1
 }
 
+// The same for a key that's new to the tree. The heap's first `start` keys stay in order.
+inline fn Tree.append_newcomer<T: Owned>(
+  edit self,
+  edit slots: [Slot<T>],
+  key: Key,
+  start: ProofOnly<Size>,
+) {
+  spec table = (old self).table(layout(old slots))
+  proved require @is_linked(layout(slots)), @count() < slots.size, is_vacant(table, key.home)
+  proved require is_heap(keys_in(slots), start), start <= @heap_size
+  claim @is_linked(layout(slots)) and @table(layout(slots)) == with_key(table, key)
+  claim @runs == old @runs and @heap_size == old @heap_size + 1
+  claim is_heap(keys_in(slots), start) and spares(old slots, slots, @count())
+
+  proof home_is_vacant(@view(layout(slots), low), key.home)
+  @append(edit slots, key)
+  proof heap_takes_key((old self).view(layout(old slots), low), @view(layout(slots), low), key)
+  proof heap_is_untouched(keys_in(old slots), keys_in(slots), start)
+}
+
 // Empties both runs onto the end of the heap, out of order.
 fn Tree.append_runs<T: Owned>(edit self, edit slots: [Slot<T>]) {
   spec table = (old self).table(layout(old slots))

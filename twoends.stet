@@ -6,11 +6,10 @@
 
 pub module
 
-part keys, heap, popping, tree, rules
+part keys, heap, popping, tree, homes, draining, sorting, rules
 part proofs/layout, proofs/order, proofs/rebuilding, proofs/tables, proofs/hints, proofs/holes
-part proofs/runs, proofs/root
+part proofs/runs, proofs/root, proofs/items, proofs/handles, proofs/drained
 
-import sorted
 import u128 { U128 }
 
 // Homes are stored in 32 bits, to keep a slot small.
@@ -88,16 +87,27 @@ pub type Queue<T: Owned> {
   slots: List<Slot<T>>,
   tree: Tree,
   pub readonly size: Size,
-  // The homes below this have been given out. Those that are vacant again are listed in the `home`
-  // fields of the positions `size..homes_used`, which the heap isn't using.
-  homes_used: Size,
-  next_arrival: Int,
-} where size <= homes_used <= slots.size <= max_capacity
+  homes: Homes,
+  // The same items, as a sorted list. The claims on each call say what it does to this.
+  pub readonly plain: ProofOnly<PlainQueue<T>>,
+} where size <= homes.used <= slots.size <= max_capacity
+  claim @plain.is_valid() and @plain.next_arrival == @homes.next_arrival
+  claim @plain.items.size == @size and @tree.count() == @size
+  claim lists_vacant(keys_in(@slots), @size, @homes.used, @plain.vacant)
+  // A drained queue relies on nothing in its slots, so a caller may do anything with them.
+  claim @homes.used == 0 or @tree.stores(@slots, @plain)
+  // No call changes the capacity, or lets a handle pass to another item. `drain` can't have claims,
+  // so it's covered in proved.stet.
+  claim every method except [drain] {
+    @capacity() == old @capacity() and @plain.follows(old @plain)
+  }
 
 // Makes an empty queue, with room for an item in each slot. It drops whatever the slots hold.
 pub fn Queue.new(take slots: List<Slot<T>>) -> Queue<T> {
   require slots.size <= max_capacity
   claim result.size == 0 and result.capacity() == old slots.size
+  claim identical(result.plain, empty_queue<T>(slots.size, result.homes.next_arrival))
+  claim every slot in slots { slot.arrival <= result.homes.next_arrival }
 
   // Arrivals carry on from the array's last queue, so that none of that one's handles works here.
   var next_arrival = 0
@@ -106,18 +116,35 @@ pub fn Queue.new(take slots: List<Slot<T>>) -> Queue<T> {
     slot.content = none
   }
 
-  Queue { slots, tree: Tree.new(), size: 0, homes_used: 0, next_arrival }
+  tree = Tree.new()
+  proof unfold empty_queue<T>(slots.size, next_arrival).is_valid()
+  Queue {
+    plain: proof_only(empty_queue<T>(slots.size, next_arrival)),
+    slots,
+    tree,
+    size: 0,
+    homes: Homes { used: 0, next_arrival },
+  }
 }
 
 // Gives the array back. It starts with the queue's items, from best to worst, and the rest of its
 // slots are empty.
 pub fn Queue.into_slots(take self) -> List<Slot<T>> {
+  claim result.size == @capacity()
+  claim every index, slot in result {
+    if @plain.items.get(index) is some(queued) { slot.holds(queued.item) } else { slot.is_empty() }
+  }
+
+  claim every slot in result { slot.arrival == @plain.next_arrival }
+
   count = @sort_and_empty()
-  for edit slot in @slots[count..] { slot.content = none }
+  next_arrival = @homes.next_arrival
+  var slots = take @slots
+  for edit slot in slots[count..] { slot.content = none }
 
   // Every slot has the number, since the caller may build a queue on only some of them.
-  for edit slot in @slots { slot.arrival = @next_arrival }
-  @slots
+  for edit slot in slots { slot.arrival = next_arrival }
+  slots
 }
 
 pub fn Queue.capacity(self) -> Size { @slots.size }
@@ -126,27 +153,44 @@ pub fn Queue.is_full(self) -> Bool { @size == @slots.size }
 
 // The item with the smallest priority, or the earliest of several.
 pub fn Queue.best(self) -> Entry<T>? {
-  if @is_empty() { none } else { @entry_of(@tree.end(low)) }
+  claim shows(result, @plain.items.first())
+
+  if @is_empty() { none } else { @entry_at_end(low) }
 }
 
 // The item with the largest priority, or the latest of several.
 pub fn Queue.worst(self) -> Entry<T>? {
-  if @is_empty() { none } else { @entry_of(@tree.end(high)) }
+  claim shows(result, @plain.items.last())
+
+  if @is_empty() { none } else { @entry_at_end(high) }
 }
 
 // A handle's item, or none if it has left the queue. It takes O(log n) time at worst.
 pub fn Queue.get(self, handle: Handle<T>) -> Entry<T>? {
   claim (result is not none) == @has(handle)
   claim if result is some(entry) { entry.handle.arrival == handle.arrival }
+  claim shows(result, @plain.index_of(handle).map(index => @plain.items[index]))
+
+  proof queue_is_sound(self)
+  proof if @plain.index_of(handle) is some(index) {
+    item_is_stored(@plain, @table(), values(@slots), index)
+  }
 
   @entry_of(@tree.key_at(@slots, try @place_of(handle)))
 }
 
-pub fn Queue.has(self, handle: Handle<T>) -> Bool { @place_of(handle) is not none }
+pub fn Queue.has(self, handle: Handle<T>) -> Bool {
+  claim result == (@plain.get(handle) is not none)
+
+  @place_of(handle) is not none
+}
 
 // Adds an item, in O(log n) time. A full queue admits it only if its priority is smaller than the
 // worst item's, and then evicts that one. A tie goes to the item that's already there.
 pub inline fn Queue.add(edit self, priority: Int, take value: T) -> Admission<T> {
+  spec offer = (old @plain).offer(Item { priority, value: old value })
+  claim identical(result, offer.admission) and identical(@plain, offer.queue)
+
   claim (result is :added(_)) == (old @size < old @capacity())
   claim (result is :replaced(_, _))
     == (old @size == old @capacity()
@@ -163,19 +207,32 @@ pub inline fn Queue.add(edit self, priority: Int, take value: T) -> Admission<T>
   }
 
   claim @size == min(old @size + 1, old @capacity()) and @capacity() == old @capacity()
-  tested claim if (old self).is_sound() { @is_sound() and @revives_nothing(old self) }
 
-  // Nothing is thrown out while something less urgent stays.
-  tested claim if (old self).is_sound() and result is (:replaced(_, item) | :refused(item)) {
-    every key in @keys() { key.priority <= item.priority }
+  // The newcomer's handle is a new one, and finds it. Only an evicted item's handle loses anything.
+  claim if result.handle() is some(handle) {
+    not (old @plain).has_issued(handle)
+      and @plain.has_issued(handle)
+      and identical(@plain.get(handle), some(Item { priority, value }))
   }
 
+  claim every other: Handle<T> {
+    is_evicted = result is :replaced(_, _) and (old @plain).items.last()?.handle == other
+    result.handle() == other
+      or identical(@plain.get(other), if is_evicted { none } else { (old @plain).get(other) })
+  }
+
+  // Nothing is thrown out while something less urgent stays.
+  claim if result is (:replaced(_, item) | :refused(item)) {
+    every kept in @plain.items { kept.item.priority <= item.priority }
+  }
+
+  proof unfold @plain.offer(Item { priority, value })
+  proof offer_keeps_the_best(@plain, Item { priority, value })
   if not @is_full() {
-    key = @move_in(priority, value)
-    @tree.insert(edit @slots, key)
-    :added(key.handle())
-  } else if @size > 0 and priority < @tree.end(high).priority {
-    @replace_worst(priority, value)
+    :added(@admit(priority, value))
+  } else if @size > 0 and priority < @key_at_end(high).priority {
+    evicted = @pop(high)
+    :replaced(@admit(priority, value), evicted)
   } else {
     :refused(Item { priority, value })
   }
@@ -191,6 +248,9 @@ pub fn Queue.load<T: Owned + Copy>(
   batch: [Item<T>],
   report: fn(Int, take Admission<T>),
 ) {
+  claim identical(@plain, (old @plain).after_offers(batch, batch.size))
+
+  prove identical(range_list(0, batch.size).map(index => batch[index]), batch)
   @load_by(batch.size, index => batch[index], report)
 }
 
@@ -202,22 +262,49 @@ pub fn Queue.load_by(
   item_at: fn(Int) -> Item<T>,
   report: fn(Int, take Admission<T>),
 ) {
-  tested claim if (old self).is_sound() { @is_sound() and @revives_nothing(old self) }
+  spec batch = range_list(0, count).map(number => item_at(number))
+  claim identical(@plain, (old @plain).after_offers(batch, count))
 
+  proof queue_is_sound(self)
   start = @tree.heap_size
   fitting = min(count, @capacity() - @size)
 
   // A rebuild works on the root's keys and on every level of the heap, so a few items don't pay.
   in_bulk = if fitting > @size - start + 4 * start.bit_width() { fitting } else { 0 }
-  for index in 0..in_bulk {
-    Item { priority, value } = item_at(index)
-    key = @move_in(priority, value)
-    @tree.append(edit @slots, key)
-    report(index, :added(key.handle()))
+  if in_bulk > 0 {
+    for index in 0..in_bulk {
+      invariant identical(@plain, (old @plain).after_offers(batch, index))
+      invariant @plain.follows(old @plain) and @slots.size == old @slots.size
+      invariant @plain.is_valid() and @plain.next_arrival == @homes.next_arrival
+      invariant @plain.is_stored(@tree.table(layout(@slots)), values(@slots))
+      invariant lists_vacant(keys_in(@slots), @size, @homes.used, @plain.vacant)
+      invariant @tree.is_linked(layout(@slots)) and is_heap(keys_in(@slots), start)
+      invariant @tree.count() == @size
+        and @size == old @size + index
+        and @tree.heap_size == start + index
+
+      Item { priority, value } = item_at(index)
+      proof newcomer_joins(@plain, @tree.table(layout(@slots)), values(@slots), Item {
+        priority,
+        value,
+      })
+
+      proof unfold @plain.offer(Item { priority, value })
+      proof newcomer_spares_the_rest(@plain, Item { priority, value })
+      @plain = proof_only(@plain.admitting(Item { priority, value }))
+      key = @homes.move_in(edit @slots, @size, priority, value)
+      @size += 1
+      @tree.append_newcomer(edit @slots, key, proof_only(start))
+      report(index, :added(key.handle()))
+    }
+
+    @tree.reorder(edit @slots, start)
   }
 
-  if in_bulk > 0 { @tree.reorder(edit @slots, start) }
   for index in in_bulk..count {
+    invariant identical(@plain, (old @plain).after_offers(batch, index))
+    invariant @plain.follows(old @plain) and @slots.size == old @slots.size
+
     Item { priority, value } = item_at(index)
     report(index, @add(priority, value))
   }
@@ -225,11 +312,26 @@ pub fn Queue.load_by(
 
 // Removes and returns the best item, in O(log n) time.
 pub inline fn Queue.pop_best(edit self) -> Item<T>? {
+  claim identical(result, (old @plain).items.first()?.item)
+  claim identical(@plain, if old @size == 0 { old @plain } else { (old @plain).without(0) })
+  claim if (old @plain).items.first() is some(gone) {
+    @plain.differs_from(old @plain, gone.handle, none)
+  }
+
   if @is_empty() { none } else { @pop(low) }
 }
 
 // Removes and returns the worst item, in O(log n) time.
 pub inline fn Queue.pop_worst(edit self) -> Item<T>? {
+  claim identical(result, (old @plain).items.last()?.item)
+  claim identical(
+    @plain,
+    if old @size == 0 { old @plain } else { (old @plain).without(old @size - 1) },
+  )
+  claim if (old @plain).items.last() is some(gone) {
+    @plain.differs_from(old @plain, gone.handle, none)
+  }
+
   if @is_empty() { none } else { @pop(high) }
 }
 
@@ -237,12 +339,24 @@ pub inline fn Queue.pop_worst(edit self) -> Item<T>? {
 pub inline fn Queue.remove(edit self, handle: Handle<T>) -> Item<T>? {
   claim (result is not none) == (old self).has(handle)
   claim if result is none { identical(self, old self) } else { @size == old @size - 1 }
-  tested claim if (old self).is_sound() { @is_sound() and @revives_nothing(old self) }
+  claim identical(result, (old @plain).get(handle))
+  claim if (old @plain).index_of(handle) is some(index) {
+    identical(@plain, (old @plain).without(index))
+  }
 
+  claim @plain.differs_from(old @plain, handle, none)
+
+  proof queue_is_sound(self)
   place = try @place_of(handle)
   key = @tree.key_at(@slots, place)
+  spec index = @plain.index_of(handle) else never
+  proof item_leaves(@plain, @table(), values(@slots), index)
+  proof removal_spares_the_rest(@plain, index)
+  @plain = proof_only(@plain.without(index))
   @tree.remove(edit @slots, place)
-  @vacate(key)
+  @size -= 1
+  proof spare_position_is_free(@tree, layout(@slots), key.home)
+  move_out(edit @slots, @size, key)
 }
 
 // Changes an item's priority in O(log n) time, and returns its old one. The item keeps its handle
@@ -250,10 +364,22 @@ pub inline fn Queue.remove(edit self, handle: Handle<T>) -> Item<T>? {
 pub inline fn Queue.reprioritize(edit self, handle: Handle<T>, priority: Int) -> Int? {
   claim (result is not none) == (old self).has(handle)
   claim if result is none { identical(self, old self) } else { @size == old @size }
-  tested claim if (old self).is_sound() { @is_sound() and @revives_nothing(old self) }
+  claim result == (old @plain).get(handle)?.priority
+  claim if (old @plain).index_of(handle) is some(index) {
+    identical(@plain, (old @plain).reprioritized(index, priority))
+  }
 
+  claim if (old @plain).get(handle) is some(item) {
+    @plain.differs_from(old @plain, handle, Item { ..item, priority })
+  }
+
+  proof queue_is_sound(self)
   place = try @place_of(handle)
   key = @tree.key_at(@slots, place)
+  spec index = @plain.index_of(handle) else never
+  proof item_changes_rank(@plain, @table(), values(@slots), index, priority)
+  proof new_priority_spares_the_rest(@plain, index, priority)
+  @plain = proof_only(@plain.reprioritized(index, priority))
   @tree.replace(edit @slots, place, Key { ..key, priority })
   key.priority
 }
@@ -268,51 +394,63 @@ pub fn Queue.drain(edit self) -> edit [Slot<T>] {
 
 // Returns how many items there were.
 fn Queue.sort_and_empty(edit self) -> Size {
+  claim result == old @size and @homes.used == 0
+  claim every index in 0..result { @slots[index].holds((old @plain).items[index].item) }
+  claim identical(@plain, empty_queue<T>(@slots.size, old @homes.next_arrival))
+
+  proof queue_is_sound(self)
   count = @size
   @tree.append_runs(edit @slots)
+  spec scattered = @slots
   gather_values(edit @slots, count)
-
-  // This is several times faster than a heapsort, which jumps all over a large array.
-  sorted.sort_unstable(edit @slots[..count], (a, b) => a.key().outranks(b.key()))
+  spec gathered = @slots[..count]
+  proof every_item_is_gathered(@plain, scattered, gathered)
+  sort_slots(edit @slots[..count])
+  proof sorted_slots_match(@plain, gathered, @slots[..count])
   @tree.heap_size = 0
   @size = 0
-  @homes_used = 0
+  @homes.used = 0
+  @plain = proof_only(empty_queue<T>(@slots.size, @homes.next_arrival))
+  proof unfold @plain.is_valid()
+  proof unfold @plain.follows(old @plain)
   count
-}
-
-// How many slots ahead `gather_values` asks for the two scattered slots that each one needs.
-const gather_lookahead = 16
-
-// Brings each value to the slot that has its key, so that a slot can then be moved as a whole.
-fn gather_values<T: Owned>(edit slots: [Slot<T>], size: Size) {
-  require size <= slots.size
-
-  for position in 0..size {
-    if position + gather_lookahead < size {
-      slots.prefetch(slots[position + gather_lookahead].home)
-      slots.prefetch(slots[position + gather_lookahead].hint())
-    }
-
-    home = slots[position].home
-    if home == position { continue }
-    slots.edit_two(position, home, (edit a, edit b) => swap(edit a.content, edit b.content))
-
-    // If this slot was the home of an item further on, that item has now moved to the other slot.
-    if find_key(slots, size, u32(position)) is some(displaced) {
-      slots[displaced].home = home
-      set_hint(edit slots, home, displaced)
-    }
-
-    slots[position].home = u32(position)
-  }
 }
 
 // Once an item has left, its home is vacant or belongs to a newer item. Either way, it has no key
 // in the tree with this arrival.
 inline fn Queue.place_of(self, handle: Handle<T>) -> Place? {
+  claim if @plain.index_of(handle) is some(index) {
+    result is some(place) and @tree.key_in(layout(@slots), place) == @plain.items[index].key()
+  } else {
+    result is none
+  }
+
+  proof queue_is_sound(self)
+  proof handle_finds_item(@plain, @table(), values(@slots), handle)
   if handle.home >= @slots.size { return none }
   place = try @tree.find(@slots, handle.home)
+  proof placed_key_is_listed(@tree, layout(@slots), place)
   if @tree.key_at(@slots, place).arrival == handle.arrival { place } else { none }
+}
+
+inline fn Queue.key_at_end(self, side: Side) -> Key {
+  proved require @size > 0
+  claim result == @plain.items[@plain.end_index(side)].key()
+
+  proof queue_is_sound(self)
+  key = @tree.end(side)
+  proof end_is_nearest(@tree, layout(@slots), side)
+  proof nearest_key_is_at_end(@plain, @table(), values(@slots), key, side)
+  key
+}
+
+inline fn Queue.entry_at_end(self, side: Side) -> Entry<T> {
+  proved require @size > 0
+  claim shows(result, @plain.items[@plain.end_index(side)])
+
+  proof queue_is_sound(self)
+  proof item_is_stored(@plain, @table(), values(@slots), @plain.end_index(side))
+  @entry_of(@key_at_end(side))
 }
 
 fn Queue.entry_of(self, key: Key) -> Entry<T> {
@@ -322,50 +460,41 @@ fn Queue.entry_of(self, key: Key) -> Entry<T> {
 
 fn Key.handle<T>(self) -> Handle<T> { Handle { arrival: @arrival, home: @home } }
 
-// Gives a value a home. The caller has to put the key in the tree.
-inline fn Queue.move_in(edit self, priority: Int, take value: T) -> Key {
+inline fn Queue.admit(edit self, priority: Int, take value: T) -> Handle<T> {
+  spec item = Item { priority, value: old value }
   require not @is_full()
+  claim result == (old @plain).next_handle() and identical(@plain, (old @plain).admitting(item))
+  claim @size == old @size + 1
+  claim @plain.differs_from(old @plain, result, item)
+    and @plain.next_arrival == (old @plain).next_arrival + 1
 
-  home = if @size < @homes_used { @slots[@size].home } else { u32(@size) }
-  @homes_used = max(@homes_used, @size + 1)
+  proof queue_is_sound(self)
+  proof newcomer_joins(@plain, @table(), values(@slots), item)
+  proof newcomer_spares_the_rest(@plain, item)
+  @plain = proof_only(@plain.admitting(item))
+  key = @homes.move_in(edit @slots, @size, priority, value)
   @size += 1
-  @slots[home].content = value
-  @new_key(priority, home)
-}
-
-// The newcomer takes over the worst item's home.
-inline fn Queue.replace_worst(edit self, priority: Int, take value: T) -> Admission<T> {
-  require not @is_empty()
-
-  worst = @tree.pop(edit @slots, high)
-  evicted = @move_out(worst)
-  @slots[worst.home].content = value
-  key = @new_key(priority, worst.home)
   @tree.insert(edit @slots, key)
-  :replaced(key.handle(), evicted)
-}
-
-// Empties an item's home. The caller has to take the key out of the tree.
-inline fn Queue.move_out(edit self, key: Key) -> Item<T> {
-  value = @slots[key.home].content.take() else panic("a queued item's home holds its value")
-  Item { priority: key.priority, value }
-}
-
-inline fn Queue.new_key(edit self, priority: Int, home: u32) -> Key {
-  @next_arrival += 1
-  Key { priority, arrival: @next_arrival - 1, home }
+  key.handle()
 }
 
 inline fn Queue.pop(edit self, side: Side) -> Item<T> {
+  spec index = (old @plain).end_index(side)
   require not @is_empty()
-  tested claim if (old self).is_sound() { @is_sound() and @revives_nothing(old self) }
+  claim identical(result, (old @plain).items[index].item)
+    and identical(@plain, (old @plain).without(index))
+  claim @size == old @size - 1
+  claim @plain.differs_from(old @plain, (old @plain).items[index].handle, none)
+  claim @plain.next_arrival == (old @plain).next_arrival
 
-  @vacate(@tree.pop(edit @slots, side))
-}
-
-// Returns the item of a key that has left the tree, and lists its home as vacant.
-inline fn Queue.vacate(edit self, key: Key) -> Item<T> {
+  proof queue_is_sound(self)
+  spec (table, contents) = (@table(), values(@slots))
+  key = @tree.pop(edit @slots, side)
+  proof nearest_key_is_at_end(@plain, table, contents, key, side)
+  proof item_leaves(@plain, table, contents, index)
+  proof removal_spares_the_rest(@plain, index)
+  @plain = proof_only(@plain.without(index))
   @size -= 1
-  @slots[@size].home = key.home
-  @move_out(key)
+  proof spare_position_is_free(@tree, layout(@slots), key.home)
+  move_out(edit @slots, @size, key)
 }

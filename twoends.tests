@@ -234,3 +234,27 @@ test "any Int can be a priority in the heap too" {
     expect queue.pop(side) == Item { priority, value }
   }
 }
+
+// The insertion sort would hide a slip in either of the other two, apart from the time it took.
+// With few splits, the heapsort has to take over.
+test "the quicksort and the heapsort leave each slot close to its place" {
+  (splits, step) = (each(0, 2, 20), each(0, 1, -1, 7919))
+  for size in [0, 1, 2, 9, 10, 33, 127, 128, 500] {
+    var slots = empty_slots<Int>(size)
+    for number in 0..size {
+      put_key(edit slots, number, Key {
+        priority: number * step % 501,
+        arrival: number,
+        home: u32(number),
+      })
+    }
+
+    in_order = slots.map(slot => (slot.priority, slot.arrival)).sorted()
+    sort_roughly(edit slots, splits)
+    for index, slot in slots {
+      place = try in_order.find((slot.priority, slot.arrival))
+      expect (place - index).abs()
+        < if splits == 0 and size > short_range { 1 } else { short_range }
+    }
+  }
+}

@@ -35,6 +35,16 @@ proof fn slot_is_laid_out<T: Owned>(slots: [Slot<T>], index: Int) {
   unfold layout(slots)
 }
 
+proof fn slot_has_its_value<T: Owned>(slots: [Slot<T>], index: Int) {
+  about values(slots), slots[index]
+
+  require 0 <= index < slots.size
+
+  claim identical(values(slots)[index], slots[index].content)
+
+  unfold values(slots)
+}
+
 spec fn Slot.hinted(self) -> Int { @hint_low + @hint_high * 65_536 }
 
 // What `set_key` does.
@@ -53,6 +63,11 @@ spec fn Layout.hint(self, home: Int, position: Int) -> Layout {
   } else {
     self
   }
+}
+
+// What `set_home` does.
+spec fn Layout.rehome(self, position: Int, home: u32) -> Layout {
+  if @keys.get(position) is some(key) { @set(position, Key { ..key, home }) } else { self }
 }
 
 // What `put_key` does.

@@ -578,3 +578,24 @@ spec fn Tree.sharing(self, heap: Layout, side: Side, count: Int, done: Int) -> V
   far = Row { ..@row(1 - side), filled: Filled { start: done, end: @runs[1 - side].size } }
   (View { ..@view(heap, side), far }).near_only(Filled { start: count - done, end: count })
 }
+
+// The position after the tree's last is free to list a vacant home.
+proof fn spare_position_is_free(tree: Tree, heap: Layout, home: u32) {
+  spec after = heap.set(tree.count(), Key { ..heap.keys[tree.count()], home })
+
+  require tree.is_sound(heap), tree.count() < heap.keys.size
+
+  claim tree.is_sound(after) and tree.table(after) == tree.table(heap)
+
+  (was, now) = (tree.view(heap, low), tree.view(after, low))
+  heap_is_the_same(heap, was.filled, after, was.filled)
+  heap_is_untouched(heap.keys, after.keys, tree.heap_size)
+  runs_stay_linked(was, now)
+  prove now.table() == was.table() by {
+    unfold was.table()
+    unfold now.table()
+  }
+
+  unfold was.is_ordered()
+  unfold now.is_ordered()
+}

@@ -1,0 +1,134 @@
+// Sorts whole slots in place. `sorted.sort_unstable` would do, but it doesn't claim to leave them
+// in order, and its claim to lose none couldn't be proved for slots.
+//
+// A quicksort gets each slot close to its place, which is several times faster than a heapsort, and
+// an insertion sort finishes. So the quicksort is only proved to lose nothing. A slip in it would
+// make a drain slow, and not wrong.
+
+part of twoends
+
+// The quicksort leaves a range this short as it is.
+const short_range = 8
+
+// In a range this long, the pivot is picked from nine slots and not three.
+const long_range = 128
+
+fn sort_slots<T: Owned>(edit slots: [Slot<T>]) {
+  claim is_permutation(slots, old slots) and is_ranked(slots, slots.size, -1)
+
+  sort_roughly(edit slots, 2 * slots.size.bit_width())
+  for end in 0..slots.size {
+    invariant is_permutation(slots, old slots) and is_ranked(slots, end, -1)
+
+    var at = end
+    while at > 0 and slots[at].outranks(slots[at - 1]) {
+      invariant 0 <= at <= end
+        and is_permutation(slots, old slots)
+        and is_ranked(slots, end + 1, at)
+
+      slots.swap(at - 1, at)
+      at -= 1
+    }
+  }
+}
+
+// After `splits` levels of bad pivots, a heapsort takes over.
+fn sort_roughly<T: Owned>(edit slots: [Slot<T>], splits: Size) {
+  decreases splits
+  claim is_permutation(slots, old slots)
+
+  if slots.size <= short_range { return }
+  if splits == 0 { return heapsort(edit slots) }
+  middle = partition(edit slots)
+
+  // allow(deep-input): `splits` starts at 66 or less.
+  sort_roughly(edit slots[..middle], splits - 1)
+  sort_roughly(edit slots[middle + 1..], splits - 1)
+}
+
+// Moves the slots that outrank a pivot ahead of it, and returns where it ends up. It swaps every
+// slot, since that's faster than a branch which can't be predicted.
+fn partition<T: Owned>(edit slots: [Slot<T>]) -> Size {
+  require slots.size > 0
+  claim is_permutation(slots, old slots) and result < slots.size
+
+  last = slots.size - 1
+  slots.swap(pick_pivot(slots), last)
+  pivot = slots[last].key()
+  var ahead: Size = 0
+  for at in 0..last {
+    invariant is_permutation(slots, old slots) and ahead <= at
+
+    is_ahead = slots[at].key().outranks(pivot)
+    slots.swap(ahead, at)
+    ahead += Int(is_ahead)
+  }
+
+  slots.swap(ahead, last)
+  ahead
+}
+
+fn pick_pivot<T: Owned>(slots: [Slot<T>]) -> Size {
+  require slots.size > 0
+  claim result < slots.size
+
+  if slots.size < long_range { return median(slots, 0, slots.size / 2, slots.size - 1) }
+  step = slots.size / 9
+  median(
+    slots,
+    median(slots, 0, step, 2 * step),
+    median(slots, 3 * step, 4 * step, 5 * step),
+    median(slots, 6 * step, 7 * step, 8 * step),
+  )
+}
+
+inline fn median<T: Owned>(slots: [Slot<T>], a: Size, b: Size, c: Size) -> Size {
+  require max(a, max(b, c)) < slots.size
+  claim result < slots.size
+
+  (better, worse) = if slots[a].outranks(slots[b]) { (a, b) } else { (b, a) }
+  if slots[c].outranks(slots[better]) {
+    better
+  } else if slots[c].outranks(slots[worse]) {
+    c
+  } else {
+    worse
+  }
+}
+
+fn heapsort<T: Owned>(edit slots: [Slot<T>]) {
+  claim is_permutation(slots, old slots)
+
+  for start in reverse 0..slots.size / 2 {
+    invariant is_permutation(slots, old slots)
+
+    sift_down(edit slots, start, slots.size)
+  }
+
+  for end in reverse 0..slots.size {
+    invariant is_permutation(slots, old slots)
+
+    slots.swap(0, end)
+    sift_down(edit slots, 0, end)
+  }
+}
+
+// Sinks a slot in a binary heap of the first `end`, which has the worst on top.
+fn sift_down<T: Owned>(edit slots: [Slot<T>], start: Size, end: Size) {
+  require end <= slots.size
+  claim is_permutation(slots, old slots)
+
+  var at: Int = start
+  while 2 * at + 1 < end {
+    decreases end - at
+    invariant is_permutation(slots, old slots) and at >= 0
+
+    left = 2 * at + 1
+    child = left + Int(left + 1 < end and slots[left].outranks(slots[left + 1]))
+    if not slots[at].outranks(slots[child]) { return }
+    slots.swap(at, child)
+    at = child
+  }
+}
+
+inline fn Slot.outranks(self, other: Slot<T>) -> Bool { @key().outranks(other.key()) }
