@@ -11,6 +11,7 @@ fn gather_values<T: Owned>(edit slots: [Slot<T>], size: Size) {
   proved require is_linked(slots, size), slots.size <= max_capacity
   claim slots.size == old slots.size
     and every position in 0..size { has_own_value(old slots, slots[position], position) }
+  claim never panics
 
   proof gathering_can_start(slots, size)
   for position in 0..size {
@@ -52,6 +53,8 @@ inline fn swap_values<T: Owned>(edit slots: [Slot<T>], first: Size, second: Size
     unfold values(slots)
     unfold values(old slots)
   }
+
+  claim never panics
 
   slots.edit_two(first, second, (edit a, edit b) => swap(edit a.content, edit b.content))
 }

@@ -30,6 +30,8 @@ inline fn side_of(position: Size) -> Side {
 // The position of the other key in the same node.
 inline fn partner_of(position: Size) -> Size {
   claim result == partner_at(position)
+  proved require position < max_capacity
+  claim never panics
 
   position ^ siblings
 }
@@ -69,6 +71,9 @@ inline fn find_key<T: Owned>(slots: [Slot<T>], size: Size, home: u32) -> Size? {
     }
   }
 
+  claim never panics
+  proved require home < slots.size
+
   for hinted in slots[home].hint()..slots.size by hint_range {
     invariant hinted % hint_range == slots[home].hinted()
     invariant every start in 0..hinted {
@@ -95,6 +100,8 @@ inline fn find_key<T: Owned>(slots: [Slot<T>], size: Size, home: u32) -> Size? {
 // predict that, so the only branch is on whether priorities tie.
 inline fn pick_sibling<T: Owned>(slots: [Slot<T>], family: Size, side: Side) -> Sibling {
   claim is_pick(keys_in(slots), family + 4 * side + result, family, side)
+  proved require family + family_size <= slots.size
+  claim never panics
 
   first = family + side * siblings
   keys = slots[first..first + siblings]
@@ -119,6 +126,7 @@ inline fn pick_in_family<T: Owned>(slots: [Slot<T>], family: Size, side: Side) -
 fn pick_in_last_family<T: Owned>(slots: [Slot<T>], size: Size, family: Size, side: Side) -> Size {
   proved require family < size <= slots.size
   claim is_nearest(keys_in(slots), result, family, size, side)
+  claim never panics
 
   var picked = family
   for position in family + 1..size {
@@ -159,6 +167,8 @@ inline fn lift_last_child<T: Owned>(
   }
 
   claim identical(values(slots), values(old slots))
+  claim never panics
+  proved require children_have_homes(keys_in(slots), size, hole)
 
   if children_of(hole) >= size { return hole }
   child = pick_in_last_family(slots, size, children_of(hole), side)
@@ -179,6 +189,7 @@ inline fn remove_key<T: Owned>(edit slots: [Slot<T>], size: Size, position: Size
     Filled { end: size - 1 },
     without_key(heap_table(old slots, size), keys_in(old slots)[position]),
   )
+  claim never panics
 
   proof less_is_ordered(keys_in(slots), size, whole_heap, size - 1, -1)
   proof last_key_is_spare(layout(slots), size, position)
@@ -201,6 +212,7 @@ inline fn pop_key<T: Owned>(edit slots: [Slot<T>], size: Size, side: Side) -> Ke
     Filled { end: size - 1 },
     without_key(heap_table(old slots, size), result),
   )
+  claim never panics
 
   position = if size >= family_size {
     pick_in_family(slots, 0, side)
@@ -231,6 +243,7 @@ fn replace_key<T: Owned>(edit slots: [Slot<T>], size: Size, position: Size, key:
     and changed_within(keys_in(old slots), keys_in(slots), size, whole_heap)
   proved require layout(slots).is_linked(filled), is_vacant(table, key.home)
   claim now_holds(old slots, slots, Filled { end: size }, with_key(table, key))
+  claim never panics
 
   if side_of(position) == low {
     replace_on_side(edit slots, size, position, key, low)
@@ -255,6 +268,7 @@ inline fn replace_on_side<T: Owned>(
     and changed_within(keys_in(old slots), keys_in(slots), size, whole_heap)
   proved require layout(slots).is_linked(filled), is_vacant(table, key.home)
   claim now_holds(old slots, slots, Filled { end: size }, with_key(table, key))
+  claim never panics
 
   if key.is_beyond(slots[position].key(), side) {
     proof {
@@ -291,6 +305,7 @@ inline fn sink_hole<T: Owned>(
     Filled { end: size, hole: result },
     layout(old slots).table(Filled { end: size, hole: start }),
   )
+  claim never panics
 
   var hole = start, family = children_of(start)
   while family + family_size <= size {
@@ -316,6 +331,7 @@ inline fn sink_hole<T: Owned>(
   }
 
   spec sunk = layout(slots)
+  proof filled_children_have_homes(sunk, Filled { end: size, hole }, hole)
   leaf = lift_last_child(edit slots, size, hole, side, scope)
   proof if leaf != hole { moving_keeps_keys(sunk, Filled { end: size, hole }, leaf) }
   proof less_is_ordered(keys_in(slots), size, scope, size, leaf)
@@ -354,6 +370,7 @@ inline fn fill_leaf<T: Owned>(
     not others.positions.has(leaf),
     not others.positions.has(partner_at(leaf))
   claim now_holds(old slots, slots, Filled { ..filled, hole: -1 }, with_key(table, key))
+  claim never panics
 
   // If the key belongs on the other side of the leaf, its partner crosses over.
   var hole = leaf
@@ -409,6 +426,7 @@ inline fn raise_hole<T: Owned>(
     layout(old slots).table(filled),
   )
   claim not others.positions.has(result)
+  claim never panics
 
   var hole = start
   while hole >= top + family_size and key.is_beyond(slots[parent_of(hole, side)].key(), side) {
@@ -448,6 +466,7 @@ fn rebuild<T: Owned>(edit slots: [Slot<T>], start: Size, size: Size) {
     and changed_within(keys_in(old slots), keys_in(slots), size, whole_heap)
   proved require is_linked(slots, size)
   claim now_holds(old slots, slots, Filled { end: size }, heap_table(old slots, size))
+  claim never panics
 
   proof old_nodes_are_settled(keys_in(slots), start, size)
   var first = start / family_size, last = (size - 1) / family_size
@@ -500,6 +519,7 @@ inline fn settle_node<T: Owned>(edit slots: [Slot<T>], size: Size, position: Siz
   claim changed_within(keys_in(old slots), keys_in(slots), size, Scope { root: position })
   proved require is_linked(slots, size)
   claim now_holds(old slots, slots, Filled { end: size }, heap_table(old slots, size))
+  claim never panics
 
   partner = position + siblings
   proof node_can_settle(keys_in(slots), keys_in(slots), size, position)
@@ -543,6 +563,7 @@ inline fn resink<T: Owned>(
     and changed_within(keys_in(old slots), keys_in(slots), size, scope)
   proved require is_linked(slots, size), keys_in(slots)[position] == key
   claim now_holds(old slots, slots, Filled { end: size }, heap_table(old slots, size))
+  claim never panics
 
   proof heap_loses_key(
     layout(slots),

@@ -14,7 +14,8 @@ inline fn Homes.move_in<T: Owned>(
   priority: Int,
   take value: T,
 ) -> Key {
-  proved require size < slots.size
+  proved require size < slots.size <= max_capacity
+  proved require size >= @used or keys_in(slots)[size].home < slots.size
   claim Int(result.home) == if size < old @used { Int(keys_in(old slots)[size].home) } else { size }
   claim result.priority == priority and result.arrival == old @next_arrival
   claim @used == max(old @used, size + 1) and @next_arrival == old @next_arrival + 1
@@ -29,12 +30,17 @@ inline fn Homes.move_in<T: Owned>(
     unfold values(old slots)
   }
 
+  claim never panics except [arrivals_ran_out]
+
   home = if size < @used { slots[size].home } else { u32(size) }
   slots[home].content = value
   @used = max(@used, size + 1)
-  @next_arrival += 1
+  @next_arrival = @next_arrival.checked_add(1) else arrivals_ran_out()
   Key { priority, arrival: @next_arrival - 1, home }
 }
+
+// At a billion items a second, this would take 292 years.
+fn arrivals_ran_out() -> never { panic("a queue can admit only 2^63 - 1 items in its life") }
 
 // Returns the item of a key that has left the tree, and lists its home as vacant. There are now
 // `size` items.
@@ -52,6 +58,8 @@ inline fn move_out<T: Owned>(edit slots: [Slot<T>], size: Size, key: Key) -> Ite
     unfold values(slots)
     unfold values(old slots)
   }
+
+  claim never panics
 
   slots[size].home = key.home
   value = slots[key.home].content.take() else panic("a queued item's home holds its value")

@@ -57,7 +57,8 @@ inline fn Slot.hint(self) -> Size {
 }
 
 inline fn set_hint<T: Owned>(edit slots: [Slot<T>], home: u32, position: Size) {
-  claim home < slots.size and layout(slots) == layout(old slots).hint(home, position) by {
+  proved require home < slots.size
+  claim layout(slots) == layout(old slots).hint(home, position) by {
     unfold layout(slots)
     unfold layout(old slots)
   }
@@ -66,6 +67,8 @@ inline fn set_hint<T: Owned>(edit slots: [Slot<T>], home: u32, position: Size) {
     unfold values(slots)
     unfold values(old slots)
   }
+
+  claim never panics
 
   edit slot = slots[home]
   slot.hint_low = u16.wrap(position)
@@ -74,7 +77,8 @@ inline fn set_hint<T: Owned>(edit slots: [Slot<T>], home: u32, position: Size) {
 
 // Writes a key, and leaves its home's hint as it is.
 inline fn set_key<T: Owned>(edit slots: [Slot<T>], position: Size, key: Key) {
-  claim position < slots.size and layout(slots) == layout(old slots).set(position, key) by {
+  proved require position < slots.size
+  claim layout(slots) == layout(old slots).set(position, key) by {
     unfold layout(slots)
     unfold layout(old slots)
   }
@@ -83,6 +87,8 @@ inline fn set_key<T: Owned>(edit slots: [Slot<T>], position: Size, key: Key) {
     unfold values(slots)
     unfold values(old slots)
   }
+
+  claim never panics
 
   edit slot = slots[position]
   slot.priority = key.priority
@@ -91,7 +97,8 @@ inline fn set_key<T: Owned>(edit slots: [Slot<T>], position: Size, key: Key) {
 }
 
 inline fn set_home<T: Owned>(edit slots: [Slot<T>], position: Size, home: u32) {
-  claim position < slots.size and layout(slots) == layout(old slots).rehome(position, home) by {
+  proved require position < slots.size
+  claim layout(slots) == layout(old slots).rehome(position, home) by {
     unfold layout(slots)
     unfold layout(old slots)
   }
@@ -101,13 +108,17 @@ inline fn set_home<T: Owned>(edit slots: [Slot<T>], position: Size, home: u32) {
     unfold values(old slots)
   }
 
+  claim never panics
+
   slots[position].home = home
 }
 
 // Writes a key, and tells its home where it now is.
 inline fn put_key<T: Owned>(edit slots: [Slot<T>], position: Size, key: Key) {
-  claim position < slots.size and layout(slots) == layout(old slots).put(position, key)
+  proved require position < slots.size, key.home < slots.size
+  claim layout(slots) == layout(old slots).put(position, key)
   claim identical(values(slots), values(old slots))
+  claim never panics
 
   set_key(edit slots, position, key)
   set_hint(edit slots, key.home, position)

@@ -15,6 +15,7 @@ inline fn pop_keys<T: Owned>(edit slots: [Slot<T>], size: Size, side: Side, edit
   require keys.size <= min(size, refill_size)
   proved require is_heap(keys_in(slots), size), is_linked(slots, size)
   claim is_popping(old slots, slots, size, Filled { end: size - keys.size }, keys, side)
+  claim never panics
 
   var holes = [Size(0); refill_size], done = 0
   proof nothing_is_popped(table, keys, side)
@@ -81,6 +82,8 @@ inline fn pop_keys<T: Owned>(edit slots: [Slot<T>], size: Size, side: Side, edit
 // The last position in the top that the next pop's hole would pass through.
 inline fn end_of_path<T: Owned>(slots: [Slot<T>], side: Side) -> Size {
   claim 680 <= result < top_size and is_on_path(keys_in(slots), result, side)
+  claim never panics
+  proved require slots.size >= top_size
 
   var family = 0
   loop {
@@ -112,6 +115,7 @@ inline fn shift_path_up<T: Owned>(
   claim is_heap(keys_in(slots), was.end) and has_lifted(keys_in(old slots), keys_in(slots), start)
   claim lists(table, result) and bounds(result, table, side)
   claim now_holds(old slots, slots, filled, without_key(table, result))
+  claim never panics
 
   var position = start, rising = slots[start].key()
   proof heap_loses_key(layout(slots), was, filled, start)
@@ -151,6 +155,7 @@ inline fn sink_holes<T: Owned>(edit slots: [Slot<T>], size: Size, edit holes: [S
     and changed_within(keys_in(old slots), keys_in(slots), size, whole_heap)
   claim now_holds(old slots, slots, Filled { end: size, holes }, table)
     and are_in_leaves(holes, size)
+  claim never panics
 
   var next_level: Int = top_size
   while next_level < size {
@@ -170,6 +175,7 @@ inline fn sink_holes<T: Owned>(edit slots: [Slot<T>], size: Size, edit holes: [S
 
       spec before = layout(slots)
       proof hole_can_sink(holes, index, level, size, side)
+      proof filled_children_have_homes(before, Filled { end: size, holes }, holes[index])
       hole = sink_one_level(edit slots, size, holes[index], side)
       proof hole_sinks(before, layout(slots), holes, index, hole, level, size, side)
       holes[index] = hole
@@ -189,11 +195,13 @@ inline fn sink_one_level<T: Owned>(
   side: Side,
 ) -> Size {
   proved require is_heap(keys_in(slots), size),
-    parent < size,
+    family_size <= parent < size,
     side_at(parent) == side or below(parent) >= size
   claim is_heap(keys_in(slots), size) and identical(values(slots), values(old slots))
   claim has_sunk(layout(old slots), layout(slots), size, parent, result, side)
   claim changed_within(keys_in(old slots), keys_in(slots), size, whole_heap)
+  claim never panics
+  proved require children_have_homes(keys_in(slots), size, parent)
 
   if children_of(parent) + family_size > size {
     return lift_last_child(edit slots, size, parent, side)
@@ -221,6 +229,7 @@ inline fn fill_holes<T: Owned>(edit slots: [Slot<T>], size: Size, edit holes: [S
   claim is_heap(keys_in(slots), size - holes.size)
     and changed_within(keys_in(old slots), keys_in(slots), size, whole_heap)
   claim now_holds(old slots, slots, Filled { end: size - holes.size }, table)
+  claim never panics
 
   // A hole among those last positions has to go before it's taken for a key.
   if holes.any(hole => hole >= size - holes.size) { sort_last_first(edit holes) }
@@ -272,6 +281,8 @@ fn sort_last_first(edit holes: [Size]) {
   claim every j in 0..holes.size {
     every i in 0..j { holes[i] >= holes[j] }
   }
+
+  claim never panics
 
   for end in 0..holes.size {
     invariant is_permutation(holes, old holes) and are_apart(holes)

@@ -11,6 +11,7 @@ pub fn use_every_call(
 ) -> Queue<Text> {
   claim never allocates
   claim terminates
+  claim never panics except [twoends.arrivals_ran_out, "deep recursion"]
 
   _ = queue.add(priority, value).handle()
   queue.load_by(
@@ -32,6 +33,7 @@ pub fn use_every_call(
 pub fn load_numbers(edit queue: Queue<Int>, batch: [Item<Int>]) {
   claim never allocates
   claim terminates
+  claim never panics except [twoends.arrivals_ran_out]
 
   queue.load(batch, (_, take _) => {})
 }

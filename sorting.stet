@@ -15,6 +15,7 @@ const long_range = 128
 
 fn sort_slots<T: Owned>(edit slots: [Slot<T>]) {
   claim is_permutation(slots, old slots) and is_ranked(slots, slots.size, -1)
+  claim never panics except ["deep recursion"]
 
   sort_roughly(edit slots, 2 * slots.size.bit_width())
   for end in 0..slots.size {
@@ -36,6 +37,7 @@ fn sort_slots<T: Owned>(edit slots: [Slot<T>]) {
 fn sort_roughly<T: Owned>(edit slots: [Slot<T>], splits: Size) {
   decreases splits
   claim is_permutation(slots, old slots)
+  claim never panics except ["deep recursion"]
 
   if slots.size <= short_range { return }
   if splits == 0 { return heapsort(edit slots) }
@@ -51,6 +53,7 @@ fn sort_roughly<T: Owned>(edit slots: [Slot<T>], splits: Size) {
 fn partition<T: Owned>(edit slots: [Slot<T>]) -> Size {
   require slots.size > 0
   claim is_permutation(slots, old slots) and result < slots.size
+  claim never panics
 
   last = slots.size - 1
   slots.swap(pick_pivot(slots), last)
@@ -71,6 +74,7 @@ fn partition<T: Owned>(edit slots: [Slot<T>]) -> Size {
 fn pick_pivot<T: Owned>(slots: [Slot<T>]) -> Size {
   require slots.size > 0
   claim result < slots.size
+  claim never panics
 
   if slots.size < long_range { return median(slots, 0, slots.size / 2, slots.size - 1) }
   step = slots.size / 9
@@ -85,6 +89,7 @@ fn pick_pivot<T: Owned>(slots: [Slot<T>]) -> Size {
 inline fn median<T: Owned>(slots: [Slot<T>], a: Size, b: Size, c: Size) -> Size {
   require max(a, max(b, c)) < slots.size
   claim result < slots.size
+  claim never panics
 
   (better, worse) = if slots[a].outranks(slots[b]) { (a, b) } else { (b, a) }
   if slots[c].outranks(slots[better]) {
@@ -98,6 +103,7 @@ inline fn median<T: Owned>(slots: [Slot<T>], a: Size, b: Size, c: Size) -> Size 
 
 fn heapsort<T: Owned>(edit slots: [Slot<T>]) {
   claim is_permutation(slots, old slots)
+  claim never panics
 
   for start in reverse 0..slots.size / 2 {
     invariant is_permutation(slots, old slots)
@@ -117,6 +123,7 @@ fn heapsort<T: Owned>(edit slots: [Slot<T>]) {
 fn sift_down<T: Owned>(edit slots: [Slot<T>], start: Size, end: Size) {
   require end <= slots.size
   claim is_permutation(slots, old slots)
+  claim never panics
 
   var at: Int = start
   while 2 * at + 1 < end {

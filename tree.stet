@@ -58,6 +58,8 @@ inline fn Tree.find<T: Owned>(self, slots: [Slot<T>], home: u32) -> Place? {
     slots[home].is_empty() or @table(layout(slots))[home] is none
   }
 
+  claim never panics
+
   proof listed_key_is_hinted(self, layout(slots), home)
   if slots[home].is_empty() { return none }
   hint = slots[home].hint()
@@ -86,6 +88,7 @@ inline fn Tree.insert<T: Owned>(edit self, edit slots: [Slot<T>], key: Key) {
   proved require @is_sound(layout(slots)), @count() < slots.size, is_vacant(table, key.home)
   claim @is_sound(layout(slots)) and @table(layout(slots)) == with_key(table, key)
   claim @count() == old @count() + 1 and spares(old slots, slots, @count())
+  claim never panics
 
   proof {
     views_agree(self, layout(slots), low, high)
@@ -119,6 +122,7 @@ inline fn Tree.insert_in_run<T: Owned>(edit self, edit slots: [Slot<T>], side: S
   proved require @view(layout(slots), side).suits_run(key)
   claim @is_sound(layout(slots)) and @table(layout(slots)) == with_key(table, key)
   claim @count() == old @count() + 1 and spares(old slots, slots, @count())
+  claim never panics
 
   var index: Size = @runs[side].size
   proof views_agree(self, layout(slots), low, side)
@@ -170,6 +174,7 @@ inline fn Tree.insert_in_heap<T: Owned>(edit self, edit slots: [Slot<T>], key: K
     with_key(heap_table(old slots, old @heap_size), key),
   )
   claim is_heap(keys_in(slots), @heap_size)
+  claim never panics
 
   proof heap_can_grow(keys_in(slots), @heap_size)
   proof heap_is_the_same(layout(slots), Filled { end: @heap_size }, layout(slots), Filled {
@@ -188,6 +193,7 @@ inline fn Tree.pop<T: Owned>(edit self, edit slots: [Slot<T>], side: Side) -> Ke
   claim lists(table, result) and bounds(result, table, side)
   claim @is_sound(layout(slots)) and @table(layout(slots)) == without_key(table, result)
   claim @count() == old @count() - 1 and spares(old slots, slots, old @count())
+  claim never panics
 
   if @runs[side].size == 0 { @share_run(edit slots, side) }
   proof {
@@ -215,6 +221,7 @@ inline fn Tree.remove<T: Owned>(edit self, edit slots: [Slot<T>], place: Place) 
     and gone is some(key)
     and @table(layout(slots)) == without_key(table, key)
   claim @count() == old @count() - 1 and spares(old slots, slots, old @count())
+  claim never panics
 
   match place {
     :in_run(side, index) => {
@@ -242,6 +249,7 @@ inline fn Tree.replace<T: Owned>(edit self, edit slots: [Slot<T>], place: Place,
   proved require @is_sound(layout(slots)), @key_in(layout(slots), place)?.home == key.home
   claim @is_sound(layout(slots)) and @table(layout(slots)) == with_key(table, key)
   claim @count() == old @count() and spares(old slots, slots, @count())
+  claim never panics
 
   if place is :in_heap(position)
       and @runs[low].keys[0].outranks(key)
@@ -277,6 +285,7 @@ inline fn Tree.remove_from_run<T: Owned>(
   claim @runs[side].size == end - count
     and @runs[1 - side] == old @runs[1 - side]
     and @heap_size == old @heap_size
+  claim never panics
 
   @runs[side].size -= count
   for index in start..@runs[side].size {
@@ -311,6 +320,7 @@ fn Tree.spill<T: Owned>(edit self, edit slots: [Slot<T>], side: Side) {
     @runs[1 - side].size < run_capacity
   claim @is_sound(layout(slots)) and @table(layout(slots)) == table
   claim @count() == old @count() and spares(old slots, slots, @count())
+  claim never panics
 
   proof views_agree(self, layout(slots), low, side)
   for index in 0..run_capacity / 2 {
@@ -347,6 +357,7 @@ fn Tree.share_run<T: Owned>(edit self, edit slots: [Slot<T>], side: Side) {
   proved require @is_sound(layout(slots)), @runs[side].size == 0, @count() > 0
   claim @is_sound(layout(slots)) and @table(layout(slots)) == table
   claim @count() == old @count() and spares(old slots, slots, @count()) and @runs[side].size > 0
+  claim never panics
 
   other = opposite(side)
   count = (@runs[other].size + 1) / 2
@@ -377,6 +388,7 @@ fn Tree.restock<T: Owned>(edit self, edit slots: [Slot<T>]) {
   proved require @is_ordered(layout(slots)), @has_room()
   claim @is_sound(layout(slots)) and @table(layout(slots)) == table
   claim @count() == old @count() and spares(old slots, slots, @count())
+  claim never panics
 
   if @runs[low].size == 0 { @refill(edit slots, low) }
   if @runs[high].size == 0 { @refill(edit slots, high) }
@@ -389,6 +401,7 @@ inline fn Tree.refill<T: Owned>(edit self, edit slots: [Slot<T>], side: Side) {
   claim @runs[side].size == min(refill_size, old @heap_size)
     and @runs[1 - side] == old @runs[1 - side]
   claim @count() == old @count() and spares(old slots, slots, @count())
+  claim never panics
 
   count = min(refill_size, @heap_size)
   pop_keys(edit slots, @heap_size, side, edit @runs[side].keys[..count])
@@ -438,6 +451,8 @@ inline fn Tree.append<T: Owned>(edit self, edit slots: [Slot<T>], key: Key) {
     keys_in(slots)[position] == keys_in(old slots)[position]
   }
 
+  claim never panics
+
   proof heap_gains_key(
     layout(slots),
     Filled { end: @heap_size },
@@ -462,6 +477,7 @@ inline fn Tree.append_newcomer<T: Owned>(
   claim @is_linked(layout(slots)) and @table(layout(slots)) == with_key(table, key)
   claim @runs == old @runs and @heap_size == old @heap_size + 1
   claim is_heap(keys_in(slots), start) and spares(old slots, slots, @count())
+  claim never panics
 
   proof home_is_vacant(@view(layout(slots), low), key.home)
   @append(edit slots, key)
@@ -481,6 +497,8 @@ fn Tree.append_runs<T: Owned>(edit self, edit slots: [Slot<T>]) {
     keys_in(slots)[position] == keys_in(old slots)[position]
   }
 
+  claim never panics
+
   @append_run(edit slots, low)
   @append_run(edit slots, high)
   proof heap_is_all(self, layout(slots))
@@ -497,6 +515,8 @@ fn Tree.append_run<T: Owned>(edit self, edit slots: [Slot<T>], side: Side) {
   claim every position in 0..old @heap_size {
     keys_in(slots)[position] == keys_in(old slots)[position]
   }
+
+  claim never panics
 
   proof views_agree(self, layout(slots), low, side)
   for index in 0..@runs[side].size {
@@ -535,6 +555,7 @@ fn Tree.reorder<T: Owned>(edit self, edit slots: [Slot<T>], start: Size) {
   proved require @is_linked(layout(slots)), is_heap(keys_in(slots), start), start < @heap_size
   claim @is_sound(layout(slots)) and @table(layout(slots)) == table
   claim @count() == old @count() and spares(old slots, slots, @count())
+  claim never panics
 
   @append_runs(edit slots)
   proof heap_is_untouched(keys_in(old slots), keys_in(slots), start)

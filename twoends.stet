@@ -108,6 +108,7 @@ pub fn Queue.new(take slots: List<Slot<T>>) -> Queue<T> {
   claim result.size == 0 and result.capacity() == old slots.size
   claim identical(result.plain, empty_queue<T>(slots.size, result.homes.next_arrival))
   claim every slot in slots { slot.arrival <= result.homes.next_arrival }
+  claim never panics
 
   // Arrivals carry on from the array's last queue, so that none of that one's handles works here.
   var next_arrival = 0
@@ -136,6 +137,7 @@ pub fn Queue.into_slots(take self) -> List<Slot<T>> {
   }
 
   claim every slot in result { slot.arrival == @plain.next_arrival }
+  claim never panics except ["deep recursion"]
 
   count = @sort_and_empty()
   next_arrival = @homes.next_arrival
@@ -154,6 +156,7 @@ pub fn Queue.is_full(self) -> Bool { @size == @slots.size }
 // The item with the smallest priority, or the earliest of several.
 pub fn Queue.best(self) -> Entry<T>? {
   claim shows(result, @plain.items.first())
+  claim never panics
 
   if @is_empty() { none } else { @entry_at_end(low) }
 }
@@ -161,6 +164,7 @@ pub fn Queue.best(self) -> Entry<T>? {
 // The item with the largest priority, or the latest of several.
 pub fn Queue.worst(self) -> Entry<T>? {
   claim shows(result, @plain.items.last())
+  claim never panics
 
   if @is_empty() { none } else { @entry_at_end(high) }
 }
@@ -170,6 +174,7 @@ pub fn Queue.get(self, handle: Handle<T>) -> Entry<T>? {
   claim (result is not none) == @has(handle)
   claim if result is some(entry) { entry.handle.arrival == handle.arrival }
   claim shows(result, @plain.index_of(handle).map(index => @plain.items[index]))
+  claim never panics
 
   proof queue_is_sound(self)
   proof if @plain.index_of(handle) is some(index) {
@@ -181,6 +186,7 @@ pub fn Queue.get(self, handle: Handle<T>) -> Entry<T>? {
 
 pub fn Queue.has(self, handle: Handle<T>) -> Bool {
   claim result == (@plain.get(handle) is not none)
+  claim never panics
 
   @place_of(handle) is not none
 }
@@ -226,6 +232,8 @@ pub inline fn Queue.add(edit self, priority: Int, take value: T) -> Admission<T>
     every kept in @plain.items { kept.item.priority <= item.priority }
   }
 
+  claim never panics except [arrivals_ran_out]
+
   proof unfold @plain.offer(Item { priority, value })
   proof offer_keeps_the_best(@plain, Item { priority, value })
   if not @is_full() {
@@ -249,6 +257,7 @@ pub fn Queue.load<T: Owned + Copy>(
   report: fn(Int, take Admission<T>),
 ) {
   claim identical(@plain, (old @plain).after_offers(batch, batch.size))
+  claim never panics except [arrivals_ran_out]
 
   prove identical(range_list(0, batch.size).map(index => batch[index]), batch)
   @load_by(batch.size, index => batch[index], report)
@@ -318,6 +327,8 @@ pub inline fn Queue.pop_best(edit self) -> Item<T>? {
     @plain.differs_from(old @plain, gone.handle, none)
   }
 
+  claim never panics
+
   if @is_empty() { none } else { @pop(low) }
 }
 
@@ -332,6 +343,8 @@ pub inline fn Queue.pop_worst(edit self) -> Item<T>? {
     @plain.differs_from(old @plain, gone.handle, none)
   }
 
+  claim never panics
+
   if @is_empty() { none } else { @pop(high) }
 }
 
@@ -345,6 +358,7 @@ pub inline fn Queue.remove(edit self, handle: Handle<T>) -> Item<T>? {
   }
 
   claim @plain.differs_from(old @plain, handle, none)
+  claim never panics
 
   proof queue_is_sound(self)
   place = try @place_of(handle)
@@ -373,6 +387,8 @@ pub inline fn Queue.reprioritize(edit self, handle: Handle<T>, priority: Int) ->
     @plain.differs_from(old @plain, handle, Item { ..item, priority })
   }
 
+  claim never panics
+
   proof queue_is_sound(self)
   place = try @place_of(handle)
   key = @tree.key_at(@slots, place)
@@ -397,6 +413,7 @@ fn Queue.sort_and_empty(edit self) -> Size {
   claim result == old @size and @homes.used == 0
   claim every index in 0..result { @slots[index].holds((old @plain).items[index].item) }
   claim identical(@plain, empty_queue<T>(@slots.size, old @homes.next_arrival))
+  claim never panics except ["deep recursion"]
 
   proof queue_is_sound(self)
   count = @size
@@ -425,6 +442,8 @@ inline fn Queue.place_of(self, handle: Handle<T>) -> Place? {
     result is none
   }
 
+  claim never panics
+
   proof queue_is_sound(self)
   proof handle_finds_item(@plain, @table(), values(@slots), handle)
   if handle.home >= @slots.size { return none }
@@ -436,6 +455,7 @@ inline fn Queue.place_of(self, handle: Handle<T>) -> Place? {
 inline fn Queue.key_at_end(self, side: Side) -> Key {
   proved require @size > 0
   claim result == @plain.items[@plain.end_index(side)].key()
+  claim never panics
 
   proof queue_is_sound(self)
   key = @tree.end(side)
@@ -447,6 +467,7 @@ inline fn Queue.key_at_end(self, side: Side) -> Key {
 inline fn Queue.entry_at_end(self, side: Side) -> Entry<T> {
   proved require @size > 0
   claim shows(result, @plain.items[@plain.end_index(side)])
+  claim never panics
 
   proof queue_is_sound(self)
   proof item_is_stored(@plain, @table(), values(@slots), @plain.end_index(side))
@@ -467,6 +488,7 @@ inline fn Queue.admit(edit self, priority: Int, take value: T) -> Handle<T> {
   claim @size == old @size + 1
   claim @plain.differs_from(old @plain, result, item)
     and @plain.next_arrival == (old @plain).next_arrival + 1
+  claim never panics except [arrivals_ran_out]
 
   proof queue_is_sound(self)
   proof newcomer_joins(@plain, @table(), values(@slots), item)
@@ -486,6 +508,7 @@ inline fn Queue.pop(edit self, side: Side) -> Item<T> {
   claim @size == old @size - 1
   claim @plain.differs_from(old @plain, (old @plain).items[index].handle, none)
   claim @plain.next_arrival == (old @plain).next_arrival
+  claim never panics
 
   proof queue_is_sound(self)
   spec (table, contents) = (@table(), values(@slots))

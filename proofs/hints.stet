@@ -88,10 +88,13 @@ spec fn Layout.is_linked(self, filled: Filled) -> Bool {
   opaque
 
   claim if result {
-    @hints.size == @keys.size and has_distinct_homes(@keys, filled, @keys.size)
+    @hints.size == @keys.size
+      and @keys.size <= max_capacity
+      and has_distinct_homes(@keys, filled, @keys.size)
   }
 
   @hints.size == @keys.size
+    and @keys.size <= max_capacity
     and has_distinct_homes(@keys, filled, @keys.size)
     and every position in 0..@keys.size {
       if filled.has(position) {
@@ -249,6 +252,19 @@ proof fn lifting_keeps_keys(heap: Layout, was: Filled, child: Int) {
   heap_loses_key(heap, was, between, child)
   hint_leads_further(heap.hints[heap.keys[child].home], child, heap.keys.size)
   heap_gains_hinted_key(heap, between, after, now, was.hole, heap.keys[child])
+}
+
+spec fn children_have_homes(keys: [Key], size: Int, parent: Size) -> Bool {
+  size <= keys.size <= max_capacity
+    and every child in below(parent)..min(below(parent) + 8, size) { keys[child].home < keys.size }
+}
+
+proof fn filled_children_have_homes(heap: Layout, filled: Filled, parent: Size) {
+  require heap.is_linked(filled),
+    every child in below(parent)..min(below(parent) + 8, filled.end) { filled.has(child) }
+  claim children_have_homes(heap.keys, filled.end, parent)
+
+  unfold has_distinct_homes(heap.keys, filled, heap.keys.size)
 }
 
 // When a key leaves, the heap's last one is taken out to fill its hole.

@@ -168,7 +168,7 @@ spec fn has_lifted(before: [Key], after: [Key], child: Int) -> Bool {
 
 // Whether a hole is in a leaf before `level`, or on its side of the level just above that one.
 spec fn has_reached(hole: Int, level: Int, size: Int, side: Side) -> Bool {
-  0 <= hole < min(level, size)
+  8 <= hole < min(level, size)
     and (below(hole) >= size or (below(hole) >= level and side_at(hole) == side))
 }
 
@@ -199,6 +199,11 @@ proof fn waiting_holes_can_sink(keys: [Key], holes: [Int], size: Int, side: Side
 proof fn hole_can_sink(holes: [Int], index: Int, level: Int, size: Int, side: Side) {
   require are_sinking(holes, index, level, size, side), 0 <= index < holes.size
   claim has_reached(holes[index], level, size, side)
+  claim every child in below(holes[index])..min(below(holes[index]) + 8, size) {
+    not holes.has(child)
+  } by {
+    above_undoes_below(holes[index], child)
+  }
 
   unfold are_sinking(holes, index, level, size, side)
 }
