@@ -1,13 +1,11 @@
 // Sorts whole slots in place. `sorted.sort_unstable` would do, but it doesn't claim to leave them
 // in order, and its claim to lose none couldn't be proved for slots.
 //
-// A quicksort gets each slot close to its place, which is several times faster than a heapsort, and
-// an insertion sort finishes. So the quicksort is only proved to lose nothing. A slip in it would
-// make a drain slow, and not wrong.
+// It's a quicksort, which is several times faster than a heapsort on a large array.
 
 part of twoends
 
-// The quicksort leaves a range this short as it is.
+// A range this short is sorted by insertion.
 const short_range = 8
 
 // In a range this long, the pivot is picked from nine slots and not three.
@@ -17,7 +15,32 @@ fn sort_slots<T: Owned>(edit slots: [Slot<T>]) {
   claim is_permutation(slots, old slots) and is_ranked(slots, slots.size, -1)
   claim never panics except ["deep recursion"]
 
-  sort_roughly(edit slots, 2 * slots.size.bit_width())
+  quicksort(edit slots, 2 * slots.size.bit_width())
+}
+
+// After `splits` levels of bad pivots, a heapsort takes over.
+fn quicksort<T: Owned>(edit slots: [Slot<T>], splits: Size) {
+  decreases splits
+  claim is_permutation(slots, old slots) and is_ranked(slots, slots.size, -1)
+  claim never panics except ["deep recursion"]
+
+  if slots.size <= short_range { return insertion_sort(edit slots) }
+  if splits == 0 { return heapsort(edit slots) }
+  middle = partition(edit slots)
+  spec split = slots
+
+  // allow(deep-input): `splits` starts at 66 or less.
+  quicksort(edit slots[..middle], splits - 1)
+  spec half_done = slots
+  quicksort(edit slots[middle + 1..], splits - 1)
+  prove identical(slots[..middle], half_done[..middle])
+  proof sorted_halves_join(split, slots, middle)
+}
+
+fn insertion_sort<T: Owned>(edit slots: [Slot<T>]) {
+  claim is_permutation(slots, old slots) and is_ranked(slots, slots.size, -1)
+  claim never panics
+
   for end in 0..slots.size {
     invariant is_permutation(slots, old slots) and is_ranked(slots, end, -1)
 
@@ -33,26 +56,11 @@ fn sort_slots<T: Owned>(edit slots: [Slot<T>]) {
   }
 }
 
-// After `splits` levels of bad pivots, a heapsort takes over.
-fn sort_roughly<T: Owned>(edit slots: [Slot<T>], splits: Size) {
-  decreases splits
-  claim is_permutation(slots, old slots)
-  claim never panics except ["deep recursion"]
-
-  if slots.size <= short_range { return }
-  if splits == 0 { return heapsort(edit slots) }
-  middle = partition(edit slots)
-
-  // allow(deep-input): `splits` starts at 66 or less.
-  sort_roughly(edit slots[..middle], splits - 1)
-  sort_roughly(edit slots[middle + 1..], splits - 1)
-}
-
 // Moves the slots that outrank a pivot ahead of it, and returns where it ends up. It swaps every
 // slot, since that's faster than a branch which can't be predicted.
 fn partition<T: Owned>(edit slots: [Slot<T>]) -> Size {
   require slots.size > 0
-  claim is_permutation(slots, old slots) and result < slots.size
+  claim is_permutation(slots, old slots) and is_split(slots, result)
   claim never panics
 
   last = slots.size - 1
@@ -61,6 +69,8 @@ fn partition<T: Owned>(edit slots: [Slot<T>]) -> Size {
   var ahead: Size = 0
   for at in 0..last {
     invariant is_permutation(slots, old slots) and ahead <= at
+    invariant slots[last].key() == pivot
+      and every i in 0..at { (rank(slots[i].key()) < rank(pivot)) == (i < ahead) }
 
     is_ahead = slots[at].key().outranks(pivot)
     slots.swap(ahead, at)
@@ -102,17 +112,22 @@ inline fn median<T: Owned>(slots: [Slot<T>], a: Size, b: Size, c: Size) -> Size 
 }
 
 fn heapsort<T: Owned>(edit slots: [Slot<T>]) {
-  claim is_permutation(slots, old slots)
+  claim is_permutation(slots, old slots) and is_ranked(slots, slots.size, -1)
   claim never panics
 
   for start in reverse 0..slots.size / 2 {
-    invariant is_permutation(slots, old slots)
+    invariant is_permutation(slots, old slots) and has_worst_on_top(slots, start, slots.size)
 
     sift_down(edit slots, start, slots.size)
   }
 
   for end in reverse 0..slots.size {
+    invariant has_worst_on_top(slots, 0, end) and is_final_from(slots, end)
     invariant is_permutation(slots, old slots)
+
+    prove every at in 0..=end { rank(slots[at].key()) <= rank(slots[0].key()) } by {
+      top_is_worst(slots, end + 1, at)
+    }
 
     slots.swap(0, end)
     sift_down(edit slots, 0, end)
@@ -124,11 +139,15 @@ fn sift_down<T: Owned>(edit slots: [Slot<T>], start: Size, end: Size) {
   require end <= slots.size
   claim is_permutation(slots, old slots)
   claim never panics
+  proved require has_worst_on_top(slots, start + 1, end)
+  claim has_worst_on_top(slots, start, end)
+  claim if is_final_from(old slots, end) { is_final_from(slots, end) }
 
   var at: Int = start
   while 2 * at + 1 < end {
     decreases end - at
-    invariant is_permutation(slots, old slots) and at >= 0
+    invariant is_permutation(slots, old slots) and is_sifting(slots, start, at, end)
+    invariant if is_final_from(old slots, end) { is_final_from(slots, end) }
 
     left = 2 * at + 1
     child = left + Int(left + 1 < end and slots[left].outranks(slots[left + 1]))

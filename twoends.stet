@@ -8,7 +8,7 @@ pub module
 
 part keys, heap, popping, tree, homes, draining, sorting, rules
 part proofs/layout, proofs/order, proofs/rebuilding, proofs/tables, proofs/hints, proofs/holes
-part proofs/runs, proofs/root, proofs/items, proofs/handles, proofs/drained
+part proofs/runs, proofs/root, proofs/items, proofs/handles, proofs/drained, proofs/ranked
 
 import u128 { U128 }
 

@@ -235,26 +235,18 @@ test "any Int can be a priority in the heap too" {
   }
 }
 
-// The insertion sort would hide a slip in either of the other two, apart from the time it took.
-// With few splits, the heapsort has to take over.
-test "the quicksort and the heapsort leave each slot close to its place" {
+// Real drains seldom run out of splits, which is when the heapsort takes over.
+test "slots are sorted, however few splits the quicksort may make" {
   (splits, step) = (each(0, 2, 20), each(0, 1, -1, 7919))
   for size in [0, 1, 2, 9, 10, 33, 127, 128, 500] {
     var slots = empty_slots<Int>(size)
     for number in 0..size {
-      put_key(edit slots, number, Key {
-        priority: number * step % 501,
-        arrival: number,
-        home: u32(number),
-      })
+      key = Key { priority: number * step % 501, arrival: number, home: u32(number) }
+      put_key(edit slots, number, key)
     }
 
     in_order = slots.map(slot => (slot.priority, slot.arrival)).sorted()
-    sort_roughly(edit slots, splits)
-    for index, slot in slots {
-      place = try in_order.find((slot.priority, slot.arrival))
-      expect (place - index).abs()
-        < if splits == 0 and size > short_range { 1 } else { short_range }
-    }
+    quicksort(edit slots, splits)
+    expect slots.map(slot => (slot.priority, slot.arrival)) == in_order
   }
 }

@@ -105,13 +105,6 @@ proof fn value_is_gathered<T: Owned>(
   )
 }
 
-// Whether the first `end` slots are in order, apart from one that may belong earlier.
-spec fn is_ranked<T: Owned>(slots: [Slot<T>], end: Int, stray: Int) -> Bool {
-  end <= slots.size and every j in 0..end {
-    every i in 0..j { j == stray or rank(slots[i].key()) <= rank(slots[j].key()) }
-  }
-}
-
 spec fn Slot.matches(self, queued: Queued<T>) -> Bool {
   @holds(queued.item) and @arrival == queued.handle.arrival
 }
