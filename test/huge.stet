@@ -1,18 +1,34 @@
-// A home holds only 24 bits of its key's position, so this uses a queue with more slots than that.
+// A home holds only 24 bits of its key's position, so this makes every call on a queue with more
+// slots than that.
 import twoends { Handle, Item, Queue }
 
 const capacity = (1 << 24) + 200_000
 const sample_step = 997
+const evictions = 20_000
+const pops = 20_000
+
+// A priority, and the item's number, which is both its value and its arrival.
+type Rank = (Int, Int)
 
 fn check(is_true: Bool, problem: Str) {
   if not is_true { panic("{problem}") }
 }
 
+fn matches(item: Item<u32>?, rank: Rank) -> Bool {
+  item == Item { priority: rank.0, value: u32(rank.1) }
+}
+
 // Scatters the items, and has those that are 2^24 apart tie.
 fn priority_of(number: Int) -> Int { number * 7_368_787 % (1 << 24) }
 
-fn main() {
-  var queue = Queue<u32>.new(twoends.empty_slots(capacity)), sample = List<Handle<u32>>()
+// Moves an item to either end, or to somewhere between.
+fn new_priority_of(number: Int) -> Int {
+  [-number, (1 << 24) + number, priority_of(number + 1)][number % 3]
+}
+
+// Fills the queue, and returns the handle of every 997th item.
+fn fill(edit queue: Queue<u32>) -> List<Handle<u32>> {
+  var sample = List<Handle<u32>>()
   queue.load_by(
     capacity,
     number => Item { priority: priority_of(number), value: u32(number) },
@@ -21,24 +37,67 @@ fn main() {
     },
   )
 
+  sample
+}
+
+fn main() {
+  var queue = Queue<u32>.new(twoends.empty_slots(capacity))
+  var ranks = List.filled_by(capacity, number => (priority_of(number), number))
+  var offered = capacity
+  sample = fill(edit queue)
+
+  // A newcomer takes the place of each item that's removed, so the queue stays full.
   for index, handle in sample {
     number = index * sample_step
-    item = Item { priority: priority_of(number), value: u32(number) }
-    check(queue.get(handle)?.value == item.value, "get is wrong")
+    check(queue.get(handle)?.value == u32(number), "get is wrong")
     if index % 2 == 0 {
-      check(queue.remove(handle) == item, "remove is wrong")
+      check(matches(queue.remove(handle), ranks[number]), "remove is wrong")
+      check(queue.add(priority_of(offered), u32(offered)) is :added(_), "there should be room")
       check(not queue.has(handle), "a removed item is still there")
+      ranks[number] = (priority_of(offered), offered)
+      offered += 1
+    } else {
+      check(
+        queue.reprioritize(handle, new_priority_of(number)) == priority_of(number),
+        "reprioritize is wrong",
+      )
+      ranks[number] = (new_priority_of(number), number)
     }
   }
 
+  ranks.sort()
+  check(queue.add(ranks[capacity - 1].0, 0) is :refused(_), "a tie with the worst was admitted")
+
+  // These newcomers are all in the better half, so none of them is evicted in its turn.
+  for index in reverse capacity - evictions..capacity {
+    priority = priority_of(offered) / 2
+    admission = queue.add(priority, u32(offered))
+    check(
+      admission is :replaced(_, evicted) and matches(evicted, ranks[index]),
+      "the wrong item was evicted",
+    )
+    ranks[index] = (priority, offered)
+    offered += 1
+  }
+
+  ranks.sort()
+  for index in 0..pops {
+    check(matches(queue.pop_best(), ranks[index]), "pop_best is wrong")
+    check(matches(queue.pop_worst(), ranks[capacity - 1 - index]), "pop_worst is wrong")
+  }
+
+  kept = ranks[pops..capacity - pops]
+  priorities = Map.of(kept.filter(rank => rank.1 % sample_step == 0), rank => (rank.1, rank.0))
+  for index, handle in sample {
+    check(
+      queue.get(handle)?.priority == priorities.get(index * sample_step),
+      "a handle has lost track of its item",
+    )
+  }
+
   drained = queue.drain()
-  check(drained.size == capacity - sample.size.ceil_div(2), "the drain has the wrong size")
-  var last = (-1, 0)
-  for slot in drained {
-    number = Int(slot.value())
-    check(slot.priority == priority_of(number), "a value has the wrong priority")
-    check(number % (2 * sample_step) != 0, "a removed item was drained")
-    check(last < (slot.priority, number), "the drain isn't sorted")
-    last = (slot.priority, number)
+  check(drained.size == kept.size, "the drain has the wrong size")
+  for index, slot in drained {
+    check((slot.priority, Int(slot.value())) == kept[index], "drain is wrong")
   }
 }

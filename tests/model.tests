@@ -259,3 +259,24 @@ test "a batch of any size can join a queue of any size" {
     }
   }
 }
+
+// The proof of `load_by` leaves out an `item_at` that changes something.
+test "a batch that's made by a closure with its own state agrees with the model" {
+  (queued, count) = (each(0, 200), each(3, 150, 400))
+  var rng = random.new(1), pair = Pair(400)
+  for _ in 0..queued { pair.step(:add(rng.below(50))) }
+  var priorities = List<Int>(), admissions = List<Admission<Int>>()
+  pair.queue.load_by(
+    count,
+    index => {
+      expect index == priorities.size
+      priorities.push(rng.below(50))
+      Item { priority: priorities[index], value: queued + index }
+    },
+    (_, take admission) => admissions.push(admission),
+  )
+
+  expect priorities.size == count and admissions.size == count
+  for index, admission in admissions { pair.check_admission(priorities[index], admission) }
+  pair.finish()
+}
