@@ -38,6 +38,7 @@ That prints `dropped cleanup`, `1 backup` and `5 alert`. demo/main.stet is a lon
 | `drain()` | Empties the queue, and lends you its array, sorted in place from best to worst. Read a slot's `priority` and `value()`, or call `take_item()` | O(n log n) |
 | `into_slots()` | Sorts in the same way, and gives you the whole array back | O(capacity + n log n) |
 
+A lookup starts from where its key once was, so its n is the most items that the queue has held.
 In a queue of more than 2^24 slots, looking up a handle may take one search for each 2^24 of them.
 A drain does such a lookup for each item.
 
@@ -46,7 +47,8 @@ the queue that it came from, since another queue may take it for one of its own.
 
 ## How it works
 Each node of the heap has a low and a high key, which enclose everything in its four children. Only
-keys move, and a value stays in its slot until a drain (heap.stet, keys.stet).
+keys move (heap.stet, keys.stet), and a value stays in its slot (homes.stet). A drain brings each
+value to its key, and sorts the slots (draining.stet, sorting.stet).
 
 The root is wider. It has a sorted run of up to 64 keys at each end, which are kept in the `Queue`
 itself (tree.stet). In a busy queue, many items come and go without leaving the root. A run trades
@@ -79,26 +81,48 @@ calls, eleven batches and a drain. About 0.2 s of each is the caller's own work.
 | 1,000,000 | 2.2 | 2.8 | 2.0 |
 
 ## What's proved
-These are proved for a queue of Text, or of Int in the case of `load`. The last two are about calls
-that return.
-- No call on a queue allocates or loops forever (proved.stet). That leaves out the closures that you
-  pass, and the copies that `load` makes of values such as Text. `empty_slots` allocates the array.
+rules.stet has a plain queue, which is just a list that's sorted by priority and then by arrival.
+Each call is proved to return what that would, and to leave the same items, in a queue of any size.
+So:
+- `best()`, `worst()` and the pops give the first or the last item of that list.
 - `add` turns nobody away while there's room. A full queue admits a newcomer exactly when its
-  priority is smaller than that of the item that `worst()` shows, and hands that item back. A refused
-  newcomer is handed back, and the queue is unchanged.
-- `remove` and `reprioritize` change nothing if `has(handle)` is false. `get` only shows an item with
-  the arrival number that's in the handle.
+  priority is smaller than the worst item's, and hands that item back. A refused newcomer is handed
+  back, and the queue is unchanged. Nothing is thrown out while something less urgent stays.
+- `add`'s handle finds the newcomer. `get`, `has`, `remove` and `reprioritize` act on their handle's
+  item, or do nothing if it has left. Every other item keeps its priority and its value.
+- After any series of calls, a handle finds its own value or nothing, and once it finds nothing it
+  never finds anything again. That holds after a drain too, and in a new queue on the array from
+  `into_slots`.
+- `load` leaves the same queue as adding its items one at a time, and reports on each once, in
+  order, with what `add` would have returned.
+- `drain` and `into_slots` give every item once, from best to worst. A drained queue still works,
+  whatever you do to the slots that it lent.
 
-## What's only tested
-- `best()`, `worst()` and the pops match a sorted list, with ties settled by arrival.
-- A handle follows its item, and once that has left, `has(handle)` is false for good. That holds after
-  a drain too, and in a new queue on the slots from `into_slots`.
-- No item is lost or doubled, a batch has the outcome of single adds, and a drain is sorted.
+These are proved about how a call runs:
+- No call on a queue allocates or loops forever. `empty_slots` allocates the array.
+- No call on a queue panics, unless it has admitted 2^63 - 1 items in its life, or the stack has no
+  room for a drain's sort, which recurses. `Queue.new` does panic on more than 2^32 slots, and so
+  does `value()` on a slot that's empty.
+- Each call keeps to its time in the table, counted in passes of a loop, where "log n" is that of
+  the capacity. rules.stet has the limits. They allow for the worst call, so they're far above a
+  usual one: 30,000 steps for a pop from a million slots. They rule out a call that grows faster
+  than it should, but not one that's a few times slower.
 
-tests/model.tests compares every call with a plain sorted list, and the heap's structure (rules.stet)
-is checked as those tests run. test/busy.stet compares a busy queue with a plain sorted set,
-test/large.stet runs a million items through every call, and test/huge.stet uses more than 2^24
-slots. The times in the table of calls aren't proved.
+## Where the proofs stop
+- They're for the types of value that this package uses, which are Int, Text and u32. Each law in
+  proved.stet is for just one: Int for `load` and for a series of calls, and Text for the rest.
+- The proofs about how a call runs leave out the closures that you pass, and the copies that `load`
+  makes of values such as Text.
+- `load_by` is proved to leave the same queue as single adds if `item_at` changes nothing and uses
+  no port. With one that does, that's only tested.
+- A new queue on just some of the slots from `into_slots` is only tested to ignore the old handles.
+  Nothing is promised about a handle from another queue.
+- The sizes and the times under "Memory and speed" are only measured.
 
-Indexes into the array are checked at run time, wherever they aren't proved. `Queue.new` panics on
-more than 2^32 slots, and `value()` panics on a slot that's empty.
+The claims are on the calls in twoends.stet, those about several calls are in proved.stet, and
+proofs/ has the lemmas. To read a file without them, run `stet doc heap.stet --code`.
+
+## What's tested as well
+tests/model.tests compares every call with a second plain list, which shares nothing with
+rules.stet. test/busy.stet compares a busy queue with a plain sorted set, and test/large.stet and
+test/huge.stet make each kind of change to a million items, and to more than 2^24.
