@@ -12,6 +12,7 @@ const short_range = 8
 const long_range = 128
 
 fn sort_slots<T: Owned>(edit slots: [Slot<T>]) {
+  proved require slots.size <= max_capacity
   claim is_permutation(slots, old slots) and is_ranked(slots, slots.size, -1)
   claim never panics except ["deep recursion"]
   claim cost.steps() <= slots.size * (4 * bits(slots.size) + 10) + 2
@@ -22,6 +23,8 @@ fn sort_slots<T: Owned>(edit slots: [Slot<T>]) {
 
 // After `splits` levels of bad pivots, a heapsort takes over.
 fn quicksort<T: Owned>(edit slots: [Slot<T>], splits: Size) {
+  // No order of the slots can make the recursion deep, or the sort quadratic.
+  proved require splits <= 66
   decreases splits
   claim is_permutation(slots, old slots) and is_ranked(slots, slots.size, -1)
   claim never panics except ["deep recursion"]

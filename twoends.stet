@@ -288,6 +288,14 @@ pub fn Queue.load_by(
   spec batch = range_list(0, count).map(number => item_at(number))
   claim identical(@plain, (old @plain).after_offers(batch, count))
 
+  // Unless there are only a few, the items that fit share one rebuild. It starts where the old heap
+  // ends, so it doesn't visit the whole of that.
+  spec overflow = max(0, count - (old @capacity() - old @size))
+  spec few = 128 + 4 * (old @size).bit_width()
+  claim Queue.add.calls.size <= few + overflow except [item_at, report]
+  claim rebuild.calls.size <= 1 except [item_at, report]
+  claim before rebuild(_, first, _) { first == old @tree.heap_size } except [item_at, report]
+
   proof queue_is_sound(self)
   start = @tree.heap_size
   fitting = min(count, @capacity() - @size)

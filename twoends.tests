@@ -105,6 +105,14 @@ test "a batch can be made as it's loaded, of values that can't be copied" {
   expect queue.best()?.value.number == 98 and queue.worst()?.value.number == 49
 }
 
+// A rebuild empties the root and then refills it. Single adds would pile these keys in one run.
+test "a large batch is put in order by a rebuild" {
+  var queue = queue_of(2000, List.filled(each(0, 1000), 0))
+  step = each(1, -1)
+  queue.load_by(999, number => Item { priority: step * number, value: number }, (_, take _) => {})
+  expect queue.tree.runs.all(run => run.size == refill_size)
+}
+
 test "draining sorts the queue's own array, and leaves the queue ready for more" {
   var queue = queue_of(6, [0, 3, 1, 3, 2, 1])
   _ = queue.pop_best()
