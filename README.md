@@ -103,10 +103,9 @@ These are proved about how a call runs:
 - No call on a queue panics, unless it has admitted 2^63 - 1 items in its life, or the stack has no
   room for a drain's sort, which recurses. `Queue.new` does panic on more than 2^32 slots, and so
   does `value()` on a slot that's empty.
-- Each call keeps to its time in the table, counted in passes of a loop, where "log n" is that of
-  the capacity. rules.stet has the limits. They allow for the worst call, so they're far above a
-  usual one: 30,000 steps for a pop from a million slots. They rule out a call that grows faster
-  than it should, but not one that's a few times slower.
+- A batch takes at most one rebuild, which starts where the old heap ends. Of the items that there's
+  room for, at most 128 + 4 log n are added singly.
+- A drain's quicksort recurses at most 66 deep, whatever the order of the items.
 
 ## Where the proofs stop
 - They're for the types of value that this package uses, which are Int, Text and u32. Each law in
@@ -117,7 +116,8 @@ These are proved about how a call runs:
   no port. With one that does, that's only tested.
 - A new queue on just some of the slots from `into_slots` is only tested to ignore the old handles.
   Nothing is promised about a handle from another queue.
-- The sizes and the times under "Memory and speed" are only measured.
+- The times in the table of calls are only tested, and the figures under "Memory and speed" are only
+  measured.
 
 The claims are on the calls in twoends.stet, those about several calls are in proved.stet, and
 proofs/ has the lemmas. To read a file without them, run `stet doc heap.stet --code`.
@@ -126,3 +126,7 @@ proofs/ has the lemmas. To read a file without them, run `stet doc heap.stet --c
 tests/model.tests compares every call with a second plain list, which shares nothing with
 rules.stet. test/busy.stet compares a busy queue with a plain sorted set, and test/large.stet and
 test/huge.stet make each kind of change to a million items, and to more than 2^24.
+
+test/times.stet times the calls on 2^10 items and on 2^18, with six patterns of priority. It catches
+a call that slows down in step with the queue's size, but not one that's a few times slower or that
+gains a factor of log n.

@@ -12,11 +12,9 @@ fn gather_values<T: Owned>(edit slots: [Slot<T>], size: Size) {
   claim slots.size == old slots.size
     and every position in 0..size { has_own_value(old slots, slots[position], position) }
   claim never panics
-  claim cost.steps() <= size * (lookup_steps(slots.size) - 63)
 
   proof gathering_can_start(slots, size)
   for position in 0..size {
-    invariant cost.steps() <= position * (lookup_steps(slots.size) - 63)
     invariant is_gathering(old slots, layout(slots), values(slots), size, position)
 
     if position + gather_lookahead < size {

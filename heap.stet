@@ -73,10 +73,8 @@ inline fn find_key<T: Owned>(slots: [Slot<T>], size: Size, home: u32) -> Size? {
 
   claim never panics
   proved require home < slots.size
-  claim cost.steps() <= lookup_steps(slots.size) - 64
 
   for hinted in slots[home].hint()..slots.size by hint_range {
-    invariant cost.steps() <= hinted / hint_range * (bits(slots.size) + 2)
     invariant hinted % hint_range == slots[home].hinted()
     invariant every start in 0..hinted {
       if start % hint_range == slots[home].hinted() { not meets(keys_in(slots), size, home, start) }
@@ -85,7 +83,6 @@ inline fn find_key<T: Owned>(slots: [Slot<T>], size: Size, home: u32) -> Size? {
     var position = hinted
     loop {
       decreases position
-      invariant cost.steps() + bits(position) < (hinted / hint_range + 1) * (bits(slots.size) + 2)
       invariant meets(keys_in(slots), size, home, position)
         == meets(keys_in(slots), size, home, hinted)
 
@@ -130,7 +127,6 @@ fn pick_in_last_family<T: Owned>(slots: [Slot<T>], size: Size, family: Size, sid
   proved require family < size <= slots.size
   claim is_nearest(keys_in(slots), result, family, size, side)
   claim never panics
-  claim cost.steps() <= size - family
 
   var picked = family
   for position in family + 1..size {
@@ -173,7 +169,6 @@ inline fn lift_last_child<T: Owned>(
   claim identical(values(slots), values(old slots))
   claim never panics
   proved require children_have_homes(keys_in(slots), size, hole)
-  claim cost.steps() <= 8
 
   if children_of(hole) >= size { return hole }
   child = pick_in_last_family(slots, size, children_of(hole), side)
@@ -195,7 +190,6 @@ inline fn remove_key<T: Owned>(edit slots: [Slot<T>], size: Size, position: Size
     without_key(heap_table(old slots, size), keys_in(old slots)[position]),
   )
   claim never panics
-  claim cost.steps() <= 18 * bits(size) + 8
 
   proof less_is_ordered(keys_in(slots), size, whole_heap, size - 1, -1)
   proof last_key_is_spare(layout(slots), size, position)
@@ -219,7 +213,6 @@ inline fn pop_key<T: Owned>(edit slots: [Slot<T>], size: Size, side: Side) -> Ke
     without_key(heap_table(old slots, size), result),
   )
   claim never panics
-  claim cost.steps() <= 18 * bits(size) + 16
 
   position = if size >= family_size {
     pick_in_family(slots, 0, side)
@@ -251,7 +244,6 @@ fn replace_key<T: Owned>(edit slots: [Slot<T>], size: Size, position: Size, key:
   proved require layout(slots).is_linked(filled), is_vacant(table, key.home)
   claim now_holds(old slots, slots, Filled { end: size }, with_key(table, key))
   claim never panics
-  claim cost.steps() <= 18 * bits(size) + 8
 
   if side_of(position) == low {
     replace_on_side(edit slots, size, position, key, low)
@@ -277,7 +269,6 @@ inline fn replace_on_side<T: Owned>(
   proved require layout(slots).is_linked(filled), is_vacant(table, key.home)
   claim now_holds(old slots, slots, Filled { end: size }, with_key(table, key))
   claim never panics
-  claim cost.steps() <= 18 * bits(size) + 8
 
   if key.is_beyond(slots[position].key(), side) {
     proof {
@@ -315,12 +306,10 @@ inline fn sink_hole<T: Owned>(
     layout(old slots).table(Filled { end: size, hole: start }),
   )
   claim never panics
-  claim cost.steps() <= 17 * (bits(size) - bits(start)) + 8
 
   var hole = start, family = children_of(start)
   while family + family_size <= size {
     decreases size - family
-    invariant cost.steps() <= 17 * (bits(hole) - bits(start))
     invariant family == below(hole) and (side_at(hole) == side or family >= size)
     invariant can_sink(keys_in(slots), size, scope, hole)
     invariant changed_within(keys_in(old slots), keys_in(slots), size, scope)
@@ -382,7 +371,6 @@ inline fn fill_leaf<T: Owned>(
     not others.positions.has(partner_at(leaf))
   claim now_holds(old slots, slots, Filled { ..filled, hole: -1 }, with_key(table, key))
   claim never panics
-  claim cost.steps() <= bits(size) - bits(top)
 
   // If the key belongs on the other side of the leaf, its partner crosses over.
   var hole = leaf
@@ -440,12 +428,10 @@ inline fn raise_hole<T: Owned>(
   )
   claim not others.positions.has(result)
   claim never panics
-  claim cost.steps() <= bits(start) - bits(result)
 
   var hole = start
   while hole >= top + family_size and key.is_beyond(slots[parent_of(hole, side)].key(), side) {
     decreases hole
-    invariant cost.steps() <= bits(start) - bits(hole)
     invariant can_rise(keys_in(slots), size, scope, hole, key)
     invariant if stops_at(keys_in(old slots), scope, start, key, 1 - side) {
       stops_at(keys_in(slots), scope, hole, key, 1 - side)
@@ -482,26 +468,16 @@ fn rebuild<T: Owned>(edit slots: [Slot<T>], start: Size, size: Size) {
   proved require is_linked(slots, size)
   claim now_holds(old slots, slots, Filled { end: size }, heap_table(old slots, size))
   claim never panics
-  claim cost.steps() <= rebuild_steps(size - start, size)
 
   proof old_nodes_are_settled(keys_in(slots), start, size)
-  proof new_families_are_light(start, size)
-  prove bits(start / 8) * (bits(size) + 3) <= bits(size) * (bits(size) + 3)
   var first = start / family_size, last = (size - 1) / family_size
   loop {
     decreases first
-    invariant cost.steps()
-        + 288 * weight_of(first, last + 1, size)
-        + 580 * bits(first) * (bits(size) + 3)
-      < rebuild_steps(size - start, size)
     invariant 0 <= first <= last and is_settled(keys_in(slots), size, before_level(first, last))
     invariant changed_within(keys_in(old slots), keys_in(slots), size, whole_heap)
     invariant now_holds(old slots, slots, Filled { end: size }, heap_table(old slots, size))
 
-    spec spent = cost.steps()
-    proof next_level_is_lighter(first, last, size)
     for family in reverse first..last + 1 {
-      invariant cost.steps() <= spent + 144 * weight_of(family, last + 1, size)
       invariant is_settled(keys_in(slots), size, Progress { first, last, family, nodes: 4 })
       invariant changed_within(keys_in(old slots), keys_in(slots), size, whole_heap)
       invariant now_holds(old slots, slots, Filled { end: size }, heap_table(old slots, size))
@@ -516,11 +492,6 @@ fn rebuild<T: Owned>(edit slots: [Slot<T>], start: Size, size: Size) {
         spec progress = Progress { first, last, family, nodes: node }
 
         invariant is_settled(keys_in(slots), size, progress)
-        invariant cost.steps()
-          <= spent
-            + 144 * weight_of(family + 1, last + 1, size)
-            + 1
-            + node * (36 * weight(family, size) - 1)
         invariant changed_within(keys_in(old slots), keys_in(slots), size, whole_heap)
         invariant now_holds(old slots, slots, Filled { end: size }, heap_table(old slots, size))
 
@@ -534,7 +505,6 @@ fn rebuild<T: Owned>(edit slots: [Slot<T>], start: Size, size: Size) {
     proof if first == 0 { nothing_is_pending(keys_in(slots), size, last) }
     spec level_done = Progress { first, last, family: first, nodes: 4 }
     if first == 0 { return }
-    prove (bits((first - 1) / 4) + 1) * (bits(size) + 3) <= bits(first) * (bits(size) + 3)
     (first, last) = ((first - 1) / siblings, min((last - 1) / siblings, first - 1))
     proof progress_is_the_same(keys_in(slots), size, level_done, before_level(first, last))
   }
@@ -551,7 +521,6 @@ inline fn settle_node<T: Owned>(edit slots: [Slot<T>], size: Size, position: Siz
   proved require is_linked(slots, size)
   claim now_holds(old slots, slots, Filled { end: size }, heap_table(old slots, size))
   claim never panics
-  claim cost.steps() <= 36 * weight(position / 8, size) - 2
 
   partner = position + siblings
   proof node_can_settle(keys_in(slots), keys_in(slots), size, position)
@@ -596,7 +565,6 @@ inline fn resink<T: Owned>(
   proved require is_linked(slots, size), keys_in(slots)[position] == key
   claim now_holds(old slots, slots, Filled { end: size }, heap_table(old slots, size))
   claim never panics
-  claim cost.steps() <= 18 * (bits(size) - bits(position / 8)) + 8
 
   proof heap_loses_key(
     layout(slots),

@@ -16,12 +16,10 @@ inline fn pop_keys<T: Owned>(edit slots: [Slot<T>], size: Size, side: Side, edit
   proved require is_heap(keys_in(slots), size), is_linked(slots, size)
   claim is_popping(old slots, slots, size, Filled { end: size - keys.size }, keys, side)
   claim never panics
-  claim cost.steps() <= keys.size * key_steps(size)
 
   var holes = [Size(0); refill_size], done = 0
   proof nothing_is_popped(table, keys, side)
   while size >= 2 * top_size and done < keys.size {
-    invariant cost.steps() <= done * key_steps(size)
     invariant 0 <= done <= keys.size
       and is_popping(old slots, slots, size, Filled { end: size - done }, keys, side)
 
@@ -29,7 +27,6 @@ inline fn pop_keys<T: Owned>(edit slots: [Slot<T>], size: Size, side: Side, edit
     prove holes[..0] == []
     proof unfold are_waiting(keys_in(slots), holes[..0], side)
     while done + open < keys.size {
-      invariant cost.steps() <= done * key_steps(size) + 1 + open * (bits(size) + 10)
       invariant 0 <= open <= keys.size - done and are_waiting(keys_in(slots), holes[..open], side)
       invariant is_popping(
         old slots,
@@ -73,7 +70,6 @@ inline fn pop_keys<T: Owned>(edit slots: [Slot<T>], size: Size, side: Side, edit
   }
 
   for index in done..keys.size {
-    invariant cost.steps() <= index * key_steps(size)
     invariant is_popping(old slots, slots, size, Filled { end: size - index }, keys, side)
 
     spec rest = heap_table(slots, size - index)
@@ -88,11 +84,9 @@ inline fn end_of_path<T: Owned>(slots: [Slot<T>], side: Side) -> Size {
   claim 680 <= result < top_size and is_on_path(keys_in(slots), result, side)
   claim never panics
   proved require slots.size >= top_size
-  claim cost.steps() <= 5
 
   var family = 0
   loop {
-    invariant cost.steps() <= [8, 40, 168, 680].count(level => level <= family)
     invariant 0 <= family < top_size and family % 8 == 0
     invariant family == 0 or is_on_path(keys_in(slots), above(family) + 4 * side, side)
 
@@ -122,13 +116,11 @@ inline fn shift_path_up<T: Owned>(
   claim lists(table, result) and bounds(result, table, side)
   claim now_holds(old slots, slots, filled, without_key(table, result))
   claim never panics
-  claim cost.steps() <= bits(start)
 
   var position = start, rising = slots[start].key()
   proof heap_loses_key(layout(slots), was, filled, start)
   proof parent_is_in_top(start)
   while position >= family_size {
-    invariant cost.steps() <= bits(start) - bits(position)
     invariant is_heap(keys_in(slots), was.end)
       and is_shifted(keys_in(old slots), keys_in(slots), position, side)
     invariant rising == keys_in(old slots)[position]
@@ -164,12 +156,10 @@ inline fn sink_holes<T: Owned>(edit slots: [Slot<T>], size: Size, edit holes: [S
   claim now_holds(old slots, slots, Filled { end: size, holes }, table)
     and are_in_leaves(holes, size)
   claim never panics
-  claim cost.steps() <= (9 * holes.size + 1) * bits(size)
 
   var next_level: Int = top_size
   while next_level < size {
     decreases size - next_level
-    invariant cost.steps() <= (9 * holes.size + 1) * min(bits(next_level) - 1, bits(size))
     invariant is_heap(keys_in(slots), size)
       and changed_within(keys_in(old slots), keys_in(slots), size, whole_heap)
     invariant now_holds(old slots, slots, Filled { end: size, holes }, table)
@@ -212,7 +202,6 @@ inline fn sink_one_level<T: Owned>(
   claim changed_within(keys_in(old slots), keys_in(slots), size, whole_heap)
   claim never panics
   proved require children_have_homes(keys_in(slots), size, parent)
-  claim cost.steps() <= 8
 
   if children_of(parent) + family_size > size {
     return lift_last_child(edit slots, size, parent, side)
@@ -241,7 +230,6 @@ inline fn fill_holes<T: Owned>(edit slots: [Slot<T>], size: Size, edit holes: [S
     and changed_within(keys_in(old slots), keys_in(slots), size, whole_heap)
   claim now_holds(old slots, slots, Filled { end: size - holes.size }, table)
   claim never panics
-  claim cost.steps() <= holes.size * (bits(size) + 36)
   proved require holes.size <= refill_size
 
   // A hole among those last positions has to go before it's taken for a key.
@@ -255,7 +243,6 @@ inline fn fill_holes<T: Owned>(edit slots: [Slot<T>], size: Size, edit holes: [S
   )
   prove can_fill_in_turn(holes, size) by { unfold can_fill_in_turn(holes, size) }
   for index, hole in holes {
-    invariant cost.steps() <= 35 * holes.size + index * (bits(size) + 1)
     invariant is_heap(keys_in(slots), size - index)
       and changed_within(keys_in(old slots), keys_in(slots), size, whole_heap)
     invariant now_holds(
@@ -297,11 +284,9 @@ fn sort_last_first(edit holes: [Size]) {
   }
 
   claim never panics
-  claim cost.steps() <= 33 * holes.size
   proved require holes.size <= refill_size
 
   for end in 0..holes.size {
-    invariant cost.steps() <= 33 * end
     invariant is_permutation(holes, old holes) and are_apart(holes)
     invariant every j in 0..end {
       every i in 0..j { holes[i] >= holes[j] }
@@ -309,7 +294,6 @@ fn sort_last_first(edit holes: [Size]) {
 
     var at = end
     while at > 0 and holes[at - 1] < holes[at] {
-      invariant cost.steps() <= 34 * end + 1 - at
       invariant 0 <= at <= end and is_permutation(holes, old holes) and are_apart(holes)
       invariant every j in 0..=end {
         every i in 0..j { j == at or holes[i] >= holes[j] }

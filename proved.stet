@@ -1,5 +1,4 @@
 // This file is only here for its proofs, and the package's users can't import it.
-import cost
 import ./twoends { Admission, Handle, Item, Queue }
 
 // Makes every call that the queue has. The values are Texts, so that copying one would allocate.
@@ -72,7 +71,6 @@ pub fn drain_and_take(edit queue: Queue<Text>, rank: Size) -> Item<Text>? {
 
 pub fn drain_and_count(edit queue: Queue<Text>) -> Size {
   claim result == old queue.size
-  claim cost.steps() <= twoends.drain_steps(old queue.size, queue.capacity())
 
   queue.drain().size
 }

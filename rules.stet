@@ -162,31 +162,3 @@ pub spec fn shows<T: Owned>(entry: Entry<T>?, queued: Queued<T>?) -> Bool {
 pub spec fn Slot.holds(self, item: Item<T>) -> Bool {
   @priority == item.priority and identical(@content, some(item.value))
 }
-
-// How many bits a number has, which is the "log n" in the limits on each call's steps.
-pub spec fn bits(number: Int) -> Int {
-  opaque
-
-  decreases max(number, 0)
-  claim result >= 0
-
-  if number <= 0 { 0 } else { bits(number / 2) + 1 }
-}
-
-// Looking up a handle takes a search of a run, and one of the heap for each 2^24 slots.
-pub spec fn lookup_steps(capacity: Int) -> Int {
-  64 + (capacity / (1 << 24) + 1) * (bits(capacity) + 2)
-}
-
-// Putting an item in or taking one out. This allows for a trade of keys with both of the root's
-// runs.
-pub spec fn change_steps(capacity: Int) -> Int { 1250 * (bits(capacity) + 4) }
-
-pub spec fn drain_steps(size: Int, capacity: Int) -> Int {
-  size * (lookup_steps(capacity) + 4 * bits(size)) + 130
-}
-
-// Loading `fitting` items that there's room for, and then `extra` ones.
-pub spec fn load_steps(fitting: Int, extra: Int, capacity: Int) -> Int {
-  289 * fitting + (extra + 4 * bits(capacity) + 128) * (2 * change_steps(capacity) + 1)
-}

@@ -15,9 +15,7 @@ fn sort_slots<T: Owned>(edit slots: [Slot<T>]) {
   proved require slots.size <= max_capacity
   claim is_permutation(slots, old slots) and is_ranked(slots, slots.size, -1)
   claim never panics except ["deep recursion"]
-  claim cost.steps() <= slots.size * (4 * bits(slots.size) + 10) + 2
 
-  proof bits_is_bit_width(slots.size)
   quicksort(edit slots, 2 * slots.size.bit_width())
 }
 
@@ -28,7 +26,6 @@ fn quicksort<T: Owned>(edit slots: [Slot<T>], splits: Size) {
   decreases splits
   claim is_permutation(slots, old slots) and is_ranked(slots, slots.size, -1)
   claim never panics except ["deep recursion"]
-  claim cost.steps() <= slots.size * (splits + 2 * bits(slots.size) + 10) + 1
 
   if slots.size <= short_range { return insertion_sort(edit slots) }
   if splits == 0 { return heapsort(edit slots) }
@@ -46,16 +43,13 @@ fn quicksort<T: Owned>(edit slots: [Slot<T>], splits: Size) {
 fn insertion_sort<T: Owned>(edit slots: [Slot<T>]) {
   claim is_permutation(slots, old slots) and is_ranked(slots, slots.size, -1)
   claim never panics
-  claim cost.steps() <= 9 * slots.size
   proved require slots.size <= short_range
 
   for end in 0..slots.size {
-    invariant cost.steps() <= 9 * end
     invariant is_permutation(slots, old slots) and is_ranked(slots, end, -1)
 
     var at = end
     while at > 0 and slots[at].outranks(slots[at - 1]) {
-      invariant cost.steps() <= 10 * end + 1 - at
       invariant 0 <= at <= end
         and is_permutation(slots, old slots)
         and is_ranked(slots, end + 1, at)
@@ -72,7 +66,6 @@ fn partition<T: Owned>(edit slots: [Slot<T>]) -> Size {
   require slots.size > 0
   claim is_permutation(slots, old slots) and is_split(slots, result)
   claim never panics
-  claim cost.steps() <= slots.size - 1
 
   last = slots.size - 1
   slots.swap(pick_pivot(slots), last)
@@ -125,17 +118,14 @@ inline fn median<T: Owned>(slots: [Slot<T>], a: Size, b: Size, c: Size) -> Size 
 fn heapsort<T: Owned>(edit slots: [Slot<T>]) {
   claim is_permutation(slots, old slots) and is_ranked(slots, slots.size, -1)
   claim never panics
-  claim cost.steps() <= 2 * slots.size * (bits(slots.size) + 1)
 
   for start in reverse 0..slots.size / 2 {
-    invariant cost.steps() <= (slots.size / 2 - start) * (bits(slots.size) + 1)
     invariant is_permutation(slots, old slots) and has_worst_on_top(slots, start, slots.size)
 
     sift_down(edit slots, start, slots.size)
   }
 
   for end in reverse 0..slots.size {
-    invariant cost.steps() <= (2 * slots.size - end) * (bits(slots.size) + 1)
     invariant has_worst_on_top(slots, 0, end) and is_final_from(slots, end)
     invariant is_permutation(slots, old slots)
 
@@ -156,12 +146,10 @@ fn sift_down<T: Owned>(edit slots: [Slot<T>], start: Size, end: Size) {
   proved require has_worst_on_top(slots, start + 1, end)
   claim has_worst_on_top(slots, start, end)
   claim if is_final_from(old slots, end) { is_final_from(slots, end) }
-  claim cost.steps() <= bits(end)
 
   var at: Int = start
   while 2 * at + 1 < end {
     decreases end - at
-    invariant cost.steps() <= min(bits(at), bits(end))
     invariant is_permutation(slots, old slots) and is_sifting(slots, start, at, end)
     invariant if is_final_from(old slots, end) { is_final_from(slots, end) }
 

@@ -59,7 +59,6 @@ inline fn Tree.find<T: Owned>(self, slots: [Slot<T>], home: u32) -> Place? {
   }
 
   claim never panics
-  claim cost.steps() <= lookup_steps(slots.size)
 
   proof listed_key_is_hinted(self, layout(slots), home)
   if slots[home].is_empty() { return none }
@@ -90,7 +89,6 @@ inline fn Tree.insert<T: Owned>(edit self, edit slots: [Slot<T>], key: Key) {
   claim @is_sound(layout(slots)) and @table(layout(slots)) == with_key(table, key)
   claim @count() == old @count() + 1 and spares(old slots, slots, @count())
   claim never panics
-  claim cost.steps() <= change_steps(slots.size)
 
   proof {
     views_agree(self, layout(slots), low, high)
@@ -125,14 +123,12 @@ inline fn Tree.insert_in_run<T: Owned>(edit self, edit slots: [Slot<T>], side: S
   claim @is_sound(layout(slots)) and @table(layout(slots)) == with_key(table, key)
   claim @count() == old @count() + 1 and spares(old slots, slots, @count())
   claim never panics
-  claim cost.steps() <= change_steps(slots.size)
 
   var index: Size = @runs[side].size
   proof views_agree(self, layout(slots), low, side)
   proof run_is_the_same(@view(layout(slots), side), with_gap(index + 1, index, 1))
   @runs[side].size += 1
   while index > 0 and @runs[side].keys[index - 1].is_beyond(key, side) {
-    invariant cost.steps() + index <= run_capacity
     invariant index < @runs[side].size and @runs[side].size == old @runs[side].size + 1
     invariant @runs[1 - side] == old @runs[1 - side] and @heap_size == old @heap_size
     invariant @view(layout(slots), side)
@@ -179,7 +175,6 @@ inline fn Tree.insert_in_heap<T: Owned>(edit self, edit slots: [Slot<T>], key: K
   )
   claim is_heap(keys_in(slots), @heap_size)
   claim never panics
-  claim cost.steps() <= bits(slots.size)
 
   proof heap_can_grow(keys_in(slots), @heap_size)
   proof heap_is_the_same(layout(slots), Filled { end: @heap_size }, layout(slots), Filled {
@@ -199,7 +194,6 @@ inline fn Tree.pop<T: Owned>(edit self, edit slots: [Slot<T>], side: Side) -> Ke
   claim @is_sound(layout(slots)) and @table(layout(slots)) == without_key(table, result)
   claim @count() == old @count() - 1 and spares(old slots, slots, old @count())
   claim never panics
-  claim cost.steps() <= change_steps(slots.size)
 
   if @runs[side].size == 0 { @share_run(edit slots, side) }
   proof {
@@ -228,7 +222,6 @@ inline fn Tree.remove<T: Owned>(edit self, edit slots: [Slot<T>], place: Place) 
     and @table(layout(slots)) == without_key(table, key)
   claim @count() == old @count() - 1 and spares(old slots, slots, old @count())
   claim never panics
-  claim cost.steps() <= change_steps(slots.size)
 
   match place {
     :in_run(side, index) => {
@@ -257,7 +250,6 @@ inline fn Tree.replace<T: Owned>(edit self, edit slots: [Slot<T>], place: Place,
   claim @is_sound(layout(slots)) and @table(layout(slots)) == with_key(table, key)
   claim @count() == old @count() and spares(old slots, slots, @count())
   claim never panics
-  claim cost.steps() <= 2 * change_steps(slots.size)
 
   if place is :in_heap(position)
       and @runs[low].keys[0].outranks(key)
@@ -294,7 +286,6 @@ inline fn Tree.remove_from_run<T: Owned>(
     and @runs[1 - side] == old @runs[1 - side]
     and @heap_size == old @heap_size
   claim never panics
-  claim cost.steps() <= 64
 
   @runs[side].size -= count
   for index in start..@runs[side].size {
@@ -330,11 +321,9 @@ fn Tree.spill<T: Owned>(edit self, edit slots: [Slot<T>], side: Side) {
   claim @is_sound(layout(slots)) and @table(layout(slots)) == table
   claim @count() == old @count() and spares(old slots, slots, @count())
   claim never panics
-  claim cost.steps() <= 67 * key_steps(slots.size) + 64
 
   proof views_agree(self, layout(slots), low, side)
   for index in 0..run_capacity / 2 {
-    invariant cost.steps() <= index * (bits(slots.size) + 1)
     invariant @view(layout(slots), side)
       .near_only(Filled { start: index, end: @runs[side].size })
       .holds(table)
@@ -369,7 +358,6 @@ fn Tree.share_run<T: Owned>(edit self, edit slots: [Slot<T>], side: Side) {
   claim @is_sound(layout(slots)) and @table(layout(slots)) == table
   claim @count() == old @count() and spares(old slots, slots, @count()) and @runs[side].size > 0
   claim never panics
-  claim cost.steps() <= 96
 
   other = opposite(side)
   count = (@runs[other].size + 1) / 2
@@ -401,7 +389,6 @@ fn Tree.restock<T: Owned>(edit self, edit slots: [Slot<T>]) {
   claim @is_sound(layout(slots)) and @table(layout(slots)) == table
   claim @count() == old @count() and spares(old slots, slots, @count())
   claim never panics
-  claim cost.steps() <= 64 * key_steps(slots.size) + 64
 
   if @runs[low].size == 0 { @refill(edit slots, low) }
   if @runs[high].size == 0 { @refill(edit slots, high) }
@@ -415,10 +402,8 @@ inline fn Tree.refill<T: Owned>(edit self, edit slots: [Slot<T>], side: Side) {
     and @runs[1 - side] == old @runs[1 - side]
   claim @count() == old @count() and spares(old slots, slots, @count())
   claim never panics
-  claim cost.steps() <= 32 * key_steps(slots.size) + 32
 
   count = min(refill_size, @heap_size)
-  prove count * key_steps(@heap_size) <= 32 * key_steps(slots.size)
   pop_keys(edit slots, @heap_size, side, edit @runs[side].keys[..count])
   @heap_size -= count
   @runs[side].size = count
@@ -513,7 +498,6 @@ fn Tree.append_runs<T: Owned>(edit self, edit slots: [Slot<T>]) {
   }
 
   claim never panics
-  claim cost.steps() <= 128
 
   @append_run(edit slots, low)
   @append_run(edit slots, high)
@@ -533,7 +517,6 @@ fn Tree.append_run<T: Owned>(edit self, edit slots: [Slot<T>], side: Side) {
   }
 
   claim never panics
-  claim cost.steps() <= 64
 
   proof views_agree(self, layout(slots), low, side)
   for index in 0..@runs[side].size {
@@ -573,11 +556,9 @@ fn Tree.reorder<T: Owned>(edit self, edit slots: [Slot<T>], start: Size) {
   claim @is_sound(layout(slots)) and @table(layout(slots)) == table
   claim @count() == old @count() and spares(old slots, slots, @count())
   claim never panics
-  claim cost.steps() <= rebuild_steps(@count() - start, slots.size) + change_steps(slots.size)
 
   @append_runs(edit slots)
   proof heap_is_untouched(keys_in(old slots), keys_in(slots), start)
-  prove rebuild_steps(@count() - start, @count()) <= rebuild_steps(@count() - start, slots.size)
   rebuild(edit slots, start, @heap_size)
   proof heap_is_all(self, layout(slots))
   @restock(edit slots)

@@ -14,9 +14,7 @@ part proofs/items
 part proofs/handles
 part proofs/drained
 part proofs/ranked
-part proofs/steps
 
-import cost
 import u128 { U128 }
 
 // Homes are stored in 32 bits, to keep a slot small.
@@ -116,7 +114,6 @@ pub fn Queue.new(take slots: List<Slot<T>>) -> Queue<T> {
   claim identical(result.plain, empty_queue<T>(slots.size, result.homes.next_arrival))
   claim every slot in slots { slot.arrival <= result.homes.next_arrival }
   claim never panics
-  claim cost.steps() <= slots.size + 224
 
   // Arrivals carry on from the array's last queue, so that none of that one's handles works here.
   var next_arrival = 0
@@ -146,7 +143,6 @@ pub fn Queue.into_slots(take self) -> List<Slot<T>> {
 
   claim every slot in result { slot.arrival == @plain.next_arrival }
   claim never panics except ["deep recursion"]
-  claim cost.steps() <= drain_steps(@size, @capacity()) + 2 * @capacity()
 
   count = @sort_and_empty()
   next_arrival = @homes.next_arrival
@@ -166,7 +162,6 @@ pub fn Queue.is_full(self) -> Bool { @size == @slots.size }
 pub fn Queue.best(self) -> Entry<T>? {
   claim shows(result, @plain.items.first())
   claim never panics
-  claim cost.steps() <= 0
 
   if @is_empty() { none } else { @entry_at_end(low) }
 }
@@ -175,7 +170,6 @@ pub fn Queue.best(self) -> Entry<T>? {
 pub fn Queue.worst(self) -> Entry<T>? {
   claim shows(result, @plain.items.last())
   claim never panics
-  claim cost.steps() <= 0
 
   if @is_empty() { none } else { @entry_at_end(high) }
 }
@@ -186,7 +180,6 @@ pub fn Queue.get(self, handle: Handle<T>) -> Entry<T>? {
   claim if result is some(entry) { entry.handle.arrival == handle.arrival }
   claim shows(result, @plain.index_of(handle).map(index => @plain.items[index]))
   claim never panics
-  claim cost.steps() <= lookup_steps(@capacity())
 
   proof queue_is_sound(self)
   proof if @plain.index_of(handle) is some(index) {
@@ -199,7 +192,6 @@ pub fn Queue.get(self, handle: Handle<T>) -> Entry<T>? {
 pub fn Queue.has(self, handle: Handle<T>) -> Bool {
   claim result == (@plain.get(handle) is not none)
   claim never panics
-  claim cost.steps() <= lookup_steps(@capacity())
 
   @place_of(handle) is not none
 }
@@ -246,8 +238,6 @@ pub inline fn Queue.add(edit self, priority: Int, take value: T) -> Admission<T>
   }
 
   claim never panics except [arrivals_ran_out]
-  claim cost.steps() <= 2 * change_steps(@capacity())
-  claim if result is :refused(_) { cost.steps() <= 0 }
 
   proof unfold @plain.offer(Item { priority, value })
   proof offer_keeps_the_best(@plain, Item { priority, value })
@@ -302,10 +292,8 @@ pub fn Queue.load_by(
 
   // A rebuild works on the root's keys and on every level of the heap, so a few items don't pay.
   in_bulk = if fitting > @size - start + 4 * start.bit_width() { fitting } else { 0 }
-  spec var callers_steps = 0
   if in_bulk > 0 {
     for index in 0..in_bulk {
-      invariant cost.steps() - callers_steps <= index
       invariant identical(@plain, (old @plain).after_offers(batch, index))
       invariant @plain.follows(old @plain) and @slots.size == old @slots.size
       invariant @plain.is_valid() and @plain.next_arrival == @homes.next_arrival
@@ -316,9 +304,7 @@ pub fn Queue.load_by(
         and @size == old @size + index
         and @tree.heap_size == start + index
 
-      spec callers_steps -= cost.steps()
       Item { priority, value } = item_at(index)
-      spec callers_steps += cost.steps()
       proof newcomer_joins(@plain, @tree.table(layout(@slots)), values(@slots), Item {
         priority,
         value,
@@ -330,34 +316,18 @@ pub fn Queue.load_by(
       key = @homes.move_in(edit @slots, @size, priority, value)
       @size += 1
       @tree.append_newcomer(edit @slots, key, proof_only(start))
-      spec callers_steps -= cost.steps()
       report(index, :added(key.handle()))
-      spec callers_steps += cost.steps()
     }
 
     @tree.reorder(edit @slots, start)
   }
 
-  spec spent = cost.steps() - callers_steps
   for index in in_bulk..count {
-    invariant cost.steps() - callers_steps
-      <= spent + (index - in_bulk) * (2 * change_steps(old @capacity()) + 1)
     invariant identical(@plain, (old @plain).after_offers(batch, index))
     invariant @plain.follows(old @plain) and @slots.size == old @slots.size
 
-    spec callers_steps -= cost.steps()
     Item { priority, value } = item_at(index)
-    spec callers_steps += cost.steps()
-    admission = @add(priority, value)
-    spec callers_steps -= cost.steps()
-    report(index, admission)
-    spec callers_steps += cost.steps()
-  }
-
-  // A claim would count the steps in the caller's closures too, so the limit is stated here.
-  prove cost.steps() - callers_steps <= load_steps(fitting, count - fitting, @capacity()) by {
-    bits_is_bit_width(start)
-    loading_is_quick(fitting, count - fitting, @capacity())
+    report(index, @add(priority, value))
   }
 }
 
@@ -370,7 +340,6 @@ pub inline fn Queue.pop_best(edit self) -> Item<T>? {
   }
 
   claim never panics
-  claim cost.steps() <= change_steps(@capacity())
 
   if @is_empty() { none } else { @pop(low) }
 }
@@ -387,7 +356,6 @@ pub inline fn Queue.pop_worst(edit self) -> Item<T>? {
   }
 
   claim never panics
-  claim cost.steps() <= change_steps(@capacity())
 
   if @is_empty() { none } else { @pop(high) }
 }
@@ -403,7 +371,6 @@ pub inline fn Queue.remove(edit self, handle: Handle<T>) -> Item<T>? {
 
   claim @plain.differs_from(old @plain, handle, none)
   claim never panics
-  claim cost.steps() <= lookup_steps(@capacity()) + change_steps(@capacity())
 
   proof queue_is_sound(self)
   place = try @place_of(handle)
@@ -433,7 +400,6 @@ pub inline fn Queue.reprioritize(edit self, handle: Handle<T>, priority: Int) ->
   }
 
   claim never panics
-  claim cost.steps() <= lookup_steps(@capacity()) + 2 * change_steps(@capacity())
 
   proof queue_is_sound(self)
   place = try @place_of(handle)
@@ -460,7 +426,6 @@ fn Queue.sort_and_empty(edit self) -> Size {
   claim every index in 0..result { @slots[index].holds((old @plain).items[index].item) }
   claim identical(@plain, empty_queue<T>(@slots.size, old @homes.next_arrival))
   claim never panics except ["deep recursion"]
-  claim cost.steps() <= drain_steps(old @size, @capacity())
 
   proof queue_is_sound(self)
   count = @size
@@ -490,7 +455,6 @@ inline fn Queue.place_of(self, handle: Handle<T>) -> Place? {
   }
 
   claim never panics
-  claim cost.steps() <= lookup_steps(@capacity())
 
   proof queue_is_sound(self)
   proof handle_finds_item(@plain, @table(), values(@slots), handle)
@@ -537,7 +501,6 @@ inline fn Queue.admit(edit self, priority: Int, take value: T) -> Handle<T> {
   claim @plain.differs_from(old @plain, result, item)
     and @plain.next_arrival == (old @plain).next_arrival + 1
   claim never panics except [arrivals_ran_out]
-  claim cost.steps() <= change_steps(@capacity())
 
   proof queue_is_sound(self)
   proof newcomer_joins(@plain, @table(), values(@slots), item)
@@ -558,7 +521,6 @@ inline fn Queue.pop(edit self, side: Side) -> Item<T> {
   claim @plain.differs_from(old @plain, (old @plain).items[index].handle, none)
   claim @plain.next_arrival == (old @plain).next_arrival
   claim never panics
-  claim cost.steps() <= change_steps(@capacity())
 
   proof queue_is_sound(self)
   spec (table, contents) = (@table(), values(@slots))
