@@ -69,8 +69,9 @@ pub fn drain_and_take(edit queue: Queue<Text>, rank: Size) -> Item<Text>? {
   if rank < drained.size { drained[rank].take_item() } else { none }
 }
 
+// It lends no slot too many, and the queue keeps all its room.
 pub fn drain_and_count(edit queue: Queue<Text>) -> Size {
-  claim result == old queue.size
+  claim result == old queue.size and queue.capacity() == old queue.capacity()
 
   queue.drain().size
 }

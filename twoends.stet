@@ -72,12 +72,16 @@ pub fn Slot.empty() -> Slot<T> {
 // The value of the item that a drain left here.
 pub fn Slot.value(self) -> read T {
   require not @is_empty()
+  claim identical(@content, some(result))
 
   @content else never
 }
 
 // Moves the item out of a slot, or returns none if it's empty.
 pub fn Slot.take_item(edit self) -> Item<T>? {
+  claim if result is some(item) { (old self).holds(item) } else { (old self).is_empty() }
+  claim @is_empty()
+
   Item { priority: @priority, value: try @content.take() }
 }
 
@@ -85,6 +89,8 @@ pub fn Slot.is_empty(self) -> Bool { @content is none }
 
 // Allocates an array for `Queue.new`.
 pub fn empty_slots<T: Owned>(count: Size) -> List<Slot<T>> {
+  claim result.size == count and every slot in result { slot.is_empty() }
+
   List.filled_by(count, _ => Slot<T>.empty())
 }
 
