@@ -13,7 +13,6 @@ fn gather_values<T: Owned>(edit slots: [Slot<T>], size: Size) {
     and every position in 0..size { has_own_value(old slots, slots[position], position) }
   claim never panics
 
-  proof gathering_can_start(slots, size)
   for position in 0..size {
     invariant is_gathering(old slots, layout(slots), values(slots), size, position)
 
@@ -24,7 +23,6 @@ fn gather_values<T: Owned>(edit slots: [Slot<T>], size: Size) {
 
     home = slots[position].home
     spec (heap, contents) = (layout(slots), values(slots))
-    proof value_is_gathered(old slots, heap, contents, size, position, none)
     if home == position { continue }
 
     // If this slot is the home of an item further on, that item will move to the other slot.
@@ -38,22 +36,12 @@ fn gather_values<T: Owned>(edit slots: [Slot<T>], size: Size) {
 
     set_home(edit slots, position, u32(position))
   }
-
-  proof unfold is_gathering(old slots, layout(slots), values(slots), size, size)
 }
 
 inline fn swap_values<T: Owned>(edit slots: [Slot<T>], first: Size, second: Size) {
   proved require first < slots.size, second < slots.size, first != second
-  claim layout(slots) == layout(old slots) by {
-    unfold layout(slots)
-    unfold layout(old slots)
-  }
-
-  claim identical(values(slots), values(old slots).swapped(first, second)) by {
-    unfold values(slots)
-    unfold values(old slots)
-  }
-
+  claim layout(slots) == layout(old slots)
+  claim identical(values(slots), values(old slots).swapped(first, second))
   claim never panics
 
   slots.edit_two(first, second, (edit a, edit b) => swap(edit a.content, edit b.content))

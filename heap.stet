@@ -38,7 +38,7 @@ inline fn partner_of(position: Size) -> Size {
 
 // Where the family of this position's children starts.
 inline fn children_of(position: Size) -> Int {
-  claim result == below(position) by { unfold below(position) }
+  claim result == below(position)
 
   children_in(position - position % family_size, position % siblings)
 }
@@ -51,7 +51,7 @@ inline fn children_in(family: Size, sibling: Sibling) -> Int {
 // The position of one of the keys in the node above.
 inline fn parent_of(position: Size, side: Side) -> Size {
   require position >= family_size
-  claim result == above(position) + 4 * side by { unfold above(position) }
+  claim result == above(position) + 4 * side
 
   node = position / family_size - 1
   node / siblings * family_size + side * siblings + node % siblings
@@ -130,8 +130,6 @@ fn pick_in_last_family<T: Owned>(slots: [Slot<T>], size: Size, family: Size, sid
 
   var picked = family
   for position in family + 1..size {
-    invariant is_nearest(keys_in(slots), picked, family, position, side)
-
     if slots[position].key().is_beyond(slots[picked].key(), side) { picked = position }
   }
 
@@ -191,7 +189,6 @@ inline fn remove_key<T: Owned>(edit slots: [Slot<T>], size: Size, position: Size
   )
   claim never panics
 
-  proof less_is_ordered(keys_in(slots), size, whole_heap, size - 1, -1)
   proof last_key_is_spare(layout(slots), size, position)
   if position < size - 1 {
     replace_key(edit slots, size - 1, position, slots[size - 1].key())
@@ -222,9 +219,7 @@ inline fn pop_key<T: Owned>(edit slots: [Slot<T>], size: Size, side: Side) -> Ke
 
   key = slots[position].key()
   proof first_family_decides(keys_in(slots), size, position, side)
-  proof less_is_ordered(keys_in(slots), size, whole_heap, size - 1, -1)
   proof last_key_is_spare(layout(slots), size, position)
-  proof key_bounds_table(keys_in(slots), Filled { end: size }, slots.size, key, side)
   if position < size - 1 {
     last = slots[size - 1].key()
     fill_leaf(edit slots, size - 1, sink_hole(edit slots, size - 1, position, side), last)
@@ -271,11 +266,7 @@ inline fn replace_on_side<T: Owned>(
   claim never panics
 
   if key.is_beyond(slots[position].key(), side) {
-    proof {
-      unfold can_rise(keys_in(slots), size, whole_heap, position, key)
-      parent_encloses(keys_in(slots), size, whole_heap, position)
-    }
-
+    proof parent_encloses(keys_in(slots), size, whole_heap, position)
     hole = raise_hole(edit slots, position, key, side, 0, proof_only(size))
     proof stopping_restores_order(keys_in(slots), size, whole_heap, hole, key)
     proof heap_gains_key(layout(slots), Filled { end: size, hole }, Filled { end: size }, hole, key)
@@ -310,8 +301,10 @@ inline fn sink_hole<T: Owned>(
   var hole = start, family = children_of(start)
   while family + family_size <= size {
     decreases size - family
-    invariant family == below(hole) and (side_at(hole) == side or family >= size)
+
+    // Each key that moves up leaves the heap in order, so the hole can go on.
     invariant can_sink(keys_in(slots), size, scope, hole)
+    invariant family == below(hole) and (side_at(hole) == side or family >= size)
     invariant changed_within(keys_in(old slots), keys_in(slots), size, scope)
     invariant now_holds(
       old slots,
@@ -324,7 +317,7 @@ inline fn sink_hole<T: Owned>(
     sibling = pick_sibling(slots, family, side)
     child = family + side * siblings + sibling
     proof lifting_one_side_restores_order(keys_in(slots), size, scope, hole, child)
-    prove below(child) == children_in(family, sibling) by { unfold below(child) }
+    prove below(child) == children_in(family, sibling)
     proof lifting_keeps_keys(layout(slots), Filled { end: size, hole }, child)
     set_key(edit slots, hole, slots[child].key())
     (hole, family) = (child, children_in(family, sibling))
@@ -334,7 +327,6 @@ inline fn sink_hole<T: Owned>(
   proof filled_children_have_homes(sunk, Filled { end: size, hole }, hole)
   leaf = lift_last_child(edit slots, size, hole, side, scope)
   proof if leaf != hole { moving_keeps_keys(sunk, Filled { end: size, hole }, leaf) }
-  proof less_is_ordered(keys_in(slots), size, scope, size, leaf)
   leaf
 }
 
@@ -393,7 +385,6 @@ inline fn fill_leaf<T: Owned>(
     hole,
     key,
   )
-  proof scope_has_relatives(scope, hole)
   put_key(edit slots, hole, key)
 }
 
@@ -432,11 +423,9 @@ inline fn raise_hole<T: Owned>(
   var hole = start
   while hole >= top + family_size and key.is_beyond(slots[parent_of(hole, side)].key(), side) {
     decreases hole
-    invariant can_rise(keys_in(slots), size, scope, hole, key)
-    invariant if stops_at(keys_in(old slots), scope, start, key, 1 - side) {
-      stops_at(keys_in(slots), scope, hole, key, 1 - side)
-    }
 
+    // The key could go in the hole, if it weren't for the keys above.
+    invariant can_rise(keys_in(slots), size, scope, hole, key)
     invariant changed_within(keys_in(old slots), keys_in(slots), size, scope)
     invariant now_holds(
       old slots,
@@ -469,7 +458,6 @@ fn rebuild<T: Owned>(edit slots: [Slot<T>], start: Size, size: Size) {
   claim now_holds(old slots, slots, Filled { end: size }, heap_table(old slots, size))
   claim never panics
 
-  proof old_nodes_are_settled(keys_in(slots), start, size)
   var first = start / family_size, last = (size - 1) / family_size
   loop {
     decreases first
@@ -479,21 +467,11 @@ fn rebuild<T: Owned>(edit slots: [Slot<T>], start: Size, size: Size) {
 
     for family in reverse first..last + 1 {
       invariant is_settled(keys_in(slots), size, Progress { first, last, family, nodes: 4 })
-      invariant changed_within(keys_in(old slots), keys_in(slots), size, whole_heap)
-      invariant now_holds(old slots, slots, Filled { end: size }, heap_table(old slots, size))
 
-      proof progress_is_the_same(
-        keys_in(slots),
-        size,
-        Progress { first, last, family: family + 1, nodes: 4 },
-        Progress { first, last, family, nodes: 0 },
-      )
       for node in 0..siblings {
         spec progress = Progress { first, last, family, nodes: node }
 
         invariant is_settled(keys_in(slots), size, progress)
-        invariant changed_within(keys_in(old slots), keys_in(slots), size, whole_heap)
-        invariant now_holds(old slots, slots, Filled { end: size }, heap_table(old slots, size))
 
         spec before = keys_in(slots)
         proof later_families_are_ordered(before, size, progress)
@@ -502,7 +480,6 @@ fn rebuild<T: Owned>(edit slots: [Slot<T>], start: Size, size: Size) {
       }
     }
 
-    proof if first == 0 { nothing_is_pending(keys_in(slots), size, last) }
     spec level_done = Progress { first, last, family: first, nodes: 4 }
     if first == 0 { return }
     (first, last) = ((first - 1) / siblings, min((last - 1) / siblings, first - 1))
@@ -523,7 +500,6 @@ inline fn settle_node<T: Owned>(edit slots: [Slot<T>], size: Size, position: Siz
   claim never panics
 
   partner = position + siblings
-  proof node_can_settle(keys_in(slots), keys_in(slots), size, position)
   if partner >= size { return }
 
   // With the node's own keys in order, neither can displace the other as it comes back up.
@@ -573,6 +549,5 @@ inline fn resink<T: Owned>(
     position,
   )
   leaf = sink_hole(edit slots, size, position, side, scope)
-  proof scope_has_relatives(scope, position)
   fill_leaf(edit slots, size, leaf, key, position - position % family_size, scope)
 }

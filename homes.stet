@@ -19,17 +19,9 @@ inline fn Homes.move_in<T: Owned>(
   claim Int(result.home) == if size < old @used { Int(keys_in(old slots)[size].home) } else { size }
   claim result.priority == priority and result.arrival == old @next_arrival
   claim @used == max(old @used, size + 1) and @next_arrival == old @next_arrival + 1
-  claim layout(slots) == layout(old slots) by {
-    unfold layout(slots)
-    unfold layout(old slots)
-  }
-
+  claim layout(slots) == layout(old slots)
   claim result.home < slots.size
-      and identical(values(slots), values(old slots).with_item_at(result.home, some(value))) by {
-    unfold values(slots)
-    unfold values(old slots)
-  }
-
+    and identical(values(slots), values(old slots).with_item_at(result.home, some(value)))
   claim never panics except [arrivals_ran_out]
 
   home = if size < @used { slots[size].home } else { u32(size) }
@@ -49,16 +41,8 @@ inline fn move_out<T: Owned>(edit slots: [Slot<T>], size: Size, key: Key) -> Ite
   claim result.priority == key.priority
     and identical(some(result.value), values(old slots)[key.home])
   claim layout(slots)
-      == layout(old slots).set(size, Key { ..keys_in(old slots)[size], home: key.home }) by {
-    unfold layout(slots)
-    unfold layout(old slots)
-  }
-
-  claim identical(values(slots), values(old slots).with_item_at(key.home, none)) by {
-    unfold values(slots)
-    unfold values(old slots)
-  }
-
+    == layout(old slots).set(size, Key { ..keys_in(old slots)[size], home: key.home })
+  claim identical(values(slots), values(old slots).with_item_at(key.home, none))
   claim never panics
 
   slots[size].home = key.home

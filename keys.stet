@@ -7,10 +7,7 @@ type Key { priority: Int, arrival: Int, home: u32 }
 
 // No two items have the same arrival, so of any two keys, exactly one outranks the other.
 inline fn Key.outranks(self, other: Key) -> Bool {
-  claim result == (rank(self) < rank(other)) by {
-    unfold rank(self)
-    unfold rank(other)
-  }
+  claim result == (rank(self) < rank(other))
 
   @rank().less(other.rank())
 }
@@ -58,16 +55,8 @@ inline fn Slot.hint(self) -> Size {
 
 inline fn set_hint<T: Owned>(edit slots: [Slot<T>], home: u32, position: Size) {
   proved require home < slots.size
-  claim layout(slots) == layout(old slots).hint(home, position) by {
-    unfold layout(slots)
-    unfold layout(old slots)
-  }
-
-  claim identical(values(slots), values(old slots)) by {
-    unfold values(slots)
-    unfold values(old slots)
-  }
-
+  claim layout(slots) == layout(old slots).hint(home, position)
+  claim identical(values(slots), values(old slots))
   claim never panics
 
   edit slot = slots[home]
@@ -78,16 +67,8 @@ inline fn set_hint<T: Owned>(edit slots: [Slot<T>], home: u32, position: Size) {
 // Writes a key, and leaves its home's hint as it is.
 inline fn set_key<T: Owned>(edit slots: [Slot<T>], position: Size, key: Key) {
   proved require position < slots.size
-  claim layout(slots) == layout(old slots).set(position, key) by {
-    unfold layout(slots)
-    unfold layout(old slots)
-  }
-
-  claim identical(values(slots), values(old slots)) by {
-    unfold values(slots)
-    unfold values(old slots)
-  }
-
+  claim layout(slots) == layout(old slots).set(position, key)
+  claim identical(values(slots), values(old slots))
   claim never panics
 
   edit slot = slots[position]
@@ -98,16 +79,8 @@ inline fn set_key<T: Owned>(edit slots: [Slot<T>], position: Size, key: Key) {
 
 inline fn set_home<T: Owned>(edit slots: [Slot<T>], position: Size, home: u32) {
   proved require position < slots.size
-  claim layout(slots) == layout(old slots).rehome(position, home) by {
-    unfold layout(slots)
-    unfold layout(old slots)
-  }
-
-  claim identical(values(slots), values(old slots)) by {
-    unfold values(slots)
-    unfold values(old slots)
-  }
-
+  claim layout(slots) == layout(old slots).rehome(position, home)
+  claim identical(values(slots), values(old slots))
   claim never panics
 
   slots[position].home = home

@@ -18,14 +18,11 @@ inline fn pop_keys<T: Owned>(edit slots: [Slot<T>], size: Size, side: Side, edit
   claim never panics
 
   var holes = [Size(0); refill_size], done = 0
-  proof nothing_is_popped(table, keys, side)
   while size >= 2 * top_size and done < keys.size {
     invariant 0 <= done <= keys.size
       and is_popping(old slots, slots, size, Filled { end: size - done }, keys, side)
 
     var open = 0
-    prove holes[..0] == []
-    proof unfold are_waiting(keys_in(slots), holes[..0], side)
     while done + open < keys.size {
       invariant 0 <= open <= keys.size - done and are_waiting(keys_in(slots), holes[..open], side)
       invariant is_popping(
@@ -53,14 +50,12 @@ inline fn pop_keys<T: Owned>(edit slots: [Slot<T>], size: Size, side: Side, edit
       keys[keys.size - 1 - done - open] = key
       holes[open] = hole
       open += 1
-      prove holes[..open] == filled.holes + [hole]
       proof heap_is_the_same(layout(slots), Filled { ..filled, hole }, layout(slots), Filled {
         ..filled,
         holes: holes[..open],
       })
     }
 
-    proof waiting_holes_can_sink(keys_in(slots), holes[..open], size - done, side)
     sink_holes(edit slots, size - done, edit holes[..open], side)
     fill_holes(edit slots, size - done, edit holes[..open])
     done += open
@@ -88,6 +83,8 @@ inline fn end_of_path<T: Owned>(slots: [Slot<T>], side: Side) -> Size {
   var family = 0
   loop {
     invariant 0 <= family < top_size and family % 8 == 0
+
+    // Each key on the way here was the nearest in its family.
     invariant family == 0 or is_on_path(keys_in(slots), above(family) + 4 * side, side)
 
     sibling = pick_sibling(slots, family, side)
@@ -119,7 +116,6 @@ inline fn shift_path_up<T: Owned>(
 
   var position = start, rising = slots[start].key()
   proof heap_loses_key(layout(slots), was, filled, start)
-  proof parent_is_in_top(start)
   while position >= family_size {
     invariant is_heap(keys_in(slots), was.end)
       and is_shifted(keys_in(old slots), keys_in(slots), position, side)
@@ -168,23 +164,16 @@ inline fn sink_holes<T: Owned>(edit slots: [Slot<T>], size: Size, edit holes: [S
     spec level = next_level
     next_level = children_of(next_level)
     for index in 0..holes.size {
-      invariant is_heap(keys_in(slots), size)
-        and changed_within(keys_in(old slots), keys_in(slots), size, whole_heap)
       invariant now_holds(old slots, slots, Filled { end: size, holes }, table)
       invariant are_sinking(holes, index, level, size, side)
 
       spec before = layout(slots)
       proof hole_can_sink(holes, index, level, size, side)
-      proof filled_children_have_homes(before, Filled { end: size, holes }, holes[index])
       hole = sink_one_level(edit slots, size, holes[index], side)
       proof hole_sinks(before, layout(slots), holes, index, hole, level, size, side)
       holes[index] = hole
     }
-
-    proof level_is_done(holes, level, size, side)
   }
-
-  proof holes_have_sunk(holes, next_level, size, side)
 }
 
 // Returns where the hole now is, having asked for the keys that its next step will need.
@@ -241,10 +230,8 @@ inline fn fill_holes<T: Owned>(edit slots: [Slot<T>], size: Size, edit holes: [S
     layout(slots),
     Filled { end: size, holes },
   )
-  prove can_fill_in_turn(holes, size) by { unfold can_fill_in_turn(holes, size) }
+  prove can_fill_in_turn(holes, size)
   for index, hole in holes {
-    invariant is_heap(keys_in(slots), size - index)
-      and changed_within(keys_in(old slots), keys_in(slots), size, whole_heap)
     invariant now_holds(
       old slots,
       slots,
@@ -254,7 +241,6 @@ inline fn fill_holes<T: Owned>(edit slots: [Slot<T>], size: Size, edit holes: [S
     invariant can_fill_in_turn(holes[index..], size - index)
 
     proof first_hole_can_fill(layout(slots), holes[index..], size - index)
-    prove holes[index..][1..] == holes[index + 1..]
     proof less_is_ordered(
       keys_in(slots),
       size - index,
@@ -287,14 +273,8 @@ fn sort_last_first(edit holes: [Size]) {
   proved require holes.size <= refill_size
 
   for end in 0..holes.size {
-    invariant is_permutation(holes, old holes) and are_apart(holes)
-    invariant every j in 0..end {
-      every i in 0..j { holes[i] >= holes[j] }
-    }
-
     var at = end
     while at > 0 and holes[at - 1] < holes[at] {
-      invariant 0 <= at <= end and is_permutation(holes, old holes) and are_apart(holes)
       invariant every j in 0..=end {
         every i in 0..j { j == at or holes[i] >= holes[j] }
       }

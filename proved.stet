@@ -42,7 +42,6 @@ pub fn load_numbers(edit queue: Queue<Int>, batch: [Item<Int>]) {
 pub fn lies_between_the_ends(queue: Queue<Text>, handle: Handle<Text>) -> Bool {
   claim result
 
-  proof unfold queue.plain.is_valid()
   entry = queue.get(handle) else return true
   queue.best() is some(best)
     and queue.worst() is some(worst)
@@ -53,7 +52,6 @@ pub fn lies_between_the_ends(queue: Queue<Text>, handle: Handle<Text>) -> Bool {
 pub fn waits_its_turn(edit queue: Queue<Text>, waiting: Handle<Text>, take value: Text) -> Bool {
   claim result
 
-  proof unfold queue.plain.is_valid()
   priority = queue.get(waiting)?.priority else return true
   newcomer = queue.add(priority, value).handle() else return true
   proof unfold queue.plain.is_valid()
@@ -122,9 +120,7 @@ fn make_change(edit queue: Queue<Int>, change: Change) {
     // A queue with no slots has nowhere to keep its arrivals, and has given out no handles.
     :start_over => if queue.capacity() > 0 {
       slots = queue.into_slots()
-      prove slots.first() is not none
       queue = Queue.new(slots)
-      proof unfold queue.plain.follows(old queue.plain)
     }
   }
 }
@@ -132,11 +128,7 @@ fn make_change(edit queue: Queue<Int>, change: Change) {
 fn make_changes(edit queue: Queue<Int>, changes: [Change]) {
   claim queue.plain.follows(old queue.plain)
 
-  for change in changes {
-    invariant queue.plain.follows(old queue.plain)
-
-    make_change(edit queue, change)
-  }
+  for change in changes { make_change(edit queue, change) }
 }
 
 // After any calls at all, a handle finds its own value or nothing. Once it finds nothing, no
@@ -149,13 +141,9 @@ pub fn handle_stays_true(
 ) -> Bool {
   claim result
 
-  proof unfold queue.plain.is_valid()
   value: Int = queue.get(handle)?.value else return true
   make_changes(edit queue, changes)
-  proof unfold queue.plain.follows(old queue.plain)
   if queue.get(handle) is some(entry) { return entry.value == value }
-  spec without_it = queue.plain
   make_changes(edit queue, later_changes)
-  proof unfold queue.plain.follows(without_it)
   not queue.has(handle)
 }

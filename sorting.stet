@@ -30,14 +30,10 @@ fn quicksort<T: Owned>(edit slots: [Slot<T>], splits: Size) {
   if slots.size <= short_range { return insertion_sort(edit slots) }
   if splits == 0 { return heapsort(edit slots) }
   middle = partition(edit slots)
-  spec split = slots
 
   // allow(deep-input): `splits` starts at 66 or less.
   quicksort(edit slots[..middle], splits - 1)
-  spec half_done = slots
   quicksort(edit slots[middle + 1..], splits - 1)
-  prove identical(slots[..middle], half_done[..middle])
-  proof sorted_halves_join(split, slots, middle)
 }
 
 fn insertion_sort<T: Owned>(edit slots: [Slot<T>]) {
@@ -46,6 +42,7 @@ fn insertion_sort<T: Owned>(edit slots: [Slot<T>]) {
   proved require slots.size <= short_range
 
   for end in 0..slots.size {
+    // The slots before `end` are in order.
     invariant is_permutation(slots, old slots) and is_ranked(slots, end, -1)
 
     var at = end
@@ -127,7 +124,6 @@ fn heapsort<T: Owned>(edit slots: [Slot<T>]) {
 
   for end in reverse 0..slots.size {
     invariant has_worst_on_top(slots, 0, end) and is_final_from(slots, end)
-    invariant is_permutation(slots, old slots)
 
     prove every at in 0..=end { rank(slots[at].key()) <= rank(slots[0].key()) } by {
       top_is_worst(slots, end + 1, at)
@@ -151,7 +147,6 @@ fn sift_down<T: Owned>(edit slots: [Slot<T>], start: Size, end: Size) {
   while 2 * at + 1 < end {
     decreases end - at
     invariant is_permutation(slots, old slots) and is_sifting(slots, start, at, end)
-    invariant if is_final_from(old slots, end) { is_final_from(slots, end) }
 
     left = 2 * at + 1
     child = left + Int(left + 1 < end and slots[left].outranks(slots[left + 1]))

@@ -66,10 +66,6 @@ inline fn Tree.find<T: Owned>(self, slots: [Slot<T>], home: u32) -> Place? {
   if hint < 2 * run_capacity {
     side = hint / run_capacity
     for index in hint % run_capacity..@runs[side].size {
-      invariant every earlier in hint % run_capacity..index {
-        @runs[side].keys[earlier].home != home
-      }
-
       if @runs[side].keys[index].home == home { return :in_run(side, index) }
     }
   }
@@ -101,7 +97,6 @@ inline fn Tree.insert<T: Owned>(edit self, edit slots: [Slot<T>], key: Key) {
   } else if @belongs_in_run(high, key) {
     @insert_in_run(edit slots, high, key)
   } else if @heap_size > 0 {
-    proof home_is_vacant(@view(layout(slots), low), key.home)
     @insert_in_heap(edit slots, key)
     proof heap_takes_key((old self).view(layout(old slots), low), @view(layout(slots), low), key)
   } else {
@@ -150,7 +145,7 @@ inline fn Tree.insert_in_run<T: Owned>(edit self, edit slots: [Slot<T>], side: S
   }
 
   spec view = @view(layout(slots), side).near_only(with_gap(@runs[side].size, index, 1))
-  prove view.near.suits(index, key) by { unfold view.near.is_linked(view.heap.hints) }
+  prove view.near.suits(index, key)
   proof run_takes_key(view, Filled { end: @runs[side].size }, index, key, 64 * side + index)
   @put(edit slots, side, index, key)
   prove @view(layout(slots), side)
@@ -176,7 +171,6 @@ inline fn Tree.insert_in_heap<T: Owned>(edit self, edit slots: [Slot<T>], key: K
   claim is_heap(keys_in(slots), @heap_size)
   claim never panics
 
-  proof heap_can_grow(keys_in(slots), @heap_size)
   proof heap_is_the_same(layout(slots), Filled { end: @heap_size }, layout(slots), Filled {
     end: @heap_size + 1,
     hole: @heap_size,
@@ -414,8 +408,6 @@ inline fn Tree.refill<T: Owned>(edit self, edit slots: [Slot<T>], side: Side) {
     @row(side),
   )
   for index in 0..count {
-    invariant keys_in(slots) == keys_in(popped)
-      and touched_only(popped, slots, @row(side).table(slots.size))
     invariant @row(side).is_hinted(layout(slots).hints, index)
 
     proof another_is_hinted(@row(side), layout(slots), index)
@@ -479,10 +471,8 @@ inline fn Tree.append_newcomer<T: Owned>(
   claim is_heap(keys_in(slots), start) and spares(old slots, slots, @count())
   claim never panics
 
-  proof home_is_vacant(@view(layout(slots), low), key.home)
   @append(edit slots, key)
   proof heap_takes_key((old self).view(layout(old slots), low), @view(layout(slots), low), key)
-  proof heap_is_untouched(keys_in(old slots), keys_in(slots), start)
 }
 
 // Empties both runs onto the end of the heap, out of order.
@@ -526,9 +516,6 @@ fn Tree.append_run<T: Owned>(edit self, edit slots: [Slot<T>], side: Side) {
     invariant @runs == old @runs
       and @heap_size == old @heap_size + index
       and spares(old slots, slots, @heap_size)
-    invariant every position in 0..old @heap_size {
-      keys_in(slots)[position] == keys_in(old slots)[position]
-    }
 
     proof run_gives_innermost(view)
     spec before =

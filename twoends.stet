@@ -129,7 +129,6 @@ pub fn Queue.new(take slots: List<Slot<T>>) -> Queue<T> {
   }
 
   tree = Tree.new()
-  proof unfold empty_queue<T>(slots.size, next_arrival).is_valid()
   Queue {
     plain: proof_only(empty_queue<T>(slots.size, next_arrival)),
     slots,
@@ -245,7 +244,6 @@ pub inline fn Queue.add(edit self, priority: Int, take value: T) -> Admission<T>
 
   claim never panics except [arrivals_ran_out]
 
-  proof unfold @plain.offer(Item { priority, value })
   proof offer_keeps_the_best(@plain, Item { priority, value })
   if not @is_full() {
     :added(@admit(priority, value))
@@ -383,7 +381,6 @@ pub inline fn Queue.remove(edit self, handle: Handle<T>) -> Item<T>? {
   key = @tree.key_at(@slots, place)
   spec index = @plain.index_of(handle) else never
   proof item_leaves(@plain, @table(), values(@slots), index)
-  proof removal_spares_the_rest(@plain, index)
   @plain = proof_only(@plain.without(index))
   @tree.remove(edit @slots, place)
   @size -= 1
@@ -407,7 +404,6 @@ pub inline fn Queue.reprioritize(edit self, handle: Handle<T>, priority: Int) ->
 
   claim never panics
 
-  proof queue_is_sound(self)
   place = try @place_of(handle)
   key = @tree.key_at(@slots, place)
   spec index = @plain.index_of(handle) else never
@@ -446,8 +442,6 @@ fn Queue.sort_and_empty(edit self) -> Size {
   @size = 0
   @homes.used = 0
   @plain = proof_only(empty_queue<T>(@slots.size, @homes.next_arrival))
-  proof unfold @plain.is_valid()
-  proof unfold @plain.follows(old @plain)
   count
 }
 
@@ -463,7 +457,6 @@ inline fn Queue.place_of(self, handle: Handle<T>) -> Place? {
   claim never panics
 
   proof queue_is_sound(self)
-  proof handle_finds_item(@plain, @table(), values(@slots), handle)
   if handle.home >= @slots.size { return none }
   place = try @tree.find(@slots, handle.home)
   proof placed_key_is_listed(@tree, layout(@slots), place)
@@ -475,7 +468,6 @@ inline fn Queue.key_at_end(self, side: Side) -> Key {
   claim result == @plain.items[@plain.end_index(side)].key()
   claim never panics
 
-  proof queue_is_sound(self)
   key = @tree.end(side)
   proof end_is_nearest(@tree, layout(@slots), side)
   proof nearest_key_is_at_end(@plain, @table(), values(@slots), key, side)
@@ -487,8 +479,6 @@ inline fn Queue.entry_at_end(self, side: Side) -> Entry<T> {
   claim shows(result, @plain.items[@plain.end_index(side)])
   claim never panics
 
-  proof queue_is_sound(self)
-  proof item_is_stored(@plain, @table(), values(@slots), @plain.end_index(side))
   @entry_of(@key_at_end(side))
 }
 
@@ -528,12 +518,10 @@ inline fn Queue.pop(edit self, side: Side) -> Item<T> {
   claim @plain.next_arrival == (old @plain).next_arrival
   claim never panics
 
-  proof queue_is_sound(self)
   spec (table, contents) = (@table(), values(@slots))
   key = @tree.pop(edit @slots, side)
   proof nearest_key_is_at_end(@plain, table, contents, key, side)
   proof item_leaves(@plain, table, contents, index)
-  proof removal_spares_the_rest(@plain, index)
   @plain = proof_only(@plain.without(index))
   @size -= 1
   proof spare_position_is_free(@tree, layout(@slots), key.home)

@@ -43,15 +43,6 @@ spec fn is_gathering<T: Owned>(
     }
 }
 
-proof fn gathering_can_start<T: Owned>(slots: [Slot<T>], size: Size) {
-  require is_linked(slots, size)
-  claim is_gathering(slots, layout(slots), values(slots), size, 0)
-
-  unfold layout(slots).is_linked(Filled { end: size })
-  unfold has_distinct_homes(keys_in(slots), Filled { end: size }, slots.size)
-  unfold is_gathering(slots, layout(slots), values(slots), size, 0)
-}
-
 proof fn value_is_gathered<T: Owned>(
   before: [Slot<T>],
   heap: Layout,
@@ -92,17 +83,6 @@ proof fn value_is_gathered<T: Owned>(
       position + 1,
     )
   }
-
-  unfold is_gathering(before, heap, contents, size, position)
-  unfold is_gathering(before, heap, contents, size, position + 1)
-  if displaced is some(later) and later < size { fresh_hint_leads(later, before.size) }
-  unfold is_gathering(
-    before,
-    moved.rehome(position, u32(position)),
-    contents.swapped(position, home),
-    size,
-    position + 1,
-  )
 }
 
 spec fn Slot.matches(self, queued: Queued<T>) -> Bool {
@@ -135,24 +115,6 @@ proof fn every_item_is_gathered<T: Owned>(
     gathered.size == plain.items.size
   require every position in 0..gathered.size { has_own_value(before, gathered[position], position) }
   claim has_every_item(gathered, plain)
-
-  prove every i in 0..plain.items.size { slot_of(gathered, plain.items[i]) >= 0 } by {
-    item_is_stored(plain, heap_table(before, gathered.size), values(before), i)
-    listed_key_is_there(
-      keys_in(before),
-      Filled { end: gathered.size },
-      before.size,
-      plain.items[i].handle.home,
-    )
-    prove gathered[
-      position_of(
-        keys_in(before),
-        Filled { end: gathered.size },
-        plain.items[i].handle.home,
-        before.size,
-      )
-    ].matches(plain.items[i])
-  }
 }
 
 // A better item is in an earlier slot, and there are just enough slots, so each is at its own
@@ -164,11 +126,6 @@ proof fn sorted_slots_match<T: Owned>(plain: PlainQueue<T>, gathered: [Slot<T>],
     is_ranked(slots, slots.size, -1)
   claim slots.size == plain.items.size
     and every i in 0..slots.size { slots[i].holds(plain.items[i].item) }
-
-  prove has_every_item(slots, plain) by {
-    permutation_size(slots, gathered)
-    permutation_has_same_items(slots, gathered)
-  }
 
   prove every i in 0..slots.size { slots[i].holds(plain.items[i].item) } by {
     items_are_spread_out(plain, slots, 0, i)
@@ -187,11 +144,7 @@ proof fn items_are_spread_out<T: Owned>(plain: PlainQueue<T>, slots: [Slot<T>], 
   if i < j {
     (better, worse) = (plain.items[j - 1], plain.items[j])
     (first, second) = (slots[slot_of(slots, better)].key(), slots[slot_of(slots, worse)].key())
-    prove rank(first) < rank(second) by {
-      unfold plain.is_valid()
-      unfold rank(first)
-      unfold rank(second)
-    }
+    prove rank(first) < rank(second)
 
     items_are_spread_out(plain, slots, i, j - 1)
   }

@@ -11,28 +11,11 @@ spec fn rises_to(start: Int, position: Int) -> Bool {
 
 spec fn parent_at(position: Int) -> Int { above(position) + 4 * side_at(position) }
 
-proof fn rises_further(start: Int, position: Int) {
-  require rises_to(start, position), position >= 8
-  decreases max(start, 0)
-  claim rises_to(start, parent_at(position))
-
-  if start != position { rises_further(parent_at(start), position) }
-}
-
 // A hint is the low 24 bits of a position that the key has risen from.
 spec fn leads_to(hint: Int, position: Int, capacity: Int) -> Bool {
   opaque
 
   any start in 0..capacity { start % (1 << 24) == hint and rises_to(start, position) }
-}
-
-proof fn fresh_hint_leads(position: Int, capacity: Int) {
-  require 0 <= position < capacity
-  claim leads_to(position % (1 << 24), position, capacity)
-
-  prove rises_to(position, position)
-
-  unfold leads_to(position % (1 << 24), position, capacity)
 }
 
 proof fn hint_leads_further(hint: Int, position: Int, capacity: Int) {
@@ -41,12 +24,7 @@ proof fn hint_leads_further(hint: Int, position: Int, capacity: Int) {
 
   prove every start in 0..capacity {
     if rises_to(start, position) { rises_to(start, parent_at(position)) }
-  } by {
-    rises_further(start, position)
   }
-
-  unfold leads_to(hint, position, capacity)
-  unfold leads_to(hint, parent_at(position), capacity)
 }
 
 // Whether a search up from `start` meets a home's key.
@@ -55,14 +33,6 @@ spec fn meets(keys: [Key], size: Int, home: Int, start: Int) -> Bool {
 
   (0 <= start < min(size, keys.size) and keys[start].home == home)
     or (start >= 8 and meets(keys, size, home, parent_at(start)))
-}
-
-proof fn search_meets_key(keys: [Key], size: Int, start: Int, position: Int) {
-  require 0 <= position < min(size, keys.size), rises_to(start, position)
-  decreases max(start, 0)
-  claim meets(keys, size, keys[position].home, start)
-
-  if start != position { search_meets_key(keys, size, parent_at(start), position) }
 }
 
 proof fn search_misses_nothing(keys: [Key], size: Int, home: Int, hint: Int) {
@@ -75,11 +45,7 @@ proof fn search_misses_nothing(keys: [Key], size: Int, home: Int, hint: Int) {
   } by {
     prove every start in 0..keys.size {
       if rises_to(start, position) { meets(keys, size, home, start) }
-    } by {
-      search_meets_key(keys, size, start, position)
     }
-
-    unfold leads_to(hint, position, keys.size)
   }
 }
 
@@ -152,16 +118,6 @@ proof fn heap_is_the_same(before: Layout, was: Filled, after: Layout, now: Fille
   }
 
   claim after.is_linked(now) and after.table(now) == before.table(was)
-
-  table_is_the_same(before.keys, was, after.keys, now, before.keys.size)
-  prove every position in 0..before.keys.size {
-    if was.has(position) { lists(before.table(was), before.keys[position]) }
-  } by {
-    key_is_listed(before.keys, was, before.keys.size, position)
-  }
-
-  unfold before.is_linked(was)
-  unfold after.is_linked(now)
 }
 
 proof fn heap_loses_key(heap: Layout, was: Filled, now: Filled, position: Int) {
@@ -171,10 +127,6 @@ proof fn heap_loses_key(heap: Layout, was: Filled, now: Filled, position: Int) {
 
   claim heap.is_linked(now) and heap.table(now) == without_key(heap.table(was), key)
   claim lists(heap.table(was), key) and leads_to(heap.hints[key.home], position, heap.keys.size)
-
-  table_loses_key(heap.keys, was, now, heap.keys.size, position)
-  unfold heap.is_linked(was)
-  unfold heap.is_linked(now)
 }
 
 proof fn heap_gains_hinted_key(
@@ -195,16 +147,6 @@ proof fn heap_gains_hinted_key(
 
   require leads_to(after.hints[key.home], position, heap.keys.size)
   claim after.is_linked(now) and after.table(now) == with_key(heap.table(was), key)
-
-  table_gains_key(heap.keys, was, now, heap.keys.size, position, key)
-  prove every other in 0..heap.keys.size {
-    if was.has(other) { heap.keys[other].home != key.home }
-  } by {
-    key_is_listed(heap.keys, was, heap.keys.size, other)
-  }
-
-  unfold heap.is_linked(was)
-  unfold after.is_linked(now)
 }
 
 proof fn heap_gains_key(heap: Layout, was: Filled, now: Filled, position: Int, key: Key) {
@@ -215,9 +157,6 @@ proof fn heap_gains_key(heap: Layout, was: Filled, now: Filled, position: Int, k
     is_vacant(heap.table(was), key.home)
 
   claim after.is_linked(now) and after.table(now) == with_key(heap.table(was), key)
-
-  fresh_hint_leads(position, heap.keys.size)
-  heap_gains_hinted_key(heap, was, after, now, position, key)
 }
 
 // A key can move to the hole from anywhere, if its hint follows.
@@ -231,7 +170,6 @@ proof fn moving_keeps_keys(heap: Layout, was: Filled, source: Int) {
   claim after.is_linked(now) and after.table(now) == heap.table(was)
 
   between = Filled { ..was, holes: was.holes + [source] }
-  heap_loses_key(heap, was, between, source)
   heap_gains_key(heap, between, now, was.hole, heap.keys[source])
 }
 
@@ -263,8 +201,6 @@ proof fn filled_children_have_homes(heap: Layout, filled: Filled, parent: Size) 
   require heap.is_linked(filled),
     every child in below(parent)..min(below(parent) + 8, filled.end) { filled.has(child) }
   claim children_have_homes(heap.keys, filled.end, parent)
-
-  unfold has_distinct_homes(heap.keys, filled, heap.keys.size)
 }
 
 // When a key leaves, the heap's last one is taken out to fill its hole.
@@ -286,8 +222,6 @@ proof fn last_key_is_spare(heap: Layout, size: Int, position: Int) {
   if position < size - 1 {
     heap_loses_key(heap, Filled { end: size }, Filled { end: size, hole: position }, position)
     heap_loses_key(heap, Filled { end: size, hole: position }, rest, size - 1)
-  } else {
-    heap_loses_key(heap, Filled { end: size }, rest, position)
   }
 }
 

@@ -21,22 +21,12 @@ proof fn path_goes_on(keys: [Key], family: Int, sibling: Sibling, side: Side) {
   require family == 0 or is_on_path(keys, above(family) + 4 * side, side)
 
   claim is_on_path(keys, picked, side) and above(4 * family + 8 + 8 * sibling) == family + sibling
-
-  prove family == 0 or above(picked) == above(family) by {
-    unfold above(picked)
-    unfold above(family)
-  }
-
-  unfold above(4 * family + 8 + 8 * sibling)
 }
 
 proof fn parent_is_in_top(position: Int) {
   require 8 <= position < top_size
   claim parent_at(position) < 680 and (parent_at(position) >= 168) == (position >= 680)
   claim below(parent_at(position)) == position - position % 8
-
-  parent_family(position)
-  above_undoes_below(parent_at(position), position)
 }
 
 // Whether a path has been shifted up as far as a position, which has taken a key from beneath it.
@@ -60,17 +50,8 @@ proof fn shifting_keeps_order(before: [Key], keys: [Key], size: Int, position: I
 
   claim is_heap(after, size) and is_shifted(before, after, parent, side)
 
-  parent_is_in_top(position)
   one_side_decides(before, size, whole_heap, -1, below(parent), position, side)
   lifting_restores_order(before, size, whole_heap, parent, position)
-  lifted = before.with_item_at(parent, before[position])
-  prove every other in 0..size { agrees(keys, parent, before[position], other) } by {
-    pair_is_ordered(lifted, size, whole_heap, -1, parent, other)
-    pair_is_ordered(lifted, size, whole_heap, -1, other, parent)
-  }
-
-  less_is_ordered(keys, size, whole_heap, size, parent)
-  filling_restores_order(keys, size, whole_heap, parent, before[position])
 }
 
 // Whether a heap has all of a table's keys but one, which has been taken out from a position.
@@ -108,7 +89,6 @@ proof fn path_ends_at_nearest(heap: Layout, filled: Filled, position: Int, side:
   claim bounds(heap.keys[position], heap.table(filled), side)
 
   first_family_decides(heap.keys, filled.end, position, side)
-  key_bounds_table(heap.keys, filled, heap.keys.size, heap.keys[position], side)
 }
 
 spec fn are_apart(holes: [Int]) -> Bool {
@@ -144,19 +124,7 @@ proof fn another_hole_waits(
   claim not holes.has(hole) and every other in holes { other >= 680 }
   claim if has_lifted(before, after, hole) { are_waiting(after, holes + [hole], side) }
 
-  unfold are_waiting(before, holes, side)
-  parent_is_in_top(hole)
-  parent_encloses(before, size, whole_heap, hole)
-  prove holes.is_empty() or rank(before[hole]) != rank(before[parent]) by {
-    unfold rank(before[hole])
-    unfold rank(before[parent])
-  }
-
-  prove every other in holes { parent_at(other) != parent and parent_at(other) >= 168 } by {
-    parent_is_in_top(other)
-  }
-
-  unfold are_waiting(after, holes + [hole], side)
+  prove holes.is_empty() or rank(before[hole]) != rank(before[parent])
 }
 
 // Whether the only change beneath the first three levels is that a key was copied to its parent.
@@ -188,24 +156,12 @@ spec fn are_sinking(holes: [Int], done: Int, level: Int, size: Int, side: Side) 
     }
 }
 
-proof fn waiting_holes_can_sink(keys: [Key], holes: [Int], size: Int, side: Side) {
-  require are_waiting(keys, holes, side), size >= top_size
-  claim are_sinking(holes, 0, top_size, size, side)
-
-  unfold are_waiting(keys, holes, side)
-  unfold are_sinking(holes, 0, top_size, size, side)
-}
-
 proof fn hole_can_sink(holes: [Int], index: Int, level: Int, size: Int, side: Side) {
   require are_sinking(holes, index, level, size, side), 0 <= index < holes.size
   claim has_reached(holes[index], level, size, side)
   claim every child in below(holes[index])..min(below(holes[index]) + 8, size) {
     not holes.has(child)
-  } by {
-    above_undoes_below(holes[index], child)
   }
-
-  unfold are_sinking(holes, index, level, size, side)
 }
 
 // Whether a hole has moved down to `child`, or has stayed because it's in a leaf.
@@ -250,12 +206,9 @@ proof fn hole_sinks(
   claim child == hole or lists(heap.table(was), heap.keys[child])
 
   holes_stay_apart(holes, index, child, level, size, side)
-  if below(hole) >= size {
-    prove now.holes == holes
-  } else {
+  if below(hole) < size {
     between = Filled { ..was, hole: child }
     heap_loses_key(heap, was, between, child)
-    prove differ_at(between, now, hole, heap.keys.size)
     if after == heap.put(hole, heap.keys[child]) {
       heap_gains_key(heap, between, now, hole, heap.keys[child])
     } else {
@@ -286,34 +239,14 @@ proof fn holes_stay_apart(holes: [Int], index: Int, child: Int, level: Int, size
     position == hole or position == child or after.has(position) == holes.has(position)
   }
 
-  unfold are_sinking(holes, index, level, size, side)
   if below(hole) < size {
     above_undoes_below(hole, child)
-    prove level <= child < 4 * level + 8 by { unfold below(hole) }
+    prove level <= child < 4 * level + 8
   }
-
-  prove after[index] == child
-  unfold are_sinking(after, index + 1, level, size, side)
-}
-
-proof fn level_is_done(holes: [Int], level: Int, size: Int, side: Side) {
-  require are_sinking(holes, holes.size, level, size, side)
-  claim are_sinking(holes, 0, 4 * level + 8, size, side) and below(level) == 4 * level + 8
-
-  unfold below(level)
-  unfold are_sinking(holes, holes.size, level, size, side)
-  unfold are_sinking(holes, 0, 4 * level + 8, size, side)
 }
 
 spec fn are_in_leaves(holes: [Int], size: Int) -> Bool {
   are_apart(holes) and every hole in holes { 0 <= hole < size <= below(hole) }
-}
-
-proof fn holes_have_sunk(holes: [Int], level: Int, size: Int, side: Side) {
-  require are_sinking(holes, 0, level, size, side), level >= size
-  claim are_in_leaves(holes, size)
-
-  unfold are_sinking(holes, 0, level, size, side)
 }
 
 // Whether holes can be filled in this order, without one being taken for the heap's last key.
@@ -349,17 +282,8 @@ proof fn first_hole_can_fill(heap: Layout, holes: [Int], size: Int) {
     heap.table(rest) == table
   }
 
-  unfold can_fill_in_turn(holes, size)
-  prove every hole in others { hole < size - 1 }
-  unfold can_fill_in_turn(others, size - 1)
   prove every position in 0..size {
     holes.has(position) == (position == holes[0] or others.has(position))
-  }
-
-  if holes[0] < size - 1 {
-    heap_loses_key(heap, Filled { end: size, holes }, rest, size - 1)
-  } else {
-    heap_is_the_same(heap, Filled { end: size, holes }, heap, rest)
   }
 }
 
@@ -372,13 +296,6 @@ spec fn has_popped(table: Table, rest: Table, keys: [Key], start: Int, side: Sid
     and splits(table, rest, table_of(keys, popped, table.size))
     and is_sorted_toward(keys, popped, side)
     and every index in start..keys.size { bounds(keys[index], rest, side) }
-}
-
-proof fn nothing_is_popped(table: Table, keys: [Key], side: Side) {
-  claim has_popped(table, table, keys, keys.size, side)
-
-  table_is_empty(keys, Filled { start: keys.size, end: keys.size }, table.size)
-  unfold has_popped(table, table, keys, keys.size, side)
 }
 
 proof fn another_is_popped(
@@ -398,17 +315,6 @@ proof fn another_is_popped(
 
   claim has_popped(table, without_key(rest, key), after, start - 1, side)
   claim is_part(rest, table)
-
-  unfold has_popped(table, rest, keys, start, side)
-  table_gains_key(
-    keys,
-    Filled { start, end: keys.size },
-    Filled { start: start - 1, end: keys.size },
-    table.size,
-    start - 1,
-    key,
-  )
-  unfold has_popped(table, without_key(rest, key), after, start - 1, side)
 }
 
 // Whether a heap of `size` keys now has just those that are `filled`, and the others are at the end

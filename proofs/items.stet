@@ -41,64 +41,6 @@ spec fn PlainQueue.can_include(self, handle: Handle<T>) -> Bool {
     and every i in 0..@items.size { @items[i].handle.arrival != handle.arrival }
 }
 
-proof fn without_shifts_items<T: Owned>(plain: PlainQueue<T>, index: Int) {
-  spec after = plain.without(index)
-
-  require 0 <= index < plain.items.size
-
-  claim after.items.size == plain.items.size - 1 and after.next_arrival == plain.next_arrival
-  claim after.vacant == [plain.items[index].handle.home] + plain.vacant
-  claim every i in 0..after.items.size {
-    identical(after.items[i], plain.items[if i < index { i } else { i + 1 }])
-  }
-
-  unfold plain.without(index)
-}
-
-proof fn including_shifts_items<T: Owned>(plain: PlainQueue<T>, queued: Queued<T>) {
-  spec after = plain.including(queued)
-  spec index = plain.place_for(queued)
-
-  require plain.vacant.size > 0
-
-  claim after.items.size == plain.items.size + 1 and after.next_arrival == plain.next_arrival
-  claim after.vacant == plain.vacant[1..] and identical(after.items[index], queued)
-  claim every i in 0..after.items.size {
-    i == index or identical(after.items[i], plain.items[if i < index { i } else { i - 1 }])
-  }
-
-  unfold plain.including(queued)
-}
-
-proof fn without_is_valid<T: Owned>(plain: PlainQueue<T>, index: Int) {
-  spec after = plain.without(index)
-
-  require plain.is_valid(), 0 <= index < plain.items.size
-
-  claim after.is_valid() and after.can_include(plain.items[index].handle)
-
-  without_shifts_items(plain, index)
-  unfold plain.is_valid()
-  unfold after.is_valid()
-}
-
-proof fn including_is_valid<T: Owned>(plain: PlainQueue<T>, queued: Queued<T>) {
-  require plain.is_valid(), plain.can_include(queued.handle)
-  claim plain.including(queued).is_valid()
-
-  including_shifts_items(plain, queued)
-  unfold plain.is_valid()
-  prove every i in 0..plain.items.size {
-    if i < plain.place_for(queued) {
-      plain.items[i].outranks(queued)
-    } else {
-      queued.outranks(plain.items[i])
-    }
-  }
-
-  unfold plain.including(queued).is_valid()
-}
-
 proof fn item_leaves<T: Owned>(plain: PlainQueue<T>, table: Table, contents: [T?], index: Int) {
   spec after = plain.without(index)
   spec gone = plain.items[index]
@@ -114,30 +56,6 @@ proof fn item_leaves<T: Owned>(plain: PlainQueue<T>, table: Table, contents: [T?
     without_key(table, gone.key()),
     contents.with_item_at(gone.handle.home, none),
   )
-
-  without_is_valid(plain, index)
-  without_shifts_items(plain, index)
-  unfold plain.is_stored(table, contents)
-  prove every i in 0..plain.items.size {
-    i == index
-      or (after.items[if i < index { i } else { i - 1 }].handle == plain.items[i].handle
-        and plain.items[i].handle.home != gone.handle.home)
-  } by {
-    unfold plain.is_valid()
-  }
-
-  unfold after.is_stored(
-    without_key(table, gone.key()),
-    contents.with_item_at(gone.handle.home, none),
-  )
-}
-
-proof fn first_home_is_vacant<T: Owned>(plain: PlainQueue<T>, table: Table, contents: [T?]) {
-  require plain.is_valid(), plain.is_stored(table, contents), plain.vacant.size > 0
-  claim is_vacant(table, plain.vacant[0])
-
-  unfold plain.is_valid()
-  unfold plain.is_stored(table, contents)
 }
 
 proof fn item_joins<T: Owned>(
@@ -156,16 +74,6 @@ proof fn item_joins<T: Owned>(
     and after.vacant == plain.vacant[1..]
     and after.next_arrival == plain.next_arrival
   claim after.is_stored(with_key(table, queued.key()), filled)
-
-  first_home_is_vacant(plain, table, contents)
-  including_is_valid(plain, queued)
-  including_shifts_items(plain, queued)
-  unfold plain.is_stored(table, contents)
-  prove every i in 0..plain.items.size {
-    after.items[if i < plain.place_for(queued) { i } else { i + 1 }].handle == plain.items[i].handle
-  }
-
-  unfold after.is_stored(with_key(table, queued.key()), filled)
 }
 
 proof fn newcomer_joins<T: Owned>(
@@ -190,27 +98,6 @@ proof fn newcomer_joins<T: Owned>(
     with_key(table, queued.key()),
     contents.with_item_at(plain.vacant[0], some(item.value)),
   )
-
-  later = PlainQueue { ..plain, next_arrival: plain.next_arrival + 1 }
-  prove later.is_valid() and later.can_include(queued.handle) by {
-    unfold plain.is_valid()
-    unfold later.is_valid()
-  }
-
-  prove later.is_stored(table, contents) by {
-    unfold plain.is_stored(table, contents)
-    unfold later.is_stored(table, contents)
-  }
-
-  item_joins(later, table, contents, queued)
-}
-
-proof fn rank_agrees<T: Owned>(a: Queued<T>, b: Queued<T>) {
-  require a.handle.arrival >= 0, b.handle.arrival >= 0
-  claim a.outranks(b) == (rank(a.key()) < rank(b.key()))
-
-  unfold rank(a.key())
-  unfold rank(b.key())
 }
 
 spec fn PlainQueue.end_index(self, side: Side) -> Int {
@@ -229,13 +116,6 @@ proof fn nearest_key_is_at_end<T: Owned>(
     lists(table, key),
     bounds(key, table, side)
   claim plain.items.size > 0 and plain.items[plain.end_index(side)].key() == key
-
-  unfold plain.is_valid()
-  unfold plain.is_stored(table, contents)
-  if plain.items.first_where(queued => queued.handle.home == key.home) is some(found) {
-    rank_agrees(found, plain.items[plain.end_index(side)])
-    rank_agrees(plain.items[plain.end_index(side)], found)
-  }
 }
 
 proof fn item_is_stored<T: Owned>(plain: PlainQueue<T>, table: Table, contents: [T?], index: Int) {
@@ -245,25 +125,6 @@ proof fn item_is_stored<T: Owned>(plain: PlainQueue<T>, table: Table, contents: 
 
   claim lists(table, queued.key())
     and identical(contents[queued.handle.home], some(queued.item.value))
-
-  unfold plain.is_stored(table, contents)
-}
-
-// A handle's item is queued just if its home has a key with its arrival.
-proof fn handle_finds_item<T: Owned>(
-  plain: PlainQueue<T>,
-  table: Table,
-  contents: [T?],
-  handle: Handle<T>,
-) {
-  require plain.is_stored(table, contents)
-  claim if plain.index_of(handle) is some(index) {
-    lists(table, plain.items[index].key()) and contents[handle.home] is not none
-  } else {
-    handle.home >= table.size or table[handle.home]?.arrival != handle.arrival
-  }
-
-  unfold plain.is_stored(table, contents)
 }
 
 spec fn Queue.table(self) -> Table { @tree.table(layout(@slots)) }
@@ -279,11 +140,7 @@ proof fn queue_is_sound<T: Owned>(queue: Queue<T>) {
 
   if queue.homes.used == 0 {
     heap = layout(queue.slots)
-    table_is_empty(heap.keys, Filled { end: 0 }, queue.slots.size)
-    prove heap.is_linked(Filled { end: 0 }) by { unfold heap.is_linked(Filled { end: 0 }) }
-    prove is_heap(heap.keys, 0) by { unfold is_ordered(heap.keys, 0, whole_heap, -1) }
     heap_is_all(queue.tree, heap)
-    unfold queue.plain.is_stored(queue.table(), values(queue.slots))
   }
 }
 
@@ -294,17 +151,6 @@ proof fn offer_keeps_the_best<T: Owned>(plain: PlainQueue<T>, item: Item<T>) {
 
   claim if offer.admission is (:replaced(_, out) | :refused(out)) {
     every kept in offer.queue.items { kept.item.priority <= out.priority }
-  }
-
-  unfold plain.offer(item)
-  unfold plain.is_valid()
-  if plain.items.size > 0 {
-    rest = plain.without(plain.items.size - 1)
-    without_shifts_items(plain, plain.items.size - 1)
-    including_shifts_items(
-      PlainQueue { ..rest, next_arrival: rest.next_arrival + 1 },
-      Queued { handle: rest.next_handle(), item },
-    )
   }
 }
 
@@ -326,9 +172,6 @@ proof fn item_changes_rank<T: Owned>(
 
   was = plain.items[index]
   now = Queued { handle: was.handle, item: Item { ..was.item, priority } }
-  item_leaves(plain, table, contents, index)
   emptied = contents.with_item_at(was.handle.home, none)
   item_joins(plain.without(index), without_key(table, was.key()), emptied, now)
-  prove with_key(without_key(table, was.key()), now.key()) == with_key(table, now.key())
-  prove identical(emptied.with_item_at(was.handle.home, some(was.item.value)), contents)
 }

@@ -31,8 +31,6 @@ proof fn slot_is_laid_out<T: Owned>(slots: [Slot<T>], index: Int) {
 
   claim keys_in(slots)[index] == slots[index].key()
     and layout(slots).hints[index] == slots[index].hinted()
-
-  unfold layout(slots)
 }
 
 proof fn slot_has_its_value<T: Owned>(slots: [Slot<T>], index: Int) {
@@ -41,8 +39,6 @@ proof fn slot_has_its_value<T: Owned>(slots: [Slot<T>], index: Int) {
   require 0 <= index < slots.size
 
   claim identical(values(slots)[index], slots[index].content)
-
-  unfold values(slots)
 }
 
 spec fn Slot.hinted(self) -> Int { @hint_low + @hint_high * 65_536 }

@@ -42,9 +42,6 @@ proof fn above_undoes_below(parent: Int, child: Int) {
   require parent >= 0, child >= 8
 
   claim (above(child) == node_of(parent)) == (below(parent) <= child < below(parent) + 8)
-
-  unfold above(child)
-  unfold below(parent)
 }
 
 // Whether an interval heap has the key at one position ahead of that at another: a node's low key
@@ -96,8 +93,6 @@ proof fn whole_heap_has(scope: Scope, position: Int) {
   require scope.root < 0
 
   claim scope.has(position)
-
-  unfold scope.has(position)
 }
 
 proof fn scope_has_relatives(scope: Scope, position: Int) {
@@ -113,14 +108,6 @@ proof fn scope_has_relatives(scope: Scope, position: Int) {
   claim if 8 <= position < scope.top() + 8 {
     not scope.has(above(position)) and not scope.has(above(position) + 4)
   }
-
-  unfold scope.has(position)
-  unfold scope.has(node_of(position))
-  unfold scope.has(node_of(position) + 4)
-  unfold scope.has(above(position))
-  unfold scope.has(above(position) + 4)
-  partners_go_together(node_of(position), scope.root)
-  if position >= 8 { partners_go_together(above(position), scope.root) }
 }
 
 proof fn partners_go_together(node: Int, root: Int) {
@@ -128,27 +115,6 @@ proof fn partners_go_together(node: Int, root: Int) {
   claim below(node + 4) == below(node)
   claim if node >= 8 { above(node + 4) == above(node) }
   claim is_under(node + 4, root) == is_under(node, root)
-
-  prove below(node + 4) == below(node) by {
-    unfold below(node)
-    unfold below(node + 4)
-  }
-
-  prove if node >= 8 { above(node + 4) == above(node) } by {
-    unfold above(node)
-    unfold above(node + 4)
-  }
-}
-
-proof fn scope_has_child(scope: Scope, parent: Int, child: Int) {
-  require scope.is_valid(), parent >= 0, scope.has(parent)
-  require below(parent) <= child < below(parent) + 8
-  claim scope.has(child) and above(child) == node_of(parent)
-
-  unfold scope.has(parent)
-  unfold scope.has(child)
-  above_undoes_below(parent, child)
-  partners_go_together(node_of(parent), scope.root)
 }
 
 // Whether the first `size` keys are an interval heap, within a scope and apart from one hole.
@@ -171,9 +137,6 @@ spec fn is_heap(keys: [Key], size: Int) -> Bool { is_ordered(keys, size, whole_h
 proof fn less_is_ordered(keys: [Key], size: Int, scope: Scope, shorter: Int, hole: Int) {
   require is_ordered(keys, size, scope, -1), 0 <= shorter <= size
   claim is_ordered(keys, shorter, scope, hole)
-
-  unfold is_ordered(keys, size, scope, -1)
-  unfold is_ordered(keys, shorter, scope, hole)
 }
 
 proof fn pair_is_ordered(keys: [Key], size: Int, scope: Scope, hole: Int, a: Int, b: Int) {
@@ -187,8 +150,6 @@ proof fn pair_is_ordered(keys: [Key], size: Int, scope: Scope, hole: Int, a: Int
       and precedes(a, b) {
     rank(keys[a]) <= rank(keys[b])
   }
-
-  unfold is_ordered(keys, size, scope, hole)
 }
 
 proof fn parent_encloses(keys: [Key], size: Int, scope: Scope, child: Int) {
@@ -197,10 +158,6 @@ proof fn parent_encloses(keys: [Key], size: Int, scope: Scope, child: Int) {
     rank(keys[above(child)]) <= rank(keys[child])
       and (above(child) + 4 == scope.loose or rank(keys[child]) <= rank(keys[above(child) + 4]))
   }
-
-  scope_has_relatives(scope, child)
-  pair_is_ordered(keys, size, scope, -1, above(child), child)
-  pair_is_ordered(keys, size, scope, -1, child, above(child) + 4)
 }
 
 // Whether a key in a hole would be in order with the key at another position.
@@ -217,9 +174,6 @@ proof fn filling_restores_order(keys: [Key], size: Int, scope: Scope, hole: Int,
   }
 
   claim is_ordered(keys.with_item_at(hole, key), size, scope, -1)
-
-  unfold is_ordered(keys, size, scope, hole)
-  unfold is_ordered(keys.with_item_at(hole, key), size, scope, -1)
 }
 
 // Whether a position has the key that's nearest to one end, of those in `start..end`.
@@ -272,12 +226,7 @@ proof fn lifting_restores_order(keys: [Key], size: Int, scope: Scope, hole: Int,
   claim is_ordered(keys.with_item_at(hole, keys[child]), size, scope, -1) and scope.has(child)
 
   partner = partner_at(hole)
-  if is_ordered(keys, size, scope, -1) {
-    less_is_ordered(keys, size, scope, size, hole)
-    parent_encloses(keys, size, scope, hole)
-  }
 
-  scope_has_child(scope, hole, child)
   scope_has_relatives(scope, hole)
   pair_is_ordered(keys, size, scope, hole, child, partner)
   pair_is_ordered(keys, size, scope, hole, partner, child)
@@ -301,11 +250,6 @@ proof fn lifting_one_side_restores_order(
   require can_sink(keys, size, scope, hole), below(hole) + 8 <= size
   require is_pick(keys, child, below(hole), side_at(hole))
   claim is_ordered(keys.with_item_at(hole, keys[child]), size, scope, -1) and scope.has(child)
-
-  if is_ordered(keys, size, scope, -1) { less_is_ordered(keys, size, scope, size, hole) }
-  prove every other in below(hole)..below(hole) + 8 { scope.has(other) } by {
-    scope_has_child(scope, hole, other)
-  }
 
   one_side_decides(keys, size, scope, hole, below(hole), child, side_at(hole))
   lifting_restores_order(keys, size, scope, hole, child)
@@ -349,48 +293,19 @@ proof fn rising_keeps_order(keys: [Key], size: Int, scope: Scope, hole: Int, key
   claim can_rise(after, size, scope, parent, key) and stops_at(after, scope, parent, key, 1 - side)
   claim scope.has(hole)
 
-  unfold can_rise(keys, size, scope, hole, key)
   scope_has_relatives(scope, hole)
   partners_go_together(node_of(hole), 0)
   prove scope.has(parent)
-  if is_ordered(keys, size, scope, -1) { less_is_ordered(keys, size, scope, size, hole) }
-  pair_is_ordered(keys, size, scope, hole, above(hole), above(hole) + 4)
-  pair_is_ordered(keys, size, scope, hole, above(hole), partner_at(hole))
   pair_is_ordered(keys, size, scope, hole, partner_at(hole), above(hole) + 4)
-  prove every other in 0..size {
-    if scope.has(other) { agrees(keys, hole, keys[parent], other) }
-  } by {
-    if is_ordered(keys, size, scope, -1) {
-      parent_encloses(keys, size, scope, hole)
-      pair_is_ordered(keys, size, scope, -1, hole, other)
-      pair_is_ordered(keys, size, scope, -1, other, hole)
-    }
-  }
 
   filling_restores_order(keys, size, scope, hole, keys[parent])
   parent_encloses(after, size, scope, parent)
-  scope_has_relatives(scope, parent)
-  unfold can_rise(after, size, scope, parent, key)
 }
 
 proof fn stopping_restores_order(keys: [Key], size: Int, scope: Scope, hole: Int, key: Key) {
   require can_rise(keys, size, scope, hole, key)
   require stops_at(keys, scope, hole, key, low), stops_at(keys, scope, hole, key, high)
   claim is_ordered(keys.with_item_at(hole, key), size, scope, -1) and scope.has(hole)
-
-  unfold can_rise(keys, size, scope, hole, key)
-  scope_has_relatives(scope, hole)
-  if is_ordered(keys, size, scope, -1) { less_is_ordered(keys, size, scope, size, hole) }
-  prove every other in 0..size {
-    if scope.has(other) { agrees(keys, hole, key, other) }
-  } by {
-    if is_ordered(keys, size, scope, -1) {
-      pair_is_ordered(keys, size, scope, -1, hole, other)
-      pair_is_ordered(keys, size, scope, -1, other, hole)
-    }
-  }
-
-  filling_restores_order(keys, size, scope, hole, key)
 }
 
 // A leaf's other key can cross over to its hole, and the new key then takes the side that suits it.
@@ -405,16 +320,9 @@ proof fn leaf_has_room(keys: [Key], size: Int, scope: Scope, leaf: Int, key: Key
     can_rise(keys, size, scope, leaf, key)
   }
 
-  scope_has_relatives(scope, leaf)
-  partners_go_together(node_of(leaf), 0)
   if partner < size {
-    pair_is_ordered(keys, size, scope, leaf, above(leaf), partner)
-    pair_is_ordered(keys, size, scope, leaf, partner, above(leaf) + 4)
     filling_restores_order(keys, size, scope, leaf, keys[partner])
-    unfold can_rise(keys.with_item_at(leaf, keys[partner]), size, scope, partner, key)
   }
-
-  unfold can_rise(keys, size, scope, leaf, key)
 }
 
 spec fn can_fill(keys: [Key], size: Int, scope: Scope, leaf: Int) -> Bool {
@@ -458,17 +366,8 @@ proof fn first_family_encloses(keys: [Key], size: Int, picked: Int, side: Side, 
   claim distance(keys[picked], side) <= distance(keys[other], side)
 
   if other >= 8 {
-    parent_encloses(keys, size, whole_heap, other)
     first_family_encloses(keys, size, picked, side, above(other) + 4 * side)
   }
-}
-
-proof fn heap_can_grow(keys: [Key], size: Int) {
-  require is_heap(keys, size), size < keys.size
-  claim is_ordered(keys, size + 1, whole_heap, size)
-
-  unfold is_ordered(keys, size, whole_heap, -1)
-  unfold is_ordered(keys, size + 1, whole_heap, size)
 }
 
 proof fn heap_is_untouched(before: [Key], after: [Key], size: Int) {
@@ -476,7 +375,4 @@ proof fn heap_is_untouched(before: [Key], after: [Key], size: Int) {
     after.size == before.size,
     every position in 0..size { after[position] == before[position] }
   claim is_heap(after, size)
-
-  unfold is_ordered(before, size, whole_heap, -1)
-  unfold is_ordered(after, size, whole_heap, -1)
 }

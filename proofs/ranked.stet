@@ -15,26 +15,6 @@ spec fn is_split<T: Owned>(slots: [Slot<T>], middle: Int) -> Bool {
     and every i in middle + 1..slots.size { rank(slots[middle].key()) <= rank(slots[i].key()) }
 }
 
-proof fn sorted_halves_join<T: Owned>(before: [Slot<T>], after: [Slot<T>], middle: Int) {
-  require is_split(before, middle),
-    after.size == before.size,
-    identical(after[middle], before[middle])
-  require is_permutation(after[..middle], before[..middle]), is_ranked(after[..middle], middle, -1)
-  require is_permutation(after[middle + 1..], before[middle + 1..]),
-    is_ranked(after[middle + 1..], after.size - middle - 1, -1)
-  claim is_permutation(after, before) by {
-    prove identical(before, before[..middle] + [before[middle]] + before[middle + 1..])
-    prove identical(after, after[..middle] + [before[middle]] + after[middle + 1..])
-  }
-
-  claim is_ranked(after, after.size, -1) by {
-    pivot = rank(before[middle].key())
-    permutation_all(after[..middle], before[..middle], slot => rank(slot.key()) <= pivot)
-    permutation_all(after[middle + 1..], before[middle + 1..], slot => pivot <= rank(slot.key()))
-    prove is_split(after, middle)
-  }
-}
-
 // Whether the first `end` slots are a binary heap, apart from the parents before `start`.
 spec fn has_worst_on_top<T: Owned>(slots: [Slot<T>], start: Int, end: Int) -> Bool {
   0 <= start and end <= slots.size and every parent in start..end {

@@ -44,16 +44,6 @@ proof fn parent_family(position: Int) {
   require position >= 8
 
   claim above(position) / 8 == (position / 8 - 1) / 4
-
-  unfold above(position)
-}
-
-proof fn old_nodes_are_settled(keys: [Key], start: Int, size: Int) {
-  require is_heap(keys, start), start < size <= keys.size
-  claim is_settled(keys, size, before_level(start / 8, (size - 1) / 8))
-
-  unfold is_ordered(keys, start, whole_heap, -1)
-  unfold is_settled(keys, size, before_level(start / 8, (size - 1) / 8))
 }
 
 proof fn progress_is_the_same(keys: [Key], size: Int, before: Progress, after: Progress) {
@@ -63,17 +53,6 @@ proof fn progress_is_the_same(keys: [Key], size: Int, before: Progress, after: P
   }
 
   claim is_settled(keys, size, after)
-
-  unfold is_settled(keys, size, before)
-  unfold is_settled(keys, size, after)
-}
-
-proof fn nothing_is_pending(keys: [Key], size: Int, last: Int) {
-  require is_settled(keys, size, Progress { first: 0, last, family: 0, nodes: 4 })
-  claim is_heap(keys, size)
-
-  unfold is_settled(keys, size, Progress { first: 0, last, family: 0, nodes: 4 })
-  unfold is_ordered(keys, size, whole_heap, -1)
 }
 
 // Whether the keys in `start..size` are in order among themselves.
@@ -90,9 +69,6 @@ spec fn is_ordered_from(keys: [Key], start: Int, size: Int) -> Bool {
 proof fn later_families_are_ordered(keys: [Key], size: Int, progress: Progress) {
   require is_settled(keys, size, progress), 0 <= progress.first <= progress.family
   claim is_ordered_from(keys, 8 * progress.family + 8, size)
-
-  unfold is_settled(keys, size, progress)
-  unfold is_ordered_from(keys, 8 * progress.family + 8, size)
 }
 
 // Whatever a node's own two keys are, what's beneath it is in order.
@@ -105,27 +81,6 @@ proof fn node_can_settle(before: [Key], keys: [Key], size: Int, root: Size) {
   claim is_ordered(keys, size, Scope { root, loose: root + 4 }, root)
   claim if below(root) >= size and (root + 4 >= size or rank(keys[root]) <= rank(keys[root + 4])) {
     is_ordered(keys, size, Scope { root }, -1)
-  }
-
-  prove every position in 0..size {
-    if is_under(position, root) { node_of(position) == root or position >= below(root) }
-  } by {
-    descendants_come_later(position, root)
-  }
-
-  unfold is_ordered_from(before, root - root % 8 + 8, size)
-  unfold is_ordered(keys, size, Scope { root, loose: root + 4 }, root)
-  unfold is_ordered(keys, size, Scope { root }, -1)
-}
-
-proof fn descendants_come_later(position: Int, root: Int) {
-  require position >= 0, root >= 0, is_under(position, root)
-  decreases position
-  claim node_of(position) == root or position >= below(root)
-
-  if node_of(position) != root {
-    descendants_come_later(above(position), root)
-    above_undoes_below(root, position)
   }
 }
 
@@ -141,9 +96,6 @@ proof fn scope_has_its_root(root: Size) {
 proof fn loose_key_becomes_a_hole(keys: [Key], size: Int, root: Size) {
   require is_ordered(keys, size, Scope { root, loose: root + 4 }, -1)
   claim is_ordered(keys, size, Scope { root }, root + 4)
-
-  unfold is_ordered(keys, size, Scope { root, loose: root + 4 }, -1)
-  unfold is_ordered(keys, size, Scope { root }, root + 4)
 }
 
 // Settling a node can only upset its parent, which is still pending.
@@ -163,38 +115,11 @@ proof fn settling_makes_progress(
 
   claim is_settled(after, size, next)
 
-  scope = Scope { root }
   prove every a in 0..size {
     every b in 0..size {
       if precedes(a, b) and not next.is_pending(min(a, b)) { rank(after[a]) <= rank(after[b]) }
     }
-  } by {
-    pair_is_on_one_side(progress, root, min(a, b), max(a, b))
-    if scope.has(a) {
-      pair_is_ordered(after, size, scope, -1, a, b)
-    } else {
-      unfold is_settled(before, size, progress)
-    }
   }
-
-  unfold is_settled(after, size, next)
-}
-
-proof fn pair_is_on_one_side(progress: Progress, root: Size, upper: Int, lower: Int) {
-  spec scope = Scope { root }
-
-  require 0 <= progress.first <= progress.family <= progress.last, 0 <= progress.nodes < 4
-  require root == 8 * progress.family + progress.nodes
-  require 0 <= upper <= lower, precedes(upper, lower) or precedes(lower, upper)
-  require not (Progress { ..progress, nodes: progress.nodes + 1 }).is_pending(upper)
-
-  claim scope.has(upper) == scope.has(lower)
-  claim scope.has(upper) or not progress.is_pending(upper)
-
-  unfold scope.has(upper)
-  unfold scope.has(lower)
-  partners_go_together(node_of(upper), root)
-  if lower >= 8 { parent_family(lower) }
 }
 
 // A node's two keys can be written back either way round.

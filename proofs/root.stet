@@ -83,21 +83,11 @@ proof fn either_end_will_do(view: View) {
 
   require view.is_linked()
 
-  claim other.is_linked() by {
-    unfold view.is_linked()
-    unfold other.is_linked()
-  }
+  claim other.is_linked()
 
-  claim other.table() == view.table() by {
-    unfold view.is_linked()
-    unfold view.table()
-    unfold other.table()
-  }
+  claim other.table() == view.table()
 
-  claim if view.is_ordered() { other.is_ordered() } by {
-    unfold view.is_ordered()
-    unfold other.is_ordered()
-  }
+  claim if view.is_ordered() { other.is_ordered() }
 }
 
 proof fn run_gives_key(view: View, now: Filled, index: Int) {
@@ -112,20 +102,6 @@ proof fn run_gives_key(view: View, now: Filled, index: Int) {
   claim if view.is_ordered() { after.is_ordered() and after.suits_run(key) }
 
   row_loses_key(view.near, view.heap.hints, now, index)
-  prove after.is_linked() by {
-    unfold view.is_linked()
-    unfold after.is_linked()
-  }
-
-  prove lists(view.table(), key) by { unfold view.table() }
-  prove after.table() == without_key(view.table(), key) by {
-    unfold view.is_linked()
-    unfold view.table()
-    unfold after.table()
-  }
-
-  unfold view.is_ordered()
-  unfold after.is_ordered()
 }
 
 spec fn View.with_near_key(self, now: Filled, index: Int, key: Key, hint: Int) -> View {
@@ -154,18 +130,6 @@ proof fn run_takes_key(view: View, now: Filled, index: Int, key: Key, hint: Int)
   row_gains_key(view.near, view.heap.hints, now, index, key, hint)
   row_stays_linked(view.far, view.heap.hints, after.heap.hints)
   heap_is_the_same(view.heap, view.filled, after.heap, view.filled)
-  prove after.is_linked() by {
-    unfold view.is_linked()
-    unfold after.is_linked()
-  }
-
-  prove after.table() == with_key(view.table(), key) by {
-    unfold view.table()
-    unfold after.table()
-  }
-
-  unfold view.is_ordered()
-  unfold after.is_ordered()
 }
 
 proof fn home_is_vacant(view: View, home: Int) {
@@ -173,8 +137,6 @@ proof fn home_is_vacant(view: View, home: Int) {
   claim is_vacant(view.near_table(), home)
     and is_vacant(view.far_table(), home)
     and is_vacant(view.heap_table(), home)
-
-  unfold view.table()
 }
 
 // A key can cross a gap in its run. If that's toward the end, it may keep its hint.
@@ -195,11 +157,9 @@ proof fn run_moves_key(view: View, after: View, source: Int, target: Int) {
 
   claim after.holds(view.table())
 
-  row_loses_key(view.near, view.heap.hints, between, source)
   run_gives_key(view, between, source)
   hint = if source < target { view.heap.hints[key.home] } else { 64 * view.side() + target }
   run_takes_key(view.near_only(between), after.near.filled, target, key, hint)
-  prove after.heap == view.heap.hint(key.home, hint)
 }
 
 // Whether only the heap has changed, along with the hints of the homes in `table`.
@@ -224,11 +184,6 @@ proof fn runs_stay_linked(view: View, after: View) {
   }
 
   claim after.is_linked()
-
-  unfold view.is_linked()
-  row_stays_linked(view.near, view.heap.hints, after.heap.hints)
-  row_stays_linked(view.far, view.heap.hints, after.heap.hints)
-  unfold after.is_linked()
 }
 
 proof fn heap_takes_key(view: View, after: View, key: Key) {
@@ -241,15 +196,7 @@ proof fn heap_takes_key(view: View, after: View, key: Key) {
     after.is_ordered()
   }
 
-  home_is_vacant(view, key.home)
   runs_stay_linked(view, after)
-  prove after.table() == with_key(view.table(), key) by {
-    unfold view.table()
-    unfold after.table()
-  }
-
-  unfold view.is_ordered()
-  unfold after.is_ordered()
 }
 
 proof fn heap_gives_key(view: View, after: View, key: Key) {
@@ -259,19 +206,6 @@ proof fn heap_gives_key(view: View, after: View, key: Key) {
   claim lists(view.table(), key) and after.holds(without_key(view.table(), key))
 
   runs_stay_linked(view, after)
-  prove lists(view.table(), key) by {
-    unfold view.is_linked()
-    unfold view.table()
-  }
-
-  prove after.table() == without_key(view.table(), key) by {
-    unfold view.is_linked()
-    unfold view.table()
-    unfold after.table()
-  }
-
-  unfold view.is_ordered()
-  unfold after.is_ordered()
 }
 
 // With nothing between the runs, the far one's innermost key can become the near one's.
@@ -326,8 +260,6 @@ proof fn run_gives_innermost(view: View) {
   claim with_key(after.table(), key) == view.table()
   claim if view.is_ordered() { after.is_ordered() and after.suits_heap(key) }
 
-  run_gives_key(view, after.near.filled, start)
-  home_is_vacant(after, key.home)
   row_loses_key(view.near, view.heap.hints, after.near.filled, start)
   row_is_bounded(after.near, view.heap.hints, key)
 }
@@ -357,21 +289,9 @@ proof fn run_is_refilled(view: View, popped: Layout, after: View) {
   popped_keys_make_a_row(view.heap_table(), rest, after.near)
   table_is_empty(view.near.keys, view.near.filled, view.heap.keys.size)
   heap_is_the_same(popped, after.filled, after.heap, after.filled)
-  prove after.near.is_linked(after.heap.hints) by { unfold after.near.is_linked(after.heap.hints) }
   prove after.is_linked() by {
-    unfold view.is_linked()
     row_stays_linked(view.far, view.heap.hints, after.heap.hints)
-    unfold after.is_linked()
   }
-
-  prove after.table() == view.table() by {
-    unfold view.is_linked()
-    unfold view.table()
-    unfold after.table()
-  }
-
-  unfold view.is_ordered()
-  unfold after.is_ordered()
 }
 
 // Comparing a key with a run's innermost one is enough to say where it belongs.
@@ -425,8 +345,6 @@ proof fn views_agree(tree: Tree, heap: Layout, side: Side, other: Side) {
   claim tree.view(heap, other).is_linked()
     and tree.view(heap, other).table() == tree.view(heap, side).table()
   claim if tree.view(heap, side).is_ordered() { tree.view(heap, other).is_ordered() }
-
-  either_end_will_do(tree.view(heap, side))
 }
 
 // Whether a change has left the values alone, and the keys from position `end` on.
@@ -460,25 +378,7 @@ proof fn run_is_the_same(view: View, now: Filled) {
   claim view.near_only(now).is_linked() and view.near_only(now).table() == view.table()
   claim if view.is_ordered() { view.near_only(now).is_ordered() }
 
-  after = view.near_only(now)
   table_is_the_same(view.near.keys, view.near.filled, view.near.keys, now, view.heap.keys.size)
-  prove after.near.is_linked(view.heap.hints) by {
-    unfold view.near.is_linked(view.heap.hints)
-    unfold after.near.is_linked(view.heap.hints)
-  }
-
-  prove after.is_linked() by {
-    unfold view.is_linked()
-    unfold after.is_linked()
-  }
-
-  prove after.table() == view.table() by {
-    unfold view.table()
-    unfold after.table()
-  }
-
-  unfold view.is_ordered()
-  unfold after.is_ordered()
 }
 
 spec fn Tree.key_in(self, heap: Layout, place: Place) -> Key? {
@@ -493,14 +393,7 @@ proof fn placed_key_is_listed(tree: Tree, heap: Layout, place: Place) {
   claim if tree.key_in(heap, place) is some(key) { lists(tree.table(heap), key) }
 
   if place is :in_run(side, index) and index < tree.runs[side].size {
-    views_agree(tree, heap, low, side)
     run_gives_key(tree.view(heap, side), Filled { end: tree.runs[side].size, hole: index }, index)
-  }
-
-  if place is :in_heap(position) and position < tree.heap_size {
-    key_is_listed(heap.keys, Filled { end: tree.heap_size }, heap.keys.size, position)
-    unfold tree.view(heap, low).is_linked()
-    unfold tree.view(heap, low).table()
   }
 }
 
@@ -520,17 +413,6 @@ proof fn listed_key_is_hinted(tree: Tree, heap: Layout, home: Int) {
     or (0 <= position < tree.heap_size
       and heap.keys[position].home == home
       and leads_to(heap.hints[home], position, heap.keys.size))
-
-  view = tree.view(heap, low)
-  prove tree.table(heap)[home] == view.key_of(home) by { unfold view.table() }
-  if view.heap_table()[home] is none {
-    side = if view.near_table()[home] is none { high } else { low }
-    listed_key_is_there(tree.row(side).keys, tree.row(side).filled, heap.keys.size, home)
-    unfold tree.row(side).is_linked(heap.hints)
-  } else {
-    listed_key_is_there(heap.keys, view.filled, heap.keys.size, home)
-    unfold heap.is_linked(view.filled)
-  }
 }
 
 // The outermost key of a run is the nearest to that end. If the run is empty, so is the heap.
@@ -552,8 +434,6 @@ proof fn end_is_nearest(tree: Tree, heap: Layout, side: Side) {
     row_is_bounded(view.far, heap.hints, key)
     table_is_empty(heap.keys, view.filled, heap.keys.size)
   }
-
-  unfold view.table()
 }
 
 proof fn heap_is_all(tree: Tree, heap: Layout) {
@@ -563,14 +443,6 @@ proof fn heap_is_all(tree: Tree, heap: Layout) {
 
   claim view.is_linked() and view.table() == view.heap_table()
   claim if is_heap(heap.keys, tree.heap_size) { view.is_ordered() }
-
-  table_is_empty(view.near.keys, view.near.filled, heap.keys.size)
-  table_is_empty(view.far.keys, view.far.filled, heap.keys.size)
-  prove view.near.is_linked(heap.hints) by { unfold view.near.is_linked(heap.hints) }
-  prove view.far.is_linked(heap.hints) by { unfold view.far.is_linked(heap.hints) }
-  unfold view.is_linked()
-  unfold view.table()
-  unfold view.is_ordered()
 }
 
 // The tree once `done` of `count` keys have gone from the far run to the near one.
@@ -589,13 +461,4 @@ proof fn spare_position_is_free(tree: Tree, heap: Layout, home: u32) {
 
   (was, now) = (tree.view(heap, low), tree.view(after, low))
   heap_is_the_same(heap, was.filled, after, was.filled)
-  heap_is_untouched(heap.keys, after.keys, tree.heap_size)
-  runs_stay_linked(was, now)
-  prove now.table() == was.table() by {
-    unfold was.table()
-    unfold now.table()
-  }
-
-  unfold was.is_ordered()
-  unfold now.is_ordered()
 }

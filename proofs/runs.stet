@@ -47,15 +47,6 @@ spec fn keeps_hints(before: [Int], after: [Int], table: [Key?]) -> Bool {
 proof fn row_stays_linked(row: Row, before: [Int], after: [Int]) {
   require row.is_linked(before), keeps_hints(before, after, row.table(before.size))
   claim row.is_linked(after)
-
-  prove every index in 0..64 {
-    if row.filled.has(index) { lists(row.table(before.size), row.keys[index]) }
-  } by {
-    key_is_listed(row.keys, row.filled, before.size, index)
-  }
-
-  unfold row.is_linked(before)
-  unfold row.is_linked(after)
 }
 
 proof fn row_loses_key(row: Row, hints: [Int], now: Filled, index: Int) {
@@ -67,10 +58,6 @@ proof fn row_loses_key(row: Row, hints: [Int], now: Filled, index: Int) {
   claim after.is_linked(hints) and after.suits(index, key)
   claim lists(row.table(hints.size), key) and 0 <= hints[key.home] - 64 * row.side <= index
   claim after.table(hints.size) == without_key(row.table(hints.size), key)
-
-  table_loses_key(row.keys, row.filled, now, hints.size, index)
-  unfold row.is_linked(hints)
-  unfold after.is_linked(hints)
 }
 
 proof fn row_gains_key(row: Row, hints: [Int], now: Filled, index: Int, key: Key, hint: Int) {
@@ -81,11 +68,6 @@ proof fn row_gains_key(row: Row, hints: [Int], now: Filled, index: Int, key: Key
 
   claim after.is_linked(hints.with_item_at(key.home, hint))
   claim after.table(hints.size) == with_key(row.table(hints.size), key)
-
-  table_gains_key(row.keys, row.filled, now, hints.size, index, key)
-  row_stays_linked(row, hints, hints.with_item_at(key.home, hint))
-  unfold row.is_linked(hints.with_item_at(key.home, hint))
-  unfold after.is_linked(hints.with_item_at(key.home, hint))
 }
 
 // A row's first and last keys enclose the rest.
@@ -99,17 +81,11 @@ proof fn row_is_bounded(row: Row, hints: [Int], key: Key) {
       or (row.filled.has(start)
         and distance(row.keys[start], row.side) <= distance(key, row.side)) {
     bounds(key, row.table(hints.size), 1 - row.side)
-  } by {
-    unfold row.is_linked(hints)
-    key_bounds_table(row.keys, row.filled, hints.size, key, 1 - row.side)
   }
 
   claim if last < start
       or (row.filled.has(last) and distance(key, row.side) <= distance(row.keys[last], row.side)) {
     bounds(key, row.table(hints.size), row.side)
-  } by {
-    unfold row.is_linked(hints)
-    key_bounds_table(row.keys, row.filled, hints.size, key, row.side)
   }
 }
 
@@ -123,15 +99,6 @@ proof fn popped_keys_make_a_row(table: Table, rest: Table, row: Row) {
     and is_sorted_toward(row.keys, row.filled, row.side)
   claim splits(table, rest, row.table(table.size))
     and is_nearer(row.table(table.size), rest, row.side)
-
-  keys = row.keys[..row.filled.end]
-  unfold has_popped(table, rest, keys, 0, row.side)
-  table_is_the_same(keys, row.filled, row.keys, row.filled, table.size)
-  prove every home in 0..table.size {
-    if row.table(table.size)[home] is some(key) { bounds(key, rest, row.side) }
-  } by {
-    listed_key_is_there(keys, row.filled, table.size, home)
-  }
 }
 
 // Whether each of one table's keys is at least as near to an end as all of another's.
@@ -153,7 +120,4 @@ proof fn another_is_hinted(row: Row, heap: Layout, index: Int) {
   require 0 <= index < row.filled.end <= 64, row.is_hinted(heap.hints, index)
   claim lists(row.table(heap.hints.size), row.keys[index])
   claim row.is_hinted(heap.hint(row.keys[index].home, 64 * row.side + index).hints, index + 1)
-
-  key_is_listed(row.keys, row.filled, heap.hints.size, index)
-  unfold has_distinct_homes(row.keys, row.filled, heap.hints.size)
 }

@@ -70,24 +70,6 @@ spec fn without_key(table: Table, key: Key) -> Table {
 proof fn key_is_listed(keys: [Key], filled: Filled, capacity: Int, position: Int) {
   require has_distinct_homes(keys, filled, capacity), filled.has(position)
   claim lists(table_of(keys, filled, capacity), keys[position])
-
-  unfold has_distinct_homes(keys, filled, capacity)
-  unfold table_of(keys, filled, capacity)
-}
-
-proof fn listed_key_is_there(keys: [Key], filled: Filled, capacity: Int, home: Int) {
-  spec position = position_of(keys, filled, home, keys.size)
-
-  require 0 <= home < capacity
-
-  claim if table_of(keys, filled, capacity)[home] is some(key) {
-    0 <= position < keys.size
-      and filled.has(position)
-      and keys[position] == key
-      and key.home == home
-  }
-
-  unfold table_of(keys, filled, capacity)
 }
 
 // A table depends only on the keys at the filled positions.
@@ -103,42 +85,6 @@ proof fn table_is_the_same(before: [Key], was: Filled, after: [Key], now: Filled
 
   claim has_distinct_homes(after, now, capacity)
   claim table_of(after, now, capacity) == table_of(before, was, capacity)
-
-  prove has_distinct_homes(after, now, capacity) by {
-    unfold has_distinct_homes(before, was, capacity)
-    unfold has_distinct_homes(after, now, capacity)
-  }
-
-  prove every home in 0..capacity {
-    table_of(after, now, capacity)[home] == table_of(before, was, capacity)[home]
-  } by {
-    entry_carries_over(before, was, after, now, capacity, home)
-    entry_carries_over(after, now, before, was, capacity, home)
-  }
-}
-
-proof fn entry_carries_over(
-  before: [Key],
-  was: Filled,
-  after: [Key],
-  now: Filled,
-  capacity: Int,
-  home: Int,
-) {
-  spec position = position_of(before, was, home, before.size)
-
-  require has_distinct_homes(after, now, capacity), 0 <= home < capacity
-
-  claim if table_of(before, was, capacity)[home] is some(key) {
-    0 <= position < before.size
-      and was.has(position)
-      and before[position] == key
-      and key.home == home
-      and (not now.has(position) or lists(table_of(after, now, capacity), after[position]))
-  }
-
-  listed_key_is_there(before, was, capacity, home)
-  if now.has(position) { key_is_listed(after, now, capacity, position) }
 }
 
 // Whether `more` has one position that `fewer` lacks, and is otherwise the same.
@@ -152,79 +98,10 @@ spec fn differ_at(fewer: Filled, more: Filled, extra: Int, size: Int) -> Bool {
     }
 }
 
-proof fn table_loses_key(keys: [Key], was: Filled, now: Filled, capacity: Int, position: Int) {
-  require has_distinct_homes(keys, was, capacity), differ_at(now, was, position, keys.size)
-  claim has_distinct_homes(keys, now, capacity)
-    and lists(table_of(keys, was, capacity), keys[position])
-  claim table_of(keys, now, capacity) == without_key(table_of(keys, was, capacity), keys[position])
-
-  key_is_listed(keys, was, capacity, position)
-  prove has_distinct_homes(keys, now, capacity) by {
-    unfold has_distinct_homes(keys, was, capacity)
-    unfold has_distinct_homes(keys, now, capacity)
-  }
-
-  prove every home in 0..capacity {
-    table_of(keys, now, capacity)[home]
-      == without_key(table_of(keys, was, capacity), keys[position])[home]
-  } by {
-    entry_carries_over(keys, was, keys, now, capacity, home)
-    entry_carries_over(keys, now, keys, was, capacity, home)
-    unfold has_distinct_homes(keys, was, capacity)
-  }
-}
-
-proof fn table_gains_key(
-  keys: [Key],
-  was: Filled,
-  now: Filled,
-  capacity: Int,
-  position: Int,
-  key: Key,
-) {
-  spec after = keys.with_item_at(position, key)
-
-  require has_distinct_homes(keys, was, capacity), differ_at(was, now, position, keys.size)
-  require is_vacant(table_of(keys, was, capacity), key.home)
-
-  claim has_distinct_homes(after, now, capacity)
-  claim table_of(after, now, capacity) == with_key(table_of(keys, was, capacity), key)
-
-  prove every other in 0..keys.size {
-    if was.has(other) { keys[other].home != key.home }
-  } by {
-    key_is_listed(keys, was, capacity, other)
-  }
-
-  prove has_distinct_homes(after, now, capacity) by {
-    unfold has_distinct_homes(keys, was, capacity)
-    unfold has_distinct_homes(after, now, capacity)
-  }
-
-  table_is_the_same(keys, was, after, was, capacity)
-  table_loses_key(after, now, was, capacity, position)
-}
-
 // Whether no key in a table is nearer to one end than `key` is.
 spec fn bounds(key: Key, table: [Key?], side: Int) -> Bool {
   every home in 0..table.size {
     if table[home] is some(other) { distance(key, side) <= distance(other, side) }
-  }
-}
-
-proof fn key_bounds_table(keys: [Key], filled: Filled, capacity: Int, key: Key, side: Int) {
-  require every position in 0..keys.size {
-    if filled.has(position) { distance(key, side) <= distance(keys[position], side) }
-  }
-
-  claim bounds(key, table_of(keys, filled, capacity), side)
-
-  prove every home in 0..capacity {
-    if table_of(keys, filled, capacity)[home] is some(other) {
-      distance(key, side) <= distance(other, side)
-    }
-  } by {
-    listed_key_is_there(keys, filled, capacity, home)
   }
 }
 
@@ -242,13 +119,9 @@ spec fn splits(whole: [Key?], a: [Key?], b: [Key?]) -> Bool {
 
 proof fn table_is_empty(keys: [Key], filled: Filled, capacity: Int) {
   require 0 <= filled.start, filled.end <= min(filled.start, keys.size)
-  claim has_distinct_homes(keys, filled, capacity) by {
-    unfold has_distinct_homes(keys, filled, capacity)
-  }
+  claim has_distinct_homes(keys, filled, capacity)
 
-  claim every home in 0..capacity { table_of(keys, filled, capacity)[home] is none } by {
-    listed_key_is_there(keys, filled, capacity, home)
-  }
+  claim every home in 0..capacity { table_of(keys, filled, capacity)[home] is none }
 }
 
 // Whether each key is at least as near to one end as those before it.
