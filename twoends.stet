@@ -267,7 +267,6 @@ pub fn Queue.load<T: Owned + Copy>(
 ) {
   claim identical(@plain, (old @plain).after_offers(batch, batch.size))
 
-  prove identical(range_list(0, batch.size).map(index => batch[index]), batch)
   @load_by(batch.size, index => batch[index], report)
 }
 
