@@ -103,17 +103,18 @@ These are proved about how a call runs:
 - No call on a queue panics, unless it has admitted 2^63 - 1 items in its life, or the stack has no
   room for a drain's sort, which recurses. `Queue.new` does panic on more than 2^32 slots, and so
   does `value()` on a slot that's empty.
-- A batch takes at most one rebuild, which starts where the old heap ends. Of the items that there's
-  room for, at most 128 + 4 log n are added singly.
-- A drain's quicksort recurses at most 66 deep, whatever the order of the items.
+- A batch takes at most one rebuild, which starts where the old heap ends. It calls `add` at most
+  once for each item that there's no room for, and 128 + 4b times more, where b is the number of
+  bits in the queue's size.
+- A drain's quicksort splits the array at most 66 levels deep, whatever the order of the items.
 
 ## Where the proofs stop
 - They're for the types of value that this package uses, which are Int, Text and u32. Each law in
   proved.stet is for just one: Int for `load` and for a series of calls, and Text for the rest.
 - The proofs about how a call runs leave out the closures that you pass, and the copies that `load`
   makes of values such as Text.
-- `load_by` is proved to leave the same queue as single adds if `item_at` changes nothing and uses
-  no port. With one that does, that's only tested.
+- `load_by` is proved to leave the same queue as single adds if its closures change nothing and use
+  no port. With others, that's only tested. What it reports is proved only for `load`.
 - A new queue on just some of the slots from `into_slots` is only tested to ignore the old handles.
   Nothing is promised about a handle from another queue.
 - The times in the table of calls are only tested, and the figures under "Memory and speed" are only
