@@ -150,6 +150,21 @@ test "a handle doesn't come back to life in a new queue on the same slots" {
   expect not second.has(handle)
 }
 
+test "a handle doesn't come back to life in a new queue on drained slots" {
+  var jobs = Queue<Text>.new(empty_slots(2))
+  _ = jobs.add(1, "backup")
+  _ = jobs.add(2, "cleanup")
+  _ = jobs.pop_best()
+  report = try jobs.add(3, "report").handle()
+  if each(false, true) { _ = jobs.remove(report) }
+  jobs = Queue.new(jobs.drain())
+  for _ in 0..4 {
+    payroll = try jobs.add(1, "payroll").handle()
+    expect jobs.remove(report) is none
+    expect jobs.remove(payroll)?.value == "payroll"
+  }
+}
+
 test "a new queue drops the values that its slots held" {
   queue = Queue<Int>.new(queue_of(2, [1, 2]).into_slots())
   expect queue.is_empty() and queue.slots.all(slot => slot.is_empty())
