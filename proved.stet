@@ -1,5 +1,5 @@
 // This file is only here for its proofs, and the package's users can't import it.
-import ./twoends { Admission, Handle, Item, Queue }
+import ./twoends { Admission, Handle, Item, Queue, Slot }
 
 // Makes every call that the queue has. The values are Texts, so that copying one would allocate.
 pub fn use_every_call(
@@ -96,6 +96,16 @@ pub fn load_and_list(edit queue: Queue<Int>, batch: [Item<Int>]) -> List<(Int, A
   reports
 }
 
+// An array for a new queue, with the old queue's slot number `reused` among any others at all. So
+// it may be the old array, or one that has been cut down, added to or shuffled.
+pub data NewArray { before: List<Slot<Int>>, reused: Size, after: List<Slot<Int>> }
+
+fn NewArray.queue_on(self, old_slots: [Slot<Int>]) -> Queue<Int> {
+  require @reused < old_slots.size
+
+  Queue.new(@before + [old_slots[@reused]] + @after)
+}
+
 pub type Change =
   | add(Item<Int>)
   | load(List<Item<Int>>)
@@ -104,7 +114,8 @@ pub type Change =
   | remove(Handle<Int>)
   | reprioritize(Handle<Int>, Int)
   | drain
-  | start_over
+  | reuse_returned_slots(NewArray)
+  | reuse_drained_slots(NewArray)
 
 fn make_change(edit queue: Queue<Int>, change: Change) {
   claim queue.plain.follows(old queue.plain)
@@ -117,10 +128,11 @@ fn make_change(edit queue: Queue<Int>, change: Change) {
     :remove(handle) => _ = queue.remove(handle)
     :reprioritize(handle, priority) => _ = queue.reprioritize(handle, priority)
     :drain => queue.drain().reverse()
-    // A queue with no slots has nowhere to keep its arrivals, and has given out no handles.
-    :start_over => if queue.capacity() > 0 {
-      slots = queue.into_slots()
-      queue = Queue.new(slots)
+    :reuse_returned_slots(array) => if array.reused < queue.capacity() {
+      queue = array.queue_on(queue.into_slots())
+    }
+    :reuse_drained_slots(array) => if array.reused < queue.size {
+      queue = array.queue_on(queue.drain())
     }
   }
 }
