@@ -91,8 +91,8 @@ So:
 - `add`'s handle finds the newcomer. `get`, `has`, `remove` and `reprioritize` act on their handle's
   item, or do nothing if it has left. Every other item keeps its priority and its value.
 - After any series of calls, a handle finds its own value or nothing, and once it finds nothing it
-  never finds anything again. That holds after a drain too, and in a new queue on the array from
-  `into_slots`.
+  never finds anything again. That holds after a drain too, and in a new queue whose array has at
+  least one slot from a later `into_slots` or `drain`.
 - `load` leaves the same queue as adding its items one at a time, and reports on each once, in
   order, with what `add` would have returned.
 - `drain` and `into_slots` give every item once, from best to worst. A drained queue still works,
@@ -115,8 +115,7 @@ These are proved about how a call runs:
   makes of values such as Text.
 - `load_by` is proved to leave the same queue as single adds if its closures change nothing and use
   no port. With others, that's only tested. What it reports is proved only for `load`.
-- A new queue on just some of the slots from `into_slots` is only tested to ignore the old handles.
-  Nothing is promised about a handle from another queue.
+- Nothing is promised about a handle from any other queue.
 - The times in the table of calls are only tested, and the figures under "Memory and speed" are only
   measured.
 

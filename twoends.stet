@@ -53,7 +53,7 @@ pub fn Admission.handle(self) -> Handle<T>? {
 //
 // In a queue, a slot does two unrelated jobs. It's a position in the heap, and it's the home of
 // some item's value, which stays put while that item's key moves about. In a slot that a caller can
-// see, the priority and the value are those of one item.
+// see, the priority and the value are those of one item, and the arrival is the queue's next.
 pub type Slot<T: Owned> {
   // The key at this position. These aren't a Key, whose padding would make a slot larger.
   pub readonly priority: Int,
@@ -153,9 +153,7 @@ pub fn Queue.into_slots(take self) -> List<Slot<T>> {
   next_arrival = @homes.next_arrival
   var slots = take @slots
   for edit slot in slots[count..] { slot.content = none }
-
-  // Every slot has the number, since the caller may build a queue on only some of them.
-  for edit slot in slots { slot.arrival = next_arrival }
+  mark_next_arrival(edit slots[count..], next_arrival)
   slots
 }
 
@@ -425,6 +423,7 @@ pub fn Queue.drain(edit self) -> edit [Slot<T>] {
 fn Queue.sort_and_empty(edit self) -> Size {
   claim result == old @size and @homes.used == 0
   claim every index in 0..result { @slots[index].holds((old @plain).items[index].item) }
+  claim every index in 0..result { @slots[index].arrival == @homes.next_arrival }
   claim identical(@plain, empty_queue<T>(@slots.size, old @homes.next_arrival))
   claim never panics except ["deep recursion"]
 
@@ -437,11 +436,18 @@ fn Queue.sort_and_empty(edit self) -> Size {
   proof every_item_is_gathered(@plain, scattered, gathered)
   sort_slots(edit @slots[..count])
   proof sorted_slots_match(@plain, gathered, @slots[..count])
+  mark_next_arrival(edit @slots[..count], @homes.next_arrival)
   @tree.heap_size = 0
   @size = 0
   @homes.used = 0
   @plain = proof_only(empty_queue<T>(@slots.size, @homes.next_arrival))
   count
+}
+
+// Tells a later queue on these slots where to carry on from. Each slot that a caller gets has to
+// have the number, since any of them may be the only one that's used again.
+inline fn mark_next_arrival<T: Owned>(edit slots: [Slot<T>], next_arrival: Int) {
+  for edit slot in slots { slot.arrival = next_arrival }
 }
 
 // Once an item has left, its home is vacant or belongs to a newer item. Either way, it has no key
