@@ -100,9 +100,9 @@ So:
 
 These are proved about how a call runs:
 - No call on a queue allocates or loops forever. `empty_slots` allocates the array.
-- No call on a queue panics, unless it has admitted 2^63 - 1 items in its life, or the stack has no
-  room for a drain's sort, which recurses. `Queue.new` does panic on more than 2^32 slots, and so
-  does `value()` on a slot that's empty.
+- No call on a queue panics, unless it and the earlier queues on its slots have admitted 2^63 - 1
+  items, or the stack has no room for a drain's sort, which recurses. `Queue.new` does panic on more
+  than 2^32 slots, and so does `value()` on a slot that's empty.
 - A batch takes at most one rebuild, which starts where the old heap ends. It calls `add` at most
   once for each item that there's no room for, and 128 + 4b times more, where b is the number of
   bits in the queue's size.

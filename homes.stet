@@ -27,12 +27,17 @@ inline fn Homes.move_in<T: Owned>(
   home = if size < @used { slots[size].home } else { u32(size) }
   slots[home].content = value
   @used = max(@used, size + 1)
-  @next_arrival = @next_arrival.checked_add(1) else arrivals_ran_out()
+  @next_arrival = @next_arrival.checked_add(1) else arrivals_ran_out(self)
   Key { priority, arrival: @next_arrival - 1, home }
 }
 
 // At a billion items a second, this would take 292 years.
-fn arrivals_ran_out() -> never { panic("a queue can admit only 2^63 - 1 items in its life") }
+fn arrivals_ran_out(homes: Homes) -> never {
+  // The claims that a call never panics leave this one out, so it mustn't come any sooner.
+  proved require homes.next_arrival == Int.max_value()
+
+  panic("a queue can admit only 2^63 - 1 items in its life")
+}
 
 // Returns the item of a key that has left the tree, and lists its home as vacant. There are now
 // `size` items.

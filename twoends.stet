@@ -89,7 +89,7 @@ pub fn Slot.is_empty(self) -> Bool { @content is none }
 
 // Allocates an array for `Queue.new`.
 pub fn empty_slots<T: Owned>(count: Size) -> List<Slot<T>> {
-  claim result.size == count and every slot in result { slot.is_empty() }
+  claim result.size == count and every slot in result { slot.is_empty() and slot.arrival == 0 }
 
   List.filled_by(count, _ => Slot<T>.empty())
 }
@@ -119,6 +119,8 @@ pub fn Queue.new(take slots: List<Slot<T>>) -> Queue<T> {
   claim result.size == 0 and result.capacity() == old slots.size
   claim identical(result.plain, empty_queue<T>(slots.size, result.homes.next_arrival))
   claim every slot in slots { slot.arrival <= result.homes.next_arrival }
+  claim result.homes.next_arrival == 0
+    or slots.any(slot => slot.arrival == result.homes.next_arrival)
   claim never panics
 
   // Arrivals carry on from the array's last queue, so that none of that one's handles works here.
