@@ -1,6 +1,15 @@
 # Notes
 
 ## Open questions
+- **Should a queue reject a handle from another queue?** SPEC.md says that a handle to a removed
+  item never affects another. Here that holds within a queue, and in later queues on its slots. But
+  two queues on fresh arrays give out the same handles, so an old one from the first can remove a
+  live job from the second. Telling them apart needs an id for each queue, which the caller would
+  pass to `Queue.new`, or which would come from the Random port. A handle would have to hold it too.
+- **Should it be possible to copy a queue?** Here it is, if its values can be copied, and Stet does
+  it without being asked. `into_slots` on a queue that's used again later allocates a second array,
+  and leaves every item queued as well. A `unique type` would make that a compile error, but would
+  rule out a copy that's wanted too.
 - **Which end is the urgent one?** SPEC.md doesn't say. Here the smallest priority is the best, as
   with a deadline, and a priority is an Int.
 - **Does a reprioritized item arrive again?** Here it doesn't. It keeps its first arrival, so among
@@ -18,7 +27,7 @@
 2. A full queue admits a newcomer only if it outranks the worst item, and that's the one that goes.
    A queue with room turns nobody away.
 3. A handle refers to its own item for as long as that's queued. After that, it never finds, changes
-   or removes anything.
+   or removes anything in that queue, or in a later one on any slot from `into_slots` or `drain`.
 4. No item is lost or doubled. Each is still queued, or has been handed back once.
 5. Loading a batch has the same outcome as adding its items one at a time.
 6. Draining leaves every item in the array, in order from best to worst.

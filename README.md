@@ -43,7 +43,13 @@ In a queue of more than 2^24 slots, looking up a handle may take one search for 
 A drain does such a lookup for each item.
 
 A call returns none if the queue is empty, or if its handle's item has left. Use a handle only with
-the queue that it came from, since another queue may take it for one of its own.
+the queue that it came from. Another queue may take it for one of its own, and act on the wrong
+item. So to change the capacity while old handles are about, don't start on a fresh array. Take the
+items out of the one from `into_slots`, lengthen or shorten it, and add them to a new queue on that.
+They get new handles, and the old ones find nothing.
+
+`into_slots` should be your last use of a queue. Otherwise Stet gives it a copy, which allocates,
+and the items stay queued as well.
 
 ## How it works
 Each node of the heap has a low and a high key, which enclose everything in its four children. Only

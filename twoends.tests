@@ -165,6 +165,19 @@ test "a handle doesn't come back to life in a new queue on drained slots" {
   }
 }
 
+test "a queue can be resized as the README says, and its old handles find nothing" {
+  var jobs = queue_of(2, [5])
+  handle = try jobs.best()?.handle
+  var slots = jobs.into_slots()
+  item = try slots[0].take_item()
+  capacity = each(1, 4)
+  slots.append(empty_slots(2))
+  slots.truncate(capacity)
+  jobs = Queue.new(slots)
+  expect jobs.add(item.priority, item.value) is :added(_)
+  expect jobs.capacity() == capacity and jobs.best()?.priority == 5 and not jobs.has(handle)
+}
+
 test "a new queue drops the values that its slots held" {
   queue = Queue<Int>.new(queue_of(2, [1, 2]).into_slots())
   expect queue.is_empty() and queue.slots.all(slot => slot.is_empty())
