@@ -1,25 +1,7 @@
 # Notes
 
 ## Open questions
-- **Should a queue reject a handle from another queue?** SPEC.md says that a handle to a removed
-  item never affects another. Here that holds within a queue, and in later queues on its slots. But
-  two queues on fresh arrays give out the same handles, so an old one from the first can remove a
-  live job from the second. Telling them apart needs an id for each queue, which the caller would
-  pass to `Queue.new`, or which would come from the Random port. A handle would have to hold it too.
-- **Should it be possible to copy a queue?** Here it is, if its values can be copied, and Stet does
-  it without being asked. `into_slots` on a queue that's used again later allocates a second array,
-  and leaves every item queued as well. A `unique type` would make that a compile error, but would
-  rule out a copy that's wanted too.
-- **Which end is the urgent one?** SPEC.md doesn't say. Here the smallest priority is the best, as
-  with a deadline, and a priority is an Int.
-- **Does a reprioritized item arrive again?** Here it doesn't. It keeps its first arrival, so among
-  its new equals it goes ahead of those that were added after it.
-- **How does a caller supply the array?** A Stet record can't hold a writable borrow, so the queue
-  takes over a List of slots that the caller has made. Passing the array to every call would also
-  allow one on the stack, but any slip with it between calls would break the rules below.
-- **Must every key be in the array, with two at each node?** Here every value is in the array, and
-  so is every node but the root. For speed, the root holds the best and worst few keys in the
-  `Queue` itself, and a node has four children. Each node still encloses everything beneath it.
+None.
 
 ## Rules that must always hold
 1. The best and worst items are the first and last of the contents, sorted by priority and then by
@@ -31,12 +13,29 @@
 4. No item is lost or doubled. Each is still queued, or has been handed back once.
 5. Loading a batch has the same outcome as adding its items one at a time.
 6. Draining leaves every item in the array, in order from best to worst.
-7. The queue never allocates.
+7. The queue never allocates, and that includes a walk, a preview and a sweep.
+8. A sweep leaves the queue as single removals and priority changes with the same answers would.
+   Each item is asked about once, and is then either still queued or handed back once.
+9. A walk shows exactly what's queued, and a preview exactly what the pops would give. Neither
+   changes anything.
 
 ## Other rules
+The owner has settled these six:
+- A handle is only for the queue that gave it out, and later queues on its slots. Queues have no
+  ids, and README.md has to warn of that.
+- A queue may be copied, and README.md has to warn about using one after `into_slots`.
+- The smallest priority is the best.
+- A reprioritized item keeps its arrival, whether `reprioritize` or a sweep changed it.
+- The queue takes over the caller's array.
+- The root's keys may live in the `Queue` itself, and a node may have four children.
+
+The rest:
 - A queue with no slots is allowed, and refuses everything.
 - `Queue.new` drops any values that its slots hold.
 - A value that's left in a drained slot is dropped when the queue next fills that slot, or when the
   array is given back or dropped.
 - An item in a batch may be reported as admitted, and then evicted by a later one in the same batch.
 - A copy of a queue is a separate queue. Handles from before the copy work in both.
+- The places of a preview are of this package's own type, since it needs working space in them. The
+  handle in a place that has never been filled finds nothing in any queue.
+- A sweep hands an item back as soon as the rule has removed it, before it asks about the next.
