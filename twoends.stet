@@ -6,7 +6,7 @@
 
 pub module
 
-part keys, heap, popping, tree, homes, draining, sorting, rules
+part keys, heap, popping, tree, homes, draining, sorting, walking, rules
 part proofs/layout, proofs/order, proofs/rebuilding, proofs/tables, proofs/hints, proofs/holes
 part proofs/runs
 part proofs/root
@@ -200,6 +200,10 @@ pub fn Queue.has(self, handle: Handle<T>) -> Bool {
 
   @place_of(handle) is not none
 }
+
+// Shows each queued item once, in no promised order, as in `for entry in queue.walk()`. A whole
+// walk takes O(n) time.
+pub fn Queue.walk(self) -> Walk<T> { Walk { queue: self, done: 0 } }
 
 // Adds an item, in O(log n) time. A full queue admits it only if its priority is smaller than the
 // worst item's, and then evicts that one. A tie goes to the item that's already there.

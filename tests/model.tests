@@ -128,6 +128,12 @@ fn item_of(found: Entry<Int>?) -> Item<Int>? {
   Item { priority: entry.priority, value: entry.value }
 }
 
+// Checks all that the queue shows without being changed.
+fn Pair.check_contents(self) {
+  @check_handles()
+  @check_walk()
+}
+
 fn Pair.check_handles(self) {
   for (handle, value) in @handles {
     expect item_of(@queue.get(handle)) == @model.get(value)
@@ -136,10 +142,25 @@ fn Pair.check_handles(self) {
   }
 }
 
+fn Pair.check_walk(self) {
+  var walked = List<Item<Int>>()
+  for entry in @queue.walk() {
+    expect entry.handle == @handle_of(entry.value)
+    walked.push(Item { priority: entry.priority, value: entry.value })
+  }
+
+  expect walked.sorted_by(item => (item.priority, item.value)) == @model.items
+}
+
+// The handle that an item was given when it was admitted.
+fn Pair.handle_of(self, value: Int) -> Handle<Int> {
+  @handles[@handles.partition_point(((_, admitted)) => admitted < value)].0
+}
+
 // Takes everything out from both ends, which shows a key that's out of place deep in the heap.
 // A copy is drained as well.
 fn Pair.finish(edit self) {
-  @check_handles()
+  @check_contents()
   var other = copy self
   other.step(:drain)
   while not @model.items.is_empty() {
@@ -147,7 +168,7 @@ fn Pair.finish(edit self) {
     @step(:pop_worst)
   }
 
-  @check_handles()
+  @check_contents()
 }
 
 type Capacity = Int where 0 <= it <= 12
@@ -156,7 +177,7 @@ test "a small queue agrees with the model" (capacity: Capacity, steps: List<Step
   var pair = Pair(capacity)
   for step in steps {
     pair.step(step)
-    pair.check_handles()
+    pair.check_contents()
   }
 
   pair.finish()
@@ -205,7 +226,7 @@ test "a queue that outgrows its root agrees with the model" {
       if rng.below(2) == 0 { pair.step(:reprioritize(recent, rng.below(priorities))) }
     }
 
-    pair.check_handles()
+    pair.check_contents()
     while pair.queue.size > round {
       pair.step(if round < 2 { :pop_best } else { :pop_worst })
     }
