@@ -6,7 +6,8 @@
 
 pub module
 
-part keys, heap, popping, tree, homes, draining, sorting, walking, rules
+part keys, heap, popping, tree, homes, draining, sorting, rules
+part walking, previewing, candidates
 part proofs/layout, proofs/order, proofs/rebuilding, proofs/tables, proofs/hints, proofs/holes
 part proofs/runs
 part proofs/root
@@ -34,6 +35,9 @@ Handle is Equal
 
 // A look at an item that's still in the queue.
 pub data Entry<T: Owned> { handle: Handle<T>, priority: Int, value: read T }
+
+// An end of the queue.
+pub type End = best | worst
 
 // What became of a newcomer. If the queue was full, one item comes back.
 pub type Admission<T: Owned> =
@@ -204,6 +208,15 @@ pub fn Queue.has(self, handle: Handle<T>) -> Bool {
 // Shows each queued item once, in no promised order, as in `for entry in queue.walk()`. A whole
 // walk takes O(n) time.
 pub fn Queue.walk(self) -> Walk<T> { Walk { queue: self, done: 0 } }
+
+// Fills the first places with the handles and priorities of the items that pops at one end would
+// give, in that order, and returns how many it filled. It may write anything in the rest. For k
+// places it takes O(k log n) time at worst.
+pub fn Queue.preview(self, end: End, edit places: [Upcoming<T>]) -> Size {
+  count = min(places.size, @size)
+  @tree.preview(@slots, if end == :best { low } else { high }, edit places[..count])
+  count
+}
 
 // Adds an item, in O(log n) time. A full queue admits it only if its priority is smaller than the
 // worst item's, and then evicts that one. A tie goes to the item that's already there.

@@ -1,6 +1,6 @@
 // Compares the queue with a plain list, which is written from SPEC.md and shares no code with it.
 import random
-import twoends { Admission, Entry, Handle, Item, Queue }
+import twoends { Admission, End, Entry, Handle, Item, Queue, Upcoming }
 
 // Each value is the number of items that were offered before it, so it also gives the arrival.
 type Model { capacity: Size, items: List<Item<Int>> = [] }
@@ -132,6 +132,7 @@ fn item_of(found: Entry<Int>?) -> Item<Int>? {
 fn Pair.check_contents(self) {
   @check_handles()
   @check_walk()
+  @check_previews([@queue.size + 1, @queue.size / 2, 3])
 }
 
 fn Pair.check_handles(self) {
@@ -150,6 +151,19 @@ fn Pair.check_walk(self) {
   }
 
   expect walked.sorted_by(item => (item.priority, item.value)) == @model.items
+}
+
+// All the previews share one array, so each finds what the last one left there.
+fn Pair.check_previews(self, sizes: [Size]) {
+  var places = List.filled(sizes.max() else 0, Upcoming<Int>.empty())
+  for end in End.all {
+    in_order = if end == :best { copy @model.items } else { @model.items.reversed() }
+    for size in sizes {
+      count = @queue.preview(end, edit places[..size])
+      expect places[..count].map(place => (place.handle, place.priority))
+        == in_order.first_items(size).map(item => (@handle_of(item.value), item.priority))
+    }
+  }
 }
 
 // The handle that an item was given when it was admitted.
@@ -300,4 +314,27 @@ test "a batch that's made by a closure with its own state agrees with the model"
   expect priorities.size == count and admissions.size == count
   for index, admission in admissions { pair.check_admission(priorities[index], admission) }
   pair.finish()
+}
+
+// A rebuild leaves 32 keys in each run, so the heap's last family has each length, on three levels.
+test "a preview of any length agrees with the model, with a heap of any size" {
+  set_time_limit(120s)
+  priorities = each(1, 3, 1_000_000)
+  var rng = random.new(1)
+  for size in 60..115 {
+    var pair = Pair(size)
+    pair.step(:load(List.filled_by(size, _ => rng.below(priorities))))
+    pair.check_previews(List.filled_by(size + 2, places => Size(places)))
+  }
+}
+
+// With one key left in a run, the search has the least room for its candidates.
+test "a preview agrees with the model, however few keys the near run has" {
+  var rng = random.new(1), pair = Pair(500)
+  pair.step(:load(List.filled_by(500, _ => rng.below(100))))
+  while pair.queue.size > 400 {
+    pair.step(:pop_best)
+    pair.step(:pop_worst)
+    pair.check_previews([1, 2, 3, 4, 5, 40])
+  }
 }
