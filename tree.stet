@@ -475,6 +475,12 @@ inline fn Tree.append_newcomer<T: Owned>(
   proof heap_takes_key((old self).view(layout(old slots), low), @view(layout(slots), low), key)
 }
 
+// Takes a key out of a heap that's out of order, and fills the gap with the last one.
+inline fn Tree.swap_remove<T: Owned>(edit self, edit slots: [Slot<T>], position: Size) {
+  @heap_size -= 1
+  if position < @heap_size { move_key(edit slots, @heap_size, position) }
+}
+
 // Empties both runs onto the end of the heap, out of order.
 fn Tree.append_runs<T: Owned>(edit self, edit slots: [Slot<T>]) {
   spec table = (old self).table(layout(old slots))

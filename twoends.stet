@@ -53,6 +53,12 @@ pub fn Admission.handle(self) -> Handle<T>? {
   }
 }
 
+// What a sweep's rule says to do with an item.
+pub type Verdict = keep | reprioritize(Int) | remove
+
+// How many items a sweep removed, and how many it left with a different priority.
+pub data Swept { removed: Size, changed: Size }
+
 // Room for one item. It takes 23 bytes, and those of a `T?`, so with an Int it's just 32.
 //
 // In a queue, a slot does two unrelated jobs. It's a position in the heap, and it's the home of
@@ -195,7 +201,7 @@ pub fn Queue.get(self, handle: Handle<T>) -> Entry<T>? {
     item_is_stored(@plain, @table(), values(@slots), index)
   }
 
-  @entry_of(@tree.key_at(@slots, try @place_of(handle)))
+  entry_of(@slots, @tree.key_at(@slots, try @place_of(handle)))
 }
 
 pub fn Queue.has(self, handle: Handle<T>) -> Bool {
@@ -430,6 +436,39 @@ pub inline fn Queue.reprioritize(edit self, handle: Handle<T>, priority: Int) ->
   key.priority
 }
 
+// Asks `rule` about each queued item once, in no promised order, and does what it says. That has
+// the same outcome as `reprioritize` and `remove`, but takes O(n) time however many items change.
+// `hand_back` is given each item that's removed, and the handle that it had.
+pub fn Queue.sweep(
+  edit self,
+  rule: fn(Entry<T>) -> Verdict,
+  hand_back: fn(Handle<T>, take Item<T>),
+) -> Swept {
+  count = @size
+  var changed: Size = 0
+  @tree.append_runs(edit @slots)
+
+  // This goes backward, so the key that fills a gap is one that has had its turn.
+  for position in reverse 0..count {
+    key = @slots[position].key()
+    match rule(entry_of(@slots, key)) {
+      :keep => {}
+      :reprioritize(priority) => {
+        set_key(edit @slots, position, Key { ..key, priority })
+        changed += Int(priority != key.priority)
+      }
+      :remove => {
+        @tree.swap_remove(edit @slots, position)
+        @size -= 1
+        hand_back(key.handle(), move_out(edit @slots, @size, key))
+      }
+    }
+  }
+
+  if @size > 0 { @tree.reorder(edit @slots, 0) }
+  Swept { removed: count - @size, changed }
+}
+
 // Empties the queue, and returns the start of its array, which now holds the items from best to
 // worst. It takes O(n log n) time. A value that isn't taken out of its slot is dropped when the
 // queue next fills that slot.
@@ -503,11 +542,11 @@ inline fn Queue.entry_at_end(self, side: Side) -> Entry<T> {
   claim shows(result, @plain.items[@plain.end_index(side)])
   claim never panics
 
-  @entry_of(@key_at_end(side))
+  entry_of(@slots, @key_at_end(side))
 }
 
-fn Queue.entry_of(self, key: Key) -> Entry<T> {
-  value = @slots[key.home].content else panic("a queued item's home holds its value")
+fn entry_of<T: Owned>(slots: [Slot<T>], key: Key) -> Entry<T> {
+  value = slots[key.home].content else panic("a queued item's home holds its value")
   Entry { handle: key.handle(), priority: key.priority, value }
 }
 

@@ -10,7 +10,7 @@ pub Walk<T: Owned> is Iterator {
     if @done >= @queue.size { return none }
     key = @queue.tree.key_at(@queue.slots, @queue.tree.nth_place(@done))
     @done += 1
-    @queue.entry_of(key)
+    entry_of(@queue.slots, key)
   }
 }
 

@@ -1,6 +1,6 @@
 // Compares the queue with a plain list, which is written from SPEC.md and shares no code with it.
 import random
-import twoends { Admission, End, Entry, Handle, Item, Queue, Upcoming }
+import twoends { Admission, End, Entry, Handle, Item, Queue, Swept, Upcoming, Verdict }
 
 // Each value is the number of items that were offered before it, so it also gives the arrival.
 type Model { capacity: Size, items: List<Item<Int>> = [] }
@@ -32,7 +32,8 @@ fn Model.reprioritize(edit self, value: Int, priority: Int) -> Int? {
   item.priority
 }
 
-// A u16 picks one of the handles that have been given out, whether or not its item has left.
+// A u16 picks one of the handles that have been given out, whether or not its item has left. A
+// sweep gives its verdicts in turn, and starts on them again if they run out.
 type Step =
   | add(Int)
   | load(List<Int>)
@@ -42,6 +43,7 @@ type Step =
   | start_over
   | remove(u16)
   | reprioritize(u16, Int)
+  | sweep(List<Verdict>)
 
 // A queue and its model, which take each step together. `handles` has each handle with its value.
 type Pair {
@@ -60,6 +62,7 @@ fn Pair.step(edit self, step: Step) {
     :add(priority) => @check_admission(priority, @queue.add(priority, @offered))
     :load(priorities) => @load(priorities)
     :drain => @drain()
+    :sweep(verdicts) => @sweep(verdicts)
     :start_over => {
       var slots = @queue.into_slots()
       for index in 0..slots.size { expect slots[index].take_item() == @model.items.get(index) }
@@ -103,6 +106,34 @@ fn Pair.drain(edit self) {
   for index in 0..slots.size by 2 { expect slots[index].take_item() == @model.items[index] }
   slots.reverse()
   @model.items.clear()
+}
+
+// The model has no sweeps, and takes each verdict as a single change.
+fn Pair.sweep(edit self, verdicts: [Verdict]) {
+  var answers = List<(Handle<Int>, Item<Int>, Verdict)>(), gone = List<(Handle<Int>, Item<Int>)>()
+  swept = @queue.sweep(
+    entry => {
+      verdict = if verdicts.is_empty() { :keep } else { verdicts[answers.size % verdicts.size] }
+      answers.push((entry.handle, Item { priority: entry.priority, value: entry.value }, verdict))
+      verdict
+    },
+    (handle, take item) => gone.push((handle, item)),
+  )
+
+  expect answers.map(answer => answer.1).sorted_by(item => (item.priority, item.value))
+    == @model.items
+  var removed = List<(Handle<Int>, Item<Int>)>(), changed: Size = 0
+  for (handle, item, verdict) in answers {
+    expect handle == @handle_of(item.value)
+    match verdict {
+      :keep => {}
+      :reprioritize(priority) =>
+        changed += Int(@model.reprioritize(item.value, priority) != priority)
+      :remove => removed.push((handle, @model.remove(item.value) else panic("it was queued")))
+    }
+  }
+
+  expect gone == removed and swept == Swept { removed: removed.size, changed }
 }
 
 // Adds an item to the model, and expects the same to happen as did in the queue.
@@ -203,6 +234,7 @@ fn random_step(edit rng: random.Rng, priorities: Int) -> Step {
   }
 
   if rng.below(150) == 0 { return :drain }
+  if rng.below(50) == 0 { return random_sweep(edit rng, priorities) }
   match rng.below(10) {
     0 => :pop_best
     1 => :pop_worst
@@ -210,6 +242,14 @@ fn random_step(edit rng: random.Rng, priorities: Int) -> Step {
     3 | 4 => :reprioritize(u16(rng.below(1 << 16)), rng.below(priorities))
     else => :add(rng.below(priorities))
   }
+}
+
+fn random_sweep(edit rng: random.Rng, priorities: Int) -> Step {
+  :sweep(List.filled_by(1 + rng.below(30), _ => match rng.below(5) {
+    0 => Verdict.remove
+    1 | 2 => :reprioritize(rng.below(priorities))
+    else => :keep
+  }))
 }
 
 // Generated lists are too short to build a deep heap.
@@ -336,5 +376,33 @@ test "a preview agrees with the model, however few keys the near run has" {
     pair.step(:pop_best)
     pair.step(:pop_worst)
     pair.check_previews([1, 2, 3, 4, 5, 40])
+  }
+}
+
+test "a queue that outgrows its root can be swept between other calls" {
+  set_time_limit(120s)
+  (capacity, priorities) = (each(70, 140, 400), each(2, 10, 1_000_000))
+  var rng = random.new(u64(capacity + priorities)), pair = Pair(capacity)
+  for _ in 0..4 {
+    for _ in 0..capacity { pair.step(:add(rng.below(priorities))) }
+    for _ in 0..rng.below(40) { pair.step(:pop_best) }
+    for _ in 0..2 {
+      pair.step(random_sweep(edit rng, priorities))
+      pair.check_contents()
+    }
+  }
+
+  pair.finish()
+}
+
+test "a sweep can leave any number of items" {
+  var rng = random.new(1), filled = Pair(120)
+  for _ in 0..120 { filled.step(:add(rng.below(50))) }
+  for kept in 0..=120 {
+    var verdicts = List.filled_by(120, n => if n < kept { Verdict.keep } else { :remove })
+    rng.shuffle(edit verdicts)
+    var pair = copy filled
+    pair.step(:sweep(verdicts))
+    pair.finish()
   }
 }
