@@ -1,6 +1,6 @@
 // A home holds only 24 bits of its key's position, so this makes every call on a queue with more
 // slots than that.
-import twoends { Handle, Item, Queue }
+import twoends { Handle, Item, Queue, Upcoming }
 
 const capacity = (1 << 24) + 200_000
 const sample_step = 997
@@ -38,6 +38,27 @@ fn fill(edit queue: Queue<u32>) -> List<Handle<u32>> {
   )
 
   sample
+}
+
+// Sweeps out some items that aren't in the sample, and moves the others' keys by turning the order
+// round and back. Returns the ranks that are left.
+fn sweep(edit queue: Queue<u32>, ranks: [Rank]) -> List<Rank> {
+  first = queue.sweep(
+    entry => if entry.value % sample_step == 1 { :remove } else { :reprioritize(-entry.priority) },
+    (_, take item) => check(item.value % sample_step == 1, "the wrong item was swept out"),
+  )
+
+  _ = queue.sweep(entry => :reprioritize(-entry.priority), (_, take _) => {})
+  kept = ranks.filter(rank => rank.1 % sample_step != 1)
+  check(first.removed == ranks.size - kept.size, "the sweep's count is wrong")
+  check(queue.walk().count() == kept.size, "the walk has the wrong size")
+  var next = List.filled(pops, Upcoming<u32>.empty())
+  check(queue.preview(:best, edit next) == pops, "the preview is short")
+  for index, place in next {
+    check(queue.get(place.handle)?.value == u32(kept[index].1), "the preview is wrong")
+  }
+
+  kept
 }
 
 fn main() {
@@ -86,7 +107,7 @@ fn main() {
     check(matches(queue.pop_worst(), ranks[capacity - 1 - index]), "pop_worst is wrong")
   }
 
-  kept = ranks[pops..capacity - pops]
+  kept = sweep(edit queue, ranks[pops..capacity - pops])
   priorities = Map.of(kept.filter(rank => rank.1 % sample_step == 0), rank => (rank.1, rank.0))
   for index, handle in sample {
     check(

@@ -1,7 +1,7 @@
 // Checks that no call slows down in step with the queue's size. It times the same calls on a small
 // queue and on one that's 256 times as large, so the machine's own speed doesn't matter.
 import random
-import twoends { Handle, Item, Queue }
+import twoends { End, Handle, Item, Queue, Upcoming }
 
 const small_size = 1 << 10
 const large_size = 1 << 18
@@ -49,7 +49,7 @@ fn load(edit queue: Queue<Int>, batch: [Item<Int>]) {
   queue.load(batch, (_, take admission) => check(admission is :added(_)))
 }
 
-// This and `time_ends` take a full queue, and leave it full.
+// This and the next two take a full queue, and leave it full.
 fn time_handles(
   edit watch: Stopwatch,
   edit queue: Queue<Int>,
@@ -96,6 +96,19 @@ fn time_ends(edit watch: Stopwatch, edit queue: Queue<Int>, sample: [Item<Int>])
   watch.lap("load, evicting")
 }
 
+fn time_whole_queue(edit watch: Stopwatch, edit queue: Queue<Int>) {
+  var next = [Upcoming<Int>.empty(); calls]
+  for end in End.all { check(queue.preview(end, edit next) == calls) }
+  watch.lap("preview")
+  check(queue.walk().count() == queue.size)
+  watch.lap("walk", queue.size)
+  for _ in 0..2 {
+    check(queue.sweep(entry => :reprioritize(-entry.priority), (_, take _) => {}).removed == 0)
+  }
+
+  watch.lap("sweep, changing every item", queue.size)
+}
+
 fn measure(size: Size, priorities: Priorities) -> Map<Text, Duration> {
   var watch = Stopwatch { started: Clock.monotonic() }, rng = random.new(1)
   var queue = Queue<Int>.new(twoends.empty_slots(size)), handles = List<Handle<Int>>()
@@ -117,6 +130,7 @@ fn measure(size: Size, priorities: Priorities) -> Map<Text, Duration> {
     watch.restart()
     time_handles(edit watch, edit queue, handles[..calls], sample)
     time_ends(edit watch, edit queue, sample)
+    time_whole_queue(edit watch, edit queue)
     check(queue.drain().size == size)
     watch.lap("drain", size)
     load(edit queue, sample)
@@ -125,6 +139,10 @@ fn measure(size: Size, priorities: Priorities) -> Map<Text, Duration> {
     load(edit queue, items)
     queue = Queue.new(queue.into_slots())
     watch.lap("load, into_slots and new", size)
+    load(edit queue, items)
+    watch.restart()
+    check(queue.sweep(_ => :remove, (_, take _) => {}).removed == size)
+    watch.lap("sweep, removing every item", size)
   }
 
   watch.quickest
