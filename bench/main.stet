@@ -1,7 +1,7 @@
 // Prints the nanoseconds that each call takes for an item, in queues of several sizes. For scale,
 // the last rows are the standard binary Heap, which has one end, no handles and no rule for ties.
 import random
-import twoends { Handle, Item, Queue }
+import twoends { Handle, Item, Queue, Upcoming }
 
 // A small queue is filled and emptied many times, so that each figure covers this many items.
 const items_per_figure = 3_000_000
@@ -62,6 +62,41 @@ fn time_queue(
   time(edit totals, "drain", () => { _ = queue.drain() })
 }
 
+// A preview's figure is for each place that it fills.
+fn time_previews(edit totals: Totals, queue: Queue<u32>) {
+  var next = List.filled(queue.size, Upcoming<u32>.empty())
+  for (name, places) in [("10", 10), ("1,000", 1000), ("all", queue.size)] {
+    time(
+      edit totals,
+      "preview, of {name}",
+      () => for _ in 0..queue.size / places { _ = queue.preview(:best, edit next[..places]) },
+    )
+  }
+}
+
+fn time_whole_queue(edit totals: Totals, edit queue: Queue<u32>, priorities: [Int]) {
+  load(edit queue, priorities)
+  time(edit totals, "walk", () => if queue.walk().any(entry => entry.value >= priorities.size) {
+    panic("a stray value")
+  })
+
+  time_previews(edit totals, queue)
+  time(edit totals, "sweep, keeping", () => {
+    _ = queue.sweep(_ => :keep, (_, take _) => {})
+  })
+
+  time(edit totals, "sweep, changing", () => {
+    _ = queue.sweep(entry => :reprioritize(entry.priority ^ 0x5555_5555), (_, take _) => {})
+  })
+
+  time(edit totals, "sweep, removing", () => {
+    _ = queue.sweep(_ => :remove, (_, take _) => {})
+  })
+
+  // The next round's values are then stored in order again.
+  _ = queue.drain()
+}
+
 fn time_heap(edit totals: Totals, priorities: [Int]) {
   var heap = Heap<(Int, u32)>()
   heap.reserve(priorities.size)
@@ -79,6 +114,7 @@ fn measure(size: Size, levels: Int) -> Totals {
   for _ in 0..items_per_figure / size {
     priorities = List.filled_by(size, _ => rng.below(levels))
     time_queue(edit totals, edit queue, priorities, edit rng)
+    time_whole_queue(edit totals, edit queue, priorities)
     time_heap(edit totals, priorities)
   }
 
