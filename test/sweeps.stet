@@ -58,7 +58,7 @@ fn sweep_full_queue() {
     })
   }
 
-  for end in End.all { compare_with_pops(queue, end, handles) }
+  for end in End.all { compare_with_pops(copy queue, end, handles) }
 }
 
 // Previews the whole of a queue, and walks it.
