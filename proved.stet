@@ -1,5 +1,5 @@
 // This file is only here for its proofs, and the package's users can't import it.
-import ./twoends { Admission, Handle, Item, Queue, Slot }
+import ./twoends { Admission, Entry, Handle, Item, Queue, Slot }
 
 // Makes every call that the queue has. The values are Texts, so that copying one would allocate.
 pub fn use_every_call(
@@ -94,6 +94,23 @@ pub fn load_and_list(edit queue: Queue<Int>, batch: [Item<Int>]) -> List<(Int, A
   })
 
   reports
+}
+
+// A walk shows each item once, with its own handle, priority and value.
+pub fn walk_and_list(queue: Queue<Text>) -> List<Entry<Text>> {
+  claim is_permutation(queue.listing(), queue.plain.items) and result.size == queue.size
+  claim every index, entry in result { twoends.shows(entry, queue.listing()[index]) }
+
+  var entries = List<Entry<Text>>()
+  for entry in queue.walk() {
+    invariant entries.size <= queue.size
+      and identical(_rest.remaining(), queue.listing()[entries.size..])
+    invariant every index, seen in entries { twoends.shows(seen, queue.listing()[index]) }
+
+    entries.push(entry)
+  }
+
+  entries
 }
 
 // An array for a new queue, with the old queue's slot number `reused` among any others at all. So

@@ -15,6 +15,7 @@ part proofs/items
 part proofs/handles
 part proofs/drained
 part proofs/ranked
+part proofs/listing
 
 import u128 { U128 }
 
@@ -213,7 +214,13 @@ pub fn Queue.has(self, handle: Handle<T>) -> Bool {
 
 // Shows each queued item once, in no promised order, as in `for entry in queue.walk()`. A whole
 // walk takes O(n) time.
-pub fn Queue.walk(self) -> Walk<T> { Walk { queue: self, done: 0 } }
+pub fn Queue.walk(self) -> Walk<T> {
+  claim identical(result.remaining(), @listing()) and is_permutation(@listing(), @plain.items)
+  claim never panics
+
+  proof listing_has_each_item_once(self)
+  Walk { queue: self, done: 0 }
+}
 
 // Fills the first places with the handles and priorities of the items that pops at one end would
 // give, in that order, and returns how many it filled. It may write anything in the rest. For k

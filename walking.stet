@@ -5,9 +5,17 @@ part of twoends
 // An iterator over a queue's items, which `Queue.walk` returns.
 pub type Walk<T: Owned> { queue: read Queue<T>, done: Size }
 
+// The items that are still to be shown.
+pub spec fn Walk.remaining(self) -> [Queued<T>] { @queue.listing()[min(@done, @queue.size)..] }
+
 pub Walk<T: Owned> is Iterator {
   fn next(edit self) -> Entry<T>? {
+    spec before = (old self).remaining()
+    claim shows(result, before.first()) and identical(@remaining(), before[min(1, before.size)..])
+    claim never panics
+
     if @done >= @queue.size { return none }
+    proof nth_item_is_stored(@queue, @done)
     key = @queue.tree.key_at(@queue.slots, @queue.tree.nth_place(@done))
     @done += 1
     entry_of(@queue.slots, key)
