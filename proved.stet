@@ -1,5 +1,5 @@
 // This file is only here for its proofs, and the package's users can't import it.
-import ./twoends { Admission, Entry, Handle, Item, Queue, Slot }
+import ./twoends { Admission, Entry, Handle, Item, Queue, Queued, Slot, Verdict }
 
 // Makes every call that the queue has. The values are Texts, so that copying one would allocate.
 pub fn use_every_call(
@@ -8,6 +8,7 @@ pub fn use_every_call(
   edit batch: [Text],
   priority: Int,
   handle: Handle<Text>,
+  verdicts: [Verdict],
 ) -> Queue<Text> {
   claim never allocates
   claim terminates
@@ -21,6 +22,8 @@ pub fn use_every_call(
   )
   _ = (queue.capacity(), queue.is_empty(), queue.is_full(), queue.has(handle))
   _ = (queue.best(), queue.worst(), queue.get(handle))
+  for entry in queue.walk() { _ = entry.value.size }
+  _ = queue.sweep(entry => verdicts.get(entry.priority) else :keep, (_, take _) => {})
   _ = queue.reprioritize(handle, priority)
   _ = queue.remove(handle)
   _ = queue.pop_best()
@@ -113,6 +116,52 @@ pub fn walk_and_list(queue: Queue<Text>) -> List<Entry<Text>> {
   entries
 }
 
+// An item and its handle, as a caller might note them down.
+pub type Note = (Handle<Int>, Item<Int>)
+
+spec fn note_of(queued: Queued<Int>) -> Note { (queued.handle, queued.item) }
+
+// Of some items and their verdicts, the ones from `first` on that are to be removed, last first.
+spec fn removals(items: [Queued<Int>], verdicts: [Verdict], first: Int) -> List<Note> {
+  decreases max(items.size - first, 0)
+
+  if not (0 <= first < min(items.size, verdicts.size)) { return [] }
+  later = removals(items, verdicts, first + 1)
+  if verdicts[first] is :remove { later + [note_of(items[first])] } else { later }
+}
+
+// This rule keeps state, and may give any series of verdicts. It's asked about each item once, and
+// shown it as it was. Each item that it removes is handed back once, and the queue ends up as the
+// same single calls would leave it.
+pub fn sweep_and_list(edit queue: Queue<Int>, verdicts: [Verdict]) -> (List<Note>, List<Note>) {
+  spec items = (old queue).listing()
+  spec before = old queue.plain
+  require verdicts.size == queue.size
+  claim is_permutation(items, before.items) and result.0.size == items.size
+  claim every k in 0..items.size { result.0[k] == note_of(items[items.size - 1 - k]) }
+  claim result.1 == removals(items, verdicts, 0)
+  claim identical(queue.plain, before.after_verdicts(items, verdicts, 0))
+
+  var asked = List<Note>(), gone = List<Note>()
+  _ = queue.sweep(
+    entry => {
+      invariant asked.size <= items.size
+      invariant every k in 0..asked.size { asked[k] == note_of(items[items.size - 1 - k]) }
+      invariant gone == removals(items, verdicts, items.size - asked.size)
+      invariant identical(
+        queue.plain,
+        before.after_verdicts(items, verdicts, items.size - asked.size),
+      )
+
+      asked.push((entry.handle, Item { priority: entry.priority, value: entry.value }))
+      verdicts[verdicts.size - asked.size]
+    },
+    (handle, take item) => gone.push((handle, item)),
+  )
+
+  (asked, gone)
+}
+
 // An array for a new queue, with the old queue's slot number `reused` among any others at all. So
 // it may be the old array, or one that has been cut down, added to or shuffled.
 pub data NewArray { before: List<Slot<Int>>, reused: Size, after: List<Slot<Int>> }
@@ -130,6 +179,7 @@ pub type Change =
   | pop_worst
   | remove(Handle<Int>)
   | reprioritize(Handle<Int>, Int)
+  | sweep(Map<Int, Verdict>)
   | drain
   | reuse_returned_slots(NewArray)
   | reuse_drained_slots(NewArray)
@@ -144,6 +194,8 @@ fn make_change(edit queue: Queue<Int>, change: Change) {
     :pop_worst => _ = queue.pop_worst()
     :remove(handle) => _ = queue.remove(handle)
     :reprioritize(handle, priority) => _ = queue.reprioritize(handle, priority)
+    :sweep(verdicts) =>
+      _ = queue.sweep(entry => verdicts.get(entry.value) else :keep, (_, take _) => {})
     :drain => queue.drain().reverse()
     :reuse_returned_slots(array) => if array.reused < queue.capacity() {
       queue = array.queue_on(queue.into_slots())

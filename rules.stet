@@ -122,6 +122,50 @@ pub spec fn PlainQueue.reprioritized(self, index: Int, priority: Int) -> PlainQu
   @without(index).including(Queued { handle, item: Item { ..item, priority } })
 }
 
+// The queue after the single call, if any, that a verdict stands for.
+pub spec fn PlainQueue.after_verdict(self, handle: Handle<T>, verdict: Verdict) -> PlainQueue<T> {
+  index = @index_of(handle) else return self
+  match verdict {
+    :keep => self
+    :reprioritize(priority) => @reprioritized(index, priority)
+    :remove => @without(index)
+  }
+}
+
+// The queue once the items from `first` on have had their verdicts, one at a time from the last.
+pub spec fn PlainQueue.after_verdicts(
+  self,
+  items: [Queued<T>],
+  verdicts: [Verdict],
+  first: Int,
+) -> PlainQueue<T> {
+  decreases max(items.size - first, 0)
+
+  if 0 <= first < min(items.size, verdicts.size) {
+    @after_verdicts(items, verdicts, first + 1).after_verdict(items[first].handle, verdicts[first])
+  } else {
+    self
+  }
+}
+
+// What a verdict leaves of an item.
+pub spec fn Verdict.outcome<T: Owned>(self, item: Item<T>) -> Item<T>? {
+  match self {
+    :keep => item
+    :reprioritize(priority) => Item { ..item, priority }
+    :remove => none
+  }
+}
+
+pub spec fn Verdict.changes(self, priority: Int) -> Bool {
+  self is :reprioritize(other) and other != priority
+}
+
+// What a rule is shown of an item.
+pub spec fn Queued.entry(self) -> Entry<T> {
+  Entry { handle: @handle, priority: @item.priority, value: @item.value }
+}
+
 // Whether one handle now gets `item`, and every other gets just what it did before.
 pub spec fn PlainQueue.differs_from(
   self,

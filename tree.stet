@@ -477,7 +477,33 @@ inline fn Tree.append_newcomer<T: Owned>(
 
 // Takes a key out of a heap that's out of order, and fills the gap with the last one.
 inline fn Tree.swap_remove<T: Owned>(edit self, edit slots: [Slot<T>], position: Size) {
+  spec table = heap_table(old slots, old @heap_size)
+  proved require is_linked(slots, @heap_size), position < @heap_size
+  claim @runs == old @runs and @heap_size == old @heap_size - 1
+  claim now_holds(
+    old slots,
+    slots,
+    Filled { end: @heap_size },
+    without_key(table, keys_in(old slots)[position]),
+  )
+  claim every other in 0..slots.size {
+    other == position or keys_in(slots)[other] == keys_in(old slots)[other]
+  }
+
+  claim never panics
+
+  proof last_key_is_spare(layout(slots), @heap_size, position)
   @heap_size -= 1
+  proof if position < @heap_size {
+    heap_gains_key(
+      layout(slots),
+      Filled { end: @heap_size, hole: position },
+      Filled { end: @heap_size },
+      position,
+      keys_in(slots)[@heap_size],
+    )
+  }
+
   if position < @heap_size { move_key(edit slots, @heap_size, position) }
 }
 
@@ -491,6 +517,10 @@ fn Tree.append_runs<T: Owned>(edit self, edit slots: [Slot<T>]) {
     and spares(old slots, slots, @count())
   claim every position in 0..old @heap_size {
     keys_in(slots)[position] == keys_in(old slots)[position]
+  }
+
+  claim every number in 0..@heap_size {
+    keys_in(slots)[number] == (old self).nth_key(layout(old slots), number)
   }
 
   claim never panics
@@ -512,6 +542,10 @@ fn Tree.append_run<T: Owned>(edit self, edit slots: [Slot<T>], side: Side) {
     keys_in(slots)[position] == keys_in(old slots)[position]
   }
 
+  claim every position in old @heap_size..@heap_size {
+    keys_in(slots)[position] == (old @runs[side]).keys[position - old @heap_size]
+  }
+
   claim never panics
 
   proof views_agree(self, layout(slots), low, side)
@@ -522,6 +556,9 @@ fn Tree.append_run<T: Owned>(edit self, edit slots: [Slot<T>], side: Side) {
     invariant @runs == old @runs
       and @heap_size == old @heap_size + index
       and spares(old slots, slots, @heap_size)
+    invariant every position in old @heap_size..@heap_size {
+      keys_in(slots)[position] == @runs[side].keys[position - old @heap_size]
+    }
 
     proof run_gives_innermost(view)
     spec before =
