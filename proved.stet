@@ -1,5 +1,5 @@
 // This file is only here for its proofs, and the package's users can't import it.
-import ./twoends { Admission, Entry, Handle, Item, Queue, Queued, Slot, Verdict }
+import ./twoends { Admission, End, Entry, Handle, Item, Queue, Queued, Slot, Upcoming, Verdict }
 
 // Makes every call that the queue has. The values are Texts, so that copying one would allocate.
 pub fn use_every_call(
@@ -8,6 +8,7 @@ pub fn use_every_call(
   edit batch: [Text],
   priority: Int,
   handle: Handle<Text>,
+  end: End,
   verdicts: [Verdict],
 ) -> Queue<Text> {
   claim never allocates
@@ -23,6 +24,8 @@ pub fn use_every_call(
   _ = (queue.capacity(), queue.is_empty(), queue.is_full(), queue.has(handle))
   _ = (queue.best(), queue.worst(), queue.get(handle))
   for entry in queue.walk() { _ = entry.value.size }
+  var next = [Upcoming<Text>.empty(); 100]
+  _ = queue.preview(end, edit next)
   _ = queue.sweep(entry => verdicts.get(entry.priority) else :keep, (_, take _) => {})
   _ = queue.reprioritize(handle, priority)
   _ = queue.remove(handle)
@@ -114,6 +117,40 @@ pub fn walk_and_list(queue: Queue<Text>) -> List<Entry<Text>> {
   }
 
   entries
+}
+
+// Pops at one end give just the items that a preview showed, in that order. If it left a place
+// unfilled, they then find the queue empty.
+pub fn pops_match_preview(
+  edit queue: Queue<Text>,
+  end: End,
+  edit places: [Upcoming<Text>],
+) -> Bool {
+  spec items = (old queue.plain).items
+  claim result
+
+  count = queue.preview(end, edit places)
+  for turn, place in places[..count] {
+    invariant identical(
+      queue.plain.items,
+      if end == :best { items[turn..] } else { items[..items.size - turn] },
+    )
+
+    next = if end == :best { queue.best() } else { queue.worst() }
+    if next?.handle != place.handle { return false }
+    item = if end == :best { queue.pop_best() } else { queue.pop_worst() }
+    if item?.priority != place.priority { return false }
+  }
+
+  count == places.size or queue.is_empty()
+}
+
+// The handle in a place that a preview has never filled finds nothing.
+pub fn empty_place_finds_nothing(queue: Queue<Text>) -> Bool {
+  claim result
+
+  proof unfold queue.plain.is_valid()
+  not queue.has(Upcoming<Text>.empty().handle)
 }
 
 // An item and its handle, as a caller might note them down.

@@ -17,6 +17,9 @@ part proofs/drained
 part proofs/ranked
 part proofs/listing
 part proofs/swept
+part proofs/candidates
+part proofs/search
+part proofs/previewed
 
 import u128 { U128 }
 
@@ -227,8 +230,19 @@ pub fn Queue.walk(self) -> Walk<T> {
 // give, in that order, and returns how many it filled. It may write anything in the rest. For k
 // places it takes O(k log n) time at worst.
 pub fn Queue.preview(self, end: End, edit places: [Upcoming<T>]) -> Size {
+  claim result == min(places.size, @size)
+  claim every turn in 0..result {
+    queued = @plain.items[if end == :best { turn } else { @size - 1 - turn }]
+    places[turn].handle == queued.handle and places[turn].priority == queued.item.priority
+  }
+
+  claim never panics
+
+  side = if end == :best { low } else { high }
   count = min(places.size, @size)
-  @tree.preview(@slots, if end == :best { low } else { high }, edit places[..count])
+  proof queue_is_sound(self)
+  proof items_are_the_order(@plain, @table(), values(@slots), side)
+  @tree.preview(@slots, side, edit places[..count], proof_only(@plain.keys_from(side)))
   count
 }
 
