@@ -75,7 +75,9 @@ fn time_previews(edit totals: Totals, queue: Queue<u32>) {
 }
 
 fn time_whole_queue(edit totals: Totals, edit queue: Queue<u32>, priorities: [Int]) {
+  // Replacing the items scatters their values through the array, as in a queue that's been busy.
   load(edit queue, priorities)
+  for i, priority in priorities { _ = queue.add(-1 - priority, u32(i)) }
   time(edit totals, "walk", () => if queue.walk().any(entry => entry.value >= priorities.size) {
     panic("a stray value")
   })
