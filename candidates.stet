@@ -25,6 +25,8 @@ fn Candidates.add<T>(edit self, edit places: [Upcoming<T>], found: Candidate?) {
   while at > 0 and @is_nearer(places, at, (at - 1) / 2) {
     decreases at
     invariant at < @size and @is_heap(candidates_in(places), at, -1)
+
+    // The swaps lose no candidate, and leave what the places show alone.
     invariant is_permutation(@list(places), before + [candidate])
       and show_the_same(old places, places)
 
@@ -32,12 +34,6 @@ fn Candidates.add<T>(edit self, edit places: [Upcoming<T>], found: Candidate?) {
     swap_candidates(edit places, at, (at - 1) / 2)
     prove @list(places) == list.swapped(at, (at - 1) / 2)
     at = (at - 1) / 2
-  }
-
-  prove every other: Candidate {
-    @list(places).count_of(other) == before.count_of(other) + Int(found == other)
-  } by {
-    permutation_count_of(@list(places), before + [candidate], other)
   }
 }
 
@@ -84,7 +80,6 @@ fn Candidates.pop<T>(edit self, edit places: [Upcoming<T>]) -> Candidate {
   prove every other: Candidate {
     @list(places).count_of(other) + Int(other == top) == before.count_of(other)
   } by {
-    permutation_count_of(@list(places), rest, other)
     permutation_count_of(rest + [top], before, other)
   }
 

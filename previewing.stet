@@ -51,13 +51,10 @@ fn Tree.preview<T: Owned>(
   proof order_has_three_parts(self, layout(slots), side, order)
   (near_size, heap_end) = (@runs[side].size, @runs[side].size + @heap_size)
   for index in 0..min(near_size, places.size) {
-    invariant show_keys(places, order, index)
-
     show(edit places, index, @runs[side].keys[near_size - 1 - index], order)
   }
 
   if near_size < min(heap_end, places.size) {
-    proof turns_are_in_order(order, @table(layout(slots)), side, near_size - 1, near_size)
     search_heap(slots, @heap_size, side, @runs[side].keys[0], edit places, near_size, order)
   }
 
@@ -105,7 +102,6 @@ fn search_heap<T: Owned>(
     invariant show_keys(places, order, index)
       and candidates.size <= index
       and candidates.side == side
-    invariant candidates.is_heap(candidates_in(places), -1, -1)
     invariant search.has_candidates(candidates.list(places))
 
     spec before = candidates.list(places)

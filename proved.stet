@@ -111,7 +111,6 @@ pub fn walk_and_list(queue: Queue<Text>) -> List<Entry<Text>> {
   for entry in queue.walk() {
     invariant entries.size <= queue.size
       and identical(_rest.remaining(), queue.listing()[entries.size..])
-    invariant every index, seen in entries { twoends.shows(seen, queue.listing()[index]) }
 
     entries.push(entry)
   }
@@ -149,7 +148,6 @@ pub fn pops_match_preview(
 pub fn empty_place_finds_nothing(queue: Queue<Text>) -> Bool {
   claim result
 
-  proof unfold queue.plain.is_valid()
   not queue.has(Upcoming<Text>.empty().handle)
 }
 
@@ -182,8 +180,9 @@ pub fn sweep_and_list(edit queue: Queue<Int>, verdicts: [Verdict]) -> (List<Note
   var asked = List<Note>(), gone = List<Note>()
   _ = queue.sweep(
     entry => {
+      // The rule is asked about the listing from its last item to its first.
       invariant asked.size <= items.size
-      invariant every k in 0..asked.size { asked[k] == note_of(items[items.size - 1 - k]) }
+        and every k in 0..asked.size { asked[k] == note_of(items[items.size - 1 - k]) }
       invariant gone == removals(items, verdicts, items.size - asked.size)
       invariant identical(
         queue.plain,

@@ -497,12 +497,10 @@ pub fn Queue.sweep(
   // This goes backward, so the key that fills a gap is one that has had its turn.
   for position in reverse 0..count {
     invariant @plain.follows(old @plain) and @slots.size == old @slots.size
-    invariant @plain.is_valid() and @plain.next_arrival == @homes.next_arrival
     invariant is_linked(@slots, @size)
       and @plain.is_stored(heap_table(@slots, @size), values(@slots))
     invariant lists_vacant(keys_in(@slots), @size, @homes.used, @plain.vacant)
     invariant @tree.count() == @size and @tree.heap_size == @size and position <= @size <= count
-    invariant changed <= count - position
     invariant every earlier in 0..position { keys_in(@slots)[earlier] == items[earlier].key() }
     invariant identical(@plain, (old @plain).after_verdicts(items, verdicts, position))
     invariant @plain.is_swept_from(items, verdicts, position)

@@ -19,15 +19,6 @@ spec fn Tree.nth_key(self, heap: Layout, number: Int) -> Key {
 proof fn nth_key_is_listed(tree: Tree, heap: Layout, number: Int) {
   require tree.is_linked(heap), 0 <= number < tree.count()
   claim lists(tree.table(heap), tree.nth_key(heap, number))
-
-  index = number - tree.heap_size
-  if index < 0 {
-    placed_key_is_listed(tree, heap, :in_heap(number))
-  } else if index < tree.runs[low].size {
-    placed_key_is_listed(tree, heap, :in_run(low, index))
-  } else {
-    placed_key_is_listed(tree, heap, :in_run(high, index - tree.runs[low].size))
-  }
 }
 
 proof fn nth_keys_differ(tree: Tree, heap: Layout, first: Int, second: Int) {
@@ -35,7 +26,6 @@ proof fn nth_keys_differ(tree: Tree, heap: Layout, first: Int, second: Int) {
   claim tree.nth_key(heap, first).home != tree.nth_key(heap, second).home
 
   nth_key_is_in_its_part(tree, heap, first)
-  nth_key_is_in_its_part(tree, heap, second)
 }
 
 proof fn nth_key_is_in_its_part(tree: Tree, heap: Layout, number: Int) {
@@ -48,14 +38,6 @@ proof fn nth_key_is_in_its_part(tree: Tree, heap: Layout, number: Int) {
   claim if index < 0 { lists(view.heap_table(), key) }
   claim if 0 <= index < tree.runs[low].size { lists(view.near_table(), key) }
   claim if index >= tree.runs[low].size { lists(view.far_table(), key) }
-
-  if index < 0 {
-    key_is_listed(heap.keys, view.filled, heap.keys.size, number)
-  } else if index < tree.runs[low].size {
-    key_is_listed(view.near.keys, view.near.filled, heap.keys.size, index)
-  } else {
-    key_is_listed(view.far.keys, view.far.filled, heap.keys.size, index - tree.runs[low].size)
-  }
 }
 
 // The item that has a key, in a queue that isn't empty.
@@ -98,10 +80,7 @@ proof fn nth_item_is_stored<T: Owned>(queue: Queue<T>, number: Int) {
   claim queue.plain.index_of(queued.handle) is some(index)
     and identical(queue.plain.items[index], queued)
 
-  queue_is_sound(queue)
   nth_key_is_listed(queue.tree, layout(queue.slots), number)
-  key = queue.tree.nth_key(layout(queue.slots), number)
-  listed_key_has_an_item(queue.plain, queue.table(), values(queue.slots), key)
 }
 
 proof fn listing_has_each_item_once<T: Owned>(queue: Queue<T>) {
@@ -135,7 +114,6 @@ proof fn enough_items_are_all<T: Owned>(picked: [Queued<T>], items: [Queued<T>])
 
   if picked.size > 0 {
     last = picked[picked.size - 1]
-    count_of_identical(items, last)
     if items.find_where(queued => identical(queued, last)) is some(index) {
       enough_items_are_all(picked[..picked.size - 1], items.without(index))
     }

@@ -47,11 +47,6 @@ spec fn turn_of(order: [Key], key: Key) -> Int {
   order.find_where(other => other == key) else -1
 }
 
-proof fn listed_key_has_a_turn(order: [Key], table: [Key?], side: Int, key: Key) {
-  require is_order(order, table, side), lists(table, key)
-  claim 0 <= turn_of(order, key) < order.size and order[turn_of(order, key)] == key
-}
-
 proof fn turns_are_in_order(order: [Key], table: [Key?], side: Int, first: Int, second: Int) {
   require is_order(order, table, side), 0 <= first < order.size, 0 <= second < order.size
   claim lists(table, order[first])
@@ -62,8 +57,6 @@ proof fn turns_are_in_order(order: [Key], table: [Key?], side: Int, first: Int, 
 proof fn order_can_be_reversed(order: [Key], table: [Key?], side: Side) {
   require is_order(order, table, side)
   claim is_order(order.reversed(), table, 1 - side)
-
-  prove every turn in 0..order.size { order.reversed()[order.size - 1 - turn] == order[turn] }
 }
 
 // A key that's no further off than one in the near run is in that run too.
@@ -76,8 +69,6 @@ proof fn run_has_the_nearest(view: View, index: Int, key: Key) {
   claim if distance(key, view.side()) < distance(view.near.keys[index], view.side()) {
     index < at and view.near.filled.has(at) and view.near.keys[at] == key
   }
-
-  key_is_listed(view.near.keys, view.near.filled, view.heap.keys.size, index)
 }
 
 proof fn run_comes_first(view: View, order: [Key], turn: Int) {
@@ -89,14 +80,8 @@ proof fn run_comes_first(view: View, order: [Key], turn: Int) {
 
   claim every earlier in 0..=turn { order[earlier] == view.near.keys[size - 1 - earlier] }
 
-  (table, side, key) = (view.table(), view.side(), view.near.keys[size - 1 - turn])
   if turn > 0 { run_comes_first(view, order, turn - 1) }
-  turns_are_in_order(order, table, side, turn, turn)
   run_has_the_nearest(view, size - 1 - turn, order[turn])
-  listed_key_has_a_turn(order, table, side, key)
-  turns_are_in_order(order, table, side, turn, turn_of(order, key))
-  prove turn_of(order, key) >= turn
-  prove turn_of(order, key) <= turn
 }
 
 // Whether an order has the near run's keys first, and the far run's last.
@@ -143,17 +128,6 @@ proof fn heap_comes_between(view: View, order: [Key]) {
   } by {
     turn_decides_the_part(view, order, turn)
   }
-
-  prove every home in 0..view.heap.keys.size {
-    if view.heap_table()[home] is some(key) {
-      start <= turn_of(order, key) < end
-        and order[start..end][turn_of(order, key) - start].home == home
-    }
-  } by {
-    if view.heap_table()[home] is some(listed_key) {
-      listed_key_has_a_turn(order, view.table(), view.side(), listed_key)
-    }
-  }
 }
 
 proof fn turn_decides_the_part(view: View, order: [Key], turn: Int) {
@@ -166,23 +140,7 @@ proof fn turn_decides_the_part(view: View, order: [Key], turn: Int) {
 
   claim lists(view.heap_table(), order[turn]) == (start <= turn < end)
 
-  (table, side, capacity) = (view.table(), view.side(), view.heap.keys.size)
-  turns_are_in_order(order, table, side, turn, turn)
-  if turn < start {
-    key_is_listed(view.near.keys, view.near.filled, capacity, start - 1 - turn)
-  }
-
-  if turn >= end {
-    key_is_listed(view.far.keys, view.far.filled, capacity, turn - end)
-  }
-
-  in_near = position_of(view.near.keys, view.near.filled, order[turn].home, view.near.keys.size)
-  in_far = position_of(view.far.keys, view.far.filled, order[turn].home, view.far.keys.size)
-  if in_near >= 0 {
-    turns_are_in_order(order, table, side, start - 1 - in_near, turn)
-  }
-
-  if in_far >= 0 { turns_are_in_order(order, table, side, end + in_far, turn) }
+  turns_are_in_order(order, view.table(), view.side(), turn, turn)
 }
 
 // Whether the first `count` places show the first keys of an order.

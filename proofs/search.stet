@@ -64,7 +64,6 @@ proof fn ordered_keys_differ(heap: Layout, size: Int, order: [Key], side: Side, 
 
   position_has_a_turn(heap, size, order, side, a)
   position_has_a_turn(heap, size, order, side, b)
-  turns_are_in_order(order, table, side, turn_of(order, heap.keys[a]), turn_of(order, heap.keys[b]))
 }
 
 proof fn position_has_a_turn(heap: Layout, size: Int, order: [Key], side: Side, position: Int) {
@@ -76,7 +75,6 @@ proof fn position_has_a_turn(heap: Layout, size: Int, order: [Key], side: Side, 
   claim 0 <= turn < order.size and order[turn] == heap.keys[position]
 
   key_is_listed(heap.keys, Filled { end: size }, heap.keys.size, position)
-  listed_key_has_a_turn(order, table, side, heap.keys[position])
 }
 
 proof fn search_can_start(heap: Layout, search: Search, order: [Key]) {
@@ -96,8 +94,6 @@ proof fn search_can_start(heap: Layout, search: Search, order: [Key]) {
 
   prove every position in 0..size { search.awaits(position) } by {
     position_has_a_turn(heap, size, order, side, position)
-    table = heap.table(Filled { end: size })
-    turns_are_in_order(order, table, side, 0, turn_of(order, heap.keys[position]))
   }
 }
 
@@ -106,8 +102,6 @@ proof fn first_family_has_the_candidate(search: Search, found: Candidate?, list:
   require search.finds(found, 0, 8)
   require every other: Candidate { list.count_of(other) == Int(found == other) }
   claim search.has_candidates(list)
-
-  prove every candidate: Candidate { search.is_candidate(candidate) == (found == candidate) }
 }
 
 // The key whose turn it is, and where it is.
@@ -132,25 +126,18 @@ proof fn turn_is_next(heap: Layout, search: Search, order: [Key], turn: Int) {
 
   claim search.is_next(next_in_order(heap.keys, size, order[turn]), 0, size)
 
-  turns_are_in_order(order, table, side, turn, max(turn - 1, 0))
   prove every other in 0..size {
     if search.awaits(other) {
       distance(order[turn], side) <= distance(heap.keys[other], side)
     }
   } by {
     position_has_a_turn(heap, size, order, side, other)
-    turns_are_in_order(order, table, side, turn_of(order, heap.keys[other]), turn)
-    turns_are_in_order(order, table, side, turn_of(order, heap.keys[other]), max(turn - 1, 0))
   }
 }
 
 proof fn next_is_a_candidate(search: Search, list: [Candidate], next: Candidate) {
   require search.is_valid(), search.has_candidates(list), search.is_next(next, 0, search.size)
   claim search.is_candidate(next) and list.has(next)
-
-  parent_encloses(search.keys, search.size, whole_heap, next.position)
-  prove search.is_candidate(next)
-  count_of_positive(list, next)
 }
 
 proof fn nearest_candidate_is_next(
@@ -162,9 +149,6 @@ proof fn nearest_candidate_is_next(
   require search.is_valid(), search.has_candidates(list), search.is_next(next, 0, search.size)
   require list.has(top), distance(top.key, search.side) <= distance(next.key, search.side)
   claim top == next
-
-  count_of_positive(list, top)
-  prove search.is_candidate(top)
 }
 
 // Whether `sibling` and `child` are what takes the place of a key that has just been shown.
@@ -178,6 +162,7 @@ spec fn Search.are_successors(self, position: Int, sibling: Candidate?, child: C
     }
 }
 
+// Showing a key changes the candidate of its own family, and of the one beneath it, but no other.
 proof fn candidate_is_replaced(
   search: Search,
   shown: Candidate,
@@ -192,30 +177,6 @@ proof fn candidate_is_replaced(
 
   claim Int(after.is_candidate(other)) + Int(other == shown)
     == Int(search.is_candidate(other)) + Int(sibling == other) + Int(child == other)
-
-  (at, family) = (other.position, other.position - other.position % 8)
-  prove every position in 0..search.size {
-    after.awaits(position) == (search.awaits(position) and position != shown.position)
-  }
-
-  unfold after.is_candidate(other)
-  unfold search.is_candidate(other)
-  unfold search.is_candidate(shown)
-  if at >= 8 { above_undoes_below(shown.position, at) }
-  if at / 8 == shown.position / 8 {
-    prove at < 8 or above(at) == above(shown.position)
-    prove search.is_candidate(other) == (other == shown)
-    prove after.is_candidate(other) == (sibling == other)
-    prove child != other
-  } else if at >= 8 and above(at) + 4 * search.side == shown.position {
-    prove family == below(shown.position)
-    prove not search.is_candidate(other)
-    prove after.is_candidate(other) == (child == other)
-    prove sibling != other
-  } else {
-    prove after.is_candidate(other) == search.is_candidate(other)
-    prove sibling != other and child != other
-  }
 }
 
 proof fn search_goes_on(

@@ -25,12 +25,6 @@ proof fn sweep_can_start<T: Owned>(queue: Queue<T>, verdicts: [Verdict]) {
   require verdicts.size == queue.size
 
   claim queue.plain.is_swept_from(items, verdicts, queue.size)
-
-  prove every i in 0..items.size {
-    identical(queue.plain.get(items[i].handle), some(items[i].item))
-  } by {
-    nth_item_is_stored(queue, i)
-  }
 }
 
 proof fn verdict_spares_the_rest<T: Owned>(
@@ -49,7 +43,6 @@ proof fn verdict_spares_the_rest<T: Owned>(
   claim after.is_swept_from(items, verdicts, at)
 
   if plain.index_of(items[at].handle) is some(index) {
-    removal_spares_the_rest(plain, index)
     if verdicts[at] is :reprioritize(priority) {
       new_priority_spares_the_rest(plain, index, priority)
     }
@@ -65,8 +58,4 @@ proof fn key_changes_in_place(heap: Layout, size: Int, position: Int, priority: 
   require heap.is_linked(filled), 0 <= position < size
 
   claim after.is_linked(filled) and after.table(filled) == with_key(heap.table(filled), key)
-
-  between = Filled { end: size, hole: position }
-  heap_loses_key(heap, filled, between, position)
-  heap_gains_hinted_key(heap, between, after, filled, position, key)
 }
