@@ -30,9 +30,12 @@ That prints `dropped cleanup`, `1 backup` and `5 alert`. demo/main.stet is a lon
 | `add(priority, value)` | Returns `:added(handle)`. A full queue returns `:replaced(handle, evicted)` if the newcomer's priority is smaller than the worst item's, or else `:refused(item)` | O(log n) |
 | `best()`, `worst()` | Show an item's handle, priority and value | O(1) |
 | `get(handle)`, `has(handle)` | Show a handle's item, or say whether it's still queued | O(log n), and usually a step or two |
+| `walk()` | An iterator that shows each item's handle, priority and value once, in no promised order | O(n) |
+| `preview(end, edit places)` | Fills k places with the handles and priorities that k pops at the `:best` or `:worst` end would give, and returns how many it filled | O(k log n) |
 | `size`, `capacity()`, `is_empty()`, `is_full()` | | O(1) |
 | `pop_best()`, `pop_worst()`, `remove(handle)` | Take an item out and return it | O(log n) |
 | `reprioritize(handle, priority)` | Returns the old priority. The item keeps its handle and its arrival | O(log n) |
+| `sweep(rule, hand_back)` | Asks `rule` whether to keep, reprioritize or remove each item. Returns how many were `removed`, and how many `changed` priority | O(n) |
 | `load(batch, report)` | Has the outcome of adding a copy of each item in turn, and tells `report` what became of each | O(k + log² n) for the k that fit, and as `add` for the rest |
 | `load_by(count, item_at, report)` | The same, for items that are made on demand and not copied | The same |
 | `drain()` | Empties the queue, and lends you its array, sorted in place from best to worst. Read a slot's `priority` and `value()`, or call `take_item()` | O(n log n) |
@@ -40,7 +43,8 @@ That prints `dropped cleanup`, `1 backup` and `5 alert`. demo/main.stet is a lon
 
 A lookup starts from where its key once was, so its n is the most items that the queue has held.
 In a queue of more than 2^24 slots, looking up a handle may take one search for each 2^24 of them.
-A drain does such a lookup for each item.
+A drain does such a lookup for each item. A walk, a preview and a sweep do none, so their n is just
+the number of items that are queued now.
 
 A call returns none if the queue is empty, or if its handle's item has left. Use a handle only with
 the queue that it came from. Another queue may take it for one of its own, and act on the wrong
@@ -50,6 +54,57 @@ They get new handles, and the old ones find nothing.
 
 `into_slots` should be your last use of a queue. Otherwise Stet gives it a copy, which allocates,
 and the items stay queued as well.
+
+## Seeing and sweeping what's queued
+You needn't keep handles to cancel, expire or age jobs. This is demo/aging.stet:
+
+```stet
+import my/twoends { Entry, Queue, Upcoming, Verdict }
+
+data Job { name: Text, queued_at: Int, expires_at: Int }
+
+fn review(job: Entry<Job>, now: Int) -> Verdict {
+  if job.value.expires_at <= now { return :remove }
+  if now - job.value.queued_at >= 30 { :reprioritize(job.priority - 50) } else { :keep }
+}
+
+fn main() {
+  var jobs = Queue<Job>.new(twoends.empty_slots(100))
+  _ = jobs.add(60, Job { name: "backup", queued_at: 0, expires_at: 500 })
+  _ = jobs.add(5, Job { name: "alert", queued_at: 10, expires_at: 20 })
+  _ = jobs.add(30, Job { name: "invoice", queued_at: 35, expires_at: 90 })
+
+  swept =
+    jobs.sweep(job => review(job, 40), (_, take item) => Console.print("expired {item.value.name}"))
+
+  Console.print("{swept.removed} removed, {swept.changed} aged")
+  for job in jobs.walk() {
+    if job.value.expires_at < 100 { Console.print("{job.value.name} expires soon") }
+  }
+
+  var next = [Upcoming<Job>.empty(); 10]
+  count = jobs.preview(:best, edit next)
+  for place in next[..count] {
+    job = jobs.get(place.handle) else panic("a previewed job is queued")
+    Console.print("{place.priority} {job.value.name}")
+  }
+}
+```
+
+That prints `expired alert`, `1 removed, 1 aged`, `invoice expires soon`, `10 backup` and
+`30 invoice`.
+
+- **A sweep** asks its rule about each item once, in no promised order. An item that gets a new
+  priority keeps its handle and its arrival, and isn't counted if the priority is the one it had. An
+  item that's removed goes to `hand_back` with its handle, which then never finds anything.
+- The rule and `hand_back` may each keep state, but Stet won't let one change a variable that the
+  other uses. Neither can fail or use the queue, so to add an item again, collect it and add it
+  after the sweep.
+- A sweep puts the whole queue in order again, even if nothing changed. For just a few items whose
+  handles you have, `remove` and `reprioritize` are quicker.
+- **A preview** fills an array or a List of `Upcoming` places, which you can use again. It also uses
+  them as working space, so read only as many as it returns.
+- A preview and **a walk** only read the queue. All three work with values that can't be copied.
 
 ## How it works
 Each node of the heap has a low and a high key, which enclose everything in its four children. Only
@@ -61,9 +116,14 @@ itself (tree.stet). In a busy queue, many items come and go without leaving the 
 32 keys at a time with the heap, so that their cache misses overlap (popping.stet). That makes most
 calls very quick, but an occasional one does the work of a few dozen.
 
+A walk counts through the keys where they lie (walking.stet). A sweep does too, and then rebuilds
+the heap once. A preview reads a run, and then searches the heap from the top, with its candidates
+in the caller's places (previewing.stet, candidates.stet).
+
 ## Memory and speed
 A slot takes 23 bytes, those of a `T?` and any padding. That's 32 bytes for a u32 or an Int, and 48
-for a Text. The `Queue` itself takes about 3 KB, whatever its capacity.
+for a Text. The `Queue` itself takes about 3 KB, whatever its capacity. A preview's place takes 56
+bytes.
 
 These times are from one core of a shared Xeon server. At a million items they depend mostly on
 memory, and vary by 2x with the machine's other work. To measure your own machine, run
@@ -76,6 +136,15 @@ u32 values:
 |-:|-:|-:|-:|-:|-:|-:|-:|
 | 1,000 | 50 | 100 | 20 | 50 | 55 | 65 | 40 |
 | 1,000,000 | 50 | 360 | 55 | 260 | 305 | 415 | 125 |
+
+The next are from a quieter run, in which a pop took 40 ns at a thousand items and 110 ns at a
+million. A preview's times are for each place, and it's quickest while its items are all in the
+root. A sweep's rule here does next to nothing.
+
+| Items | `walk` | `preview` of 10 | of 1,000 | of all | `sweep`, keeping all | changing all | removing all |
+|-:|-:|-:|-:|-:|-:|-:|-:|
+| 1,000 | 1 | 1 | 90 | 80 | 10 | 11 | 1 |
+| 1,000,000 | 4 | 1 | 75 | 320 | 20 | 18 | 3 |
 
 bench/work_queue.stet is a busy queue that's often full. These are seconds for ten million mixed
 calls, eleven batches and a drain. About 0.2 s of each is the caller's own work.
@@ -101,6 +170,12 @@ So:
   least one slot from a later `into_slots` or `drain`.
 - `load` leaves the same queue as adding its items one at a time, and reports on each once, in
   order, with what `add` would have returned.
+- A walk shows every queued item once, with its handle, priority and value, and shows nothing else.
+- A preview returns the smaller of k and n, and shows the handles and priorities that pops at that
+  end then give, in the same order. That it and a walk change nothing is checked by the compiler.
+- A sweep asks about each item once, and shows it as it was. It leaves the same queue as single
+  removals and priority changes with the same answers, and hands back just the removed items, once
+  each, with their priorities and handles. Its two counts are right.
 - `drain` and `into_slots` give every item once, from best to worst. A drained queue still works,
   whatever you do to the slots that it lent.
 
@@ -116,11 +191,14 @@ These are proved about how a call runs:
 
 ## Where the proofs stop
 - They're for the types of value that this package uses, which are Int, Text and u32. Each law in
-  proved.stet is for just one: Int for `load` and for a series of calls, and Text for the rest.
+  proved.stet is for just one: Int for `load`, `sweep` and a series of calls, and Text for the rest.
 - The proofs about how a call runs leave out the closures that you pass, and the copies that `load`
   makes of values such as Text.
 - `load_by` is proved to leave the same queue as single adds if its closures change nothing and use
   no port. With others, that's only tested. What it reports is proved only for `load`.
+- A sweep is proved for the rules in proved.stet. One of those keeps state, and gives any series of
+  answers. The count of changed priorities is proved only for rules that keep no state, and so is
+  the law about a series of calls. With others, those are only tested.
 - Nothing is promised about a handle from any other queue.
 - The times in the table of calls are only tested, and the figures under "Memory and speed" are only
   measured.
@@ -131,7 +209,9 @@ proofs/ has the lemmas. To read a file without them, run `stet doc heap.stet --c
 ## What's tested as well
 tests/model.tests compares every call with a second plain list, which shares nothing with
 rules.stet. test/busy.stet compares a busy queue with a plain sorted set, and test/large.stet and
-test/huge.stet make each kind of change to a million items, and to more than 2^24.
+test/sweeps.stet make each kind of change to a million items, as test/huge.stet does to more than
+2^24. test/sweeps.stet also checks that walks and sweeps are quick once such a queue is nearly
+empty.
 
 test/times.stet times the calls on 2^10 items and on 2^18, with six patterns of priority. It catches
 a call that slows down in step with the queue's size, but not one that's a few times slower or that
