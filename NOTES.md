@@ -1,7 +1,11 @@
 # Notes
 
 ## Open questions
-None.
+- Is it all right that a move onto a used array can be refused? An item keeps its handle, and the
+  array's earlier queue may have given out the very same one, which would then find that item. Rule
+  3 forbids that, so the move is refused while any queued item's arrival number is one that the
+  array's earlier queues had passed. Queues have no ids, so that goes for a queue's own old array
+  too. To accept them all, either handles need a queue's id, or rule 3 has to leave moves out.
 
 ## Rules that must always hold
 1. The best and worst items are the first and last of the contents, sorted by priority and then by
@@ -9,15 +13,19 @@ None.
 2. A full queue admits a newcomer only if it outranks the worst item, and that's the one that goes.
    A queue with room turns nobody away.
 3. A handle refers to its own item for as long as that's queued. After that, it never finds, changes
-   or removes anything in that queue, or in a later one on any slot from `into_slots` or `drain`.
+   or removes anything in that queue, or in a later one on any slot from `into_slots`, `drain` or a
+   move. That's so whether the later queue was made on the slot or moved onto it.
 4. No item is lost or doubled. Each is still queued, or has been handed back once.
 5. Loading a batch has the same outcome as adding its items one at a time.
 6. Draining leaves every item in the array, in order from best to worst.
-7. The queue never allocates, and that includes a walk, a preview and a sweep.
+7. The queue never allocates, and that includes a walk, a preview, a sweep and a move.
 8. A sweep leaves the queue as single removals and priority changes with the same answers would.
    Each item is asked about once, and is then either still queued or handed back once.
 9. A walk shows exactly what's queued, and a preview exactly what the pops would give. Neither
    changes anything.
+10. After a move, the queue holds the same items in the same order, and each is found by the handle
+    that it had. It turns nobody away until the new capacity is reached.
+11. A refused move changes nothing, in the queue or in the array that was offered.
 
 ## Other rules
 The owner has settled these six:
@@ -31,7 +39,7 @@ The owner has settled these six:
 
 The rest:
 - A queue with no slots is allowed, and refuses everything.
-- `Queue.new` drops any values that its slots hold.
+- `Queue.new` drops any values that its slots hold, and so does a move that's accepted.
 - A value that's left in a drained slot is dropped when the queue next fills that slot, or when the
   array is given back or dropped.
 - An item in a batch may be reported as admitted, and then evicted by a later one in the same batch.
@@ -39,3 +47,7 @@ The rest:
 - The places of a preview are of this package's own type, since it needs working space in them. The
   handle in a place that has never been filled finds nothing in any queue.
 - A sweep hands an item back as soon as the rule has removed it, before it asks about the next.
+- A move is refused if the array has fewer slots than the queue's own, or more than 2^32, or for the
+  reason in the open question. It's never refused for anything else.
+- The array that a move gives back has its full length, and every slot is empty. A queue on it is
+  "a later one" only for the handles from before the move.
