@@ -64,6 +64,11 @@ pub type Verdict = keep | reprioritize(Int) | remove
 // How many items a sweep removed, and how many it left with a different priority.
 pub data Swept { removed: Size, changed: Size }
 
+// What became of a move. Either way, one array comes back.
+pub type Move<T: Owned> =
+  | moved(List<Slot<T>>)    // The queue's old array, with every slot empty.
+  | refused(List<Slot<T>>)  // The array that was offered, as it was.
+
 // Room for one item. It takes 23 bytes, and those of a `T?`, so with an Int it's just 32.
 //
 // In a queue, a slot does two unrelated jobs. It's a position in the heap, and it's the home of
@@ -122,11 +127,10 @@ pub type Queue<T: Owned> {
   claim lists_vacant(keys_in(@slots), @size, @homes.used, @plain.vacant)
   // A drained queue relies on nothing in its slots, so a caller may do anything with them.
   claim @homes.used == 0 or @tree.stores(@slots, @plain)
-  // No call changes the capacity, or lets a handle pass to another item. `drain` can't have claims,
-  // so it's covered in proved.stet.
-  claim every method except [drain] {
-    @capacity() == old @capacity() and @plain.follows(old @plain)
-  }
+  // Only a move changes the capacity, and no call lets a handle pass to another item. `drain` can't
+  // have claims, so it's covered in proved.stet.
+  claim every method except [drain, move_to] { @capacity() == old @capacity() }
+  claim every method except [drain] { @plain.follows(old @plain) }
 
 // Makes an empty queue, with room for an item in each slot. It drops whatever the slots hold.
 pub fn Queue.new(take slots: List<Slot<T>>) -> Queue<T> {
@@ -169,9 +173,25 @@ pub fn Queue.into_slots(take self) -> List<Slot<T>> {
   count = @sort_and_empty()
   next_arrival = @homes.next_arrival
   var slots = take @slots
-  for edit slot in slots[count..] { slot.content = none }
+  drop_values(edit slots[count..])
   mark_next_arrival(edit slots[count..], next_arrival)
   slots
+}
+
+// Moves the queue onto another array, in O(slots.size) time, and drops whatever that held. Each
+// item keeps its priority, its value, its arrival and its handle.
+//
+// It's refused if the array has fewer slots than the queue's own, or more than `max_capacity`.
+pub fn Queue.move_to(edit self, take slots: List<Slot<T>>) -> Move<T> {
+  if not (@capacity() <= slots.size <= max_capacity) { return :refused(slots) }
+
+  // Every key, hint and value keeps its index. Past `used` there's only what a drain left behind.
+  drop_values(edit slots)
+  for index in 0..@homes.used { swap(edit @slots[index], edit slots[index]) }
+  var old_slots = replace(edit @slots, slots)
+  drop_values(edit old_slots)
+  mark_next_arrival(edit old_slots, @homes.next_arrival)
+  :moved(old_slots)
 }
 
 pub fn Queue.capacity(self) -> Size { @slots.size }
@@ -576,6 +596,10 @@ fn Queue.sort_and_empty(edit self) -> Size {
   @homes.used = 0
   @plain = proof_only(empty_queue<T>(@slots.size, @homes.next_arrival))
   count
+}
+
+inline fn drop_values<T: Owned>(edit slots: [Slot<T>]) {
+  for edit slot in slots { slot.content = none }
 }
 
 // Tells a later queue on these slots where to carry on from. Each slot that a caller gets has to

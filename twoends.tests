@@ -183,6 +183,16 @@ test "a new queue drops the values that its slots held" {
   expect queue.is_empty() and queue.slots.all(slot => slot.is_empty())
 }
 
+test "a move drops the values that the new slots held, and those that a drain left" {
+  var queue = queue_of(3, [1, 2, 3])
+  _ = queue.drain()
+  _ = queue.add(4, 40)
+  var slots = empty_slots<Int>(4)
+  for edit slot in slots { slot.content = 99 }
+  expect queue.move_to(slots) is :moved(old_slots) and old_slots.all(slot => slot.is_empty())
+  expect queue.slots.map(slot => slot.content) == [some(40), none, none, none]
+}
+
 // Scattered keys send the holes down separate paths. Sorted ones send them down the same one.
 test "a large heap gives up its keys in order, several at a time" {
   set_time_limit(120s)

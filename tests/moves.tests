@@ -1,0 +1,118 @@
+// Examples of moving a queue onto another array.
+import twoends { Admission, Handle, Item, Queue, Slot, Upcoming }
+
+// A queue whose values are names, and the handle that adding each one gave.
+type Jobs { queue: Queue<Text>, handles: Map<Text, Handle<Text>> = Map() }
+
+fn Jobs.new(capacity: Size, items: [(Int, Str)]) -> Jobs {
+  var jobs = Jobs { queue: Queue.new(twoends.empty_slots(capacity)) }
+  for (priority, name) in items { expect jobs.add(priority, name) == "added" }
+  jobs
+}
+
+fn Jobs.add(edit self, priority: Int, name: Str) -> Text {
+  admission = @queue.add(priority, name)
+  if admission.handle() is some(handle) { @handles[name] = handle }
+  outcome_of(admission)
+}
+
+fn outcome_of(admission: Admission<Text>) -> Text {
+  match admission {
+    :added(_) => "added"
+    :replaced(_, item) => "evicted {item.priority}:{item.value}"
+    :refused(_) => "refused"
+  }
+}
+
+// Moves onto a new array, and returns how many slots came back. They must all be empty.
+fn Jobs.grow_to(edit self, capacity: Size) -> Size {
+  :moved(slots) = @queue.move_to(twoends.empty_slots(capacity)) else panic("the move was refused")
+  expect slots.all(slot => slot.is_empty()) and @queue.capacity() == capacity
+  slots.size
+}
+
+// What a name's handle finds.
+fn Jobs.found(self, name: Str) -> Text? {
+  @queue.get(@handles[name]).map(entry => "{entry.priority}:{entry.value}")
+}
+
+// What a walk shows, in order of name.
+fn Jobs.walked(self) -> Text {
+  for entry in @queue.walk() { expect entry.handle == @handles[entry.value] }
+  entries = @queue.walk().list().sorted_by(entry => entry.value[..])
+  entries.map(entry => "{entry.priority}:{entry.value}").join(" ")
+}
+
+// Empties the queue from its best end.
+fn Jobs.popped(edit self) -> Text {
+  var items = List<Text>()
+  while @queue.pop_best() is some(item) { items.push("{item.priority}:{item.value}") }
+  items.join(" ")
+}
+
+fn contents(slots: [Slot<Text>]) -> Text {
+  slots.map(slot => if slot.is_empty() { "-" } else { "{slot.priority}:{slot.value()}" }).join(" ")
+}
+
+test "a full queue that moves has room, and newcomers arrive after its items" {
+  var jobs = Jobs(3, [(5, "a"), (3, "b"), (5, "c")])
+  expect jobs.add(5, "d") == "refused"
+  expect jobs.grow_to(5) == 3 and jobs.queue.size == 3 and not jobs.queue.is_full()
+  expect jobs.add(5, "d") == "added" and jobs.add(9, "e") == "added"
+  expect jobs.add(9, "f") == "refused" and jobs.add(4, "g") == "evicted 9:e"
+  expect jobs.popped() == "3:b 4:g 5:a 5:c 5:d"
+}
+
+test "each item keeps its handle through a move" {
+  var jobs = Jobs(4, [(5, "a"), (3, "b"), (5, "c"), (9, "d")])
+  _ = jobs.queue.pop_best()
+  expect jobs.grow_to(8) == 4 and jobs.walked() == "5:a 5:c 9:d"
+  expect jobs.queue.reprioritize(jobs.handles["d"], 5) == 9
+  expect jobs.queue.remove(jobs.handles["a"]) == Item<Text> { priority: 5, value: "a" }
+  var next = [Upcoming<Text>.empty(); 4]
+  expect jobs.queue.preview(:worst, edit next) == 2
+  expect next[..2].map(place => (place.priority, place.handle))
+    == [(5, jobs.handles["d"]), (5, jobs.handles["c"])]
+}
+
+test "a move onto fewer slots is refused, and one onto as many is accepted" {
+  var jobs = Jobs(4, [(1, "a")])
+  expect jobs.queue.move_to(twoends.empty_slots(3)) is :refused(slots) and slots.size == 3
+  expect jobs.queue.capacity() == 4 and jobs.found("a") == "1:a"
+  expect jobs.grow_to(4) == 4 and jobs.found("a") == "1:a"
+}
+
+test "a queue with no slots can move, and then take a batch" {
+  var jobs = Jobs(0, []), reports = List<Text>()
+  expect jobs.grow_to(2) == 0
+  batch: List<Item<Text>> = [(7, "a"), (7, "b"), (6, "c"), (7, "d")].map(((priority, name)) => {
+    Item<Text> { priority, value: name }
+  })
+
+  jobs.queue.load(batch, (_, take admission) => reports.push(outcome_of(admission)))
+  expect reports == ["added", "added", "evicted 7:b", "refused"]
+  expect contents(jobs.queue.drain()) == "6:c 7:a"
+}
+
+test "values that a drain left behind are in neither array after a move" {
+  var jobs = Jobs(3, [(1, "a"), (2, "b"), (3, "c")])
+  _ = jobs.queue.drain()
+  expect jobs.add(4, "d") == "added"
+  expect jobs.grow_to(4) == 3 and jobs.walked() == "4:d"
+}
+
+test "a refused array comes back with its values" {
+  var jobs = Jobs(4, [(1, "a")])
+  offered = Jobs(3, [(8, "y"), (7, "x")]).queue.into_slots()
+  expect jobs.queue.move_to(offered) is :refused(slots) and contents(slots) == "7:x 8:y -"
+  expect jobs.walked() == "1:a"
+}
+
+test "a handle from before a move finds nothing in a new queue on the old array" {
+  var jobs = Jobs(2, [(1, "a"), (2, "b")])
+  _ = jobs.queue.pop_best()
+  :moved(slots) = jobs.queue.move_to(twoends.empty_slots(4)) else panic("the move was refused")
+  var later = Jobs { queue: Queue.new(slots[each(0, 1)..]), handles: jobs.handles }
+  for name in ["x", "y"] { _ = later.add(1, name) }
+  expect later.found("a") is none and later.found("b") is none
+}
