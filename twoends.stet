@@ -181,9 +181,18 @@ pub fn Queue.into_slots(take self) -> List<Slot<T>> {
 // Moves the queue onto another array, in O(slots.size) time, and drops whatever that held. Each
 // item keeps its priority, its value, its arrival and its handle.
 //
-// It's refused if the array has fewer slots than the queue's own, or more than `max_capacity`.
+// It's refused if the array has fewer slots than the queue's own, or more than `max_capacity`. It's
+// also refused if an earlier queue on these slots may have given out a queued item's handle, which
+// can't happen with a new array or an empty queue.
 pub fn Queue.move_to(edit self, take slots: List<Slot<T>>) -> Move<T> {
   if not (@capacity() <= slots.size <= max_capacity) { return :refused(slots) }
+
+  // The array's earlier queues used the arrivals below this, and their handles have to stay dead.
+  var first_safe = 0
+  for slot in slots { first_safe = max(first_safe, slot.arrival) }
+  if first_safe > 0 and @walk().any(entry => entry.handle.arrival < first_safe) {
+    return :refused(slots)
+  }
 
   // Every key, hint and value keeps its index. Past `used` there's only what a drain left behind.
   drop_values(edit slots)
@@ -191,6 +200,7 @@ pub fn Queue.move_to(edit self, take slots: List<Slot<T>>) -> Move<T> {
   var old_slots = replace(edit @slots, slots)
   drop_values(edit old_slots)
   mark_next_arrival(edit old_slots, @homes.next_arrival)
+  @homes.next_arrival = max(@homes.next_arrival, first_safe)
   :moved(old_slots)
 }
 

@@ -116,3 +116,50 @@ test "a handle from before a move finds nothing in a new queue on the old array"
   for name in ["x", "y"] { _ = later.add(1, name) }
   expect later.found("a") is none and later.found("b") is none
 }
+
+// The array of a queue that has admitted x and y, and their handles.
+fn used_array(source: Str) -> (List<Slot<Text>>, List<Handle<Text>>) {
+  var jobs = Jobs(2, [(1, "x"), (2, "y")])
+  slots = match source {
+    "into_slots" => jobs.queue.into_slots()
+    "drain" => copy jobs.queue.drain()
+    else => match jobs.queue.move_to(twoends.empty_slots(2)) {
+      :moved(old_slots) => old_slots
+      :refused(_) => panic("the move was refused")
+    }
+  }
+
+  (slots, jobs.handles.values())
+}
+
+test "a move is refused if a handle from the array's earlier queue could find an item" {
+  (used, earlier) = used_array(each("into_slots", "drain", "move_to"))
+  var jobs = Jobs(2, [(5, "a")])
+  expect jobs.handles["a"] == earlier[0]
+
+  // One used slot is enough, wherever it is.
+  var offered = twoends.empty_slots<Text>(3)
+  offered.insert(each(0..=3), used[each(0, 1)])
+  expect jobs.queue.move_to(offered) is :refused(slots) and contents(slots) == contents(offered)
+  expect jobs.queue.capacity() == 2 and jobs.walked() == "5:a"
+}
+
+test "an empty queue can move onto a used array, whose earlier handles stay dead" {
+  (used, earlier) = used_array(each("into_slots", "drain", "move_to"))
+  var jobs = Jobs(1, [])
+  expect jobs.queue.move_to(used) is :moved(_) and jobs.queue.is_empty()
+  expect jobs.add(5, "a") == "added" and jobs.add(5, "b") == "added"
+  expect earlier.all(handle => not jobs.queue.has(handle))
+}
+
+test "a used array is accepted as soon as every queued item is too late to clash" {
+  (used, earlier) = used_array(each("into_slots", "drain", "move_to"))
+  var jobs = Jobs(2, [(1, "a"), (2, "b")])
+  _ = jobs.queue.pop_best()
+  _ = jobs.add(3, "c")
+  expect jobs.queue.move_to(used) is :refused(_)
+  expect jobs.queue.pop_best()?.value == "b"
+  expect jobs.queue.move_to(used) is :moved(_) and jobs.walked() == "3:c"
+  expect jobs.add(3, "d") == "added" and earlier.all(handle => not jobs.queue.has(handle))
+  expect jobs.popped() == "3:c 3:d"
+}
