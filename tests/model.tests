@@ -1,6 +1,6 @@
 // Compares the queue with a plain list, which is written from SPEC.md and shares no code with it.
 import random
-import twoends { Admission, End, Entry, Handle, Item, Queue, Swept, Upcoming, Verdict }
+import twoends { Admission, End, Entry, Handle, Item, Queue, Slot, Swept, Upcoming, Verdict }
 
 // Each value is the number of items that were offered before it, so it also gives the arrival.
 type Model { capacity: Size, items: List<Item<Int>> = [] }
@@ -32,8 +32,20 @@ fn Model.reprioritize(edit self, value: Int, priority: Int) -> Int? {
   item.priority
 }
 
+// Returns whether the move is accepted. The array was last used once `used_until` items had been
+// offered, and none of those may still be queued.
+fn Model.move_to(edit self, capacity: Size, used_until: Size) -> Bool {
+  if capacity < @capacity or @items.any(item => item.value < used_until) { return false }
+  @capacity = capacity
+  true
+}
+
+// How many more slots a move offers than the queue has. It's small, so that queues still fill up.
+type Growth = Int where -2 <= it <= 9
+
 // A u16 picks one of the handles that have been given out, whether or not its item has left. A
-// sweep gives its verdicts in turn, and starts on them again if they run out.
+// sweep gives its verdicts in turn, and starts on them again if they run out. `move_back` offers
+// the array that the last move gave back, cut or lengthened to size.
 type Step =
   | add(Int)
   | load(List<Int>)
@@ -44,6 +56,8 @@ type Step =
   | remove(u16)
   | reprioritize(u16, Int)
   | sweep(List<Verdict>)
+  | move(Growth)
+  | move_back(Growth)
 
 // A queue and its model, which take each step together. `handles` has each handle with its value.
 type Pair {
@@ -51,6 +65,8 @@ type Pair {
   model: Model,
   offered: Size = 0,
   handles: List<(Handle<Int>, Int)> = [],
+  spare: List<Slot<Int>> = [],
+  spare_used_until: Size = 0,
 }
 
 fn Pair.new(capacity: Size) -> Pair {
@@ -63,6 +79,8 @@ fn Pair.step(edit self, step: Step) {
     :load(priorities) => @load(priorities)
     :drain => @drain()
     :sweep(verdicts) => @sweep(verdicts)
+    :move(growth) => @move(@model.capacity + growth, [])
+    :move_back(growth) => @move(@model.capacity + growth, @spare)
     :start_over => {
       var slots = @queue.into_slots()
       for index in 0..slots.size { expect slots[index].take_item() == @model.items.get(index) }
@@ -79,7 +97,7 @@ fn Pair.step(edit self, step: Step) {
     }
   }
 
-  expect @queue.size == @model.items.size
+  expect @queue.size == @model.items.size and @queue.capacity() == @model.capacity
   expect item_of(@queue.best()) == @model.items.first()
   expect item_of(@queue.worst()) == @model.items.last()
 }
@@ -134,6 +152,21 @@ fn Pair.sweep(edit self, verdicts: [Verdict]) {
   }
 
   expect gone == removed and swept == Swept { removed: removed.size, changed }
+}
+
+// Offers an array that starts with as many of the `used` slots as fit.
+fn Pair.move(edit self, wanted: Int, take used: List<Slot<Int>>) {
+  (before, capacity) = (@model.capacity, max(wanted, 0))
+  used.truncate(capacity)
+  is_accepted = @model.move_to(capacity, if used.is_empty() { 0 } else { @spare_used_until })
+  match @queue.move_to(used + twoends.empty_slots<Int>(capacity - used.size)) {
+    :refused(slots) => expect not is_accepted and slots.size == capacity
+    :moved(slots) => {
+      expect is_accepted and slots.size == before and slots.all(slot => slot.is_empty())
+      @spare = slots
+      @spare_used_until = @offered
+    }
+  }
 }
 
 // Adds an item to the model, and expects the same to happen as did in the queue.
@@ -235,6 +268,8 @@ fn random_step(edit rng: random.Rng, priorities: Int) -> Step {
 
   if rng.below(150) == 0 { return :drain }
   if rng.below(50) == 0 { return random_sweep(edit rng, priorities) }
+  if rng.below(100) == 0 { return :move(rng.below(12) - 2) }
+  if rng.below(100) == 0 { return :move_back(rng.below(12) - 2) }
   match rng.below(10) {
     0 => :pop_best
     1 => :pop_worst
@@ -405,4 +440,24 @@ test "a sweep can leave any number of items" {
     pair.step(:sweep(verdicts))
     pair.finish()
   }
+}
+
+// Before each move, some keys have risen past their hints, and some homes are vacant.
+test "a queue that outgrows its root can be moved between other calls" {
+  set_time_limit(120s)
+  (leaving, priorities) = (each(0, 2, 5), each(2, 10, 1_000_000))
+  var rng = random.new(u64(leaving + priorities)), pair = Pair(50)
+  for capacity in [50, 51, 130, 260, 260, 500] {
+    pair.move(capacity, [])
+    pair.check_contents()
+    while not pair.queue.is_full() { pair.step(:add(rng.below(priorities))) }
+    for _ in 0..capacity * leaving / 20 {
+      pair.step(:pop_best)
+      pair.step(:pop_worst)
+      pair.step(:remove(u16(rng.below(1 << 16))))
+      pair.step(:reprioritize(u16(rng.below(1 << 16)), rng.below(priorities)))
+    }
+  }
+
+  pair.finish()
 }
