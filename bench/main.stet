@@ -99,6 +99,17 @@ fn time_whole_queue(edit totals: Totals, edit queue: Queue<u32>, priorities: [In
   _ = queue.drain()
 }
 
+// The figure leaves out allocating the new array, and freeing the old one.
+fn time_move(edit totals: Totals, priorities: [Int]) {
+  var queue = Queue<u32>.new(twoends.empty_slots(priorities.size))
+  load(edit queue, priorities)
+  slots = twoends.empty_slots<u32>(2 * priorities.size)
+  start = Clock.monotonic()
+  outcome = queue.move_to(slots)
+  totals.get_or_insert("move_to, doubling", 0s) += Clock.monotonic() - start
+  if outcome is :refused(_) { panic("a new array is accepted") }
+}
+
 fn time_heap(edit totals: Totals, priorities: [Int]) {
   var heap = Heap<(Int, u32)>()
   heap.reserve(priorities.size)
@@ -117,6 +128,7 @@ fn measure(size: Size, levels: Int) -> Totals {
     priorities = List.filled_by(size, _ => rng.below(levels))
     time_queue(edit totals, edit queue, priorities, edit rng)
     time_whole_queue(edit totals, edit queue, priorities)
+    time_move(edit totals, priorities)
     time_heap(edit totals, priorities)
   }
 

@@ -108,6 +108,7 @@ fn main() {
   }
 
   kept = sweep(edit queue, ranks[pops..capacity - pops])
+  check(queue.move_to(twoends.empty_slots(capacity + 1)) is :moved(_), "the move was refused")
   priorities = Map.of(kept.filter(rank => rank.1 % sample_step == 0), rank => (rank.1, rank.0))
   for index, handle in sample {
     check(

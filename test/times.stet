@@ -107,6 +107,10 @@ fn time_whole_queue(edit watch: Stopwatch, edit queue: Queue<Int>) {
   }
 
   watch.lap("sweep, changing every item", queue.size)
+  slots = twoends.empty_slots<Int>(queue.capacity())
+  watch.restart()
+  check(queue.move_to(slots) is :moved(_))
+  watch.lap("move_to", queue.capacity())
 }
 
 fn measure(size: Size, priorities: Priorities) -> Map<Text, Duration> {
