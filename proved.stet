@@ -10,6 +10,7 @@ pub fn use_every_call(
   handle: Handle<Text>,
   end: End,
   verdicts: [Verdict],
+  take slots: List<Slot<Text>>,
 ) -> Queue<Text> {
   claim never allocates
   claim terminates
@@ -27,6 +28,7 @@ pub fn use_every_call(
   var next = [Upcoming<Text>.empty(); 100]
   _ = queue.preview(end, edit next)
   _ = queue.sweep(entry => verdicts.get(entry.priority) else :keep, (_, take _) => {})
+  _ = queue.move_to(slots)
   _ = queue.reprioritize(handle, priority)
   _ = queue.remove(handle)
   _ = queue.pop_best()
@@ -151,6 +153,34 @@ pub fn empty_place_finds_nothing(queue: Queue<Text>) -> Bool {
   not queue.has(Upcoming<Text>.empty().handle)
 }
 
+// Whether or not a move is accepted, a handle finds just what it did before.
+pub fn move_keeps_handle(
+  edit queue: Queue<Text>,
+  take slots: List<Slot<Text>>,
+  handle: Handle<Text>,
+) -> Bool {
+  claim result
+
+  before =
+    queue.get(handle).map(entry => Item<Text> { priority: entry.priority, value: entry.value })
+  _ = queue.move_to(slots)
+  queue.get(handle).map(entry => Item<Text> { priority: entry.priority, value: entry.value })
+    == before
+}
+
+// Any queue can move onto a new array that's long enough, and then has room for that many items.
+pub fn grow_and_fill(edit queue: Queue<Text>, capacity: Size, item: Item<Text>) -> Bool {
+  require queue.capacity() <= capacity <= twoends.max_capacity
+  claim result and queue.size == capacity
+
+  if queue.move_to(twoends.empty_slots(capacity)) is :refused(_) { return false }
+  while queue.size < capacity {
+    if queue.add(item.priority, item.value) is not :added(_) { return false }
+  }
+
+  true
+}
+
 // An item and its handle, as a caller might note them down.
 pub type Note = (Handle<Int>, Item<Int>)
 
@@ -198,14 +228,22 @@ pub fn sweep_and_list(edit queue: Queue<Int>, verdicts: [Verdict]) -> (List<Note
   (asked, gone)
 }
 
-// An array for a new queue, with the old queue's slot number `reused` among any others at all. So
-// it may be the old array, or one that has been cut down, added to or shuffled.
-pub data NewArray { before: List<Slot<Int>>, reused: Size, after: List<Slot<Int>> }
+// An array for a later queue, with the old queue's slot number `reused` among any others at all. So
+// it may be the old array, or one that has been cut down, added to or shuffled. The later queue is
+// `mover`, with whatever it holds, if that's allowed to move there. Otherwise it's a new one.
+pub data NewArray {
+  before: List<Slot<Int>>,
+  reused: Size,
+  after: List<Slot<Int>>,
+  mover: Queue<Int>?,
+}
 
 fn NewArray.queue_on(self, old_slots: [Slot<Int>]) -> Queue<Int> {
   require @reused < old_slots.size
 
-  Queue.new(@before + [old_slots[@reused]] + @after)
+  slots = @before + [old_slots[@reused]] + @after
+  var mover = @mover else return Queue.new(slots)
+  if mover.move_to(slots) is :refused(returned) { Queue.new(returned) } else { mover }
 }
 
 pub type Change =
@@ -217,8 +255,10 @@ pub type Change =
   | reprioritize(Handle<Int>, Int)
   | sweep(Map<Int, Verdict>)
   | drain
+  | move(List<Slot<Int>>)
   | reuse_returned_slots(NewArray)
   | reuse_drained_slots(NewArray)
+  | reuse_slots_left_by_move(List<Slot<Int>>, NewArray)
 
 fn make_change(edit queue: Queue<Int>, change: Change) {
   claim queue.plain.follows(old queue.plain)
@@ -233,11 +273,15 @@ fn make_change(edit queue: Queue<Int>, change: Change) {
     :sweep(verdicts) =>
       _ = queue.sweep(entry => verdicts.get(entry.value) else :keep, (_, take _) => {})
     :drain => queue.drain().reverse()
+    :move(slots) => _ = queue.move_to(slots)
     :reuse_returned_slots(array) => if array.reused < queue.capacity() {
       queue = array.queue_on(queue.into_slots())
     }
     :reuse_drained_slots(array) => if array.reused < queue.size {
       queue = array.queue_on(queue.drain())
+    }
+    :reuse_slots_left_by_move(slots, array) => if array.reused < queue.capacity() {
+      if queue.move_to(slots) is :moved(old_slots) { queue = array.queue_on(old_slots) }
     }
   }
 }

@@ -122,6 +122,19 @@ pub spec fn PlainQueue.reprioritized(self, index: Int, priority: Int) -> PlainQu
   @without(index).including(Queued { handle, item: Item { ..item, priority } })
 }
 
+// The same items with more room. The extra homes are used after those that were already vacant.
+pub spec fn PlainQueue.moved(self, capacity: Int, next_arrival: Int) -> PlainQueue<T> {
+  extra = range_list(@items.size + @vacant.size, capacity).map(home => u32.of(home) else 0)
+  PlainQueue { items: @items, vacant: @vacant + extra, next_arrival }
+}
+
+// Whether an earlier queue on some slots may have given out the handle of an item that's here.
+pub spec fn PlainQueue.clashes_with(self, slots: [Slot<T>]) -> Bool {
+  any slot in slots {
+    any queued in @items { queued.handle.arrival < slot.arrival }
+  }
+}
+
 // The queue after the single call, if any, that a verdict stands for.
 pub spec fn PlainQueue.after_verdict(self, handle: Handle<T>, verdict: Verdict) -> PlainQueue<T> {
   index = @index_of(handle) else return self

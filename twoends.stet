@@ -20,6 +20,7 @@ part proofs/swept
 part proofs/candidates
 part proofs/search
 part proofs/previewed
+part proofs/moved
 
 import u128 { U128 }
 
@@ -185,22 +186,57 @@ pub fn Queue.into_slots(take self) -> List<Slot<T>> {
 // also refused if an earlier queue on these slots may have given out a queued item's handle, which
 // can't happen with a new array or an empty queue.
 pub fn Queue.move_to(edit self, take slots: List<Slot<T>>) -> Move<T> {
+  spec offered = old slots
+  claim (result is :moved(_))
+    == (old @capacity() <= offered.size <= max_capacity and not (old @plain).clashes_with(offered))
+  claim if result is :refused(returned) {
+    identical(self, old self) and identical(returned, offered)
+  }
+
+  claim identical(@plain.items, (old @plain).items) and @size == old @size
+  claim if result is :moved(returned) {
+    @capacity() == offered.size and returned.size == old @capacity() and every slot in returned {
+      slot.is_empty() and slot.arrival == (old @plain).next_arrival
+    }
+  }
+
+  // Arrivals carry on from this queue or the array's last one, whichever had got further.
+  claim if result is :moved(_) {
+    every slot in offered { slot.arrival <= @plain.next_arrival }
+  }
+
+  claim @plain.next_arrival == (old @plain).next_arrival
+    or offered.any(slot => slot.arrival == @plain.next_arrival)
+  claim never panics
+
   if not (@capacity() <= slots.size <= max_capacity) { return :refused(slots) }
 
   // The array's earlier queues used the arrivals below this, and their handles have to stay dead.
   var first_safe = 0
-  for slot in slots { first_safe = max(first_safe, slot.arrival) }
-  if first_safe > 0 and @walk().any(entry => entry.handle.arrival < first_safe) {
-    return :refused(slots)
+  for index, slot in slots {
+    invariant first_safe >= 0 and every earlier in 0..index { slots[earlier].arrival <= first_safe }
+    invariant first_safe == 0 or any earlier in 0..index { slots[earlier].arrival == first_safe }
+
+    first_safe = max(first_safe, slot.arrival)
   }
+
+  prove (first_safe > 0 and @plain.items.any(queued => queued.handle.arrival < first_safe))
+      == @plain.clashes_with(slots) by {
+    unfold @plain.is_valid()
+  }
+
+  if first_safe > 0 and @has_arrival_before(first_safe) { return :refused(slots) }
 
   // Every key, hint and value keeps its index. Past `used` there's only what a drain left behind.
   drop_values(edit slots)
   for index in 0..@homes.used { swap(edit @slots[index], edit slots[index]) }
+  next_arrival = max(@homes.next_arrival, first_safe)
+  proof items_move(old self, slots, next_arrival)
+  @plain = proof_only(@plain.moved(slots.size, next_arrival))
   var old_slots = replace(edit @slots, slots)
   drop_values(edit old_slots)
   mark_next_arrival(edit old_slots, @homes.next_arrival)
-  @homes.next_arrival = max(@homes.next_arrival, first_safe)
+  @homes.next_arrival = next_arrival
   :moved(old_slots)
 }
 
@@ -606,6 +642,22 @@ fn Queue.sort_and_empty(edit self) -> Size {
   @homes.used = 0
   @plain = proof_only(empty_queue<T>(@slots.size, @homes.next_arrival))
   count
+}
+
+fn Queue.has_arrival_before(self, arrival: Int) -> Bool {
+  claim result == @plain.items.any(queued => queued.handle.arrival < arrival)
+  claim never panics
+
+  for entry in @walk() {
+    spec done = @size - _rest.remaining().size
+
+    invariant 0 <= done <= @size and identical(_rest.remaining(), @listing()[done..])
+    invariant every queued in @listing()[..done] { queued.handle.arrival >= arrival }
+
+    if entry.handle.arrival < arrival { return true }
+  }
+
+  false
 }
 
 inline fn drop_values<T: Owned>(edit slots: [Slot<T>]) {
