@@ -215,14 +215,8 @@ pub fn Queue.move_to(edit self, take slots: List<Slot<T>>) -> Move<T> {
   var first_safe = 0
   for index, slot in slots {
     invariant first_safe >= 0 and every earlier in 0..index { slots[earlier].arrival <= first_safe }
-    invariant first_safe == 0 or any earlier in 0..index { slots[earlier].arrival == first_safe }
 
     first_safe = max(first_safe, slot.arrival)
-  }
-
-  prove (first_safe > 0 and @plain.items.any(queued => queued.handle.arrival < first_safe))
-      == @plain.clashes_with(slots) by {
-    unfold @plain.is_valid()
   }
 
   if first_safe > 0 and @has_arrival_before(first_safe) { return :refused(slots) }
@@ -651,7 +645,6 @@ fn Queue.has_arrival_before(self, arrival: Int) -> Bool {
   for entry in @walk() {
     spec done = @size - _rest.remaining().size
 
-    invariant 0 <= done <= @size and identical(_rest.remaining(), @listing()[done..])
     invariant every queued in @listing()[..done] { queued.handle.arrival >= arrival }
 
     if entry.handle.arrival < arrival { return true }

@@ -23,22 +23,6 @@ spec fn is_vacant_from(table: [Key?], used: Int) -> Bool {
   every home in 0..table.size { home < used or table[home] is none }
 }
 
-proof fn table_grows(before: [Key], after: [Key], filled: Filled, capacity: Int, larger: Int) {
-  require has_distinct_homes(before, filled, capacity), 0 <= capacity <= larger
-  require before.size <= after.size
-  require every position in 0..before.size {
-    if filled.has(position) { after[position] == before[position] }
-  }
-
-  claim has_distinct_homes(after, filled, larger)
-  claim extends(table_of(after, filled, larger), table_of(before, filled, capacity))
-}
-
-proof fn hint_still_leads(hint: Int, position: Int, capacity: Int, larger: Int) {
-  require leads_to(hint, position, capacity), capacity <= larger
-  claim leads_to(hint, position, larger)
-}
-
 proof fn heap_moves(before: Layout, after: Layout, size: Int, used: Int) {
   spec filled = Filled { end: size }
 
@@ -48,14 +32,11 @@ proof fn heap_moves(before: Layout, after: Layout, size: Int, used: Int) {
   claim after.is_linked(filled) and extends(after.table(filled), before.table(filled))
   claim if is_heap(before.keys, size) { is_heap(after.keys, size) }
 
-  table_grows(before.keys, after.keys, filled, before.keys.size, after.keys.size)
   prove every position in 0..size {
     after.keys[position].home < used
       and leads_to(after.hints[after.keys[position].home], position, after.keys.size)
   } by {
     key_is_listed(before.keys, filled, before.keys.size, position)
-    hint = before.hints[before.keys[position].home]
-    hint_still_leads(hint, position, before.keys.size, after.keys.size)
   }
 }
 
@@ -65,7 +46,6 @@ proof fn row_moves(row: Row, before: Layout, after: Layout, used: Int) {
   claim row.is_linked(after.hints)
   claim extends(row.table(after.keys.size), row.table(before.keys.size))
 
-  table_grows(row.keys, row.keys, row.filled, before.keys.size, after.keys.size)
   prove every index in 0..64 {
     if row.filled.has(index) { row.keys[index].home < used }
   } by {
@@ -87,11 +67,6 @@ proof fn tree_moves(tree: Tree, before: Layout, after: Layout, used: Int) {
 proof fn later_homes_are_vacant<T: Owned>(queue: Queue<T>) {
   claim every queued in queue.plain.items { queued.handle.home < queue.homes.used }
   claim is_vacant_from(queue.table(), queue.homes.used)
-
-  queue_is_sound(queue)
-  prove every home in queue.homes.used..queue.slots.size {
-    queue.plain.vacant[home - queue.size] == home
-  }
 }
 
 // Whether a queue's slots have been copied to the start of an array, as far as they're in use.
