@@ -38,6 +38,7 @@ That prints `dropped cleanup`, `1 backup` and `5 alert`. demo/main.stet is a lon
 | `sweep(rule, hand_back)` | Asks `rule` whether to keep, reprioritize or remove each item. Returns how many were `removed`, and how many `changed` priority | O(n) |
 | `load(batch, report)` | Has the outcome of adding a copy of each item in turn, and tells `report` what became of each | O(k + log² n) for the k that fit, and as `add` for the rest |
 | `load_by(count, item_at, report)` | The same, for items that are made on demand and not copied | The same |
+| `move_to(slots)` | Moves the queue onto another array, with its items and their handles. Returns `:moved(old_slots)` or `:refused(slots)` | O(new capacity) |
 | `drain()` | Empties the queue, and lends you its array, sorted in place from best to worst. Read a slot's `priority` and `value()`, or call `take_item()` | O(n log n) |
 | `into_slots()` | Sorts in the same way, and gives you the whole array back | O(capacity + n log n) |
 
@@ -48,9 +49,9 @@ the number of items that are queued now.
 
 A call returns none if the queue is empty, or if its handle's item has left. Use a handle only with
 the queue that it came from. Another queue may take it for one of its own, and act on the wrong
-item. So to change the capacity while old handles are about, don't start on a fresh array. Take the
-items out of the one from `into_slots`, lengthen or shorten it, and add them to a new queue on that.
-They get new handles, and the old ones find nothing.
+item. So to change the capacity while old handles are about, don't start a new queue on a fresh
+array. To grow, use `move_to`. To shrink, take the items out of the array from `into_slots`, shorten
+it, and add them to a new queue on that. They get new handles, and the old ones find nothing.
 
 `into_slots` should be your last use of a queue. Otherwise Stet gives it a copy, which allocates,
 and the items stay queued as well.
@@ -106,6 +107,57 @@ That prints `expired alert`, `1 removed, 1 aged`, `invoice expires soon`, `10 ba
   them as working space, so read only as many as it returns.
 - A preview and **a walk** only read the queue. All three work with values that can't be copied.
 
+## Giving a queue more room
+`move_to` puts a running queue on another array, whose length becomes its capacity. Each item keeps
+its priority, its value, its place among its equals and its handle. This is demo/growing.stet, which
+doubles a queue that's full:
+
+```stet
+import my/twoends { Queue }
+
+const max_jobs = 1_000_000
+
+// At the limit the queue stays as it is, and `add` evicts or refuses as usual.
+fn make_room(edit jobs: Queue<Text>) {
+  if not jobs.is_full() or jobs.capacity() >= max_jobs { return }
+  capacity = (2 * jobs.capacity()).clamp(1, max_jobs)
+  match jobs.move_to(twoends.empty_slots(capacity)) {
+    :moved(old_slots) => Console.print("grew from {old_slots.size} to {capacity}")
+    :refused(_) => panic("a new array that's longer is always accepted")
+  }
+}
+
+fn main() {
+  var jobs = Queue<Text>.new(twoends.empty_slots(1))
+  backup = jobs.add(60, "backup").handle() else panic("an empty queue has room")
+  for name in ["alert", "invoice"] {
+    make_room(edit jobs)
+    _ = jobs.add(5, name)
+  }
+
+  _ = jobs.reprioritize(backup, 1)
+  for job in jobs.drain() { Console.print("{job.priority} {job.value()}") }
+}
+```
+
+That prints `grew from 1 to 2`, `grew from 2 to 4`, `1 backup`, `5 alert` and `5 invoice`.
+
+A move drops any values in the new array. The old one comes back at its full length, with every slot
+empty, for you to drop or use again. A handle from before the move finds nothing in a later queue on
+it. One from after the move is another queue's there, so don't use it with that queue.
+
+**A move is refused** in just three cases. The queue is then unchanged, and your array comes back as
+it was.
+- The array has fewer slots than the queue's own, however few items are queued.
+- It has more than `max_capacity`, which is 2^32.
+- It has a slot from an earlier queue, which may have given out the same handle as a queued item
+  has. That old handle would then find the wrong item. A queue numbers its items as it admits them,
+  so this is when any queued item has a number that the earlier queue had already passed.
+
+The last never happens with an array from `empty_slots`, or to a queue that's empty. It does happen
+if a queue is offered its own old array, until the items that it had there have left. `Queue.new`
+takes a used array at any time.
+
 ## How it works
 Each node of the heap has a low and a high key, which enclose everything in its four children. Only
 keys move (heap.stet, keys.stet), and a value stays in its slot (homes.stet). A drain brings each
@@ -118,7 +170,8 @@ calls very quick, but an occasional one does the work of a few dozen.
 
 A walk counts through the keys where they lie (walking.stet). A sweep does too, and then rebuilds
 the heap once. A preview reads a run, and then searches the heap from the top, with its candidates
-in the caller's places (previewing.stet, candidates.stet).
+in the caller's places (previewing.stet, candidates.stet). A move leaves each key and value at the
+same index in the new array, so nothing has to be put in order again.
 
 ## Memory and speed
 A slot takes 23 bytes, those of a `T?` and any padding. That's 32 bytes for a u32 or an Int, and 48
@@ -146,6 +199,9 @@ root. A sweep's rule here does next to nothing.
 | 1,000 | 1 | 1 | 90 | 80 | 10 | 11 | 1 |
 | 1,000,000 | 4 | 1 | 75 | 320 | 20 | 18 | 3 |
 
+Doubling a full queue with `move_to` takes about 7 ns an item at a thousand items, and 35 ns at a
+million. That leaves out allocating the new array.
+
 bench/work_queue.stet is a busy queue that's often full. These are seconds for ten million mixed
 calls, eleven batches and a drain. About 0.2 s of each is the caller's own work.
 
@@ -166,8 +222,9 @@ So:
 - `add`'s handle finds the newcomer. `get`, `has`, `remove` and `reprioritize` act on their handle's
   item, or do nothing if it has left. Every other item keeps its priority and its value.
 - After any series of calls, a handle finds its own value or nothing, and once it finds nothing it
-  never finds anything again. That holds after a drain too, and in a new queue whose array has at
-  least one slot from a later `into_slots` or `drain`.
+  never finds anything again. That holds after a drain or a move too. It also holds in a queue
+  that's made on, or moves onto, an array with at least one slot from a later `into_slots`, `drain`
+  or move.
 - `load` leaves the same queue as adding its items one at a time, and reports on each once, in
   order, with what `add` would have returned.
 - A walk shows every queued item once, with its handle, priority and value, and shows nothing else.
@@ -176,6 +233,11 @@ So:
 - A sweep asks about each item once, and shows it as it was. It leaves the same queue as single
   removals and priority changes with the same answers, and hands back just the removed items, once
   each, with their priorities and handles. Its two counts are right.
+- After a move, the queue holds the same items in the same order, and each handle finds what it did.
+  It turns nobody away until the new capacity is reached. The old array comes back at its full
+  length, with every slot empty.
+- A move is refused in exactly the three cases above, and then changes neither the queue nor the
+  array. A new array of an allowed length is always accepted.
 - `drain` and `into_slots` give every item once, from best to worst. A drained queue still works,
   whatever you do to the slots that it lent.
 
@@ -199,6 +261,8 @@ These are proved about how a call runs:
 - A sweep is proved for the rules in proved.stet. One of those keeps state, and gives any series of
   answers. The count of changed priorities is proved only for rules that keep no state, and so is
   the law about a series of calls. With others, those are only tested.
+- That a move drops the values in the new array is only tested. It's proved that none of them
+  becomes an item.
 - Nothing is promised about a handle from any other queue.
 - The times in the table of calls are only tested, and the figures under "Memory and speed" are only
   measured.
@@ -211,7 +275,7 @@ tests/model.tests compares every call with a second plain list, which shares not
 rules.stet. test/busy.stet compares a busy queue with a plain sorted set, and test/large.stet and
 test/sweeps.stet make each kind of change to a million items, as test/huge.stet does to more than
 2^24. test/sweeps.stet also checks that walks and sweeps are quick once such a queue is nearly
-empty.
+empty. test/moves.stet doubles a queue from one slot to a million, and then moves it past 2^24.
 
 test/times.stet times the calls on 2^10 items and on 2^18, with six patterns of priority. It catches
 a call that slows down in step with the queue's size, but not one that's a few times slower or that
