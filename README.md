@@ -222,9 +222,10 @@ So:
 - `add`'s handle finds the newcomer. `get`, `has`, `remove` and `reprioritize` act on their handle's
   item, or do nothing if it has left. Every other item keeps its priority and its value.
 - After any series of calls, a handle finds its own value or nothing, and once it finds nothing it
-  never finds anything again. That holds after a drain or a move too. It also holds in a queue
-  that's made on, or moves onto, an array with at least one slot from a later `into_slots`, `drain`
-  or move.
+  never finds anything again. That holds after a drain or a move too.
+- When `into_slots`, `drain` or a move hands you a queue's slots, the handles that it has given out
+  so far find nothing in a queue that's made on, or moves onto, any of those slots. That's proved
+  for a slot that you reuse just as you got it.
 - `load` leaves the same queue as adding its items one at a time, and reports on each once, in
   order, with what `add` would have returned.
 - A walk shows every queued item once, with its handle, priority and value, and shows nothing else.
@@ -252,17 +253,21 @@ These are proved about how a call runs:
 - A drain's quicksort splits the array at most 66 levels deep, whatever the order of the items.
 
 ## Where the proofs stop
-- They're for the types of value that this package uses, which are Int, Text and u32. Each law in
+- They're for the types of value that this package uses, such as Int, Text and u32. Each claim in
   proved.stet is for just one: Int for `load`, `sweep` and a series of calls, and Text for the rest.
 - The proofs about how a call runs leave out the closures that you pass, and the copies that `load`
   makes of values such as Text.
 - `load_by` is proved to leave the same queue as single adds if its closures change nothing and use
   no port. With others, that's only tested. What it reports is proved only for `load`.
-- A sweep is proved for the rules in proved.stet. One of those keeps state, and gives any series of
-  answers. The count of changed priorities is proved only for rules that keep no state, and so is
-  the law about a series of calls. With others, those are only tested.
+- A sweep is proved for the sample rules in proved.stet, and not for yours. One of them keeps state,
+  and can give any series of answers. If a rule keeps state, two things are only tested: the count
+  of changed priorities, and what a handle finds after a series of calls that includes the sweep.
 - That a move drops the values in the new array is only tested. It's proved that none of them
   becomes an item.
+- That old handles still find nothing once you've called `take_item()` on a slot is only tested.
+  Shrinking a queue relies on that.
+- Old handles **can** find the wrong item if you shorten the array to no slots and later grow the
+  queue, or if you put a slot among those that another queue's drain lent. REVIEWS.md shows both.
 - Nothing is promised about a handle from any other queue.
 - The times in the table of calls are only tested, and the figures under "Memory and speed" are only
   measured.
