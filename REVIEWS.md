@@ -61,3 +61,46 @@ I read each sentence against its claims, and planted three slips in a copy. Thos
 `load_by` failed the proof. One in `take_item`, which brought old handles back to life after a
 shrink, left all 444 claims proved, though a test caught it. README.md now says that this is only
 tested, and names the bug and the third case above as gaps.
+
+## 2027-01-07, of d1e018c
+**I found no new bug.** The code hasn't changed since the review above, so its bug is still open.
+
+### For the owner to decide
+I saw each of these happen. An owner could have wanted them, so I don't count them as bugs.
+1. **`into_slots` on a borrowed queue runs its jobs twice.** A function takes `edit jobs`, and runs
+   each job in `jobs.into_slots()`. Add `payroll` and call it twice, and payroll runs both times.
+   README.md warns of the copy, and NOTES.md has it as settled. But this call looks like the last
+   use of the queue, and neither `stet check` nor the build says anything.
+2. **After a queue is rolled back, a handle can remove another job.** Set `saved = copy jobs`, add
+   `backup`, set `jobs = saved`, and add `payroll`. `jobs.remove` with backup's handle removes
+   payroll. NOTES.md calls a copy a separate queue, but README.md doesn't, and to the caller it's
+   the same `jobs`.
+3. **A drained value's cleanup can wait as long as the queue lives.** Queue three connections that
+   close when they're dropped, and read them from `drain()` with `value()`, as the examples do. Then
+   add and pop one at a time, sweep, and drain again. Two of the three stay open until the queue is
+   dropped. NOTES.md and the comment on `drain` say so, but README.md doesn't.
+4. **Shrinking forgets which job came first.** Add 60:backup and then 5:alert, and shrink as
+   README.md says. Age backup to 5, and alert is served first. Without the shrink, backup is. The
+   array comes back in order of priority, so the caller can't add the items in their first order.
+   README.md mentions only that they get new handles.
+5. **A `must finish` value can't be queued.** `Queue<Hold>` doesn't compile, though `List<Hold>`
+   does. README.md allows "any type that owns its data". The queue may drop values, so it's probably
+   the sentence that should change.
+
+### What I tried, and found nothing in
+The last review covered native builds and large queues, so I looked at other builds and callers.
+- Three million random steps against a sorted list of my own, in each of four builds: `--dev`,
+  optimized, JavaScript and Wasm. They mixed adds, removals, new priorities, batches, sweeps,
+  previews, moves and drains with shrinks that keep a slot. Priorities included those around 2^53
+  and the ends of Int. Values were of ten types, such as i128, padded records, Box, Frozen and Map.
+- Values that hold a handle of their own queue, a whole queue or a stored function, and a handle as
+  a Map's key.
+- The stack that a drain needs, with values of up to 1 MB, in `main` and in a task.
+- Eight tasks that shared one queue as it grew. Of 400,000 jobs, the count of those that left and
+  those still queued was right.
+- Whether reading `best()` or `worst()` and then changing the queue copies it. It doesn't, and
+  reading the value after the change doesn't compile.
+- Times at 4,000 and 4,000,000 items, for bursts that make the root trade keys with the heap, batches
+  just large enough for a rebuild, and drains of six regular patterns. The worst was 5.5 times as
+  slow in the larger queue. A thousand items in 2^28 slots were 4.4 times as slow as in 1,000 slots.
+- `stet release` of the package, and a caller's own claims about a queue of its own type.
