@@ -140,6 +140,19 @@ test "the array comes back with the queued items in order, and nothing from an e
   expect queue.into_slots().map(slot => slot.content) == [some(1), some(0), none, none]
 }
 
+fn run_all(edit jobs: Queue<Text>) -> List<Text> {
+  jobs.into_slots().filter(slot => not slot.is_empty()).map(slot => slot.value())
+}
+
+test "a function that's lent a queue and takes its array back runs each job once" {
+  var jobs = Queue<Text>.new(empty_slots(4))
+  _ = jobs.add(2, "invoice")
+  _ = jobs.add(1, "payroll")
+  expect run_all(edit jobs) == ["payroll", "invoice"]
+  expect run_all(edit jobs) == []
+  expect jobs.size == 0
+}
+
 test "a handle doesn't come back to life in a new queue on the same slots" {
   var first = Queue<Int>.new(empty_slots(2))
   handle = try first.add(1, 0).handle()
