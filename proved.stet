@@ -82,6 +82,19 @@ pub fn drain_and_count(edit queue: Queue<Text>) -> Size {
   queue.drain().size
 }
 
+// Once a queue's array has been taken back, its items are in the array and no longer in the queue,
+// even if the queue was only lent. Nothing is copied.
+pub fn take_array_back(edit queue: Queue<Text>) -> List<Slot<Text>> {
+  claim every index, queued in (old queue.plain).items {
+    index < result.size and result[index].holds(queued.item)
+  }
+
+  claim queue.is_empty()
+  claim never allocates
+
+  queue.into_slots()
+}
+
 // `load` reports on each item once, in order, and says just what `add` would have returned.
 pub fn load_and_list(edit queue: Queue<Int>, batch: [Item<Int>]) -> List<(Int, Admission<Int>)> {
   spec before = old queue.plain

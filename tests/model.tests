@@ -84,8 +84,12 @@ fn Pair.step(edit self, step: Step) {
     :start_over => {
       var slots = @queue.into_slots()
       for index in 0..slots.size { expect slots[index].take_item() == @model.items.get(index) }
-      @queue = Queue.new(slots)
       @model.items.clear()
+
+      // Nothing that was handed back is still queued.
+      expect @queue.is_empty()
+      @check_contents()
+      @queue = Queue.new(slots)
     }
     :pop_best => expect @queue.pop_best() == @model.pop_best()
     :pop_worst => expect @queue.pop_worst() == @model.items.pop()
