@@ -15,7 +15,8 @@
 3. A handle refers to its own item for as long as that's queued. After that, it never finds, changes
    or removes anything in that queue, or in a later one on any slot from `into_slots`, `drain` or a
    move. That's so whether the later queue was made on the slot or moved onto it.
-4. No item is lost or doubled. Each is still queued, or has been handed back once.
+4. No item is lost or doubled. Each is still queued, or has been handed back once, and never both.
+   So once a queue's array has been taken back, the queue holds nothing.
 5. Loading a batch has the same outcome as adding its items one at a time.
 6. Draining leaves every item in the array, in order from best to worst.
 7. The queue never allocates, and that includes a walk, a preview, a sweep and a move.
@@ -31,7 +32,7 @@
 The owner has settled these six:
 - A handle is only for the queue that gave it out, and later queues on its slots. Queues have no
   ids, and README.md has to warn of that.
-- A queue may be copied, and README.md has to warn about using one after `into_slots`.
+- A queue may be copied on purpose, but taking its array back never copies it.
 - The smallest priority is the best.
 - A reprioritized item keeps its arrival, whether `reprioritize` or a sweep changed it.
 - The queue takes over the caller's array.

@@ -40,7 +40,7 @@ That prints `dropped cleanup`, `1 backup` and `5 alert`. demo/main.stet is a lon
 | `load_by(count, item_at, report)` | The same, for items that are made on demand and not copied | The same |
 | `move_to(slots)` | Moves the queue onto another array, with its items and their handles. Returns `:moved(old_slots)` or `:refused(slots)` | O(new capacity) |
 | `drain()` | Empties the queue, and lends you its array, sorted in place from best to worst. Read a slot's `priority` and `value()`, or call `take_item()` | O(n log n) |
-| `into_slots()` | Sorts in the same way, and gives you the whole array back | O(capacity + n log n) |
+| `into_slots()` | Sorts in the same way, and gives you the whole array back. The queue is left with no items and no slots | O(capacity + n log n) |
 
 A lookup starts from where its key once was, so its n is the most items that the queue has held.
 In a queue of more than 2^24 slots, looking up a handle may take one search for each 2^24 of them.
@@ -53,8 +53,8 @@ item. So to change the capacity while old handles are about, don't start a new q
 array. To grow, use `move_to`. To shrink, take the items out of the array from `into_slots`, shorten
 it, and add them to a new queue on that. They get new handles, and the old ones find nothing.
 
-`into_slots` should be your last use of a queue. Otherwise Stet gives it a copy, which allocates,
-and the items stay queued as well.
+`into_slots` changes the queue, so that has to be a `var` or an `edit` parameter. Afterward it
+refuses every newcomer, until `move_to` gives it another array.
 
 ## Seeing and sweeping what's queued
 You needn't keep handles to cancel, expire or age jobs. This is demo/aging.stet:
@@ -240,7 +240,8 @@ So:
 - A move is refused in exactly the three cases above, and then changes neither the queue nor the
   array. A new array of an allowed length is always accepted.
 - `drain` and `into_slots` give every item once, from best to worst. A drained queue still works,
-  whatever you do to the slots that it lent.
+  whatever you do to the slots that it lent. Neither leaves any item queued, even in a queue that a
+  function was only lent.
 
 These are proved about how a call runs:
 - No call on a queue allocates or loops forever. `empty_slots` allocates the array.

@@ -128,9 +128,9 @@ pub type Queue<T: Owned> {
   claim lists_vacant(keys_in(@slots), @size, @homes.used, @plain.vacant)
   // A drained queue relies on nothing in its slots, so a caller may do anything with them.
   claim @homes.used == 0 or @tree.stores(@slots, @plain)
-  // Only a move changes the capacity, and no call lets a handle pass to another item. `drain` can't
-  // have claims, so it's covered in proved.stet.
-  claim every method except [drain, move_to] { @capacity() == old @capacity() }
+  // The capacity changes only with the array, and no call lets a handle pass to another item.
+  // `drain` can't have claims, so it's covered in proved.stet.
+  claim every method except [drain, into_slots, move_to] { @capacity() == old @capacity() }
   claim every method except [drain] { @plain.follows(old @plain) }
 
 // Makes an empty queue, with room for an item in each slot. It drops whatever the slots hold.
@@ -161,21 +161,26 @@ pub fn Queue.new(take slots: List<Slot<T>>) -> Queue<T> {
 }
 
 // Gives the array back. It starts with the queue's items, from best to worst, and the rest of its
-// slots are empty.
-pub fn Queue.into_slots(take self) -> List<Slot<T>> {
-  claim result.size == @capacity()
+// slots are empty. The queue is left with no items and no slots.
+//
+// With `take self`, a caller who went on using the queue would silently get a copy's array.
+pub fn Queue.into_slots(edit self) -> List<Slot<T>> {
+  spec before = old @plain
+  claim result.size == old @capacity()
   claim every index, slot in result {
-    if @plain.items.get(index) is some(queued) { slot.holds(queued.item) } else { slot.is_empty() }
+    if before.items.get(index) is some(queued) { slot.holds(queued.item) } else { slot.is_empty() }
   }
 
-  claim every slot in result { slot.arrival == @plain.next_arrival }
+  claim every slot in result { slot.arrival == before.next_arrival }
+  claim @size == 0 and @capacity() == 0
+  claim identical(@plain, empty_queue<T>(0, before.next_arrival))
   claim never panics except ["deep recursion"]
 
   count = @sort_and_empty()
-  next_arrival = @homes.next_arrival
-  var slots = take @slots
+  @plain = proof_only(empty_queue<T>(0, @homes.next_arrival))
+  var slots = replace(edit @slots, [])
   drop_values(edit slots[count..])
-  mark_next_arrival(edit slots[count..], next_arrival)
+  mark_next_arrival(edit slots[count..], @homes.next_arrival)
   slots
 }
 

@@ -94,6 +94,21 @@ test "a queue with no slots can move, and then take a batch" {
   expect contents(jobs.queue.drain()) == "6:c 7:a"
 }
 
+test "a queue that gave its array back has no room until it moves, and its handles stay dead" {
+  var jobs = Jobs(2, [(1, "a")])
+  expect contents(jobs.queue.into_slots()) == "1:a -"
+  expect jobs.queue.capacity() == 0 and jobs.add(1, "x") == "refused"
+  expect jobs.grow_to(2) == 0 and jobs.add(5, "b") == "added"
+  expect jobs.found("a") is none and jobs.popped() == "5:b"
+}
+
+test "a copy that's made on purpose keeps its items when the original's array is taken back" {
+  var jobs = Jobs(2, [(1, "a")])
+  var saved = copy jobs
+  expect contents(jobs.queue.into_slots()) == "1:a -"
+  expect saved.found("a") == "1:a" and saved.popped() == "1:a"
+}
+
 test "values that a drain left behind are in neither array after a move" {
   var jobs = Jobs(3, [(1, "a"), (2, "b"), (3, "c")])
   _ = jobs.queue.drain()
@@ -102,8 +117,8 @@ test "values that a drain left behind are in neither array after a move" {
 }
 
 test "a refused array comes back with its values" {
-  var jobs = Jobs(4, [(1, "a")])
-  offered = Jobs(3, [(8, "y"), (7, "x")]).queue.into_slots()
+  var jobs = Jobs(4, [(1, "a")]), other = Jobs(3, [(8, "y"), (7, "x")])
+  offered = other.queue.into_slots()
   expect jobs.queue.move_to(offered) is :refused(slots) and contents(slots) == "7:x 8:y -"
   expect jobs.walked() == "1:a"
 }
