@@ -1,4 +1,4 @@
-// Examples of moving a queue onto another array.
+// Examples of moving a queue onto another array, and of shrinking it.
 import twoends { Admission, Handle, Item, Queue, Slot, Upcoming }
 
 // A queue whose values are names, and the handle that adding each one gave.
@@ -177,4 +177,48 @@ test "a used array is accepted as soon as every queued item is too late to clash
   expect jobs.queue.move_to(used) is :moved(_) and jobs.walked() == "3:c"
   expect jobs.add(3, "d") == "added" and earlier.all(handle => not jobs.queue.has(handle))
   expect jobs.popped() == "3:c 3:d"
+}
+
+// Shrinks by README.md's steps, and returns the items that didn't fit.
+fn Jobs.shrink_to(edit self, capacity: Size) -> Text {
+  var slots = @queue.into_slots(), items = List<Item<Text>>(), rest = List<Text>()
+  for edit slot in slots {
+    if slot.take_item() is some(item) { items.push(item) }
+  }
+
+  slots.truncate(capacity)
+  @queue = Queue.new(slots)
+  for item in take items {
+    if @queue.add(item.priority, item.value) is :refused(out) {
+      rest.push("{out.priority}:{out.value}")
+    }
+  }
+
+  expect @queue.capacity() == capacity
+  rest.join(" ")
+}
+
+test "an old handle finds nothing after a queue shrinks to no slots and grows again" {
+  var jobs = Jobs(4, [(1, "backup")])
+  expect jobs.popped() == "1:backup"
+  expect jobs.shrink_to(0) == "" and jobs.add(1, "x") == "refused"
+  expect jobs.grow_to(4) == 0 and jobs.add(5, "payroll") == "added"
+  backup = jobs.handles["backup"]
+  expect jobs.queue.get(backup) is none and jobs.queue.reprioritize(backup, 1) is none
+  expect jobs.queue.remove(backup) is none
+  expect jobs.popped() == "5:payroll"
+}
+
+test "old handles stay dead however often a queue shrinks to no slots" {
+  var jobs = Jobs(4, [])
+  for round in 0..3 {
+    for number in 0..4 { expect jobs.add(number, "{round}.{number}") == "added" }
+    _ = jobs.popped()
+    expect jobs.shrink_to(0) == "" and jobs.grow_to(4) == 0
+  }
+
+  earlier = jobs.handles.values()
+  for name in ["a", "b", "c", "d"] { expect jobs.add(1, name) == "added" }
+  expect earlier.size == 12 and earlier.all(handle => not jobs.queue.has(handle))
+  for name in ["a", "b", "c", "d"] { expect jobs.found(name) == "1:{name}" }
 }
