@@ -13,13 +13,15 @@
 2. A full queue admits a newcomer only if it outranks the worst item, and that's the one that goes.
    A queue with room turns nobody away.
 3. A handle refers to its own item for as long as that's queued. After that, it never finds, changes
-   or removes anything in that queue, or in a later one on any slot from `into_slots`, `drain` or a
-   move. That's so whether the later queue was made on the slot or moved onto it.
+   or removes anything in that queue, or in a later one on any slot from `into_slots`, `drain`, a
+   move or a shrink. That's so whether the later queue was made on the slot or moved onto it, and
+   however the queue is shrunk and grown. A shrink gives each item that stays a new handle, and its
+   old one then finds nothing.
 4. No item is lost or doubled. Each is still queued, or has been handed back once, and never both.
    So once a queue's array has been taken back, the queue holds nothing.
 5. Loading a batch has the same outcome as adding its items one at a time.
 6. Draining leaves every item in the array, in order from best to worst.
-7. The queue never allocates, and that includes a walk, a preview, a sweep and a move.
+7. The queue never allocates, and that includes a walk, a preview, a sweep, a move and a shrink.
 8. A sweep leaves the queue as single removals and priority changes with the same answers would.
    Each item is asked about once, and is then either still queued or handed back once.
 9. A walk shows exactly what's queued, and a preview exactly what the pops would give. Neither
@@ -29,10 +31,12 @@
 11. A refused move changes nothing, in the queue or in the array that was offered.
 
 ## Other rules
-The owner has settled these six:
+The owner has settled these:
 - A handle is only for the queue that gave it out, and later queues on its slots. Queues have no
   ids, and README.md has to warn of that.
 - A queue may be copied on purpose, but taking its array back never copies it.
+- A queue that's newly made on an array with no slots can't know of earlier queues. README.md has to
+  give that limit.
 - The smallest priority is the best.
 - A reprioritized item keeps its arrival, whether `reprioritize` or a sweep changed it.
 - The queue takes over the caller's array.

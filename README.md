@@ -39,6 +39,7 @@ That prints `dropped cleanup`, `1 backup` and `5 alert`. demo/main.stet is a lon
 | `load(batch, report)` | Has the outcome of adding a copy of each item in turn, and tells `report` what became of each | O(k + log² n) for the k that fit, and as `add` for the rest |
 | `load_by(count, item_at, report)` | The same, for items that are made on demand and not copied | The same |
 | `move_to(slots)` | Moves the queue onto another array, with its items and their handles. Returns `:moved(old_slots)` or `:refused(slots)` | O(new capacity) |
+| `shrink_to(slots)` | Puts the best items that fit on a smaller array, with new handles. Returns the old array, which holds the rest | O(both capacities + n log n) |
 | `drain()` | Empties the queue, and lends you its array, sorted in place from best to worst. Read a slot's `priority` and `value()`, or call `take_item()` | O(n log n) |
 | `into_slots()` | Sorts in the same way, and gives you the whole array back. The queue is left with no items and no slots | O(capacity + n log n) |
 
@@ -50,8 +51,10 @@ the number of items that are queued now.
 A call returns none if the queue is empty, or if its handle's item has left. Use a handle only with
 the queue that it came from. Another queue may take it for one of its own, and act on the wrong
 item. So to change the capacity while old handles are about, don't start a new queue on a fresh
-array. To grow, use `move_to`. To shrink, take the items out of the array from `into_slots`, shorten
-it, and add them to a new queue on that. They get new handles, and the old ones find nothing.
+array. To grow, use `move_to`, and to shrink, use `shrink_to`.
+
+A new queue learns of earlier ones only from its slots. So **one that's made on an array with no
+slots can't know of earlier queues**, and their handles may find its items once it has grown.
 
 `into_slots` changes the queue, so that has to be a `var` or an `edit` parameter. Afterward it
 refuses every newcomer, until `move_to` gives it another array.
@@ -158,6 +161,40 @@ The last never happens with an array from `empty_slots`, or to a queue that's em
 if a queue is offered its own old array, until the items that it had there have left. `Queue.new`
 takes a used array at any time.
 
+## Shrinking a queue
+Call `shrink_to` with the smaller array, and then take the items that didn't fit out of the old one.
+That works for any capacity, down to 0, and for values that can't be copied. This is
+demo/shrinking.stet:
+
+```stet
+import my/twoends { Queue }
+
+fn main() {
+  var jobs = Queue<Text>.new(twoends.empty_slots(8))
+  backup = jobs.add(60, "backup").handle() else panic("an empty queue has room")
+  _ = jobs.add(90, "cleanup")
+  _ = jobs.add(5, "alert")
+
+  var old_slots = jobs.shrink_to(twoends.empty_slots(2))
+  for edit slot in old_slots {
+    if slot.take_item() is some(job) { Console.print("no room for {job.value}") }
+  }
+
+  if not jobs.has(backup) { Console.print("backup has a new handle") }
+  while jobs.pop_best() is some(job) { Console.print("{job.priority} {job.value}") }
+}
+```
+
+That prints `no room for cleanup`, `backup has a new handle`, `5 alert` and `60 backup`.
+
+- The best items stay. **Each gets a new handle**, which `walk` shows. No handle from before the
+  shrink finds anything again, however the queue later grows or shrinks.
+- The old array comes back at its full length. It holds the rest of the items, from best to worst,
+  with empty slots before and after them. If you drop it, you drop them.
+- A shrink drops any values in the new array, and is never refused. That array may have been used
+  before, and needn't be smaller. Like `Queue.new`, the call panics on more than 2^32 slots.
+- As with a move, a handle from after the shrink isn't for a later queue on the old array.
+
 ## How it works
 Each node of the heap has a low and a high key, which enclose everything in its four children. Only
 keys move (heap.stet, keys.stet), and a value stays in its slot (homes.stet). A drain brings each
@@ -222,7 +259,7 @@ So:
 - `add`'s handle finds the newcomer. `get`, `has`, `remove` and `reprioritize` act on their handle's
   item, or do nothing if it has left. Every other item keeps its priority and its value.
 - After any series of calls, a handle finds its own value or nothing, and once it finds nothing it
-  never finds anything again. That holds after a drain or a move too.
+  never finds anything again. That holds after a drain, a move or a shrink too.
 - When `into_slots`, `drain` or a move hands you a queue's slots, the handles that it has given out
   so far find nothing in a queue that's made on, or moves onto, any of those slots. That's proved
   for a slot that you reuse just as you got it.
@@ -265,10 +302,10 @@ These are proved about how a call runs:
   of changed priorities, and what a handle finds after a series of calls that includes the sweep.
 - That a move drops the values in the new array is only tested. It's proved that none of them
   becomes an item.
-- That old handles still find nothing once you've called `take_item()` on a slot is only tested.
-  Shrinking a queue relies on that.
-- Old handles **can** find the wrong item if you shorten the array to no slots and later grow the
-  queue, or if you put a slot among those that another queue's drain lent. REVIEWS.md shows both.
+- That old handles still find nothing in a new queue on a slot, once you've called `take_item()` on
+  that, is only tested.
+- Old handles **can** find the wrong item if you make a new queue on no slots and later grow it, or
+  if you put a slot among those that another queue's drain lent.
 - Nothing is promised about a handle from any other queue.
 - The times in the table of calls are only tested, and the figures under "Memory and speed" are only
   measured.

@@ -269,7 +269,7 @@ pub type Change =
   | sweep(Map<Int, Verdict>)
   | drain
   | move(List<Slot<Int>>)
-  | shrink(Size)
+  | shrink(List<Slot<Int>>)
   | reuse_returned_slots(NewArray)
   | reuse_drained_slots(NewArray)
   | reuse_slots_left_by_move(List<Slot<Int>>, NewArray)
@@ -288,16 +288,7 @@ fn make_change(edit queue: Queue<Int>, change: Change) {
       _ = queue.sweep(entry => verdicts.get(entry.value) else :keep, (_, take _) => {})
     :drain => queue.drain().reverse()
     :move(slots) => _ = queue.move_to(slots)
-    :shrink(capacity) => {
-      var slots = queue.into_slots(), items = List<Item<Int>>()
-      for edit slot in slots {
-        if slot.take_item() is some(item) { items.push(item) }
-      }
-
-      slots.truncate(capacity)
-      queue = Queue.new(slots)
-      queue.load(items, (_, take _) => {})
-    }
+    :shrink(slots) => _ = queue.shrink_to(slots)
     :reuse_returned_slots(array) => if array.reused < queue.capacity() {
       queue = array.queue_on(queue.into_slots())
     }

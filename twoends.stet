@@ -130,7 +130,9 @@ pub type Queue<T: Owned> {
   claim @homes.used == 0 or @tree.stores(@slots, @plain)
   // The capacity changes only with the array, and no call lets a handle pass to another item.
   // `drain` can't have claims, so it's covered in proved.stet.
-  claim every method except [drain, into_slots, move_to] { @capacity() == old @capacity() }
+  claim every method except [drain, into_slots, move_to, shrink_to] {
+    @capacity() == old @capacity()
+  }
   claim every method except [drain] { @plain.follows(old @plain) }
 
 // Makes an empty queue, with room for an item in each slot. It drops whatever the slots hold.
@@ -237,6 +239,29 @@ pub fn Queue.move_to(edit self, take slots: List<Slot<T>>) -> Move<T> {
   mark_next_arrival(edit old_slots, @homes.next_arrival)
   @homes.next_arrival = next_arrival
   :moved(old_slots)
+}
+
+// Puts the queue on a smaller array, and drops whatever that held. The best items stay, with new
+// handles, and no earlier handle finds anything again. Returns the old array, which holds the items
+// that didn't fit, from best to worst. Its other slots are empty.
+pub fn Queue.shrink_to(edit self, take slots: List<Slot<T>>) -> List<Slot<T>> {
+  require slots.size <= max_capacity
+  claim @capacity() == old slots.size
+
+  kept = min(@size, slots.size)
+  var old_slots = @into_slots()
+  :moved(_) = @move_to(slots) else panic("a queue with no slots can move onto any array")
+  for edit slot in old_slots[..kept] {
+    invariant @plain.follows(old @plain) and @capacity() == old slots.size
+    invariant every handle: Handle<T> {
+      if (old @plain).has_issued(handle) { @plain.get(handle) is none }
+    }
+
+    item = slot.take_item() else panic("the array starts with the items")
+    _ = @admit(item.priority, item.value)
+  }
+
+  old_slots
 }
 
 pub fn Queue.capacity(self) -> Size { @slots.size }

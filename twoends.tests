@@ -178,7 +178,7 @@ test "a handle doesn't come back to life in a new queue on drained slots" {
   }
 }
 
-test "a queue can be resized as the README says, and its old handles find nothing" {
+test "old handles find nothing in a new queue on an emptied array that's been resized" {
   var jobs = queue_of(2, [5])
   handle = try jobs.best()?.handle
   var slots = jobs.into_slots()

@@ -181,17 +181,9 @@ test "a used array is accepted as soon as every queued item is too late to clash
 
 // Shrinks by README.md's steps, and returns the items that didn't fit.
 fn Jobs.shrink_to(edit self, capacity: Size) -> Text {
-  var slots = @queue.into_slots(), items = List<Item<Text>>(), rest = List<Text>()
-  for edit slot in slots {
-    if slot.take_item() is some(item) { items.push(item) }
-  }
-
-  slots.truncate(capacity)
-  @queue = Queue.new(slots)
-  for item in take items {
-    if @queue.add(item.priority, item.value) is :refused(out) {
-      rest.push("{out.priority}:{out.value}")
-    }
+  var old_slots = @queue.shrink_to(twoends.empty_slots(capacity)), rest = List<Text>()
+  for edit slot in old_slots {
+    if slot.take_item() is some(item) { rest.push("{item.priority}:{item.value}") }
   }
 
   expect @queue.capacity() == capacity
