@@ -40,12 +40,21 @@ fn Model.move_to(edit self, capacity: Size, used_until: Size) -> Bool {
   true
 }
 
+// Returns the items that no longer fit.
+fn Model.shrink_to(edit self, capacity: Size) -> List<Item<Int>> {
+  @capacity = capacity
+  @items.split_off(min(capacity, @items.size))
+}
+
 // How many more slots a move offers than the queue has. It's small, so that queues still fill up.
 type Growth = Int where -2 <= it <= 9
 
+// How many slots a shrink gives up. It's small, so that queues don't spend their time with none.
+type Cut = Int where 0 <= it <= 6
+
 // A u16 picks one of the handles that have been given out, whether or not its item has left. A
-// sweep gives its verdicts in turn, and starts on them again if they run out. `move_back` offers
-// the array that the last move gave back, cut or lengthened to size.
+// sweep gives its verdicts in turn, and starts on them again if they run out. `move_back` and
+// `shrink_back` offer the array that last came back, cut or lengthened to size.
 type Step =
   | add(Int)
   | load(List<Int>)
@@ -58,13 +67,17 @@ type Step =
   | sweep(List<Verdict>)
   | move(Growth)
   | move_back(Growth)
+  | shrink(Cut)
+  | shrink_back(Cut)
 
-// A queue and its model, which take each step together. `handles` has each handle with its value.
+// A queue and its model, which take each step together. `handles` has each handle with its value,
+// and `retired` has those that a shrink replaced.
 type Pair {
   queue: Queue<Int>,
   model: Model,
   offered: Size = 0,
   handles: List<(Handle<Int>, Int)> = [],
+  retired: List<Handle<Int>> = [],
   spare: List<Slot<Int>> = [],
   spare_used_until: Size = 0,
 }
@@ -81,6 +94,8 @@ fn Pair.step(edit self, step: Step) {
     :sweep(verdicts) => @sweep(verdicts)
     :move(growth) => @move(@model.capacity + growth, [])
     :move_back(growth) => @move(@model.capacity + growth, @spare)
+    :shrink(fewer) => @shrink(max(@model.capacity - fewer, 0), [])
+    :shrink_back(fewer) => @shrink(max(@model.capacity - fewer, 0), @spare)
     :start_over => {
       var slots = @queue.into_slots()
       for index in 0..slots.size { expect slots[index].take_item() == @model.items.get(index) }
@@ -89,6 +104,9 @@ fn Pair.step(edit self, step: Step) {
       // Nothing that was handed back is still queued.
       expect @queue.is_empty()
       @check_contents()
+
+      // A queue that's made on no slots can't know of earlier ones, so their handles aren't for it.
+      if slots.is_empty() { self = Pair(0) }
       @queue = Queue.new(slots)
     }
     :pop_best => expect @queue.pop_best() == @model.pop_best()
@@ -173,6 +191,23 @@ fn Pair.move(edit self, wanted: Int, take used: List<Slot<Int>>) {
   }
 }
 
+fn Pair.shrink(edit self, capacity: Size, take used: List<Slot<Int>>) {
+  before = @model.capacity
+  used.truncate(capacity)
+  @spare = @queue.shrink_to(used + twoends.empty_slots<Int>(capacity - used.size))
+  rest = @spare.filter(slot => not slot.is_empty())
+  expect rest.map(slot => Item<Int> { priority: slot.priority, value: slot.value() })
+    == @model.shrink_to(capacity)
+  expect @spare.size == before
+
+  // The items that stay get new handles, which no earlier array has known.
+  @spare_used_until = 0
+  for entry in @queue.walk() {
+    edit held = @handles[@index_of(entry.value)]
+    @retired.push(replace(edit held.0, entry.handle))
+  }
+}
+
 // Adds an item to the model, and expects the same to happen as did in the queue.
 fn Pair.check_admission(edit self, priority: Int, admission: Admission<Int>) {
   item = Item<Int> { priority, value: @offered }
@@ -204,6 +239,7 @@ fn Pair.check_contents(self) {
 }
 
 fn Pair.check_handles(self) {
+  expect @retired.all(handle => not @queue.has(handle))
   for (handle, value) in @handles {
     expect item_of(@queue.get(handle)) == @model.get(value)
     expect @queue.has(handle) == (@model.get(value) is not none)
@@ -234,17 +270,21 @@ fn Pair.check_previews(self, sizes: [Size]) {
   }
 }
 
-// The handle that an item was given when it was admitted.
-fn Pair.handle_of(self, value: Int) -> Handle<Int> {
-  @handles[@handles.partition_point(((_, admitted)) => admitted < value)].0
+// The handle that an item was last given.
+fn Pair.handle_of(self, value: Int) -> Handle<Int> { @handles[@index_of(value)].0 }
+
+fn Pair.index_of(self, value: Int) -> Size {
+  @handles.partition_point(((_, admitted)) => admitted < value)
 }
 
 // Takes everything out from both ends, which shows a key that's out of place deep in the heap.
-// A copy is drained as well.
+// A copy is drained as well, and so is one whose items all tie, which shows their order of arrival.
 fn Pair.finish(edit self) {
   @check_contents()
-  var other = copy self
+  var other = copy self, tied = copy self
   other.step(:drain)
+  tied.step(:sweep([:reprioritize(0)]))
+  tied.step(:drain)
   while not @model.items.is_empty() {
     @step(:pop_best)
     @step(:pop_worst)
@@ -274,6 +314,8 @@ fn random_step(edit rng: random.Rng, priorities: Int) -> Step {
   if rng.below(50) == 0 { return random_sweep(edit rng, priorities) }
   if rng.below(100) == 0 { return :move(rng.below(12) - 2) }
   if rng.below(100) == 0 { return :move_back(rng.below(12) - 2) }
+  if rng.below(100) == 0 { return :shrink(rng.below(7)) }
+  if rng.below(100) == 0 { return :shrink_back(rng.below(7)) }
   match rng.below(10) {
     0 => :pop_best
     1 => :pop_worst
@@ -464,4 +506,26 @@ test "a queue that outgrows its root can be moved between other calls" {
   }
 
   pair.finish()
+}
+
+// The queue's homes are scattered, and a drain has left values in slots that it hasn't used since.
+test "a queue can shrink to any capacity, and grow again" {
+  set_time_limit(120s)
+  priorities = each(1, 3, 1_000_000)
+  var rng = random.new(1), filled = Pair(200)
+  filled.step(:load(List.filled(200, 0)))
+  filled.step(:drain)
+  for number in 0..180 {
+    filled.step(:add(rng.below(priorities)))
+    if number % 6 == 0 { filled.step(:pop_best) }
+  }
+
+  for capacity in [0, 1, 2, 9, 63, 64, 65, 129, 149, 150, 151, 199, 200] {
+    var pair = copy filled
+    pair.shrink(capacity, [])
+    pair.check_contents()
+    pair.step(:move_back(9))
+    for _ in 0..12 { pair.step(:add(rng.below(priorities))) }
+    pair.finish()
+  }
 }
