@@ -29,6 +29,8 @@
 10. After a move, the queue holds the same items in the same order, and each is found by the handle
     that it had. It turns nobody away until the new capacity is reached.
 11. A refused move changes nothing, in the queue or in the array that was offered.
+12. A shrink works for any capacity. The best items stay, and keep their order of arrival, and the
+    caller gets the rest.
 
 ## Other rules
 The owner has settled these:

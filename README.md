@@ -187,8 +187,9 @@ fn main() {
 
 That prints `no room for cleanup`, `backup has a new handle`, `5 alert` and `60 backup`.
 
-- The best items stay. **Each gets a new handle**, which `walk` shows. No handle from before the
-  shrink finds anything again, however the queue later grows or shrinks.
+- The best items stay, with their priorities and their order of arrival. **Each gets a new handle**,
+  which `walk` shows. No handle from before the shrink finds anything again, however the queue later
+  grows or shrinks.
 - The old array comes back at its full length. It holds the rest of the items, from best to worst,
   with empty slots before and after them. If you drop it, you drop them.
 - A shrink drops any values in the new array, and is never refused. That array may have been used
@@ -208,7 +209,8 @@ calls very quick, but an occasional one does the work of a few dozen.
 A walk counts through the keys where they lie (walking.stet). A sweep does too, and then rebuilds
 the heap once. A preview reads a run, and then searches the heap from the top, with its candidates
 in the caller's places (previewing.stet, candidates.stet). A move leaves each key and value at the
-same index in the new array, so nothing has to be put in order again.
+same index in the new array, so nothing has to be put in order again. A shrink sorts the slots as a
+drain does, sorts those that stay by arrival, and admits them again in that order.
 
 ## Memory and speed
 A slot takes 23 bytes, those of a `T?` and any padding. That's 32 bytes for a u32 or an Int, and 48

@@ -19,6 +19,19 @@ fn sort_slots<T: Owned>(edit slots: [Slot<T>]) {
   quicksort(edit slots, 2 * slots.size.bit_width())
 }
 
+// `sort_slots` goes by the priority first, so the arrival takes its place for a while.
+fn sort_by_arrival<T: Owned>(edit slots: [Slot<T>]) {
+  proved require slots.size <= max_capacity
+
+  swap_priority_and_arrival(edit slots)
+  sort_slots(edit slots)
+  swap_priority_and_arrival(edit slots)
+}
+
+fn swap_priority_and_arrival<T: Owned>(edit slots: [Slot<T>]) {
+  for edit slot in slots { swap(edit slot.priority, edit slot.arrival) }
+}
+
 // After `splits` levels of bad pivots, a heapsort takes over.
 fn quicksort<T: Owned>(edit slots: [Slot<T>], splits: Size) {
   // No order of the slots can make the recursion deep, or the sort quadratic.

@@ -130,7 +130,7 @@ pub type Queue<T: Owned> {
   claim @homes.used == 0 or @tree.stores(@slots, @plain)
   // The capacity changes only with the array, and no call lets a handle pass to another item.
   // `drain` can't have claims, so it's covered in proved.stet.
-  claim every method except [drain, into_slots, move_to, shrink_to] {
+  claim every method except [drain, into_slots, move_to, shrink_to, release_slots] {
     @capacity() == old @capacity()
   }
   claim every method except [drain] { @plain.follows(old @plain) }
@@ -178,11 +178,8 @@ pub fn Queue.into_slots(edit self) -> List<Slot<T>> {
   claim identical(@plain, empty_queue<T>(0, before.next_arrival))
   claim never panics except ["deep recursion"]
 
-  count = @sort_and_empty()
-  @plain = proof_only(empty_queue<T>(0, @homes.next_arrival))
-  var slots = replace(edit @slots, [])
-  drop_values(edit slots[count..])
-  mark_next_arrival(edit slots[count..], @homes.next_arrival)
+  var slots = @release_slots()
+  mark_next_arrival(edit slots, @homes.next_arrival)
   slots
 }
 
@@ -241,16 +238,17 @@ pub fn Queue.move_to(edit self, take slots: List<Slot<T>>) -> Move<T> {
   :moved(old_slots)
 }
 
-// Puts the queue on a smaller array, and drops whatever that held. The best items stay, with new
-// handles, and no earlier handle finds anything again. Returns the old array, which holds the items
-// that didn't fit, from best to worst. Its other slots are empty.
+// Puts the queue on a smaller array, and drops whatever that held. The best items stay, in their
+// order of arrival. They get new handles, and no earlier handle finds anything again. Returns the
+// old array, which holds the items that didn't fit, from best to worst. Its other slots are empty.
 pub fn Queue.shrink_to(edit self, take slots: List<Slot<T>>) -> List<Slot<T>> {
   require slots.size <= max_capacity
   claim @capacity() == old slots.size
 
-  kept = min(@size, slots.size)
-  var old_slots = @into_slots()
+  (kept, next_arrival) = (min(@size, slots.size), @homes.next_arrival)
+  var old_slots = @release_slots()
   :moved(_) = @move_to(slots) else panic("a queue with no slots can move onto any array")
+  sort_by_arrival(edit old_slots[..kept])
   for edit slot in old_slots[..kept] {
     invariant @plain.follows(old @plain) and @capacity() == old slots.size
     invariant every handle: Handle<T> {
@@ -261,6 +259,7 @@ pub fn Queue.shrink_to(edit self, take slots: List<Slot<T>>) -> List<Slot<T>> {
     _ = @admit(item.priority, item.value)
   }
 
+  mark_next_arrival(edit old_slots, next_arrival)
   old_slots
 }
 
@@ -640,14 +639,33 @@ pub fn Queue.sweep(
 // queue next fills that slot.
 pub fn Queue.drain(edit self) -> edit [Slot<T>] {
   count = @sort_and_empty()
+  mark_next_arrival(edit @slots[..count], @homes.next_arrival)
   @slots[..count]
 }
 
-// Returns how many items there were.
+// Like `into_slots`, but each item's slot still has that item's arrival.
+fn Queue.release_slots(edit self) -> List<Slot<T>> {
+  spec before = old @plain
+  claim result.size == old @capacity()
+  claim every index, slot in result {
+    if before.items.get(index) is some(queued) { slot.matches(queued) } else { slot.is_empty() }
+  }
+
+  claim @size == 0 and @capacity() == 0
+  claim identical(@plain, empty_queue<T>(0, before.next_arrival))
+  claim never panics except ["deep recursion"]
+
+  count = @sort_and_empty()
+  @plain = proof_only(empty_queue<T>(0, @homes.next_arrival))
+  var slots = replace(edit @slots, [])
+  drop_values(edit slots[count..])
+  slots
+}
+
+// Returns how many items there were. Their slots have to be marked before a caller sees them.
 fn Queue.sort_and_empty(edit self) -> Size {
   claim result == old @size and @homes.used == 0
-  claim every index in 0..result { @slots[index].holds((old @plain).items[index].item) }
-  claim every index in 0..result { @slots[index].arrival == @homes.next_arrival }
+  claim every index in 0..result { @slots[index].matches((old @plain).items[index]) }
   claim identical(@plain, empty_queue<T>(@slots.size, old @homes.next_arrival))
   claim never panics except ["deep recursion"]
 
@@ -660,7 +678,6 @@ fn Queue.sort_and_empty(edit self) -> Size {
   proof every_item_is_gathered(@plain, scattered, gathered)
   sort_slots(edit @slots[..count])
   proof sorted_slots_match(@plain, gathered, @slots[..count])
-  mark_next_arrival(edit @slots[..count], @homes.next_arrival)
   @tree.heap_size = 0
   @size = 0
   @homes.used = 0

@@ -125,9 +125,9 @@ proof fn sorted_slots_match<T: Owned>(plain: PlainQueue<T>, gathered: [Slot<T>],
     is_permutation(slots, gathered),
     is_ranked(slots, slots.size, -1)
   claim slots.size == plain.items.size
-    and every i in 0..slots.size { slots[i].holds(plain.items[i].item) }
+    and every i in 0..slots.size { slots[i].matches(plain.items[i]) }
 
-  prove every i in 0..slots.size { slots[i].holds(plain.items[i].item) } by {
+  prove every i in 0..slots.size { slots[i].matches(plain.items[i]) } by {
     items_are_spread_out(plain, slots, 0, i)
     items_are_spread_out(plain, slots, i, slots.size - 1)
   }
