@@ -321,6 +321,7 @@ rules.stet. test/busy.stet compares a busy queue with a plain sorted set, and te
 test/sweeps.stet make each kind of change to a million items, as test/huge.stet does to more than
 2^24. test/sweeps.stet also checks that walks and sweeps are quick once such a queue is nearly
 empty. test/moves.stet doubles a queue from one slot to a million, and then moves it past 2^24.
+test/shrinks.stet halves a queue of a million slots.
 
 test/times.stet times the calls on 2^10 items and on 2^18, with six patterns of priority. It catches
 a call that slows down in step with the queue's size, but not one that's a few times slower or that

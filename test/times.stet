@@ -111,6 +111,10 @@ fn time_whole_queue(edit watch: Stopwatch, edit queue: Queue<Int>) {
   watch.restart()
   check(queue.move_to(slots) is :moved(_))
   watch.lap("move_to", queue.capacity())
+  as_many = twoends.empty_slots<Int>(queue.capacity())
+  watch.restart()
+  check(queue.shrink_to(as_many).size == queue.size)
+  watch.lap("shrink_to", queue.capacity())
 }
 
 fn measure(size: Size, priorities: Priorities) -> Map<Text, Duration> {
