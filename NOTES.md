@@ -37,6 +37,8 @@ The owner has settled these:
 - A handle is only for the queue that gave it out, and later queues on its slots. Queues have no
   ids, and README.md has to warn of that.
 - A queue may be copied on purpose, but taking its array back never copies it.
+- A copy is another queue, even under the old name, and only handles from before the copy may be
+  used with it. README.md has to give that limit.
 - A queue that's newly made on an array with no slots can't know of earlier queues. README.md has to
   give that limit.
 - The smallest priority is the best.
@@ -50,7 +52,6 @@ The rest:
 - A value that's left in a drained slot is dropped when the queue next fills that slot, or when the
   array is given back or dropped.
 - An item in a batch may be reported as admitted, and then evicted by a later one in the same batch.
-- A copy of a queue is a separate queue. Handles from before the copy work in both.
 - The places of a preview are of this package's own type, since it needs working space in them. The
   handle in a place that has never been filled finds nothing in any queue.
 - A sweep hands an item back as soon as the rule has removed it, before it asks about the next.

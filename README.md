@@ -56,6 +56,11 @@ array. To grow, use `move_to`, and to shrink, use `shrink_to`.
 A new queue learns of earlier ones only from its slots. So **one that's made on an array with no
 slots can't know of earlier queues**, and their handles may find its items once it has grown.
 
+You can copy a queue whose values can be copied, as in `saved = copy jobs`. **A copy is another
+queue, even under the old name, and only handles from before the copy may be used with it.** So if
+you roll back by `jobs = saved`, throw away the handles that were given out since. The copy can't
+know of them, and one could find or remove another job.
+
 `into_slots` changes the queue, so that has to be a `var` or an `edit` parameter. Afterward it
 refuses every newcomer, until `move_to` gives it another array.
 

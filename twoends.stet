@@ -31,7 +31,8 @@ pub const max_capacity = 1 << 32
 pub data Item<T: Owned> { priority: Int, value: T }
 
 // Refers to an item for as long as it's queued, and to nothing after that. Use it only with the
-// queue that it came from, since another would take it for one of its own.
+// queue that it came from, since another would take it for one of its own. A copy of a queue is
+// another queue, which knows only the handles from before the copy.
 //
 // A queue never gives out the same arrival twice, so that alone identifies the item. The home says
 // where to look for it.

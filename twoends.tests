@@ -191,6 +191,19 @@ test "old handles find nothing in a new queue on an emptied array that's been re
   expect jobs.capacity() == capacity and jobs.best()?.priority == 5 and not jobs.has(handle)
 }
 
+test "after a rollback to a copy, handles from before the copy find their own item or nothing" {
+  var jobs = Queue<Text>.new(empty_slots(2))
+  gone = try jobs.add(1, "gone").handle()
+  backup = try jobs.add(2, "backup").handle()
+  _ = jobs.pop_best()
+  saved = copy jobs
+  expect jobs.remove(backup)?.value == "backup"
+  jobs = saved
+  expect jobs.add(5, "payroll") is :added(_)
+  expect jobs.remove(gone) is none and jobs.remove(backup)?.value == "backup"
+  expect jobs.pop_best()?.value == "payroll"
+}
+
 test "a new queue drops the values that its slots held" {
   queue = Queue<Int>.new(queue_of(2, [1, 2]).into_slots())
   expect queue.is_empty() and queue.slots.all(slot => slot.is_empty())
