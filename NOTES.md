@@ -41,6 +41,8 @@ The owner has settled these:
   used with it. README.md has to give that limit.
 - A queue that's newly made on an array with no slots can't know of earlier queues. README.md has to
   give that limit.
+- A value that's left in a drained slot is dropped when the queue next fills that slot, or when the
+  array is given back or dropped. README.md has to say so, and show how to take the values out.
 - The smallest priority is the best.
 - A reprioritized item keeps its arrival, whether `reprioritize` or a sweep changed it.
 - The queue takes over the caller's array.
@@ -49,8 +51,6 @@ The owner has settled these:
 The rest:
 - A queue with no slots is allowed, and refuses everything.
 - `Queue.new` drops any values that its slots hold, and so does a move that's accepted.
-- A value that's left in a drained slot is dropped when the queue next fills that slot, or when the
-  array is given back or dropped.
 - An item in a batch may be reported as admitted, and then evicted by a later one in the same batch.
 - The places of a preview are of this package's own type, since it needs working space in them. The
   handle in a place that has never been filled finds nothing in any queue.

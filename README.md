@@ -22,7 +22,8 @@ fn main() {
 }
 ```
 
-That prints `dropped cleanup`, `1 backup` and `5 alert`. demo/main.stet is a longer example.
+That prints `dropped cleanup`, `1 backup` and `5 alert`. demo/main.stet is a longer example. If your
+values close something when they're dropped, drain them [another way](#draining-values-that-have-to-be-closed).
 
 | Call | What it does | Time |
 |-|-|-|
@@ -40,7 +41,7 @@ That prints `dropped cleanup`, `1 backup` and `5 alert`. demo/main.stet is a lon
 | `load_by(count, item_at, report)` | The same, for items that are made on demand and not copied | The same |
 | `move_to(slots)` | Moves the queue onto another array, with its items and their handles. Returns `:moved(old_slots)` or `:refused(slots)` | O(new capacity) |
 | `shrink_to(slots)` | Puts the best items that fit on a smaller array, with new handles. Returns the old array, which holds the rest | O(both capacities + n log n) |
-| `drain()` | Empties the queue, and lends you its array, sorted in place from best to worst. Read a slot's `priority` and `value()`, or call `take_item()` | O(n log n) |
+| `drain()` | Empties the queue, and lends you its array, sorted in place from best to worst. Read a slot's `priority` and `value()`, or call `take_item()`. A value that you don't take stays in its slot | O(n log n) |
 | `into_slots()` | Sorts in the same way, and gives you the whole array back. The queue is left with no items and no slots | O(capacity + n log n) |
 
 A lookup starts from where its key once was, so its n is the most items that the queue has held.
@@ -63,6 +64,35 @@ know of them, and one could find or remove another job.
 
 `into_slots` changes the queue, so that has to be a `var` or an `edit` parameter. Afterward it
 refuses every newcomer, until `move_to` gives it another array.
+
+## Draining values that have to be closed
+`value()` only reads a drained value, and leaves it in its slot. **A value that's left there isn't
+dropped** until the queue next fills that slot, gives its array back (by `into_slots`, a move or a
+shrink) or is itself dropped. A quiet queue may never fill the slot, so a connection or a file can
+stay open for as long as the queue lives. To close each at once, take it out with `take_item()`.
+This is demo/closing.stet:
+
+```stet
+import my/twoends { Queue }
+
+unique type Connection { number: Int } cleanup Console.print("closed {number}")
+
+fn close_all(edit waiting: Queue<Connection>) {
+  for edit slot in waiting.drain() {
+    item = slot.take_item() else panic("a drained slot holds an item")
+    Console.print("turning away {item.value.number}")
+  }  // Each item is dropped here, which closes its connection.
+}
+
+fn main() {
+  var waiting = Queue<Connection>.new(twoends.empty_slots(4))
+  for number in 1..=3 { _ = waiting.add(number, Connection { number }) }
+  close_all(edit waiting)
+  Console.print("{waiting.size} waiting")
+}
+```
+
+That prints `turning away 1` and `closed 1`, the same for 2 and 3, and then `0 waiting`.
 
 ## Seeing and sweeping what's queued
 You needn't keep handles to cancel, expire or age jobs. This is demo/aging.stet:

@@ -636,8 +636,8 @@ pub fn Queue.sweep(
 }
 
 // Empties the queue, and returns the start of its array, which now holds the items from best to
-// worst. It takes O(n log n) time. A value that isn't taken out of its slot is dropped when the
-// queue next fills that slot.
+// worst. It takes O(n log n) time. A value that isn't taken out of its slot stays there until the
+// queue next fills that slot, gives its array back or is dropped.
 pub fn Queue.drain(edit self) -> edit [Slot<T>] {
   count = @sort_and_empty()
   mark_next_arrival(edit @slots[..count], @homes.next_arrival)
