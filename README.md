@@ -297,9 +297,9 @@ So:
   item, or do nothing if it has left. Every other item keeps its priority and its value.
 - After any series of calls, a handle finds its own value or nothing, and once it finds nothing it
   never finds anything again. That holds after a drain, a move or a shrink too.
-- When `into_slots`, `drain` or a move hands you a queue's slots, the handles that it has given out
-  so far find nothing in a queue that's made on, or moves onto, any of those slots. That's proved
-  for a slot that you reuse just as you got it.
+- When `into_slots`, `drain`, a move or a shrink hands you a queue's slots, the handles that it gave
+  out before that call find nothing in a queue that's made on, moves onto or shrinks onto any of
+  those slots. That's proved for a slot that you reuse just as you got it.
 - `load` leaves the same queue as adding its items one at a time, and reports on each once, in
   order, with what `add` would have returned.
 - A walk shows every queued item once, with its handle, priority and value, and shows nothing else.
@@ -313,6 +313,9 @@ So:
   length, with every slot empty.
 - A move is refused in exactly the three cases above, and then changes neither the queue nor the
   array. A new array of an allowed length is always accepted.
+- A shrink to any capacity keeps as many of the best items as fit, with their priorities, their
+  values and their order of arrival. Each of the others is in the old array once, from best to
+  worst, and nothing else is. No handle from before the shrink finds anything.
 - `drain` and `into_slots` give every item once, from best to worst. A drained queue still works,
   whatever you do to the slots that it lent. Neither leaves any item queued, even in a queue that a
   function was only lent.
@@ -320,7 +323,8 @@ So:
 These are proved about how a call runs:
 - No call on a queue allocates or loops forever. `empty_slots` allocates the array.
 - No call on a queue panics, unless it and the earlier queues on its slots have admitted 2^63 - 1
-  items, or the stack has no room for a drain's sort, which recurses. `Queue.new` does panic on more
+  items, or the stack has no room for the sort in `drain`, `into_slots` or a shrink, which recurses.
+  A shrink counts as admitting the items that stay. `Queue.new` and `shrink_to` do panic on more
   than 2^32 slots, and so does `value()` on a slot that's empty.
 - A batch takes at most one rebuild, which starts where the old heap ends. It calls `add` at most
   once for each item that there's no room for, and 128 + 4b times more, where b is the number of
@@ -337,13 +341,14 @@ These are proved about how a call runs:
 - A sweep is proved for the sample rules in proved.stet, and not for yours. One of them keeps state,
   and can give any series of answers. If a rule keeps state, two things are only tested: the count
   of changed priorities, and what a handle finds after a series of calls that includes the sweep.
-- That a move drops the values in the new array is only tested. It's proved that none of them
-  becomes an item.
+- That a move or a shrink drops the values in the new array is only tested. It's proved that none of
+  them becomes an item. When a drained value is dropped is only tested too.
 - That old handles still find nothing in a new queue on a slot, once you've called `take_item()` on
   that, is only tested.
 - Old handles **can** find the wrong item if you make a new queue on no slots and later grow it, or
   if you put a slot among those that another queue's drain lent.
-- Nothing is promised about a handle from any other queue.
+- Nothing is promised about a handle from any other queue, or about using a copy with a handle that
+  was given out after it was made.
 - The times in the table of calls are only tested, and the figures under "Memory and speed" are only
   measured.
 

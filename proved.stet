@@ -11,7 +11,9 @@ pub fn use_every_call(
   end: End,
   verdicts: [Verdict],
   take slots: List<Slot<Text>>,
+  take fewer_slots: List<Slot<Text>>,
 ) -> Queue<Text> {
+  require fewer_slots.size <= twoends.max_capacity
   claim never allocates
   claim terminates
   claim never panics except [twoends.arrivals_ran_out, "deep recursion"]
@@ -29,6 +31,7 @@ pub fn use_every_call(
   _ = queue.preview(end, edit next)
   _ = queue.sweep(entry => verdicts.get(entry.priority) else :keep, (_, take _) => {})
   _ = queue.move_to(slots)
+  _ = queue.shrink_to(fewer_slots)
   _ = queue.reprioritize(handle, priority)
   _ = queue.remove(handle)
   _ = queue.pop_best()
@@ -194,6 +197,25 @@ pub fn grow_and_fill(edit queue: Queue<Text>, capacity: Size, item: Item<Text>) 
   true
 }
 
+// After a shrink and then a move onto a new array, an earlier handle doesn't find a newcomer or an
+// item that stayed, even if the queue had no slots in between.
+pub fn shrink_and_grow(
+  edit queue: Queue<Text>,
+  handle: Handle<Text>,
+  fewer: Size,
+  more: Size,
+  item: Item<Text>,
+) -> Bool {
+  require fewer <= more <= twoends.max_capacity
+  claim result
+
+  if not queue.has(handle) { return true }
+  _ = queue.shrink_to(twoends.empty_slots(fewer))
+  if queue.move_to(twoends.empty_slots(more)) is :refused(_) { return false }
+  _ = queue.add(item.priority, item.value)
+  not queue.has(handle)
+}
+
 // An item and its handle, as a caller might note them down.
 pub type Note = (Handle<Int>, Item<Int>)
 
@@ -268,11 +290,13 @@ pub type Change =
   | reprioritize(Handle<Int>, Int)
   | sweep(Map<Int, Verdict>)
   | drain
+  | into_slots
   | move(List<Slot<Int>>)
   | shrink(List<Slot<Int>>)
   | reuse_returned_slots(NewArray)
   | reuse_drained_slots(NewArray)
   | reuse_slots_left_by_move(List<Slot<Int>>, NewArray)
+  | reuse_slots_left_by_shrink(List<Slot<Int>>, NewArray)
 
 fn make_change(edit queue: Queue<Int>, change: Change) {
   claim queue.plain.follows(old queue.plain)
@@ -287,6 +311,7 @@ fn make_change(edit queue: Queue<Int>, change: Change) {
     :sweep(verdicts) =>
       _ = queue.sweep(entry => verdicts.get(entry.value) else :keep, (_, take _) => {})
     :drain => queue.drain().reverse()
+    :into_slots => _ = queue.into_slots()
     :move(slots) => _ = queue.move_to(slots)
     :shrink(slots) => _ = queue.shrink_to(slots)
     :reuse_returned_slots(array) => if array.reused < queue.capacity() {
@@ -297,6 +322,9 @@ fn make_change(edit queue: Queue<Int>, change: Change) {
     }
     :reuse_slots_left_by_move(slots, array) => if array.reused < queue.capacity() {
       if queue.move_to(slots) is :moved(old_slots) { queue = array.queue_on(old_slots) }
+    }
+    :reuse_slots_left_by_shrink(slots, array) => if array.reused < queue.capacity() {
+      queue = array.queue_on(queue.shrink_to(slots))
     }
   }
 }

@@ -135,6 +135,17 @@ pub spec fn PlainQueue.clashes_with(self, slots: [Slot<T>]) -> Bool {
   }
 }
 
+// Whether the items are the first of another queue's, in the same order, and in the same order of
+// arrival. Their handles may differ.
+pub spec fn PlainQueue.keeps_the_best_of(self, before: PlainQueue<T>) -> Bool {
+  @items.size <= before.items.size and every i in 0..@items.size {
+    identical(@items[i].item, before.items[i].item) and every j in 0..@items.size {
+      (@items[i].handle.arrival < @items[j].handle.arrival)
+        == (before.items[i].handle.arrival < before.items[j].handle.arrival)
+    }
+  }
+}
+
 // The queue after the single call, if any, that a verdict stands for.
 pub spec fn PlainQueue.after_verdict(self, handle: Handle<T>, verdict: Verdict) -> PlainQueue<T> {
   index = @index_of(handle) else return self

@@ -22,13 +22,21 @@ fn sort_slots<T: Owned>(edit slots: [Slot<T>]) {
 // `sort_slots` goes by the priority first, so the arrival takes its place for a while.
 fn sort_by_arrival<T: Owned>(edit slots: [Slot<T>]) {
   proved require slots.size <= max_capacity
+  claim is_permutation(slots, old slots) and is_by_arrival(slots)
+  claim never panics except ["deep recursion"]
 
   swap_priority_and_arrival(edit slots)
+  spec flipped = slots
   sort_slots(edit slots)
+  proof permutation_map(slots, flipped, slot => slot.flipped())
+  prove identical(flipped.map(slot => slot.flipped()), old slots)
   swap_priority_and_arrival(edit slots)
 }
 
 fn swap_priority_and_arrival<T: Owned>(edit slots: [Slot<T>]) {
+  claim identical(slots, (old slots).map(slot => slot.flipped()))
+  claim never panics
+
   for edit slot in slots { swap(edit slot.priority, edit slot.arrival) }
 }
 

@@ -21,6 +21,7 @@ part proofs/candidates
 part proofs/search
 part proofs/previewed
 part proofs/moved
+part proofs/shrunk
 
 import u128 { U128 }
 
@@ -243,23 +244,38 @@ pub fn Queue.move_to(edit self, take slots: List<Slot<T>>) -> Move<T> {
 // order of arrival. They get new handles, and no earlier handle finds anything again. Returns the
 // old array, which holds the items that didn't fit, from best to worst. Its other slots are empty.
 pub fn Queue.shrink_to(edit self, take slots: List<Slot<T>>) -> List<Slot<T>> {
+  spec before = old @plain
+  spec offered = old slots
   require slots.size <= max_capacity
-  claim @capacity() == old slots.size
+  claim @capacity() == offered.size and @size == min(old @size, offered.size)
+  claim @plain.keeps_the_best_of(before)
+  claim result.size == old @capacity() and every index, slot in result {
+    if @size <= index < old @size { slot.holds(before.items[index].item) } else { slot.is_empty() }
+  }
+
+  // No earlier handle finds anything, whether it's this queue's or from the array's last one.
+  claim every queued in @plain.items {
+    not before.has_issued(queued.handle)
+      and every slot in offered { slot.arrival <= queued.handle.arrival }
+  }
+
+  claim every slot in offered { slot.arrival <= @plain.next_arrival }
+  claim every slot in result { slot.arrival == before.next_arrival }
+  claim never panics except [arrivals_ran_out, "deep recursion"]
 
   (kept, next_arrival) = (min(@size, slots.size), @homes.next_arrival)
   var old_slots = @release_slots()
   :moved(_) = @move_to(slots) else panic("a queue with no slots can move onto any array")
+  spec ranked = old_slots[..kept]
   sort_by_arrival(edit old_slots[..kept])
-  for edit slot in old_slots[..kept] {
-    invariant @plain.follows(old @plain) and @capacity() == old slots.size
-    invariant every handle: Handle<T> {
-      if (old @plain).has_issued(handle) { @plain.get(handle) is none }
-    }
-
-    item = slot.take_item() else panic("the array starts with the items")
-    _ = @admit(item.priority, item.value)
+  spec (arrived, first) = (old_slots[..kept], @plain.next_arrival)
+  prove every i in 0..kept { slot_of(arrived, before.items[i]) >= 0 } by {
+    prove ranked[i].matches(before.items[i])
+    prove arrived.count_of(ranked[i]) > 0
   }
 
+  @admit_all(edit old_slots[..kept])
+  proof shrunk_queue_matches(before, arrived, @plain, first)
   mark_next_arrival(edit old_slots, next_arrival)
   old_slots
 }
@@ -772,6 +788,31 @@ inline fn Queue.admit(edit self, priority: Int, take value: T) -> Handle<T> {
   @size += 1
   @tree.insert(edit @slots, key)
   key.handle()
+}
+
+// Fills an empty queue with the items that it takes from some slots, in turn.
+fn Queue.admit_all(edit self, edit slots: [Slot<T>]) {
+  spec first = old @plain.next_arrival
+  proved require @size == 0, slots.size <= @capacity(), every slot in slots { not slot.is_empty() }
+  claim @plain.has_admitted(old slots, slots.size, first)
+    and every slot in slots { slot.is_empty() }
+  claim never panics except [arrivals_ran_out]
+
+  for index in 0..slots.size {
+    invariant @plain.follows(old @plain) and @capacity() == old @capacity()
+    invariant @plain.has_admitted(old slots, index, first)
+    invariant every other in 0..slots.size {
+      if other < index {
+        slots[other].is_empty()
+      } else {
+        identical(slots[other], (old slots)[other])
+      }
+    }
+
+    item = slots[index].take_item() else panic("each slot holds an item")
+    proof another_is_admitted(@plain, old slots, index, first, item)
+    _ = @admit(item.priority, item.value)
+  }
 }
 
 inline fn Queue.pop(edit self, side: Side) -> Item<T> {
