@@ -1,22 +1,18 @@
 # Notes
 
 ## Open questions
-- Is it all right that a move onto a used array can be refused? An item keeps its handle, and the
-  array's earlier queue may have given out the very same one, which would then find that item. Rule
-  3 forbids that, so the move is refused while any queued item's arrival number is one that the
-  array's earlier queues had passed. Queues have no ids, so that goes for a queue's own old array
-  too. To accept them all, either handles need a queue's id, or rule 3 has to leave moves out.
+None.
 
 ## Rules that must always hold
 1. The best and worst items are the first and last of the contents, sorted by priority and then by
    arrival.
 2. A full queue admits a newcomer only if it outranks the worst item, and that's the one that goes.
    A queue with room turns nobody away.
-3. A handle refers to its own item for as long as that's queued. After that, it never finds, changes
-   or removes anything in that queue, or in a later one on any slot from `into_slots`, `drain`, a
-   move or a shrink. That's so whether the later queue was made on the slot or moved onto it, and
-   however the queue is shrunk and grown. A shrink gives each item that stays a new handle, and its
-   old one then finds nothing.
+3. A handle refers to its own item for as long as that's queued, or until a shrink gives the item a
+   new one. After that, it never finds, changes or removes anything in that queue, however that's
+   shrunk and grown, or in a later one on any slot from `into_slots`, `drain`, a move or a shrink.
+   That's so whether the later queue was made on the slot, or moved or shrank onto it. The limits
+   that the owner has settled are below.
 4. No item is lost or doubled. Each is still queued, or has been handed back once, and never both.
    So once a queue's array has been taken back, the queue holds nothing.
 5. Loading a batch has the same outcome as adding its items one at a time.
@@ -43,6 +39,10 @@ The owner has settled these:
   give that limit.
 - A value that's left in a drained slot is dropped when the queue next fills that slot, or when the
   array is given back or dropped. README.md has to say so, and show how to take the values out.
+- A move onto a used array may be refused, to keep old handles dead.
+- A handle from after a move isn't for a queue on the old array.
+- A slot that's put among those that another queue's drain lent no longer guards its first queue's
+  handles.
 - The smallest priority is the best.
 - A reprioritized item keeps its arrival, whether `reprioritize` or a sweep changed it.
 - The queue takes over the caller's array.
@@ -55,7 +55,3 @@ The rest:
 - The places of a preview are of this package's own type, since it needs working space in them. The
   handle in a place that has never been filled finds nothing in any queue.
 - A sweep hands an item back as soon as the rule has removed it, before it asks about the next.
-- A move is refused if the array has fewer slots than the queue's own, or more than 2^32, or for the
-  reason in the open question. It's never refused for anything else.
-- The array that a move gives back has its full length, and every slot is empty. A queue on it is
-  "a later one" only for the handles from before the move.

@@ -4,7 +4,8 @@ serve its most urgent job and discard its least urgent one. It's an interval hea
 you supply, and it never allocates.
 
 A priority is an Int, and **the smallest is the best**. Among equals, the earliest arrival is the
-best and the latest is the worst. A value can be of any type that owns its data.
+best and the latest is the worst. A value can be of any type that owns its data and may be dropped,
+so not one that's `must finish`.
 
 Add the package with `stet add DIR my/twoends`, where DIR is this folder. Then:
 
@@ -23,7 +24,7 @@ fn main() {
 ```
 
 That prints `dropped cleanup`, `1 backup` and `5 alert`. demo/main.stet is a longer example. If your
-values close something when they're dropped, drain them [another way](#draining-values-that-have-to-be-closed).
+values close something when they're dropped, see "Draining values that have to be closed".
 
 | Call | What it does | Time |
 |-|-|-|
