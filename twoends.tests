@@ -1,3 +1,5 @@
+import ./tests/helpers { Ticket }
+
 fn queue_of(capacity: Size, priorities: [Int]) -> Queue<Int> {
   var queue = Queue<Int>.new(empty_slots(capacity))
   for number, priority in priorities { _ = queue.add(priority, number) }
@@ -27,8 +29,6 @@ test "any Int can be a priority" {
   expect queue.pop_best()?.priority == Int.min_value()
   expect queue.pop_worst()?.priority == Int.max_value()
 }
-
-unique type Ticket { number: Int }
 
 test "a value needn't be one that can be copied" {
   var queue = Queue<Ticket>.new(empty_slots(2))

@@ -1,22 +1,12 @@
 // A home holds only 24 bits of its key's position, so this makes every call on a queue with more
 // slots than that.
 import twoends { Handle, Item, Queue, Upcoming }
+import ./helpers { Rank, check, matches }
 
 const capacity = (1 << 24) + 200_000
 const sample_step = 997
 const evictions = 20_000
 const pops = 20_000
-
-// A priority, and the item's number, which is both its value and its arrival.
-type Rank = (Int, Int)
-
-fn check(is_true: Bool, problem: Str) {
-  if not is_true { panic("{problem}") }
-}
-
-fn matches(item: Item<u32>?, rank: Rank) -> Bool {
-  item == Item { priority: rank.0, value: u32(rank.1) }
-}
 
 // Scatters the items, and has those that are 2^24 apart tie.
 fn priority_of(number: Int) -> Int { number * 7_368_787 % (1 << 24) }

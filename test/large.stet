@@ -1,29 +1,19 @@
 // Runs a queue of a million items through every call, and compares it with a plain sorted list.
 import random
 import twoends { Handle, Item, Queue }
+import ./helpers { Rank, check, matches }
 
 const capacity = 1_000_000
 const offered = 1_500_000
 
-// A priority, and the item's number, which is both its value and its arrival.
-type Rank = (Int, Int)
-
-fn check(is_true: Bool, problem: Str) {
-  if not is_true { panic("{problem}") }
-}
-
-fn matches(item: Item<Int>?, rank: Rank) -> Bool {
-  item == Item { priority: rank.0, value: rank.1 }
-}
-
 fn run(priority_of: fn(Int) -> Int) {
-  var queue = Queue<Int>.new(twoends.empty_slots(capacity)), handles = List<Handle<Int>?>()
+  var queue = Queue<u32>.new(twoends.empty_slots(capacity)), handles = List<Handle<u32>?>()
 
   // The second batch joins a large heap, and then overflows it.
   for (start, end) in [(0, capacity / 2), (capacity / 2, offered)] {
     queue.load_by(
       end - start,
-      i => Item { priority: priority_of(start + i), value: start + i },
+      i => Item { priority: priority_of(start + i), value: u32(start + i) },
       (_, take admission) => { handles.push(admission.handle()) },
     )
   }
@@ -56,7 +46,7 @@ fn run(priority_of: fn(Int) -> Int) {
     check(matches(queue.pop_worst(), kept[kept.size - 1 - index]), "pop_worst is wrong")
   }
 
-  drained = queue.drain().map(slot => (slot.priority, slot.value()))
+  drained = queue.drain().map(slot => (slot.priority, Int(slot.value())))
   check(drained == kept[quarter..kept.size - quarter], "drain is wrong")
 }
 

@@ -1,18 +1,13 @@
 // Doubles a queue from one slot to a million, with values that can't be copied. Then it moves the
 // queue past 2^24 slots, where a hint no longer holds a whole position.
 import twoends { Handle, Item, Queue }
+import ./helpers { Job, check }
 
 const jobs = 1_000_000
 const huge_capacity = (1 << 24) + 200_000
 
 // The doubling takes a fraction of a second.
 const time_limit = 5s
-
-unique type Job { number: Int }
-
-fn check(is_true: Bool, problem: Str) {
-  if not is_true { panic("{problem}") }
-}
 
 fn grow_to(edit queue: Queue<Job>, capacity: Size) {
   before = queue.capacity()

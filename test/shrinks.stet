@@ -1,16 +1,11 @@
 // Halves a queue of a million slots, whose values can't be copied.
 import twoends { Handle, Queue }
+import ./helpers { Job, check }
 
 const jobs = 1_000_000
 
 // It all takes a fraction of a second.
 const time_limit = 5s
-
-unique type Job { number: Int }
-
-fn check(is_true: Bool, problem: Str) {
-  if not is_true { panic("{problem}") }
-}
 
 fn main() {
   deadline = Clock.monotonic() + time_limit

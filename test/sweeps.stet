@@ -1,16 +1,13 @@
 // Walks, previews and sweeps in a queue with a million slots, when it's full and when it's nearly
 // empty.
 import twoends { End, Handle, Item, Queue, Swept, Upcoming }
+import ./helpers { check }
 
 const capacity = 1_000_000
 const repeats = 100_000
 
 // The repeated calls take milliseconds. If each visited every slot, they'd take minutes.
 const time_limit = 3s
-
-fn check(is_true: Bool, problem: Str) {
-  if not is_true { panic("{problem}") }
-}
 
 fn repeat_quickly(name: Str, call: fn()) {
   deadline = Clock.monotonic() + time_limit

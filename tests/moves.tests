@@ -1,58 +1,6 @@
 // Examples of moving a queue onto another array, and of shrinking it.
-import twoends { Admission, Handle, Item, Queue, Slot, Upcoming }
-
-// A queue whose values are names, and the handle that adding each one gave.
-type Jobs { queue: Queue<Text>, handles: Map<Text, Handle<Text>> = Map() }
-
-fn Jobs.new(capacity: Size, items: [(Int, Str)]) -> Jobs {
-  var jobs = Jobs { queue: Queue.new(twoends.empty_slots(capacity)) }
-  for (priority, name) in items { expect jobs.add(priority, name) == "added" }
-  jobs
-}
-
-fn Jobs.add(edit self, priority: Int, name: Str) -> Text {
-  admission = @queue.add(priority, name)
-  if admission.handle() is some(handle) { @handles[name] = handle }
-  outcome_of(admission)
-}
-
-fn outcome_of(admission: Admission<Text>) -> Text {
-  match admission {
-    :added(_) => "added"
-    :replaced(_, item) => "evicted {item.priority}:{item.value}"
-    :refused(_) => "refused"
-  }
-}
-
-// Moves onto a new array, and returns how many slots came back. They must all be empty.
-fn Jobs.grow_to(edit self, capacity: Size) -> Size {
-  :moved(slots) = @queue.move_to(twoends.empty_slots(capacity)) else panic("the move was refused")
-  expect slots.all(slot => slot.is_empty()) and @queue.capacity() == capacity
-  slots.size
-}
-
-// What a name's handle finds.
-fn Jobs.found(self, name: Str) -> Text? {
-  @queue.get(@handles[name]).map(entry => "{entry.priority}:{entry.value}")
-}
-
-// What a walk shows, in order of name.
-fn Jobs.walked(self) -> Text {
-  for entry in @queue.walk() { expect entry.handle == @handles[entry.value] }
-  entries = @queue.walk().list().sorted_by(entry => entry.value[..])
-  entries.map(entry => "{entry.priority}:{entry.value}").join(" ")
-}
-
-// Empties the queue from its best end.
-fn Jobs.popped(edit self) -> Text {
-  var items = List<Text>()
-  while @queue.pop_best() is some(item) { items.push("{item.priority}:{item.value}") }
-  items.join(" ")
-}
-
-fn contents(slots: [Slot<Text>]) -> Text {
-  slots.map(slot => if slot.is_empty() { "-" } else { "{slot.priority}:{slot.value()}" }).join(" ")
-}
+import twoends { Handle, Item, Queue, Slot, Upcoming }
+import ./helpers { Jobs, contents, outcome_of }
 
 test "a full queue that moves has room, and newcomers arrive after its items" {
   var jobs = Jobs(3, [(5, "a"), (3, "b"), (5, "c")])
@@ -179,17 +127,6 @@ test "a used array is accepted as soon as every queued item is too late to clash
   expect jobs.popped() == "3:c 3:d"
 }
 
-// Shrinks by README.md's steps, and returns the items that didn't fit.
-fn Jobs.shrink_to(edit self, capacity: Size) -> Text {
-  var old_slots = @queue.shrink_to(twoends.empty_slots(capacity)), rest = List<Text>()
-  for edit slot in old_slots {
-    if slot.take_item() is some(item) { rest.push("{item.priority}:{item.value}") }
-  }
-
-  expect @queue.capacity() == capacity
-  rest.join(" ")
-}
-
 test "an old handle finds nothing after a queue shrinks to no slots and grows again" {
   var jobs = Jobs(4, [(1, "backup")])
   expect jobs.popped() == "1:backup"
@@ -213,10 +150,6 @@ test "old handles stay dead however often a queue shrinks to no slots" {
   for name in ["a", "b", "c", "d"] { expect jobs.add(1, name) == "added" }
   expect earlier.size == 12 and earlier.all(handle => not jobs.queue.has(handle))
   for name in ["a", "b", "c", "d"] { expect jobs.found(name) == "1:{name}" }
-}
-
-fn Jobs.tie_all(edit self, priority: Int) {
-  _ = @queue.sweep(_ => :reprioritize(priority), (_, take _) => {})
 }
 
 test "a shrink remembers which job came first" {

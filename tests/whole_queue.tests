@@ -1,62 +1,8 @@
 // Examples of the calls that go through a whole queue: walks, previews and sweeps.
-import twoends { End, Entry, Handle, Item, Queue, Swept, Upcoming, Verdict }
-
-// A queue whose values are names, and the handle that adding each one gave.
-type Jobs { queue: Queue<Text>, handles: Map<Text, Handle<Text>> = Map() }
-
-fn Jobs.new(capacity: Size, items: [(Int, Str)]) -> Jobs {
-  var jobs = Jobs { queue: Queue.new(twoends.empty_slots(capacity)) }
-  for (priority, name) in items {
-    jobs.handles[name] = jobs.queue.add(priority, name).handle() else panic("the queue has room")
-  }
-
-  jobs
-}
+import twoends { End, Handle, Item, Queue, Swept, Upcoming }
+import ./helpers { Jobs, Ticket }
 
 fn five_jobs() -> Jobs { Jobs(6, [(5, "a"), (3, "b"), (5, "c"), (9, "d"), (3, "e")]) }
-
-// What a walk shows, in order of name.
-fn Jobs.walked(self) -> Text {
-  for entry in @queue.walk() { expect entry.handle == @handles[entry.value] }
-  entries = @queue.walk().list().sorted_by(entry => entry.value[..])
-  entries.map(entry => "{entry.priority}:{entry.value}").join(" ")
-}
-
-// What a preview shows, with the name that each handle was given for.
-fn Jobs.previewed(self, end: End, places: Size) -> Text {
-  var next = List.filled(places, Upcoming<Text>.empty())
-  count = @queue.preview(end, edit next)
-  next[..count].map(place => "{place.priority}:{@name_of(place.handle)}").join(" ")
-}
-
-fn Jobs.name_of(self, handle: Handle<Text>) -> Text {
-  @handles.keys().first_where(name => @handles[name] == handle) else panic("an unknown handle")
-}
-
-// Sweeps the queue, and tells what happened.
-fn Jobs.sweep(edit self, rule: fn(Entry<Text>) -> Verdict) -> Text {
-  var asked = 0, gone = List<Text>()
-  Swept { removed, changed } = @queue.sweep(
-    entry => {
-      expect entry.handle == @handles[entry.value]
-      asked += 1
-      rule(entry)
-    },
-    (handle, take item) => {
-      expect handle == @handles[item.value]
-      gone.push("{item.priority}:{item.value}")
-    },
-  )
-
-  "asked {asked}, removed {removed}, changed {changed}, handed back [{gone.join(" ")}]"
-}
-
-// Empties the queue from its best end.
-fn Jobs.popped(edit self) -> Text {
-  var items = List<Text>()
-  while @queue.pop_best() is some(item) { items.push("{item.priority}:{item.value}") }
-  items.join(" ")
-}
 
 test "a walk shows each queued item once, with the handle that adding it gave" {
   var jobs = five_jobs()
@@ -76,7 +22,7 @@ test "a drained queue shows nothing, and nor does one with no slots" {
 test "values that a drain left behind aren't shown among newer ones" {
   var jobs = five_jobs()
   _ = jobs.queue.drain()
-  jobs.handles["f"] = try jobs.queue.add(4, "f").handle()
+  expect jobs.add(4, "f") == "added"
   expect jobs.walked() == "4:f" and jobs.previewed(each(End.all), 3) == "4:f"
   expect jobs.sweep(_ => :remove) == "asked 1, removed 1, changed 0, handed back [4:f]"
 }
@@ -135,8 +81,6 @@ test "a sweep can turn the order round, and give any priority" {
   _ = jobs.sweep(entry => :reprioritize(if entry.value is "b" | "d" { most } else { least }))
   expect jobs.previewed(:worst, 4) == "{most}:d {most}:b {least}:c {least}:a"
 }
-
-unique type Ticket { number: Int }
 
 fn add_tickets(edit queue: Queue<Ticket>) -> List<Handle<Ticket>> {
   List.filled_by(300, number => {
