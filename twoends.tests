@@ -1,10 +1,6 @@
-import ./tests/helpers { Ticket }
-
-fn queue_of(capacity: Size, priorities: [Int]) -> Queue<Int> {
-  var queue = Queue<Int>.new(empty_slots(capacity))
-  for number, priority in priorities { _ = queue.add(priority, number) }
-  queue
-}
+// Examples of the everyday calls. tests/ has the other calls, and a part's own .tests file has the
+// tests of its insides.
+import ./tests/helpers { Ticket, queue_of }
 
 test "an empty queue has no ends" {
   var queue = queue_of(each(0, 3), [])
@@ -36,17 +32,6 @@ test "a value needn't be one that can be copied" {
   _ = queue.add(1, Ticket { number: 10 })
   expect queue.worst()?.value.number == 20
   expect queue.pop_best()?.value.number == 10
-}
-
-test "a removed item's handle doesn't touch the item that takes its slot" {
-  var queue = Queue<Text>.new(empty_slots(1))
-  gone = try queue.add(5, "gone").handle()
-  expect queue.remove(gone) == Item<Text> { priority: 5, value: "gone" }
-  kept = try queue.add(5, "kept").handle()
-  expect kept.home == gone.home
-  expect not queue.has(gone) and queue.get(gone) is none
-  expect queue.reprioritize(gone, 1) is none and queue.remove(gone) is none
-  expect queue.get(kept)?.priority == 5
 }
 
 test "a reprioritized item keeps its handle and its arrival" {
@@ -103,26 +88,6 @@ test "a batch can be made as it's loaded, of values that can't be copied" {
     (_, take _) => {},
   )
   expect queue.best()?.value.number == 98 and queue.worst()?.value.number == 49
-}
-
-// A rebuild empties the root and then refills it. Single adds would pile these keys in one run.
-test "a large batch is put in order by a rebuild" {
-  var queue = queue_of(2000, List.filled(each(0, 1000), 0))
-  step = each(1, -1)
-  queue.load_by(999, number => Item { priority: step * number, value: number }, (_, take _) => {})
-  expect queue.tree.runs.all(run => run.size == refill_size)
-}
-
-test "draining sorts the queue's own array, and leaves the queue ready for more" {
-  var queue = queue_of(6, [0, 3, 1, 3, 2, 1])
-  _ = queue.pop_best()
-  handle = try queue.best()?.handle
-  expect queue.drain().map(slot => (slot.priority, slot.value()))
-    == [(1, 2), (1, 5), (2, 4), (3, 1), (3, 3)]
-  expect queue.slots[..5].map(slot => slot.value()) == [2, 5, 4, 1, 3]
-  expect queue.is_empty() and queue.drain().is_empty()
-  for number in 0..6 { expect queue.add(1, number) is :added(_) }
-  expect not queue.has(handle)
 }
 
 test "a drained item can be taken from its slot, once" {
@@ -202,123 +167,4 @@ test "after a rollback to a copy, handles from before the copy find their own it
   expect jobs.add(5, "payroll") is :added(_)
   expect jobs.remove(gone) is none and jobs.remove(backup)?.value == "backup"
   expect jobs.pop_best()?.value == "payroll"
-}
-
-test "a new queue drops the values that its slots held" {
-  queue = Queue<Int>.new(queue_of(2, [1, 2]).into_slots())
-  expect queue.is_empty() and queue.slots.all(slot => slot.is_empty())
-}
-
-test "a move drops the values that the new slots held, and those that a drain left" {
-  var queue = queue_of(3, [1, 2, 3])
-  _ = queue.drain()
-  _ = queue.add(4, 40)
-  var slots = empty_slots<Int>(4)
-  for edit slot in slots { slot.content = 99 }
-  expect queue.move_to(slots) is :moved(old_slots) and old_slots.all(slot => slot.is_empty())
-  expect queue.slots.map(slot => slot.content) == [some(40), none, none, none]
-}
-
-// Scattered keys send the holes down separate paths. Sorted ones send them down the same one.
-test "a large heap gives up its keys in order, several at a time" {
-  set_time_limit(120s)
-  (side, step) = (each(low, high), each(0, 1, -1, 7919))
-  count = 4 * top_size + 2000
-  var slots = empty_slots<Int>(count), ranks = List<(Int, Int)>()
-  for number in 0..count {
-    key = Key { priority: number * step % count, arrival: number, home: u32(number) }
-    put_key(edit slots, number, key)
-    ranks.push((key.priority, number))
-  }
-
-  rebuild(edit slots, 0, count)
-  ranks.sort()
-  if side == high { ranks.reverse() }
-  var keys = [slots[0].key(); refill_size]
-  for done in 0..3200 by refill_size {
-    pop_keys(edit slots, count - done, side, edit keys)
-    expect keys.reversed().map(key => (key.priority, key.arrival))
-      == ranks[done..done + refill_size]
-  }
-}
-
-// A heap of scattered keys with some ties, and their ranks in order. It's built in two batches.
-fn heap_of(size: Size, first_batch: Size) -> (List<Slot<Int>>, List<(Int, Int)>) {
-  var slots = empty_slots<Int>(size), ranks = List<(Int, Int)>()
-  for (start, end) in [(0, first_batch), (first_batch, size)] {
-    for number in start..end {
-      key = Key { priority: (number * 37 + size) % 29, arrival: number, home: u32(number) }
-      put_key(edit slots, number, key)
-      ranks.push((key.priority, number))
-    }
-
-    if start < end { rebuild(edit slots, start, end) }
-  }
-
-  (slots, ranks.sorted())
-}
-
-// Empties a heap from both ends in turn, and looks up each key before it goes.
-fn expect_heap_holds(take slots: List<Slot<Int>>, take ranks: List<(Int, Int)>) {
-  while not ranks.is_empty() {
-    (size, side) = (ranks.size, ranks.size % 2)
-    (priority, arrival) = ranks.remove(if side == low { 0 } else { size - 1 })
-    expect find_key(slots, size, u32(arrival)) is some(at) and slots[at].arrival == arrival
-    expect pop_key(edit slots, size, side) == Key { priority, arrival, home: u32(arrival) }
-    expect find_key(slots, size - 1, u32(arrival)) is none
-  }
-}
-
-// A small queue keeps all its keys in the root, so these two use the heap directly. Their sizes
-// give the last family each length, on each of three levels.
-test "a batch of any size can join a heap of any size" {
-  size = each(1..=50)
-  for first_batch in 0..size {
-    (slots, ranks) = heap_of(size, first_batch)
-    expect_heap_holds(slots, ranks)
-  }
-}
-
-test "any key of a small heap can be removed, or moved to either end or between" {
-  size = each(1..=50)
-  (built, built_ranks) = heap_of(size, 0)
-  for position in 0..size {
-    key = built[position].key()
-    others = built_ranks.filter(((_, arrival)) => arrival != key.arrival)
-    var shorter = copy built
-    remove_key(edit shorter, size, position)
-    expect_heap_holds(shorter, others)
-    for priority in [-1, 7, 14, 21, 29] {
-      var changed = copy built
-      replace_key(edit changed, size, position, Key { ..key, priority })
-      expect_heap_holds(changed, (others + [(priority, key.arrival)]).sorted())
-    }
-  }
-}
-
-test "any Int can be a priority in the heap too" {
-  extremes = [Int.max_value(), 0, Int.min_value(), -1, Int.min_value() + 1, 1, Int.max_value()]
-  priorities = extremes.repeat(40)
-  var queue = queue_of(priorities.size, priorities)
-  ranks = List.filled_by(priorities.size, number => (priorities[number], number)).sorted()
-  side = each(low, high)
-  for (priority, value) in if side == low { ranks } else { ranks.reversed() } {
-    expect queue.pop(side) == Item { priority, value }
-  }
-}
-
-// Real drains seldom run out of splits, which is when the heapsort takes over.
-test "slots are sorted, however few splits the quicksort may make" {
-  (splits, step) = (each(0, 2, 20), each(0, 1, -1, 7919))
-  for size in [0, 1, 2, 9, 10, 33, 127, 128, 500] {
-    var slots = empty_slots<Int>(size)
-    for number in 0..size {
-      key = Key { priority: number * step % 501, arrival: number, home: u32(number) }
-      put_key(edit slots, number, key)
-    }
-
-    in_order = slots.map(slot => (slot.priority, slot.arrival)).sorted()
-    quicksort(edit slots, splits)
-    expect slots.map(slot => (slot.priority, slot.arrival)) == in_order
-  }
 }

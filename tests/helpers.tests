@@ -5,6 +5,13 @@ import twoends { Admission, End, Entry, Handle, Queue, Slot, Swept, Upcoming, Ve
 // A value that can't be copied.
 pub unique type Ticket { pub number: Int }
 
+// A queue whose values count up from 0, in the order that they were offered.
+pub fn queue_of(capacity: Size, priorities: [Int]) -> Queue<Int> {
+  var queue = Queue<Int>.new(twoends.empty_slots(capacity))
+  for number, priority in priorities { _ = queue.add(priority, number) }
+  queue
+}
+
 // A queue whose values are names, and the handle that adding each one gave.
 pub data Jobs { queue: Queue<Text>, handles: Map<Text, Handle<Text>> = Map() }
 
