@@ -367,3 +367,12 @@ test/shrinks.stet halves a queue of a million slots.
 test/times.stet times the calls on 2^10 items and on 2^18, with six patterns of priority. It catches
 a call that slows down in step with the queue's size, but not one that's a few times slower or that
 gains a factor of log n.
+
+## Where the tests are
+| Place | What it has | Run by |
+|-|-|-|
+| twoends.tests | Examples of the everyday calls | `stet test` |
+| tests/ | Tests that use the package as a caller does, with a file for each topic | `stet test` |
+| heap.tests and the like | Tests of the insides of the part that has the same name | `stet test` |
+| demo/ | The examples, each with a test of what it prints | `stet test` |
+| test/ | Scripts, which are programs that are built with optimization, for large queues and for timing | `stet test --scripts` |

@@ -89,82 +89,3 @@ test "a batch can be made as it's loaded, of values that can't be copied" {
   )
   expect queue.best()?.value.number == 98 and queue.worst()?.value.number == 49
 }
-
-test "a drained item can be taken from its slot, once" {
-  var queue = Queue<Ticket>.new(empty_slots(1))
-  _ = queue.add(1, Ticket { number: 10 })
-  edit slot = queue.drain()[0]
-  expect slot.take_item()?.value.number == 10
-  expect slot.is_empty() and slot.take_item() is none
-}
-
-test "the array comes back with the queued items in order, and nothing from an earlier drain" {
-  var queue = queue_of(4, [1, 2, 3, 4])
-  _ = queue.drain()
-  for number, priority in [9, 7] { _ = queue.add(priority, number) }
-  expect queue.into_slots().map(slot => slot.content) == [some(1), some(0), none, none]
-}
-
-fn run_all(edit jobs: Queue<Text>) -> List<Text> {
-  jobs.into_slots().filter(slot => not slot.is_empty()).map(slot => slot.value())
-}
-
-test "a function that's lent a queue and takes its array back runs each job once" {
-  var jobs = Queue<Text>.new(empty_slots(4))
-  _ = jobs.add(2, "invoice")
-  _ = jobs.add(1, "payroll")
-  expect run_all(edit jobs) == ["payroll", "invoice"]
-  expect run_all(edit jobs) == []
-  expect jobs.size == 0
-}
-
-test "a handle doesn't come back to life in a new queue on the same slots" {
-  var first = Queue<Int>.new(empty_slots(2))
-  handle = try first.add(1, 0).handle()
-  var slots = first.into_slots()
-  _ = slots.remove(each(0, 1))
-  var second = Queue<Int>.new(slots)
-  expect second.is_empty() and second.add(1, 0) is :added(_)
-  expect not second.has(handle)
-}
-
-test "a handle doesn't come back to life in a new queue on drained slots" {
-  var jobs = Queue<Text>.new(empty_slots(2))
-  _ = jobs.add(1, "backup")
-  _ = jobs.add(2, "cleanup")
-  _ = jobs.pop_best()
-  report = try jobs.add(3, "report").handle()
-  if each(false, true) { _ = jobs.remove(report) }
-  jobs = Queue.new(jobs.drain())
-  for _ in 0..4 {
-    payroll = try jobs.add(1, "payroll").handle()
-    expect jobs.remove(report) is none
-    expect jobs.remove(payroll)?.value == "payroll"
-  }
-}
-
-test "old handles find nothing in a new queue on an emptied array that's been resized" {
-  var jobs = queue_of(2, [5])
-  handle = try jobs.best()?.handle
-  var slots = jobs.into_slots()
-  item = try slots[0].take_item()
-  capacity = each(1, 4)
-  slots.append(empty_slots(2))
-  slots.truncate(capacity)
-  jobs = Queue.new(slots)
-  expect jobs.add(item.priority, item.value) is :added(_)
-  expect jobs.capacity() == capacity and jobs.best()?.priority == 5 and not jobs.has(handle)
-}
-
-test "after a rollback to a copy, handles from before the copy find their own item or nothing" {
-  var jobs = Queue<Text>.new(empty_slots(2))
-  gone = try jobs.add(1, "gone").handle()
-  backup = try jobs.add(2, "backup").handle()
-  _ = jobs.pop_best()
-  saved = copy jobs
-  expect jobs.remove(backup)?.value == "backup"
-  jobs = saved
-  expect jobs.add(5, "payroll") is :added(_)
-  expect jobs.remove(gone) is none and jobs.remove(backup)?.value == "backup"
-  expect jobs.pop_best()?.value == "payroll"
-}

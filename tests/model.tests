@@ -96,19 +96,7 @@ fn Pair.step(edit self, step: Step) {
     :move_back(growth) => @move(@model.capacity + growth, @spare)
     :shrink(fewer) => @shrink(max(@model.capacity - fewer, 0), [])
     :shrink_back(fewer) => @shrink(max(@model.capacity - fewer, 0), @spare)
-    :start_over => {
-      var slots = @queue.into_slots()
-      for index in 0..slots.size { expect slots[index].take_item() == @model.items.get(index) }
-      @model.items.clear()
-
-      // Nothing that was handed back is still queued.
-      expect @queue.is_empty()
-      @check_contents()
-
-      // A queue that's made on no slots can't know of earlier ones, so their handles aren't for it.
-      if slots.is_empty() { self = Pair(0) }
-      @queue = Queue.new(slots)
-    }
+    :start_over => @start_over()
     :pop_best => expect @queue.pop_best() == @model.pop_best()
     :pop_worst => expect @queue.pop_worst() == @model.items.pop()
     :remove(pick) => if @picked(pick) is some((handle, value)) {
@@ -146,6 +134,21 @@ fn Pair.drain(edit self) {
   for index in 0..slots.size by 2 { expect slots[index].take_item() == @model.items[index] }
   slots.reverse()
   @model.items.clear()
+}
+
+// Takes the array back, and makes a new queue on it.
+fn Pair.start_over(edit self) {
+  var slots = @queue.into_slots()
+  for index in 0..slots.size { expect slots[index].take_item() == @model.items.get(index) }
+  @model.items.clear()
+
+  // Nothing that was handed back is still queued.
+  expect @queue.is_empty()
+  @check_contents()
+
+  // A queue that's made on no slots can't know of earlier ones, so their handles aren't for it.
+  if slots.is_empty() { self = Pair(0) }
+  @queue = Queue.new(slots)
 }
 
 // The model has no sweeps, and takes each verdict as a single change.
