@@ -1,6 +1,6 @@
 // Examples of emptying a queue into its array, by `drain` or `into_slots`.
-import twoends { Queue }
-import ./helpers { Jobs, Ticket, contents }
+import twoends { End, Item, Queue }
+import ./helpers { Jobs, Ticket, contents, outcome_of }
 
 test "a drained item can be taken from its slot, once" {
   var queue = Queue<Ticket>.new(twoends.empty_slots(1))
@@ -36,4 +36,15 @@ test "a queue that gave its array back has no room until it moves, and its handl
   expect jobs.queue.capacity() == 0 and jobs.add(1, "x") == "refused"
   expect jobs.grow_to(2) == 0 and jobs.add(5, "b") == "added"
   expect jobs.found("a") is none and jobs.popped() == "5:b"
+}
+
+test "a queue that gave its array back is both empty and full, and every call finds it so" {
+  var jobs = Jobs(2, [(2, "a"), (1, "b")]), reports = List<Text>()
+  expect contents(jobs.queue.into_slots()) == "1:b 2:a"
+  expect jobs.queue.is_empty() and jobs.queue.is_full()
+  expect jobs.walked() == "" and jobs.previewed(each(End.all), 2) == ""
+  batch: List<Item<Text>> = [Item { priority: 1, value: "c" }, Item { priority: 0, value: "d" }]
+  jobs.queue.load(batch, (_, take admission) => reports.push(outcome_of(admission)))
+  expect reports == ["refused", "refused"]
+  expect jobs.queue.drain().is_empty() and jobs.queue.into_slots().is_empty()
 }

@@ -40,3 +40,17 @@ test "a shrink closes what the new array held, and none of the queue's own conne
   expect printed() == ["closed 1", "closed 2", "closed 8", "closed 9"]
   expect old_slots.all(slot => slot.is_empty()) and waiting.best()?.value.number == 3
 }
+
+test "the connections that a shrink leaves out close with the old array, and the rest stay open" {
+  var waiting = Queue<Connection>.new(twoends.empty_slots(4))
+  for (priority, number) in [(3, 1), (1, 2), (2, 3)] {
+    _ = waiting.add(priority, Connection { number })
+  }
+
+  old_slots = waiting.shrink_to(twoends.empty_slots(1))
+  expect printed() == []
+  _ = take old_slots
+  expect printed().sorted() == ["closed 1", "closed 3"]
+  _ = take waiting
+  expect printed()[2..] == ["closed 2"]
+}

@@ -120,3 +120,28 @@ test "a used array is accepted as soon as every queued item is too late to clash
   expect jobs.add(3, "d") == "added" and earlier.all(handle => not jobs.queue.has(handle))
   expect jobs.popped() == "3:c 3:d"
 }
+
+test "a shrink accepts a used array that a move refuses, and both queues' handles stay dead" {
+  var first = Jobs(3, [(1, "x"), (2, "y"), (3, "z")]), jobs = Jobs(2, [(5, "a"), (4, "b")])
+  earlier = first.handles.values() + jobs.handles.values()
+  :refused(used) = jobs.queue.move_to(first.queue.into_slots()) else panic("the move was accepted")
+  expect contents(used) == "1:x 2:y 3:z"
+  expect contents(jobs.queue.shrink_to(used)) == "- -" and jobs.queue.capacity() == 3
+  expect jobs.add(4, "c") == "added"
+  expect earlier.size == 5 and earlier.all(handle => not jobs.queue.has(handle))
+  expect jobs.popped() == "4:b 4:c 5:a"
+}
+
+test "a used array is refused once its items are taken, and accepted once its slots are replaced" {
+  var first = Jobs(3, [(1, "x"), (2, "y"), (3, "z")]), jobs = Jobs(2, [(5, "a"), (4, "b")])
+  var slots = first.queue.into_slots()
+  for edit slot in slots { expect slot.take_item() is not none }
+  :refused(returned) = jobs.queue.move_to(slots) else panic("the move was accepted")
+  slots = returned
+  for edit slot in slots { slot = Slot.empty() }
+  expect jobs.queue.move_to(slots) is :moved(_) and jobs.queue.capacity() == 3
+  expect jobs.found("a") == "5:a" and jobs.found("b") == "4:b"
+
+  // That has given up the guard, as README.md warns.
+  expect jobs.queue.get(first.handles["x"])?.value == "a"
+}
