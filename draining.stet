@@ -1,6 +1,85 @@
-// Turns a heap of keys into a sorted list of whole items, in the same array.
+// Empties a queue into its own array, by turning the heap of keys into a sorted list of whole
+// items.
 
 part of twoends
+
+// Empties the queue, and returns the start of its array, which now holds the items from best to
+// worst. It takes O(n log n) time. A value that isn't taken out of its slot stays there until the
+// queue next fills that slot, gives its array back or is dropped.
+pub fn Queue.drain(edit self) -> edit [Slot<T>] {
+  count = @sort_and_empty()
+  mark_next_arrival(edit @slots[..count], @homes.next_arrival)
+  @slots[..count]
+}
+
+// Gives the array back. It starts with the queue's items, from best to worst, and the rest of its
+// slots are empty. The queue is left with no items and no slots.
+//
+// With `take self`, a caller who went on using the queue would silently get a copy's array.
+pub fn Queue.into_slots(edit self) -> List<Slot<T>> {
+  spec before = old @plain
+  claim result.size == old @capacity()
+  claim every index, slot in result {
+    if before.items.get(index) is some(queued) { slot.holds(queued.item) } else { slot.is_empty() }
+  }
+
+  claim every slot in result { slot.arrival == before.next_arrival }
+  claim @size == 0 and @capacity() == 0
+  claim identical(@plain, empty_queue<T>(0, before.next_arrival))
+  claim never panics except ["deep recursion"]
+
+  var slots = @release_slots()
+  mark_next_arrival(edit slots, @homes.next_arrival)
+  slots
+}
+
+// Like `into_slots`, but each item's slot still has that item's arrival.
+fn Queue.release_slots(edit self) -> List<Slot<T>> {
+  spec before = old @plain
+  claim result.size == old @capacity()
+  claim every index, slot in result {
+    if before.items.get(index) is some(queued) { slot.matches(queued) } else { slot.is_empty() }
+  }
+
+  claim @size == 0 and @capacity() == 0
+  claim identical(@plain, empty_queue<T>(0, before.next_arrival))
+  claim never panics except ["deep recursion"]
+
+  count = @sort_and_empty()
+  @plain = proof_only(empty_queue<T>(0, @homes.next_arrival))
+  var slots = replace(edit @slots, [])
+  drop_values(edit slots[count..])
+  slots
+}
+
+// Tells a later queue on these slots where to carry on from. Each slot that a caller gets has to
+// have the number, since any of them may be the only one that's used again.
+inline fn mark_next_arrival<T: Owned>(edit slots: [Slot<T>], next_arrival: Int) {
+  for edit slot in slots { slot.arrival = next_arrival }
+}
+
+// Returns how many items there were. Their slots have to be marked before a caller sees them.
+fn Queue.sort_and_empty(edit self) -> Size {
+  claim result == old @size and @homes.used == 0
+  claim every index in 0..result { @slots[index].matches((old @plain).items[index]) }
+  claim identical(@plain, empty_queue<T>(@slots.size, old @homes.next_arrival))
+  claim never panics except ["deep recursion"]
+
+  proof queue_is_sound(self)
+  count = @size
+  @tree.append_runs(edit @slots)
+  spec scattered = @slots
+  gather_values(edit @slots, count)
+  spec gathered = @slots[..count]
+  proof every_item_is_gathered(@plain, scattered, gathered)
+  sort_slots(edit @slots[..count])
+  proof sorted_slots_match(@plain, gathered, @slots[..count])
+  @tree.heap_size = 0
+  @size = 0
+  @homes.used = 0
+  @plain = proof_only(empty_queue<T>(@slots.size, @homes.next_arrival))
+  count
+}
 
 // How many slots ahead `gather_values` asks for the two scattered slots that each one needs.
 const gather_lookahead = 16

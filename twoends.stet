@@ -7,7 +7,7 @@
 pub module
 
 part keys, heap, popping, tree, homes, draining, sorting, rules
-part walking, previewing, candidates
+part walking, previewing, candidates, slots, resizing
 part proofs/layout, proofs/order, proofs/rebuilding, proofs/tables, proofs/hints, proofs/holes
 part proofs/runs
 part proofs/root
@@ -67,56 +67,6 @@ pub type Verdict = keep | reprioritize(Int) | remove
 // How many items a sweep removed, and how many it left with a different priority.
 pub data Swept { removed: Size, changed: Size }
 
-// What became of a move. Either way, one array comes back.
-pub type Move<T: Owned> =
-  | moved(List<Slot<T>>)    // The queue's old array, with every slot empty.
-  | refused(List<Slot<T>>)  // The array that was offered, as it was.
-
-// Room for one item. It takes 23 bytes, and those of a `T?`, so with an Int it's just 32.
-//
-// In a queue, a slot does two unrelated jobs. It's a position in the heap, and it's the home of
-// some item's value, which stays put while that item's key moves about. In a slot that a caller can
-// see, the priority and the value are those of one item, and the arrival is the queue's next.
-pub type Slot<T: Owned> {
-  // The key at this position. These aren't a Key, whose padding would make a slot larger.
-  pub readonly priority: Int,
-  arrival: Int,
-  home: u32,
-  // The item whose home this is, and where its key is.
-  hint_low: u16,
-  hint_high: u8,
-  content: T?,
-}
-
-pub fn Slot.empty() -> Slot<T> {
-  Slot { priority: 0, arrival: 0, home: 0, hint_low: 0, hint_high: 0, content: none }
-}
-
-// The value of the item that a drain left here.
-pub fn Slot.value(self) -> read T {
-  require not @is_empty()
-  claim identical(@content, some(result))
-
-  @content else never
-}
-
-// Moves the item out of a slot, or returns none if it's empty.
-pub fn Slot.take_item(edit self) -> Item<T>? {
-  claim if result is some(item) { (old self).holds(item) } else { (old self).is_empty() }
-  claim @is_empty()
-
-  Item { priority: @priority, value: try @content.take() }
-}
-
-pub fn Slot.is_empty(self) -> Bool { @content is none }
-
-// Allocates an array for `Queue.new`.
-pub fn empty_slots<T: Owned>(count: Size) -> List<Slot<T>> {
-  claim result.size == count and every slot in result { slot.is_empty() and slot.arrival == 0 }
-
-  List.filled_by(count, _ => Slot<T>.empty())
-}
-
 pub type Queue<T: Owned> {
   slots: List<Slot<T>>,
   tree: Tree,
@@ -162,122 +112,6 @@ pub fn Queue.new(take slots: List<Slot<T>>) -> Queue<T> {
     size: 0,
     homes: Homes { used: 0, next_arrival },
   }
-}
-
-// Gives the array back. It starts with the queue's items, from best to worst, and the rest of its
-// slots are empty. The queue is left with no items and no slots.
-//
-// With `take self`, a caller who went on using the queue would silently get a copy's array.
-pub fn Queue.into_slots(edit self) -> List<Slot<T>> {
-  spec before = old @plain
-  claim result.size == old @capacity()
-  claim every index, slot in result {
-    if before.items.get(index) is some(queued) { slot.holds(queued.item) } else { slot.is_empty() }
-  }
-
-  claim every slot in result { slot.arrival == before.next_arrival }
-  claim @size == 0 and @capacity() == 0
-  claim identical(@plain, empty_queue<T>(0, before.next_arrival))
-  claim never panics except ["deep recursion"]
-
-  var slots = @release_slots()
-  mark_next_arrival(edit slots, @homes.next_arrival)
-  slots
-}
-
-// Moves the queue onto another array, in O(slots.size) time, and drops whatever that held. Each
-// item keeps its priority, its value, its arrival and its handle.
-//
-// It's refused if the array has fewer slots than the queue's own, or more than `max_capacity`. It's
-// also refused if an earlier queue on these slots may have given out a queued item's handle, which
-// can't happen with a new array or an empty queue.
-pub fn Queue.move_to(edit self, take slots: List<Slot<T>>) -> Move<T> {
-  spec offered = old slots
-  claim (result is :moved(_))
-    == (old @capacity() <= offered.size <= max_capacity and not (old @plain).clashes_with(offered))
-  claim if result is :refused(returned) {
-    identical(self, old self) and identical(returned, offered)
-  }
-
-  claim identical(@plain.items, (old @plain).items) and @size == old @size
-  claim if result is :moved(returned) {
-    @capacity() == offered.size and returned.size == old @capacity() and every slot in returned {
-      slot.is_empty() and slot.arrival == (old @plain).next_arrival
-    }
-  }
-
-  // Arrivals carry on from this queue or the array's last one, whichever had got further.
-  claim if result is :moved(_) {
-    every slot in offered { slot.arrival <= @plain.next_arrival }
-  }
-
-  claim @plain.next_arrival == (old @plain).next_arrival
-    or offered.any(slot => slot.arrival == @plain.next_arrival)
-  claim never panics
-
-  if not (@capacity() <= slots.size <= max_capacity) { return :refused(slots) }
-
-  // The array's earlier queues used the arrivals below this, and their handles have to stay dead.
-  var first_safe = 0
-  for index, slot in slots {
-    invariant first_safe >= 0 and every earlier in 0..index { slots[earlier].arrival <= first_safe }
-
-    first_safe = max(first_safe, slot.arrival)
-  }
-
-  if first_safe > 0 and @has_arrival_before(first_safe) { return :refused(slots) }
-
-  // Every key, hint and value keeps its index. Past `used` there's only what a drain left behind.
-  drop_values(edit slots)
-  for index in 0..@homes.used { swap(edit @slots[index], edit slots[index]) }
-  next_arrival = max(@homes.next_arrival, first_safe)
-  proof items_move(old self, slots, next_arrival)
-  @plain = proof_only(@plain.moved(slots.size, next_arrival))
-  var old_slots = replace(edit @slots, slots)
-  drop_values(edit old_slots)
-  mark_next_arrival(edit old_slots, @homes.next_arrival)
-  @homes.next_arrival = next_arrival
-  :moved(old_slots)
-}
-
-// Puts the queue on a smaller array, and drops whatever that held. The best items stay, in their
-// order of arrival. They get new handles, and no earlier handle finds anything again. Returns the
-// old array, which holds the items that didn't fit, from best to worst. Its other slots are empty.
-pub fn Queue.shrink_to(edit self, take slots: List<Slot<T>>) -> List<Slot<T>> {
-  spec before = old @plain
-  spec offered = old slots
-  require slots.size <= max_capacity
-  claim @capacity() == offered.size and @size == min(old @size, offered.size)
-  claim @plain.keeps_the_best_of(before)
-  claim result.size == old @capacity() and every index, slot in result {
-    if @size <= index < old @size { slot.holds(before.items[index].item) } else { slot.is_empty() }
-  }
-
-  // No earlier handle finds anything, whether it's this queue's or from the array's last one.
-  claim every queued in @plain.items {
-    not before.has_issued(queued.handle)
-      and every slot in offered { slot.arrival <= queued.handle.arrival }
-  }
-
-  claim every slot in offered { slot.arrival <= @plain.next_arrival }
-  claim every slot in result { slot.arrival == before.next_arrival }
-  claim never panics except [arrivals_ran_out, "deep recursion"]
-
-  (kept, next_arrival) = (min(@size, slots.size), @homes.next_arrival)
-  var old_slots = @release_slots()
-  :moved(_) = @move_to(slots) else panic("a queue with no slots can move onto any array")
-  spec ranked = old_slots[..kept]
-  sort_by_arrival(edit old_slots[..kept])
-  spec (arrived, first) = (old_slots[..kept], @plain.next_arrival)
-  prove every i in 0..kept { slot_of(arrived, before.items[i]) >= 0 } by {
-    prove ranked[i].matches(before.items[i])
-    prove arrived.count_of(ranked[i]) > 0
-  }
-
-  @admit_all(edit old_slots[..kept])
-  proof shrunk_queue_matches(before, arrived, @plain, first)
-  mark_next_arrival(edit old_slots, next_arrival)
-  old_slots
 }
 
 pub fn Queue.capacity(self) -> Size { @slots.size }
@@ -651,82 +485,6 @@ pub fn Queue.sweep(
   Swept { removed: count - @size, changed }
 }
 
-// Empties the queue, and returns the start of its array, which now holds the items from best to
-// worst. It takes O(n log n) time. A value that isn't taken out of its slot stays there until the
-// queue next fills that slot, gives its array back or is dropped.
-pub fn Queue.drain(edit self) -> edit [Slot<T>] {
-  count = @sort_and_empty()
-  mark_next_arrival(edit @slots[..count], @homes.next_arrival)
-  @slots[..count]
-}
-
-// Like `into_slots`, but each item's slot still has that item's arrival.
-fn Queue.release_slots(edit self) -> List<Slot<T>> {
-  spec before = old @plain
-  claim result.size == old @capacity()
-  claim every index, slot in result {
-    if before.items.get(index) is some(queued) { slot.matches(queued) } else { slot.is_empty() }
-  }
-
-  claim @size == 0 and @capacity() == 0
-  claim identical(@plain, empty_queue<T>(0, before.next_arrival))
-  claim never panics except ["deep recursion"]
-
-  count = @sort_and_empty()
-  @plain = proof_only(empty_queue<T>(0, @homes.next_arrival))
-  var slots = replace(edit @slots, [])
-  drop_values(edit slots[count..])
-  slots
-}
-
-// Returns how many items there were. Their slots have to be marked before a caller sees them.
-fn Queue.sort_and_empty(edit self) -> Size {
-  claim result == old @size and @homes.used == 0
-  claim every index in 0..result { @slots[index].matches((old @plain).items[index]) }
-  claim identical(@plain, empty_queue<T>(@slots.size, old @homes.next_arrival))
-  claim never panics except ["deep recursion"]
-
-  proof queue_is_sound(self)
-  count = @size
-  @tree.append_runs(edit @slots)
-  spec scattered = @slots
-  gather_values(edit @slots, count)
-  spec gathered = @slots[..count]
-  proof every_item_is_gathered(@plain, scattered, gathered)
-  sort_slots(edit @slots[..count])
-  proof sorted_slots_match(@plain, gathered, @slots[..count])
-  @tree.heap_size = 0
-  @size = 0
-  @homes.used = 0
-  @plain = proof_only(empty_queue<T>(@slots.size, @homes.next_arrival))
-  count
-}
-
-fn Queue.has_arrival_before(self, arrival: Int) -> Bool {
-  claim result == @plain.items.any(queued => queued.handle.arrival < arrival)
-  claim never panics
-
-  for entry in @walk() {
-    spec done = @size - _rest.remaining().size
-
-    invariant every queued in @listing()[..done] { queued.handle.arrival >= arrival }
-
-    if entry.handle.arrival < arrival { return true }
-  }
-
-  false
-}
-
-inline fn drop_values<T: Owned>(edit slots: [Slot<T>]) {
-  for edit slot in slots { slot.content = none }
-}
-
-// Tells a later queue on these slots where to carry on from. Each slot that a caller gets has to
-// have the number, since any of them may be the only one that's used again.
-inline fn mark_next_arrival<T: Owned>(edit slots: [Slot<T>], next_arrival: Int) {
-  for edit slot in slots { slot.arrival = next_arrival }
-}
-
 // Once an item has left, its home is vacant or belongs to a newer item. Either way, it has no key
 // in the tree with this arrival.
 inline fn Queue.place_of(self, handle: Handle<T>) -> Place? {
@@ -788,31 +546,6 @@ inline fn Queue.admit(edit self, priority: Int, take value: T) -> Handle<T> {
   @size += 1
   @tree.insert(edit @slots, key)
   key.handle()
-}
-
-// Fills an empty queue with the items that it takes from some slots, in turn.
-fn Queue.admit_all(edit self, edit slots: [Slot<T>]) {
-  spec first = old @plain.next_arrival
-  proved require @size == 0, slots.size <= @capacity(), every slot in slots { not slot.is_empty() }
-  claim @plain.has_admitted(old slots, slots.size, first)
-    and every slot in slots { slot.is_empty() }
-  claim never panics except [arrivals_ran_out]
-
-  for index in 0..slots.size {
-    invariant @plain.follows(old @plain) and @capacity() == old @capacity()
-    invariant @plain.has_admitted(old slots, index, first)
-    invariant every other in 0..slots.size {
-      if other < index {
-        slots[other].is_empty()
-      } else {
-        identical(slots[other], (old slots)[other])
-      }
-    }
-
-    item = slots[index].take_item() else panic("each slot holds an item")
-    proof another_is_admitted(@plain, old slots, index, first, item)
-    _ = @admit(item.priority, item.value)
-  }
 }
 
 inline fn Queue.pop(edit self, side: Side) -> Item<T> {
