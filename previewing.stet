@@ -6,6 +6,29 @@
 
 part of twoends
 
+// An end of the queue.
+pub type End = best | worst
+
+// Fills the first places with the handles and priorities of the items that pops at one end would
+// give, in that order, and returns how many it filled. It may write anything in the rest. For k
+// places it takes O(k log n) time at worst.
+pub fn Queue.preview(self, end: End, edit places: [Upcoming<T>]) -> Size {
+  claim result == min(places.size, @size)
+  claim every turn in 0..result {
+    queued = @plain.items[if end == :best { turn } else { @size - 1 - turn }]
+    places[turn].handle == queued.handle and places[turn].priority == queued.item.priority
+  }
+
+  claim never panics
+
+  side = if end == :best { low } else { high }
+  count = min(places.size, @size)
+  proof queue_is_sound(self)
+  proof items_are_the_order(@plain, @table(), values(@slots), side)
+  @tree.preview(@slots, side, edit places[..count], proof_only(@plain.keys_from(side)))
+  count
+}
+
 // A place in the array that `Queue.preview` fills.
 pub type Upcoming<T> {
   pub readonly handle: Handle<T>,

@@ -6,22 +6,25 @@
 
 pub module
 
-part keys, heap, popping, tree, homes, draining, sorting, rules
-part walking, previewing, candidates, slots, resizing
+// This file has the queue and its everyday calls. These parts have the other calls.
+part walking, previewing, sweeping, loading, draining, resizing
+
+// How the items are stored and kept in order.
+part slots, homes, keys, tree, heap, popping, sorting, candidates
+
+// The plain queue that the claims compare each call with.
+part rules
+
+// The lemmas about the heap, and about the root above it.
 part proofs/layout, proofs/order, proofs/rebuilding, proofs/tables, proofs/hints, proofs/holes
-part proofs/runs
-part proofs/root
-part proofs/items
-part proofs/handles
-part proofs/drained
-part proofs/ranked
-part proofs/listing
-part proofs/swept
-part proofs/candidates
-part proofs/search
-part proofs/previewed
-part proofs/moved
-part proofs/shrunk
+part proofs/runs, proofs/root
+
+// The lemmas about items and their handles.
+part proofs/items, proofs/handles
+
+// The lemmas about drains, walks, sweeps, previews, moves and shrinks.
+part proofs/drained, proofs/ranked, proofs/listing, proofs/swept
+part proofs/candidates, proofs/search, proofs/previewed, proofs/moved, proofs/shrunk
 
 import u128 { U128 }
 
@@ -44,9 +47,6 @@ Handle is Equal
 // A look at an item that's still in the queue.
 pub data Entry<T: Owned> { handle: Handle<T>, priority: Int, value: read T }
 
-// An end of the queue.
-pub type End = best | worst
-
 // What became of a newcomer. If the queue was full, one item comes back.
 pub type Admission<T: Owned> =
   | added(Handle<T>)
@@ -60,12 +60,6 @@ pub fn Admission.handle(self) -> Handle<T>? {
     :refused(_) => none
   }
 }
-
-// What a sweep's rule says to do with an item.
-pub type Verdict = keep | reprioritize(Int) | remove
-
-// How many items a sweep removed, and how many it left with a different priority.
-pub data Swept { removed: Size, changed: Size }
 
 pub type Queue<T: Owned> {
   slots: List<Slot<T>>,
@@ -156,36 +150,6 @@ pub fn Queue.has(self, handle: Handle<T>) -> Bool {
   @place_of(handle) is not none
 }
 
-// Shows each queued item once, in no promised order, as in `for entry in queue.walk()`. A whole
-// walk takes O(n) time.
-pub fn Queue.walk(self) -> Walk<T> {
-  claim identical(result.remaining(), @listing()) and is_permutation(@listing(), @plain.items)
-  claim never panics
-
-  proof listing_has_each_item_once(self)
-  Walk { queue: self, done: 0 }
-}
-
-// Fills the first places with the handles and priorities of the items that pops at one end would
-// give, in that order, and returns how many it filled. It may write anything in the rest. For k
-// places it takes O(k log n) time at worst.
-pub fn Queue.preview(self, end: End, edit places: [Upcoming<T>]) -> Size {
-  claim result == min(places.size, @size)
-  claim every turn in 0..result {
-    queued = @plain.items[if end == :best { turn } else { @size - 1 - turn }]
-    places[turn].handle == queued.handle and places[turn].priority == queued.item.priority
-  }
-
-  claim never panics
-
-  side = if end == :best { low } else { high }
-  count = min(places.size, @size)
-  proof queue_is_sound(self)
-  proof items_are_the_order(@plain, @table(), values(@slots), side)
-  @tree.preview(@slots, side, edit places[..count], proof_only(@plain.keys_from(side)))
-  count
-}
-
 // Adds an item, in O(log n) time. A full queue admits it only if its priority is smaller than the
 // worst item's, and then evicts that one. A tie goes to the item that's already there.
 pub inline fn Queue.add(edit self, priority: Int, take value: T) -> Admission<T> {
@@ -237,85 +201,6 @@ pub inline fn Queue.add(edit self, priority: Int, take value: T) -> Admission<T>
     :replaced(@admit(priority, value), evicted)
   } else {
     :refused(Item { priority, value })
-  }
-}
-
-// Adds copies of a batch of items, with the same outcome as calling `add` on each in turn. `report`
-// is given each one's index and what became of it, in order.
-//
-// The k items that there's room for take O(k + log² n) time, whatever their order. After those,
-// each that evicts another takes O(log n), and each that's refused takes O(1).
-pub fn Queue.load<T: Owned + Copy>(
-  edit self,
-  batch: [Item<T>],
-  report: fn(Int, take Admission<T>),
-) {
-  claim identical(@plain, (old @plain).after_offers(batch, batch.size))
-
-  @load_by(batch.size, index => batch[index], report)
-}
-
-// Like `load`, but calls `item_at` once for each index below `count`, in order. So the batch needs
-// no list, and its values aren't copied.
-pub fn Queue.load_by(
-  edit self,
-  count: Size,
-  item_at: fn(Int) -> Item<T>,
-  report: fn(Int, take Admission<T>),
-) {
-  spec batch = range_list(0, count).map(number => item_at(number))
-  claim identical(@plain, (old @plain).after_offers(batch, count))
-
-  // Unless there are only a few, the items that fit share one rebuild. It starts where the old heap
-  // ends, so it doesn't visit the whole of that.
-  spec overflow = max(0, count - (old @capacity() - old @size))
-  spec few = 128 + 4 * (old @size).bit_width()
-  claim Queue.add.calls.size <= few + overflow except [item_at, report]
-  claim rebuild.calls.size <= 1 except [item_at, report]
-  claim before rebuild(_, first, _) { first == old @tree.heap_size } except [item_at, report]
-
-  proof queue_is_sound(self)
-  start = @tree.heap_size
-  fitting = min(count, @capacity() - @size)
-
-  // A rebuild works on the root's keys and on every level of the heap, so a few items don't pay.
-  in_bulk = if fitting > @size - start + 4 * start.bit_width() { fitting } else { 0 }
-  if in_bulk > 0 {
-    for index in 0..in_bulk {
-      invariant identical(@plain, (old @plain).after_offers(batch, index))
-      invariant @plain.follows(old @plain) and @slots.size == old @slots.size
-      invariant @plain.is_valid() and @plain.next_arrival == @homes.next_arrival
-      invariant @plain.is_stored(@tree.table(layout(@slots)), values(@slots))
-      invariant lists_vacant(keys_in(@slots), @size, @homes.used, @plain.vacant)
-      invariant @tree.is_linked(layout(@slots)) and is_heap(keys_in(@slots), start)
-      invariant @tree.count() == @size
-        and @size == old @size + index
-        and @tree.heap_size == start + index
-
-      Item { priority, value } = item_at(index)
-      proof newcomer_joins(@plain, @tree.table(layout(@slots)), values(@slots), Item {
-        priority,
-        value,
-      })
-
-      proof unfold @plain.offer(Item { priority, value })
-      proof newcomer_spares_the_rest(@plain, Item { priority, value })
-      @plain = proof_only(@plain.admitting(Item { priority, value }))
-      key = @homes.move_in(edit @slots, @size, priority, value)
-      @size += 1
-      @tree.append_newcomer(edit @slots, key, proof_only(start))
-      report(index, :added(key.handle()))
-    }
-
-    @tree.reorder(edit @slots, start)
-  }
-
-  for index in in_bulk..count {
-    invariant identical(@plain, (old @plain).after_offers(batch, index))
-    invariant @plain.follows(old @plain) and @slots.size == old @slots.size
-
-    Item { priority, value } = item_at(index)
-    report(index, @add(priority, value))
   }
 }
 
@@ -398,91 +283,43 @@ pub inline fn Queue.reprioritize(edit self, handle: Handle<T>, priority: Int) ->
   key.priority
 }
 
-// Asks `rule` about each queued item once, in no promised order, and does what it says. That has
-// the same outcome as `reprioritize` and `remove`, but takes O(n) time however many items change.
-// `hand_back` is given each item that's removed, and the handle that it had.
-pub fn Queue.sweep(
-  edit self,
-  rule: fn(Entry<T>) -> Verdict,
-  hand_back: fn(Handle<T>, take Item<T>),
-) -> Swept {
-  spec items = (old self).listing()
-  spec verdicts = items.map(queued => rule(queued.entry()))
-  claim identical(@plain, (old @plain).after_verdicts(items, verdicts, 0))
-  claim every index, queued in items {
-    identical(@plain.get(queued.handle), verdicts[index].outcome(queued.item))
-  }
+inline fn Queue.admit(edit self, priority: Int, take value: T) -> Handle<T> {
+  spec item = Item { priority, value: old value }
+  require not @is_full()
+  claim result == (old @plain).next_handle() and identical(@plain, (old @plain).admitting(item))
+  claim @size == old @size + 1
+  claim @plain.differs_from(old @plain, result, item)
+    and @plain.next_arrival == (old @plain).next_arrival + 1
+  claim never panics except [arrivals_ran_out]
 
-  claim result.removed == old @size - @size
-  claim result.removed == (old @plain).items.count(queued => rule(queued.entry()) is :remove)
-  claim result.changed
-    == (old @plain).items.count(queued => rule(queued.entry()).changes(queued.item.priority))
+  proof queue_is_sound(self)
+  proof newcomer_joins(@plain, @table(), values(@slots), item)
+  proof newcomer_spares_the_rest(@plain, item)
+  @plain = proof_only(@plain.admitting(item))
+  key = @homes.move_in(edit @slots, @size, priority, value)
+  @size += 1
+  @tree.insert(edit @slots, key)
+  key.handle()
+}
 
-  proof {
-    queue_is_sound(self)
-    listing_has_each_item_once(self)
-  }
+inline fn Queue.pop(edit self, side: Side) -> Item<T> {
+  spec index = (old @plain).end_index(side)
+  require not @is_empty()
+  claim identical(result, (old @plain).items[index].item)
+    and identical(@plain, (old @plain).without(index))
+  claim @size == old @size - 1
+  claim @plain.differs_from(old @plain, (old @plain).items[index].handle, none)
+  claim @plain.next_arrival == (old @plain).next_arrival
+  claim never panics
 
-  proof sweep_can_start(self, verdicts)
-  prove every number in 0..@size {
-    items[number].key() == @tree.nth_key(layout(@slots), number)
-  } by {
-    nth_item_is_stored(self, number)
-  }
-
-  count = @size
-  var changed: Size = 0
-  @tree.append_runs(edit @slots)
-
-  // This goes backward, so the key that fills a gap is one that has had its turn.
-  for position in reverse 0..count {
-    invariant @plain.follows(old @plain) and @slots.size == old @slots.size
-    invariant is_linked(@slots, @size)
-      and @plain.is_stored(heap_table(@slots, @size), values(@slots))
-    invariant lists_vacant(keys_in(@slots), @size, @homes.used, @plain.vacant)
-    invariant @tree.count() == @size and @tree.heap_size == @size and position <= @size <= count
-    invariant every earlier in 0..position { keys_in(@slots)[earlier] == items[earlier].key() }
-    invariant identical(@plain, (old @plain).after_verdicts(items, verdicts, position))
-    invariant @plain.is_swept_from(items, verdicts, position)
-    invariant count - @size == items[position..].count(queued => rule(queued.entry()) is :remove)
-    invariant changed
-      == items[position..].count(queued => rule(queued.entry()).changes(queued.item.priority))
-
-    key = @slots[position].key()
-    spec (table, contents) = (heap_table(@slots, @size), values(@slots))
-    proof key_is_listed(keys_in(@slots), Filled { end: @size }, @slots.size, position)
-    proof listed_key_has_an_item(@plain, table, contents, key)
-    proof verdict_spares_the_rest(@plain, items, verdicts, position)
-    spec index = @plain.index_of(key.handle()) else never
-    prove identical(@plain.items[index], items[position])
-    match rule(entry_of(@slots, key)) {
-      :keep => {}
-      :reprioritize(priority) => {
-        proof item_changes_rank(@plain, table, contents, index, priority)
-        proof new_priority_spares_the_rest(@plain, index, priority)
-        proof key_changes_in_place(layout(@slots), @size, position, priority)
-        @plain = proof_only(@plain.reprioritized(index, priority))
-        set_key(edit @slots, position, Key { ..key, priority })
-        changed += Int(priority != key.priority)
-      }
-      :remove => {
-        proof item_leaves(@plain, table, contents, index)
-        proof removal_spares_the_rest(@plain, index)
-        @plain = proof_only(@plain.without(index))
-        @tree.swap_remove(edit @slots, position)
-        @size -= 1
-        spec shorter = layout(@slots)
-        hand_back(key.handle(), move_out(edit @slots, @size, key))
-        proof heap_is_the_same(shorter, Filled { end: @size }, layout(@slots), Filled {
-          end: @size,
-        })
-      }
-    }
-  }
-
-  proof heap_is_all(@tree, layout(@slots))
-  if @size > 0 { @tree.reorder(edit @slots, 0) }
-  Swept { removed: count - @size, changed }
+  spec (table, contents) = (@table(), values(@slots))
+  key = @tree.pop(edit @slots, side)
+  proof nearest_key_is_at_end(@plain, table, contents, key, side)
+  proof item_leaves(@plain, table, contents, index)
+  @plain = proof_only(@plain.without(index))
+  @size -= 1
+  proof spare_position_is_free(@tree, layout(@slots), key.home)
+  move_out(edit @slots, @size, key)
 }
 
 // Once an item has left, its home is vacant or belongs to a newer item. Either way, it has no key
@@ -528,42 +365,3 @@ fn entry_of<T: Owned>(slots: [Slot<T>], key: Key) -> Entry<T> {
 }
 
 fn Key.handle<T>(self) -> Handle<T> { Handle { arrival: @arrival, home: @home } }
-
-inline fn Queue.admit(edit self, priority: Int, take value: T) -> Handle<T> {
-  spec item = Item { priority, value: old value }
-  require not @is_full()
-  claim result == (old @plain).next_handle() and identical(@plain, (old @plain).admitting(item))
-  claim @size == old @size + 1
-  claim @plain.differs_from(old @plain, result, item)
-    and @plain.next_arrival == (old @plain).next_arrival + 1
-  claim never panics except [arrivals_ran_out]
-
-  proof queue_is_sound(self)
-  proof newcomer_joins(@plain, @table(), values(@slots), item)
-  proof newcomer_spares_the_rest(@plain, item)
-  @plain = proof_only(@plain.admitting(item))
-  key = @homes.move_in(edit @slots, @size, priority, value)
-  @size += 1
-  @tree.insert(edit @slots, key)
-  key.handle()
-}
-
-inline fn Queue.pop(edit self, side: Side) -> Item<T> {
-  spec index = (old @plain).end_index(side)
-  require not @is_empty()
-  claim identical(result, (old @plain).items[index].item)
-    and identical(@plain, (old @plain).without(index))
-  claim @size == old @size - 1
-  claim @plain.differs_from(old @plain, (old @plain).items[index].handle, none)
-  claim @plain.next_arrival == (old @plain).next_arrival
-  claim never panics
-
-  spec (table, contents) = (@table(), values(@slots))
-  key = @tree.pop(edit @slots, side)
-  proof nearest_key_is_at_end(@plain, table, contents, key, side)
-  proof item_leaves(@plain, table, contents, index)
-  @plain = proof_only(@plain.without(index))
-  @size -= 1
-  proof spare_position_is_free(@tree, layout(@slots), key.home)
-  move_out(edit @slots, @size, key)
-}

@@ -2,6 +2,16 @@
 
 part of twoends
 
+// Shows each queued item once, in no promised order, as in `for entry in queue.walk()`. A whole
+// walk takes O(n) time.
+pub fn Queue.walk(self) -> Walk<T> {
+  claim identical(result.remaining(), @listing()) and is_permutation(@listing(), @plain.items)
+  claim never panics
+
+  proof listing_has_each_item_once(self)
+  Walk { queue: self, done: 0 }
+}
+
 // An iterator over a queue's items, which `Queue.walk` returns.
 pub type Walk<T: Owned> { queue: read Queue<T>, done: Size }
 
