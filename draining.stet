@@ -8,8 +8,7 @@ part of twoends
 // queue next fills that slot, gives its array back or is dropped.
 pub fn Queue.drain(edit self) -> edit [Slot<T>] {
   count = @sort_and_empty()
-  mark_next_arrival(edit @slots[..count], @homes.next_arrival)
-  @slots[..count]
+  lend(edit @slots[..count], @homes)
 }
 
 // Gives the array back. It starts with the queue's items, from best to worst, and the rest of its
@@ -28,37 +27,14 @@ pub fn Queue.into_slots(edit self) -> List<Slot<T>> {
   claim identical(@plain, empty_queue<T>(0, before.next_arrival))
   claim never panics except ["deep recursion"]
 
-  var slots = @release_slots()
-  mark_next_arrival(edit slots, @homes.next_arrival)
-  slots
-}
-
-// Like `into_slots`, but each item's slot still has that item's arrival.
-fn Queue.release_slots(edit self) -> List<Slot<T>> {
-  spec before = old @plain
-  claim result.size == old @capacity()
-  claim every index, slot in result {
-    if before.items.get(index) is some(queued) { slot.matches(queued) } else { slot.is_empty() }
-  }
-
-  claim @size == 0 and @capacity() == 0
-  claim identical(@plain, empty_queue<T>(0, before.next_arrival))
-  claim never panics except ["deep recursion"]
-
   count = @sort_and_empty()
+  drop_values(edit @slots[count..])
   @plain = proof_only(empty_queue<T>(0, @homes.next_arrival))
-  var slots = replace(edit @slots, [])
-  drop_values(edit slots[count..])
-  slots
+  @homes.change_array(edit @slots, [], first_safe: 0)
 }
 
-// Tells a later queue on these slots where to carry on from. Each slot that a caller gets has to
-// have the number, since any of them may be the only one that's used again.
-inline fn mark_next_arrival<T: Owned>(edit slots: [Slot<T>], next_arrival: Int) {
-  for edit slot in slots { slot.arrival = next_arrival }
-}
-
-// Returns how many items there were. Their slots have to be marked before a caller sees them.
+// Leaves the items at the start of the array, with their own arrivals, and returns how many there
+// are.
 fn Queue.sort_and_empty(edit self) -> Size {
   claim result == old @size and @homes.used == 0
   claim every index in 0..result { @slots[index].matches((old @plain).items[index]) }

@@ -38,43 +38,17 @@ pub fn Queue.move_to(edit self, take slots: List<Slot<T>>) -> Move<T> {
   claim never panics
 
   if not (@capacity() <= slots.size <= max_capacity) { return :refused(slots) }
-
-  // The array's earlier queues used the arrivals below this, and their handles have to stay dead.
-  var first_safe = 0
-  for index, slot in slots {
-    invariant first_safe >= 0 and every earlier in 0..index { slots[earlier].arrival <= first_safe }
-
-    first_safe = max(first_safe, slot.arrival)
-  }
-
-  if first_safe > 0 and @has_arrival_before(first_safe) { return :refused(slots) }
+  first_safe = first_safe_arrival(edit slots, drops_values: false)
+  if @has_arrival_before(first_safe) { return :refused(slots) }
 
   // Every key, hint and value keeps its index. Past `used` there's only what a drain left behind.
   drop_values(edit slots)
   for index in 0..@homes.used { swap(edit @slots[index], edit slots[index]) }
-  next_arrival = max(@homes.next_arrival, first_safe)
-  proof items_move(old self, slots, next_arrival)
-  @plain = proof_only(@plain.moved(slots.size, next_arrival))
-  var old_slots = replace(edit @slots, slots)
+  proof items_move(old self, slots, max(@homes.next_arrival, first_safe))
+  var old_slots = @homes.change_array(edit @slots, slots, first_safe)
+  @plain = proof_only(@plain.moved(@slots.size, @homes.next_arrival))
   drop_values(edit old_slots)
-  mark_next_arrival(edit old_slots, @homes.next_arrival)
-  @homes.next_arrival = next_arrival
   :moved(old_slots)
-}
-
-fn Queue.has_arrival_before(self, arrival: Int) -> Bool {
-  claim result == @plain.items.any(queued => queued.handle.arrival < arrival)
-  claim never panics
-
-  for entry in @walk() {
-    spec done = @size - _rest.remaining().size
-
-    invariant every queued in @listing()[..done] { queued.handle.arrival >= arrival }
-
-    if entry.handle.arrival < arrival { return true }
-  }
-
-  false
 }
 
 // Puts the queue on a smaller array, and drops whatever that held. The best items stay, in their
@@ -100,20 +74,25 @@ pub fn Queue.shrink_to(edit self, take slots: List<Slot<T>>) -> List<Slot<T>> {
   claim every slot in result { slot.arrival == before.next_arrival }
   claim never panics except [arrivals_ran_out, "deep recursion"]
 
-  (kept, next_arrival) = (min(@size, slots.size), @homes.next_arrival)
-  var old_slots = @release_slots()
-  :moved(_) = @move_to(slots) else panic("a queue with no slots can move onto any array")
-  spec ranked = old_slots[..kept]
-  sort_by_arrival(edit old_slots[..kept])
-  spec (arrived, first) = (old_slots[..kept], @plain.next_arrival)
+  count = @sort_and_empty()
+  drop_values(edit @slots[count..])
+
+  // The marks will overwrite the arrivals, so first put the items that stay in that order.
+  kept = min(count, slots.size)
+  spec ranked = @slots[..kept]
+  sort_by_arrival(edit @slots[..kept])
+  spec arrived = @slots[..kept]
   prove every i in 0..kept { slot_of(arrived, before.items[i]) >= 0 } by {
     prove ranked[i].matches(before.items[i])
     prove arrived.count_of(ranked[i]) > 0
   }
 
+  first_safe = first_safe_arrival(edit slots, drops_values: true)
+  var old_slots = @homes.change_array(edit @slots, slots, first_safe)
+  @plain = proof_only(empty_queue<T>(@slots.size, @homes.next_arrival))
+  spec first = @plain.next_arrival
   @admit_all(edit old_slots[..kept])
   proof shrunk_queue_matches(before, arrived, @plain, first)
-  mark_next_arrival(edit old_slots, next_arrival)
   old_slots
 }
 

@@ -6,7 +6,7 @@ part of twoends
 //
 // In a queue, a slot does two unrelated jobs. It's a position in the heap, and it's the home of
 // some item's value, which stays put while that item's key moves about. In a slot that a caller can
-// see, the priority and the value are those of one item, and the arrival is the queue's next.
+// see, the priority and the value are those of one item, and the arrival is a mark (marks.stet).
 pub type Slot<T: Owned> {
   // The key at this position. These aren't a Key, whose padding would make a slot larger.
   pub readonly priority: Int,

@@ -10,7 +10,7 @@ pub module
 part walking, previewing, sweeping, loading, draining, resizing
 
 // How the items are stored and kept in order.
-part slots, homes, keys, tree, heap, popping, sorting, candidates
+part slots, homes, marks, keys, tree, heap, popping, sorting, candidates
 
 // The plain queue that the claims compare each call with.
 part rules
@@ -38,8 +38,8 @@ pub data Item<T: Owned> { priority: Int, value: T }
 // queue that it came from, since another would take it for one of its own. A copy of a queue is
 // another queue, which knows only the handles from before the copy.
 //
-// A queue never gives out the same arrival twice, so that alone identifies the item. The home says
-// where to look for it.
+// The arrival alone identifies the item, as marks.stet explains. The home says where to look for
+// it.
 pub type Handle<T> { arrival: Int, home: u32 }
 
 Handle is Equal
@@ -76,7 +76,7 @@ pub type Queue<T: Owned> {
   claim @homes.used == 0 or @tree.stores(@slots, @plain)
   // The capacity changes only with the array, and no call lets a handle pass to another item.
   // `drain` can't have claims, so it's covered in proved.stet.
-  claim every method except [drain, into_slots, move_to, shrink_to, release_slots] {
+  claim every method except [drain, into_slots, move_to, shrink_to] {
     @capacity() == old @capacity()
   }
   claim every method except [drain] { @plain.follows(old @plain) }
@@ -91,13 +91,7 @@ pub fn Queue.new(take slots: List<Slot<T>>) -> Queue<T> {
     or slots.any(slot => slot.arrival == result.homes.next_arrival)
   claim never panics
 
-  // Arrivals carry on from the array's last queue, so that none of that one's handles works here.
-  var next_arrival = 0
-  for edit slot in slots {
-    next_arrival = max(next_arrival, slot.arrival)
-    slot.content = none
-  }
-
+  next_arrival = first_safe_arrival(edit slots, drops_values: true)
   tree = Tree.new()
   Queue {
     plain: proof_only(empty_queue<T>(slots.size, next_arrival)),
