@@ -46,24 +46,13 @@ pub fn Queue.load_by(
     for index in 0..in_bulk {
       invariant identical(@plain, (old @plain).after_offers(batch, index))
       invariant @plain.follows(old @plain) and @slots.size == old @slots.size
-      invariant @plain.is_valid() and @plain.next_arrival == @homes.next_arrival
-      invariant @plain.is_stored(@tree.table(layout(@slots)), values(@slots))
-      invariant lists_vacant(keys_in(@slots), @size, @homes.used, @plain.vacant)
-      invariant @tree.is_linked(layout(@slots)) and is_heap(keys_in(@slots), start)
-      invariant @tree.count() == @size
-        and @size == old @size + index
-        and @tree.heap_size == start + index
+      invariant @tree.is_loading(@slots, @homes, @plain, start) and @tree.count() == @size
+      invariant @size == old @size + index and @tree.heap_size == start + index
 
-      Item { priority, value } = item_at(index)
-      proof newcomer_joins(@plain, @tree.table(layout(@slots)), values(@slots), Item {
-        priority,
-        value,
-      })
-
-      proof unfold @plain.offer(Item { priority, value })
-      proof newcomer_spares_the_rest(@plain, Item { priority, value })
-      @plain = proof_only(@plain.admitting(Item { priority, value }))
-      key = @homes.move_in(edit @slots, @size, priority, value)
+      item = item_at(index)
+      proof offer_finds_room(@plain, @tree.table(layout(@slots)), values(@slots), item)
+      @plain = proof_only(@plain.admitting(item))
+      key = @homes.move_in(edit @slots, @size, item.priority, take item.value)
       @size += 1
       @tree.append_newcomer(edit @slots, key, proof_only(start))
       report(index, :added(key.handle()))

@@ -22,9 +22,10 @@ part proofs/runs, proofs/root
 // The lemmas about items and their handles.
 part proofs/items, proofs/handles
 
-// The lemmas about drains, walks, sweeps, previews, moves and shrinks.
-part proofs/drained, proofs/ranked, proofs/listing, proofs/swept
-part proofs/candidates, proofs/search, proofs/previewed, proofs/moved, proofs/shrunk
+// The lemmas about walks and previews, about sweeps and batches, and about drains and resizing.
+part proofs/listing, proofs/candidates, proofs/search, proofs/previewed
+part proofs/swept, proofs/loaded
+part proofs/drained, proofs/ranked, proofs/moved, proofs/shrunk
 
 import u128 { U128 }
 
