@@ -28,18 +28,8 @@ pub fn Queue.sweep(
   claim result.changed
     == (old @plain).items.count(queued => rule(queued.entry()).changes(queued.item.priority))
 
-  proof {
-    queue_is_sound(self)
-    listing_has_each_item_once(self)
-  }
-
-  proof sweep_can_start(self, verdicts)
-  prove every number in 0..@size {
-    items[number].key() == @tree.nth_key(layout(@slots), number)
-  } by {
-    nth_item_is_stored(self, number)
-  }
-
+  proof sweep_can_start(self)
+  proof nothing_is_swept_yet(self, verdicts)
   count = @size
   var changed: Size = 0
   @tree.append_runs(edit @slots)
@@ -47,45 +37,31 @@ pub fn Queue.sweep(
   // This goes backward, so the key that fills a gap is one that has had its turn.
   for position in reverse 0..count {
     invariant @plain.follows(old @plain) and @slots.size == old @slots.size
-    invariant is_linked(@slots, @size)
-      and @plain.is_stored(heap_table(@slots, @size), values(@slots))
-    invariant lists_vacant(keys_in(@slots), @size, @homes.used, @plain.vacant)
-    invariant @tree.count() == @size and @tree.heap_size == @size and position <= @size <= count
-    invariant every earlier in 0..position { keys_in(@slots)[earlier] == items[earlier].key() }
+    invariant @tree.is_sweeping(@slots, @homes, @plain, items, position)
+      and @tree.count() == @size
+      and @size <= count
     invariant identical(@plain, (old @plain).after_verdicts(items, verdicts, position))
     invariant @plain.is_swept_from(items, verdicts, position)
     invariant count - @size == items[position..].count(queued => rule(queued.entry()) is :remove)
     invariant changed
       == items[position..].count(queued => rule(queued.entry()).changes(queued.item.priority))
 
-    key = @slots[position].key()
-    spec (table, contents) = (heap_table(@slots, @size), values(@slots))
-    proof key_is_listed(keys_in(@slots), Filled { end: @size }, @slots.size, position)
-    proof listed_key_has_an_item(@plain, table, contents, key)
     proof verdict_spares_the_rest(@plain, items, verdicts, position)
-    spec index = @plain.index_of(key.handle()) else never
-    prove identical(@plain.items[index], items[position])
-    match rule(entry_of(@slots, key)) {
+    proof key_has_its_item(@plain, layout(@slots), values(@slots), @size, position)
+    key = @slots[position].key()
+    prove identical(@plain.item_with(key), items[position])
+    verdict = rule(entry_of(@slots, key))
+    proof verdict_is_stored(@plain, layout(@slots), values(@slots), @size, position, verdict)
+    @plain = proof_only(@plain.after_verdict(key.handle(), verdict))
+    match verdict {
       :keep => {}
       :reprioritize(priority) => {
-        proof item_changes_rank(@plain, table, contents, index, priority)
-        proof new_priority_spares_the_rest(@plain, index, priority)
-        proof key_changes_in_place(layout(@slots), @size, position, priority)
-        @plain = proof_only(@plain.reprioritized(index, priority))
         set_key(edit @slots, position, Key { ..key, priority })
         changed += Int(priority != key.priority)
       }
       :remove => {
-        proof item_leaves(@plain, table, contents, index)
-        proof removal_spares_the_rest(@plain, index)
-        @plain = proof_only(@plain.without(index))
-        @tree.swap_remove(edit @slots, position)
         @size -= 1
-        spec shorter = layout(@slots)
-        hand_back(key.handle(), move_out(edit @slots, @size, key))
-        proof heap_is_the_same(shorter, Filled { end: @size }, layout(@slots), Filled {
-          end: @size,
-        })
+        hand_back(key.handle(), @tree.sweep_out(edit @slots, position, key))
       }
     }
   }
@@ -93,4 +69,28 @@ pub fn Queue.sweep(
   proof heap_is_all(@tree, layout(@slots))
   if @size > 0 { @tree.reorder(edit @slots, 0) }
   Swept { removed: count - @size, changed }
+}
+
+// Takes an item out of a heap that's out of order, given its key and where that is.
+inline fn Tree.sweep_out<T: Owned>(
+  edit self,
+  edit slots: [Slot<T>],
+  position: Size,
+  key: Key,
+) -> Item<T> {
+  spec table = heap_table(old slots, old @heap_size)
+  proved require is_linked(slots, @heap_size),
+    position < @heap_size,
+    keys_in(slots)[position] == key
+  proved require key.home < slots.size, values(slots)[key.home] is not none
+  claim is_linked(slots, @heap_size) and heap_table(slots, @heap_size) == without_key(table, key)
+
+  @swap_remove(edit slots, position)
+  spec shorter = layout(slots)
+  item = move_out(edit slots, @heap_size, key)
+  proof heap_is_the_same(shorter, Filled { end: @heap_size }, layout(slots), Filled {
+    end: @heap_size,
+  })
+
+  item
 }

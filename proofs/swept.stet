@@ -19,12 +19,113 @@ spec fn PlainQueue.is_swept_from(
   }
 }
 
-proof fn sweep_can_start<T: Owned>(queue: Queue<T>, verdicts: [Verdict]) {
+// Whether a tree has a plain queue's items all in its heap, in any order, and the keys before
+// `first` are still those of `items`.
+spec fn Tree.is_sweeping<T: Owned>(
+  self,
+  slots: [Slot<T>],
+  homes: Homes,
+  plain: PlainQueue<T>,
+  items: [Queued<T>],
+  first: Int,
+) -> Bool {
+  @heap_size == @count()
+    and is_linked(slots, @heap_size)
+    and plain.is_stored(heap_table(slots, @heap_size), values(slots))
+    and lists_vacant(keys_in(slots), @heap_size, homes.used, plain.vacant)
+    and first <= min(@heap_size, items.size)
+    and every earlier in 0..first { keys_in(slots)[earlier] == items[earlier].key() }
+}
+
+proof fn sweep_can_start<T: Owned>(queue: Queue<T>) {
   spec items = queue.listing()
 
-  require verdicts.size == queue.size
+  claim queue.tree.stores(queue.slots, queue.plain)
+  claim items.all_distinct(queued => queued.handle) and is_permutation(items, queue.plain.items)
+  claim every number in 0..queue.size {
+    items[number].key() == queue.tree.nth_key(layout(queue.slots), number)
+  } by {
+    nth_item_is_stored(queue, number)
+  }
 
-  claim queue.plain.is_swept_from(items, verdicts, queue.size)
+  queue_is_sound(queue)
+  listing_has_each_item_once(queue)
+}
+
+// This is a lemma of its own because a rule that keeps state has no list of verdicts, and its
+// proof leaves out each step that names one.
+proof fn nothing_is_swept_yet<T: Owned>(queue: Queue<T>, verdicts: [Verdict]) {
+  require verdicts.size == queue.size
+  claim queue.plain.is_swept_from(queue.listing(), verdicts, queue.size)
+}
+
+proof fn key_has_its_item<T: Owned>(
+  plain: PlainQueue<T>,
+  heap: Layout,
+  contents: [T?],
+  size: Int,
+  position: Int,
+) {
+  spec filled = Filled { end: size }
+  spec key = heap.keys[position]
+
+  require plain.is_valid(),
+    heap.is_linked(filled),
+    plain.is_stored(heap.table(filled), contents),
+    0 <= position < size
+
+  claim key.home < contents.size
+    and plain.index_of(key.handle()) is some(index)
+    and plain.items[index].key() == key
+    and identical(contents[key.home], some(plain.items[index].item.value))
+
+  key_is_listed(heap.keys, filled, heap.keys.size, position)
+  listed_key_has_an_item(plain, heap.table(filled), contents, key)
+}
+
+// What the array has to hold once the key at a position has had its verdict.
+proof fn verdict_is_stored<T: Owned>(
+  plain: PlainQueue<T>,
+  heap: Layout,
+  contents: [T?],
+  size: Int,
+  position: Int,
+  verdict: Verdict,
+) {
+  spec filled = Filled { end: size }
+  spec table = heap.table(filled)
+  spec key = heap.keys[position]
+  spec after = plain.after_verdict(key.handle(), verdict)
+
+  require plain.is_valid(),
+    heap.is_linked(filled),
+    plain.is_stored(table, contents),
+    0 <= position < size
+
+  claim after.is_valid() and after.follows(plain) and after.next_arrival == plain.next_arrival
+  claim if verdict is :reprioritize(priority) {
+    changed = heap.set(position, Key { ..key, priority })
+    changed.is_linked(filled)
+      and after.is_stored(changed.table(filled), contents)
+      and after.vacant == plain.vacant
+  }
+
+  claim if verdict is :remove {
+    after.is_stored(without_key(table, key), contents.with_item_at(key.home, none))
+      and after.vacant == [key.home] + plain.vacant
+  }
+
+  key_has_its_item(plain, heap, contents, size, position)
+  if plain.index_of(key.handle()) is some(index) {
+    if verdict is :reprioritize(priority) {
+      item_changes_rank(plain, table, contents, index, priority)
+      new_priority_spares_the_rest(plain, index, priority)
+      key_changes_in_place(heap, size, position, priority)
+    } else {
+      item_leaves(plain, table, contents, index)
+      removal_spares_the_rest(plain, index)
+    }
+  }
 }
 
 proof fn verdict_spares_the_rest<T: Owned>(
