@@ -148,9 +148,11 @@ pub fn Queue.has(self, handle: Handle<T>) -> Bool {
 // Adds an item, in O(log n) time. A full queue admits it only if its priority is smaller than the
 // worst item's, and then evicts that one. A tie goes to the item that's already there.
 pub inline fn Queue.add(edit self, priority: Int, take value: T) -> Admission<T> {
+  // This defines the call.
   spec offer = (old @plain).offer(Item { priority, value: old value })
   claim identical(result, offer.admission) and identical(@plain, offer.queue)
 
+  // The rest say what a caller sees. They don't use `offer`, so they'd catch a slip in it.
   claim (result is :added(_)) == (old @size < old @capacity())
   claim (result is :replaced(_, _))
     == (old @size == old @capacity()
@@ -230,13 +232,17 @@ pub inline fn Queue.pop_worst(edit self) -> Item<T>? {
 
 // Removes and returns a handle's item, in O(log n) time. Returns none if it had already left.
 pub inline fn Queue.remove(edit self, handle: Handle<T>) -> Item<T>? {
-  claim (result is not none) == (old self).has(handle)
-  claim if result is none { identical(self, old self) } else { @size == old @size - 1 }
+  // These two define the call.
   claim identical(result, (old @plain).get(handle))
   claim if (old @plain).index_of(handle) is some(index) {
     identical(@plain, (old @plain).without(index))
+  } else {
+    identical(@plain, old @plain)
   }
 
+  // The rest say what a caller sees. They don't use `without`, so they'd catch a slip in it.
+  claim (result is not none) == (old self).has(handle)
+  claim if result is none { identical(self, old self) } else { @size == old @size - 1 }
   claim @plain.differs_from(old @plain, handle, none)
   claim never panics
 
@@ -255,13 +261,17 @@ pub inline fn Queue.remove(edit self, handle: Handle<T>) -> Item<T>? {
 // Changes an item's priority in O(log n) time, and returns its old one. The item keeps its handle
 // and its arrival. Returns none, and changes nothing, if it has left the queue.
 pub inline fn Queue.reprioritize(edit self, handle: Handle<T>, priority: Int) -> Int? {
-  claim (result is not none) == (old self).has(handle)
-  claim if result is none { identical(self, old self) } else { @size == old @size }
+  // These two define the call.
   claim result == (old @plain).get(handle)?.priority
   claim if (old @plain).index_of(handle) is some(index) {
     identical(@plain, (old @plain).reprioritized(index, priority))
+  } else {
+    identical(@plain, old @plain)
   }
 
+  // The rest say what a caller sees. They don't use `reprioritized`, so they'd catch a slip in it.
+  claim (result is not none) == (old self).has(handle)
+  claim if result is none { identical(self, old self) } else { @size == old @size }
   claim if (old @plain).get(handle) is some(item) {
     @plain.differs_from(old @plain, handle, Item { ..item, priority })
   }
