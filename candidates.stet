@@ -8,9 +8,9 @@ type Candidates { size: Size, side: Side }
 
 fn Candidates.add<T>(edit self, edit places: [Upcoming<T>], found: Candidate?) {
   spec before = (old self).list(old places)
-  proved require @size < places.size, @is_heap(candidates_in(places), -1, -1)
+  proved require @size < places.size, @is_heap(candidates_in(places))
   claim @size == old @size + Int(found is not none) and @side == old @side
-  claim @is_heap(candidates_in(places), -1, -1) and show_the_same(old places, places)
+  claim @is_heap(candidates_in(places)) and show_the_same(old places, places)
   claim every other: Candidate {
     @list(places).count_of(other) == before.count_of(other) + Int(found == other)
   }
@@ -24,7 +24,7 @@ fn Candidates.add<T>(edit self, edit places: [Upcoming<T>], found: Candidate?) {
   prove @list(places) == before + [candidate]
   while at > 0 and @is_nearer(places, at, (at - 1) / 2) {
     decreases at
-    invariant at < @size and @is_heap(candidates_in(places), at, -1)
+    invariant at < @size and @is_heap_but_one(candidates_in(places), rising: at, sinking: -1)
 
     // The swaps lose no candidate, and leave what the places show alone.
     invariant is_permutation(@list(places), before + [candidate])
@@ -40,9 +40,9 @@ fn Candidates.add<T>(edit self, edit places: [Upcoming<T>], found: Candidate?) {
 // Takes out the nearest candidate, of at least one.
 fn Candidates.pop<T>(edit self, edit places: [Upcoming<T>]) -> Candidate {
   spec before = (old self).list(old places)
-  proved require @size > 0, @is_heap(candidates_in(places), -1, -1)
+  proved require @size > 0, @is_heap(candidates_in(places))
   claim @size == old @size - 1 and @side == old @side
-  claim @is_heap(candidates_in(places), -1, -1) and show_the_same(old places, places)
+  claim @is_heap(candidates_in(places)) and show_the_same(old places, places)
   claim before.has(result)
     and every other in before { distance(result.key, @side) <= distance(other.key, @side) }
   claim every other: Candidate {
@@ -65,7 +65,7 @@ fn Candidates.pop<T>(edit self, edit places: [Upcoming<T>]) -> Candidate {
   var at: Size = 0
   while 2 * at + 1 < @size {
     decreases @size - at
-    invariant @is_heap(candidates_in(places), -1, at)
+    invariant @is_heap_but_one(candidates_in(places), rising: -1, sinking: at)
     invariant is_permutation(@list(places), rest) and show_the_same(old places, places)
 
     left = 2 * at + 1

@@ -9,6 +9,10 @@ part of twoends
 // The number of positions that count as the top. It has to be whole levels, and this is five.
 const top_size = 2728
 
+// Where the top's last two levels start. The five have 8, 32, 128, 512 and 2,048 positions.
+const next_to_last_level_start = 168
+const last_level_start = 680
+
 // Fills `keys` from one end of a heap of `size` keys, with the outermost last.
 inline fn pop_keys<T: Owned>(edit slots: [Slot<T>], size: Size, side: Side, edit keys: [Key]) {
   spec table = heap_table(old slots, size)
@@ -76,7 +80,7 @@ inline fn pop_keys<T: Owned>(edit slots: [Slot<T>], size: Size, side: Side, edit
 
 // The last position in the top that the next pop's hole would pass through.
 inline fn end_of_path<T: Owned>(slots: [Slot<T>], side: Side) -> Size {
-  claim 680 <= result < top_size and is_on_path(keys_in(slots), result, side)
+  claim last_level_start <= result < top_size and is_on_path(keys_in(slots), result, side)
   claim never panics
   proved require slots.size >= top_size
 
@@ -107,8 +111,9 @@ inline fn shift_path_up<T: Owned>(
     layout(slots).is_linked(was),
     was.start == 0,
     was.hole == -1
-  proved require 680 <= start < top_size <= was.end, is_on_path(keys_in(slots), start, side)
-  proved require was.has(start), every hole in was.holes { hole >= 680 }
+  proved require last_level_start <= start < top_size <= was.end,
+    is_on_path(keys_in(slots), start, side)
+  proved require was.has(start), every hole in was.holes { hole >= last_level_start }
   claim is_heap(keys_in(slots), was.end) and has_lifted(keys_in(old slots), keys_in(slots), start)
   claim lists(table, result) and bounds(result, table, side)
   claim now_holds(old slots, slots, filled, without_key(table, result))
@@ -126,7 +131,7 @@ inline fn shift_path_up<T: Owned>(
     invariant if position == start {
       keys_in(slots) == keys_in(old slots)
     } else {
-      position < 680 and has_lifted(keys_in(old slots), keys_in(slots), start)
+      position < last_level_start and has_lifted(keys_in(old slots), keys_in(slots), start)
     }
 
     proof parent_is_in_top(position)

@@ -13,7 +13,7 @@ const long_range = 128
 
 fn sort_slots<T: Owned>(edit slots: [Slot<T>]) {
   proved require slots.size <= max_capacity
-  claim is_permutation(slots, old slots) and is_ranked(slots, slots.size, -1)
+  claim is_permutation(slots, old slots) and is_sorted(slots)
   claim never panics except ["deep recursion"]
 
   quicksort(edit slots, 2 * slots.size.bit_width())
@@ -45,7 +45,7 @@ fn quicksort<T: Owned>(edit slots: [Slot<T>], splits: Size) {
   // No order of the slots can make the recursion deep, or the sort quadratic.
   proved require splits <= 66
   decreases splits
-  claim is_permutation(slots, old slots) and is_ranked(slots, slots.size, -1)
+  claim is_permutation(slots, old slots) and is_sorted(slots)
   claim never panics except ["deep recursion"]
 
   if slots.size <= short_range { return insertion_sort(edit slots) }
@@ -58,19 +58,19 @@ fn quicksort<T: Owned>(edit slots: [Slot<T>], splits: Size) {
 }
 
 fn insertion_sort<T: Owned>(edit slots: [Slot<T>]) {
-  claim is_permutation(slots, old slots) and is_ranked(slots, slots.size, -1)
+  claim is_permutation(slots, old slots) and is_sorted(slots)
   claim never panics
   proved require slots.size <= short_range
 
   for end in 0..slots.size {
     // The slots before `end` are in order.
-    invariant is_permutation(slots, old slots) and is_ranked(slots, end, -1)
+    invariant is_permutation(slots, old slots) and is_sorted(slots[..end])
 
     var at = end
     while at > 0 and slots[at].outranks(slots[at - 1]) {
       invariant 0 <= at <= end
         and is_permutation(slots, old slots)
-        and is_ranked(slots, end + 1, at)
+        and is_sorted_but_one(slots, end + 1, at)
 
       slots.swap(at - 1, at)
       at -= 1
@@ -134,7 +134,7 @@ inline fn median<T: Owned>(slots: [Slot<T>], a: Size, b: Size, c: Size) -> Size 
 }
 
 fn heapsort<T: Owned>(edit slots: [Slot<T>]) {
-  claim is_permutation(slots, old slots) and is_ranked(slots, slots.size, -1)
+  claim is_permutation(slots, old slots) and is_sorted(slots)
   claim never panics
 
   for start in reverse 0..slots.size / 2 {

@@ -146,10 +146,16 @@ inline fn Tree.insert_in_run<T: Owned>(edit self, edit slots: [Slot<T>], side: S
 
   spec view = @view(layout(slots), side).near_only(with_gap(@runs[side].size, index, 1))
   prove view.near.suits(index, key)
-  proof run_takes_key(view, Filled { end: @runs[side].size }, index, key, 64 * side + index)
+  proof run_takes_key(
+    view,
+    Filled { end: @runs[side].size },
+    index,
+    key,
+    side * run_capacity + index,
+  )
   @put(edit slots, side, index, key)
   prove @view(layout(slots), side)
-    == view.with_near_key(Filled { end: @runs[side].size }, index, key, 64 * side + index)
+    == view.with_near_key(Filled { end: @runs[side].size }, index, key, side * run_capacity + index)
   proof views_agree(self, layout(slots), side, low)
   if @runs[side].size == run_capacity { @spill(edit slots, side) }
 }
@@ -338,8 +344,8 @@ fn Tree.spill<T: Owned>(edit self, edit slots: [Slot<T>], side: Side) {
   }
 
   proof run_is_the_same(
-    @view(layout(slots), side).near_only(Filled { start: 32, end: @runs[side].size }),
-    with_gap(64, 0, 32),
+    @view(layout(slots), side).near_only(Filled { start: run_capacity / 2, end: @runs[side].size }),
+    with_gap(run_capacity, 0, run_capacity / 2),
   )
   @remove_from_run(edit slots, side, 0, run_capacity / 2)
   @restock(edit slots)

@@ -29,9 +29,11 @@ spec fn Candidates.list<T>(self, places: [Upcoming<T>]) -> [Candidate] {
   candidates_in(places)[..min(@size, places.size)]
 }
 
+spec fn Candidates.is_heap(self, all: [Candidate]) -> Bool { @is_heap_but_one(all, -1, -1) }
+
 // Whether the candidates are a binary heap, apart from one that may belong higher or lower. -1
 // stands for none.
-spec fn Candidates.is_heap(self, all: [Candidate], rising: Int, sinking: Int) -> Bool {
+spec fn Candidates.is_heap_but_one(self, all: [Candidate], rising: Int, sinking: Int) -> Bool {
   @size <= all.size and every upper in 0..@size {
     every lower in 0..@size {
       if (is_child(lower, upper) and lower != rising and upper != sinking)
@@ -43,7 +45,7 @@ spec fn Candidates.is_heap(self, all: [Candidate], rising: Int, sinking: Int) ->
 }
 
 proof fn top_is_nearest(candidates: Candidates, all: [Candidate], at: Int) {
-  require candidates.is_heap(all, -1, -1), 0 <= at < candidates.size
+  require candidates.is_heap(all), 0 <= at < candidates.size
   decreases at
   claim distance(all[0].key, candidates.side) <= distance(all[at].key, candidates.side)
 

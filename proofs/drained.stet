@@ -123,7 +123,7 @@ proof fn sorted_slots_match<T: Owned>(plain: PlainQueue<T>, gathered: [Slot<T>],
   require plain.is_valid(),
     has_every_item(gathered, plain),
     is_permutation(slots, gathered),
-    is_ranked(slots, slots.size, -1)
+    is_sorted(slots)
   claim slots.size == plain.items.size
     and every i in 0..slots.size { slots[i].matches(plain.items[i]) }
 
@@ -134,10 +134,7 @@ proof fn sorted_slots_match<T: Owned>(plain: PlainQueue<T>, gathered: [Slot<T>],
 }
 
 proof fn items_are_spread_out<T: Owned>(plain: PlainQueue<T>, slots: [Slot<T>], i: Int, j: Int) {
-  require plain.is_valid(),
-    has_every_item(slots, plain),
-    is_ranked(slots, slots.size, -1),
-    0 <= i <= j < slots.size
+  require plain.is_valid(), has_every_item(slots, plain), is_sorted(slots), 0 <= i <= j < slots.size
   decreases j - i
   claim slot_of(slots, plain.items[j]) - slot_of(slots, plain.items[i]) >= j - i
 

@@ -1,6 +1,4 @@
 // Why `pop_keys` can have several holes open at once: no two of them ever meet in a node.
-//
-// The top's last level is the positions 680..2728, and the one above it is 168..680.
 
 part of twoends
 
@@ -25,7 +23,8 @@ proof fn path_goes_on(keys: [Key], family: Int, sibling: Sibling, side: Side) {
 
 proof fn parent_is_in_top(position: Int) {
   require 8 <= position < top_size
-  claim parent_at(position) < 680 and (parent_at(position) >= 168) == (position >= 680)
+  claim parent_at(position) < last_level_start
+    and (parent_at(position) >= next_to_last_level_start) == (position >= last_level_start)
   claim below(parent_at(position)) == position - position % 8
 }
 
@@ -102,7 +101,9 @@ spec fn are_waiting(keys: [Key], holes: [Int], side: Side) -> Bool {
   opaque
 
   keys.size >= top_size and are_apart(holes) and every hole in holes {
-    680 <= hole < top_size and side_at(hole) == side and keys[hole] == keys[parent_at(hole)]
+    last_level_start <= hole < top_size
+      and side_at(hole) == side
+      and keys[hole] == keys[parent_at(hole)]
   }
 }
 
@@ -117,11 +118,13 @@ proof fn another_hole_waits(
 ) {
   spec parent = parent_at(hole)
 
-  require is_heap(before, size), 680 <= hole < top_size <= size, after.size == before.size
+  require is_heap(before, size),
+    last_level_start <= hole < top_size <= size,
+    after.size == before.size
   require are_waiting(before, holes, side), is_on_path(before, hole, side)
   require holes.is_empty() or before[hole].arrival != before[parent].arrival
 
-  claim not holes.has(hole) and every other in holes { other >= 680 }
+  claim not holes.has(hole) and every other in holes { other >= last_level_start }
   claim if has_lifted(before, after, hole) { are_waiting(after, holes + [hole], side) }
 
   prove holes.is_empty() or rank(before[hole]) != rank(before[parent])
@@ -129,9 +132,11 @@ proof fn another_hole_waits(
 
 // Whether the only change beneath the first three levels is that a key was copied to its parent.
 spec fn has_lifted(before: [Key], after: [Key], child: Int) -> Bool {
-  0 <= child < before.size and after.size == before.size and every position in 168..before.size {
-    after[position] == before[if position == parent_at(child) { child } else { position }]
-  }
+  0 <= child < before.size
+    and after.size == before.size
+    and every position in next_to_last_level_start..before.size {
+      after[position] == before[if position == parent_at(child) { child } else { position }]
+    }
 }
 
 // Whether a hole is in a leaf before `level`, or on its side of the level just above that one.

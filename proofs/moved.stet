@@ -46,7 +46,7 @@ proof fn row_moves(row: Row, before: Layout, after: Layout, used: Int) {
   claim row.is_linked(after.hints)
   claim extends(row.table(after.keys.size), row.table(before.keys.size))
 
-  prove every index in 0..64 {
+  prove every index in 0..run_capacity {
     if row.filled.has(index) { row.keys[index].home < used }
   } by {
     if row.filled.has(index) { key_is_listed(row.keys, row.filled, before.keys.size, index) }

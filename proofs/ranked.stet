@@ -2,8 +2,15 @@
 
 part of twoends
 
+// Whether the slots are in order from best to worst.
+spec fn is_sorted<T: Owned>(slots: [Slot<T>]) -> Bool {
+  every j in 0..slots.size {
+    every i in 0..j { rank(slots[i].key()) <= rank(slots[j].key()) }
+  }
+}
+
 // Whether the first `end` slots are in order, apart from one that may belong earlier.
-spec fn is_ranked<T: Owned>(slots: [Slot<T>], end: Int, stray: Int) -> Bool {
+spec fn is_sorted_but_one<T: Owned>(slots: [Slot<T>], end: Int, stray: Int) -> Bool {
   end <= slots.size and every j in 0..end {
     every i in 0..j { j == stray or rank(slots[i].key()) <= rank(slots[j].key()) }
   }

@@ -94,7 +94,7 @@ proof fn run_gives_key(view: View, now: Filled, index: Int) {
   spec after = view.near_only(now)
   spec key = view.near.keys[index]
 
-  require view.is_linked(), differ_at(now, view.near.filled, index, 64)
+  require view.is_linked(), differ_at(now, view.near.filled, index, run_capacity)
 
   claim after.is_linked()
     and lists(view.table(), key)
@@ -118,9 +118,9 @@ proof fn run_takes_key(view: View, now: Filled, index: Int, key: Key, hint: Int)
   spec after = view.with_near_key(now, index, key, hint)
 
   require view.is_linked(),
-    differ_at(view.near.filled, now, index, 64),
+    differ_at(view.near.filled, now, index, run_capacity),
     is_vacant(view.table(), key.home)
-  require view.near.suits(index, key), 0 <= hint - 64 * view.side() <= index
+  require view.near.suits(index, key), 0 <= hint - run_capacity * view.side() <= index
   require view.is_ordered(), view.suits_run(key)
 
   claim after.holds(with_key(view.table(), key))
@@ -148,17 +148,26 @@ proof fn run_moves_key(view: View, after: View, source: Int, target: Int) {
     view.is_ordered(),
     view.near.filled.hole == -1,
     view.near.filled.has(source)
-  require differ_at(between, after.near.filled, target, 64)
+  require differ_at(between, after.near.filled, target, run_capacity)
   require every index in min(source, target) + 1..max(source, target) { not between.has(index) }
   require after.near.keys == view.near.keys.with_item_at(target, key), after.side() == view.side()
   require after.far == view.far, after.filled == view.filled
   require after.heap
-    == if source < target { view.heap } else { view.heap.hint(key.home, 64 * view.side() + target) }
+    == if source < target {
+      view.heap
+    } else {
+      view.heap.hint(key.home, run_capacity * view.side() + target)
+    }
 
   claim after.holds(view.table())
 
   run_gives_key(view, between, source)
-  hint = if source < target { view.heap.hints[key.home] } else { 64 * view.side() + target }
+  hint = if source < target {
+    view.heap.hints[key.home]
+  } else {
+    run_capacity * view.side() + target
+  }
+
   run_takes_key(view.near_only(between), after.near.filled, target, key, hint)
 }
 
@@ -219,8 +228,12 @@ proof fn key_changes_runs(view: View, after: View) {
   require view.is_linked(), view.is_ordered(), view.filled == Filled { end: 0 }
   require view.far.filled == Filled { ..rest, start: source }, source < rest.end
   require view.near.filled == Filled { ..now, start: target + 1 }, 0 <= target < now.end
-  require after
-    == between.with_near_key(now, target, view.far.keys[source], 64 * view.side() + target)
+  require after == between.with_near_key(
+    now,
+    target,
+    view.far.keys[source],
+    run_capacity * view.side() + target,
+  )
 
   claim after.holds(view.table())
 
@@ -229,7 +242,7 @@ proof fn key_changes_runs(view: View, after: View) {
   run_gives_key(view.flipped(), rest, source)
   either_end_will_do(between.flipped())
   prove between.near.suits(target, key) by {
-    prove every index in 0..64 {
+    prove every index in 0..run_capacity {
       if view.near.filled.has(index) { lists(view.near_table(), view.near.keys[index]) }
     } by {
       key_is_listed(view.near.keys, view.near.filled, view.heap.keys.size, index)
@@ -242,7 +255,7 @@ proof fn key_changes_runs(view: View, after: View) {
     row_is_bounded(between.far, view.heap.hints, key)
   }
 
-  run_takes_key(between, now, target, key, 64 * view.side() + target)
+  run_takes_key(between, now, target, key, run_capacity * view.side() + target)
 }
 
 proof fn run_gives_innermost(view: View) {
@@ -273,8 +286,8 @@ proof fn run_is_refilled(view: View, popped: Layout, after: View) {
     view,
     view.heap_table(),
   )
-  require after.far == view.far, after.side() == view.side(), after.near.keys.size == 64
-  require after.near.filled == Filled { end: count }, 0 <= count <= 64
+  require after.far == view.far, after.side() == view.side(), after.near.keys.size == run_capacity
+  require after.near.filled == Filled { end: count }, 0 <= count <= run_capacity
   require has_popped(view.heap_table(), rest, after.near.keys[..count], 0, view.side())
   require is_heap(popped.keys, after.filled.end),
     after.heap.keys == popped.keys,
@@ -361,7 +374,9 @@ spec fn with_gap(end: Int, start: Int, count: Int) -> Filled {
   opaque
 
   claim result.start == 0 and result.end == end and result.hole == -1
-  claim every index in 0..=64 { result.holes.has(index) == (start <= index < start + count) } by {
+  claim every index in 0..=run_capacity {
+    result.holes.has(index) == (start <= index < start + count)
+  } by {
     prove if start <= index < start + count { result.holes[index - start] == index }
   }
 
@@ -373,8 +388,8 @@ spec fn with_gap(end: Int, start: Int, count: Int) -> Filled {
 }
 
 proof fn run_is_the_same(view: View, now: Filled) {
-  require view.is_linked(), 0 <= now.start, now.end <= 64
-  require every index in 0..64 { now.has(index) == view.near.filled.has(index) }
+  require view.is_linked(), 0 <= now.start, now.end <= run_capacity
+  require every index in 0..run_capacity { now.has(index) == view.near.filled.has(index) }
   claim view.near_only(now).is_linked() and view.near_only(now).table() == view.table()
   claim if view.is_ordered() { view.near_only(now).is_ordered() }
 
@@ -399,8 +414,10 @@ proof fn placed_key_is_listed(tree: Tree, heap: Layout, place: Place) {
 
 // Whether a home's key is at or beyond its hint in one of the runs.
 spec fn Tree.hints_at_run(self, hint: Int, home: Int) -> Bool {
-  0 <= hint < 128
-    and any index in hint % 64..@runs[hint / 64].size { @runs[hint / 64].keys[index].home == home }
+  0 <= hint < 2 * run_capacity
+    and any index in hint % run_capacity..@runs[hint / run_capacity].size {
+      @runs[hint / run_capacity].keys[index].home == home
+    }
 }
 
 proof fn listed_key_is_hinted(tree: Tree, heap: Layout, home: Int) {

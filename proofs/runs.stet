@@ -12,15 +12,16 @@ spec fn Row.is_linked(self, hints: [Int]) -> Bool {
   opaque
 
   claim if result {
-    @keys.size == 64 and has_distinct_homes(@keys, @filled, hints.size)
+    @keys.size == run_capacity and has_distinct_homes(@keys, @filled, hints.size)
   }
 
-  @keys.size == 64
+  @keys.size == run_capacity
     and has_distinct_homes(@keys, @filled, hints.size)
     and is_sorted_toward(@keys, @filled, @side)
-    and every index in 0..64 {
+    and every index in 0..run_capacity {
       if @filled.has(index) {
-        @keys[index].home < hints.size and 0 <= hints[@keys[index].home] - 64 * @side <= index
+        @keys[index].home < hints.size
+          and 0 <= hints[@keys[index].home] - run_capacity * @side <= index
       }
     }
 }
@@ -53,18 +54,21 @@ proof fn row_loses_key(row: Row, hints: [Int], now: Filled, index: Int) {
   spec after = Row { ..row, filled: now }
   spec key = row.keys[index]
 
-  require row.is_linked(hints), differ_at(now, row.filled, index, 64)
+  require row.is_linked(hints), differ_at(now, row.filled, index, run_capacity)
 
   claim after.is_linked(hints) and after.suits(index, key)
-  claim lists(row.table(hints.size), key) and 0 <= hints[key.home] - 64 * row.side <= index
+  claim lists(row.table(hints.size), key)
+    and 0 <= hints[key.home] - run_capacity * row.side <= index
   claim after.table(hints.size) == without_key(row.table(hints.size), key)
 }
 
 proof fn row_gains_key(row: Row, hints: [Int], now: Filled, index: Int, key: Key, hint: Int) {
   spec after = Row { ..row, keys: row.keys.with_item_at(index, key), filled: now }
 
-  require row.is_linked(hints), differ_at(row.filled, now, index, 64), row.suits(index, key)
-  require is_vacant(row.table(hints.size), key.home), 0 <= hint - 64 * row.side <= index
+  require row.is_linked(hints),
+    differ_at(row.filled, now, index, run_capacity),
+    row.suits(index, key)
+  require is_vacant(row.table(hints.size), key.home), 0 <= hint - run_capacity * row.side <= index
 
   claim after.is_linked(hints.with_item_at(key.home, hint))
   claim after.table(hints.size) == with_key(row.table(hints.size), key)
@@ -91,9 +95,9 @@ proof fn row_is_bounded(row: Row, hints: [Int], key: Key) {
 
 // Keys that were popped into a run become part of it as their hints are set.
 proof fn popped_keys_make_a_row(table: Table, rest: Table, row: Row) {
-  require row.keys.size == 64,
+  require row.keys.size == run_capacity,
     row.filled == Filled { end: row.filled.end },
-    0 <= row.filled.end <= 64
+    0 <= row.filled.end <= run_capacity
   require has_popped(table, rest, row.keys[..row.filled.end], 0, row.side)
   claim has_distinct_homes(row.keys, row.filled, table.size)
     and is_sorted_toward(row.keys, row.filled, row.side)
@@ -111,13 +115,16 @@ spec fn is_nearer(table: [Key?], other: [Key?], side: Int) -> Bool {
 // Whether the homes of a row's first `count` keys have exact hints.
 spec fn Row.is_hinted(self, hints: [Int], count: Int) -> Bool {
   count <= @keys.size
-    and every index in 0..count { hints.get(@keys[index].home) == 64 * @side + index }
+    and every index in 0..count { hints.get(@keys[index].home) == run_capacity * @side + index }
 }
 
 proof fn another_is_hinted(row: Row, heap: Layout, index: Int) {
   require has_distinct_homes(row.keys, row.filled, heap.hints.size),
     row.filled == Filled { end: row.filled.end }
-  require 0 <= index < row.filled.end <= 64, row.is_hinted(heap.hints, index)
+  require 0 <= index < row.filled.end <= run_capacity, row.is_hinted(heap.hints, index)
   claim lists(row.table(heap.hints.size), row.keys[index])
-  claim row.is_hinted(heap.hint(row.keys[index].home, 64 * row.side + index).hints, index + 1)
+  claim row.is_hinted(
+    heap.hint(row.keys[index].home, run_capacity * row.side + index).hints,
+    index + 1,
+  )
 }
