@@ -1,5 +1,4 @@
-// Empties a queue into its own array, by turning the heap of keys into a sorted list of whole
-// items.
+// Empties a queue into its own array, where the heap of keys becomes a sorted list of whole items.
 
 part of twoends
 
@@ -33,8 +32,7 @@ pub fn Queue.into_slots(edit self) -> List<Slot<T>> {
   @homes.change_array(edit @slots, [], first_safe: 0)
 }
 
-// Leaves the items at the start of the array, with their own arrivals, and returns how many there
-// are.
+// Leaves the items at the start of the array, with their own arrivals, and returns their count.
 fn Queue.sort_and_empty(edit self) -> Size {
   claim result == old @size and @homes.used == 0
   claim every index in 0..result { @slots[index].matches((old @plain).items[index]) }

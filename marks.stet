@@ -37,8 +37,7 @@ inline fn first_safe_arrival<T: Owned>(edit slots: [Slot<T>], drops_values: Bool
   highest
 }
 
-// Whether an earlier queue, whose mark this is, may have given out the handle of an item that's
-// here.
+// Whether the earlier queue that left a mark may have given out a queued item's handle.
 fn Queue.has_arrival_before(self, mark: Int) -> Bool {
   claim result == @plain.items.any(queued => queued.handle.arrival < mark)
   claim never panics

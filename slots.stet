@@ -18,11 +18,13 @@ pub type Slot<T: Owned> {
   content: T?,
 }
 
+// A slot that no queue has used. Putting it in place of a used one gives up that slot's guard
+// against old handles.
 pub fn Slot.empty() -> Slot<T> {
   Slot { priority: 0, arrival: 0, home: 0, hint_low: 0, hint_high: 0, content: none }
 }
 
-// The value of the item that a drain left here.
+// The value of the item that a drain, `into_slots` or a shrink left here.
 pub fn Slot.value(self) -> read T {
   require not @is_empty()
   claim identical(@content, some(result))
@@ -40,7 +42,7 @@ pub fn Slot.take_item(edit self) -> Item<T>? {
 
 pub fn Slot.is_empty(self) -> Bool { @content is none }
 
-// Allocates an array for `Queue.new`.
+// Allocates an array for `Queue.new`, a move or a shrink.
 pub fn empty_slots<T: Owned>(count: Size) -> List<Slot<T>> {
   claim result.size == count and every slot in result { slot.is_empty() and slot.arrival == 0 }
 

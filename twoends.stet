@@ -35,12 +35,11 @@ pub const max_capacity = 1 << 32
 // An item that's outside the queue.
 pub data Item<T: Owned> { priority: Int, value: T }
 
-// Refers to an item for as long as it's queued, and to nothing after that. Use it only with the
-// queue that it came from, since another would take it for one of its own. A copy of a queue is
-// another queue, which knows only the handles from before the copy.
+// Refers to an item until that leaves the queue or a shrink gives it a new handle, and to nothing
+// after that. Use it only with the queue that it came from, since another would take it for one of
+// its own. A copy of a queue is another queue, which knows only the handles from before the copy.
 //
-// The arrival alone identifies the item, as marks.stet explains. The home says where to look for
-// it.
+// The arrival alone identifies the item (marks.stet), and the home says where to look for it.
 pub type Handle<T> { arrival: Int, home: u32 }
 
 Handle is Equal

@@ -1,5 +1,6 @@
-// A home holds only 24 bits of its key's position, so this makes every call on a queue with more
-// slots than that.
+// A home holds only 24 bits of its key's position, so this uses a queue with more than 2^24 slots.
+// It loads, adds, looks up, removes, reprioritizes and pops items, and then sweeps, walks,
+// previews, moves and drains the queue. It doesn't shrink it, or take its array back.
 import twoends { Handle, Item, Queue, Upcoming }
 import ./helpers { Rank, check, matches }
 

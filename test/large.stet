@@ -1,4 +1,5 @@
-// Runs a queue of a million items through every call, and compares it with a plain sorted list.
+// Loads a queue of a million items past its capacity, then removes, reprioritizes, pops and drains
+// them, and compares each answer with a plain sorted list.
 import random
 import twoends { Handle, Item, Queue }
 import ./helpers { Rank, check, matches }
