@@ -1,13 +1,15 @@
 # twoends
-A bounded priority queue that gives up its best or its worst item, for a work queue that has to
-serve its most urgent job and discard its least urgent one. It's an interval heap in one array that
-you supply, and it never allocates.
+This package is for a bounded work queue, which has to serve its most urgent job and discard its
+least urgent one. It's a priority queue that gives up either its best or its worst item. It lives in
+one array that you supply, and it never allocates.
 
 A priority is an Int, and **the smallest is the best**. Among equals, the earliest arrival is the
 best and the latest is the worst. A value can be of any type that owns its data and may be dropped,
-so not one that's `must finish`.
+so it can't be one that's `must finish`.
 
-Add the package with `stet add DIR my/twoends`, where DIR is this folder. Then:
+## Adding and serving jobs
+Add the package with `stet add DIR my/twoends`, where DIR is this folder. Then make a queue, which
+takes over the array that you give it. This is demo/serving.stet:
 
 ```stet
 import my/twoends { Queue }
@@ -17,86 +19,39 @@ fn main() {
   backup = jobs.add(60, "backup").handle() else panic("an empty queue has room")
   _ = jobs.add(90, "cleanup")
 
+  // The queue is full, so its least urgent job makes way for a more urgent one.
   if jobs.add(5, "alert") is :replaced(_, evicted) { Console.print("dropped {evicted.value}") }
+
   _ = jobs.reprioritize(backup, 1)
-  for job in jobs.drain() { Console.print("{job.priority} {job.value()}") }
+  while jobs.pop_best() is some(job) { Console.print("{job.priority} {job.value}") }
 }
 ```
 
-That prints `dropped cleanup`, `1 backup` and `5 alert`. demo/main.stet is a longer example. If your
-values close something when they're dropped, see "Draining values that have to be closed".
+That prints `dropped cleanup`, `1 backup` and `5 alert`. demo/main.stet is a longer example, which
+also loads a batch and drains the queue.
 
 | Call | What it does | Time |
 |-|-|-|
 | `Queue.new(slots)` | Makes an empty queue in a List of up to 2^32 slots | O(capacity) |
 | `add(priority, value)` | Returns `:added(handle)`. A full queue returns `:replaced(handle, evicted)` if the newcomer's priority is smaller than the worst item's, or else `:refused(item)` | O(log n) |
 | `best()`, `worst()` | Show an item's handle, priority and value | O(1) |
-| `get(handle)`, `has(handle)` | Show a handle's item, or say whether it's still queued | O(log n), and usually a step or two |
-| `walk()` | An iterator that shows each item's handle, priority and value once, in no promised order | O(n) |
-| `preview(end, edit places)` | Fills k places with the handles and priorities that k pops at the `:best` or `:worst` end would give, and returns how many it filled | O(k log n) |
-| `size`, `capacity()`, `is_empty()`, `is_full()` | | O(1) |
 | `pop_best()`, `pop_worst()`, `remove(handle)` | Take an item out and return it | O(log n) |
+| `get(handle)`, `has(handle)` | Show a handle's item, or say whether it's still queued | O(log n), and usually a step or two |
 | `reprioritize(handle, priority)` | Returns the old priority. The item keeps its handle and its arrival | O(log n) |
-| `sweep(rule, hand_back)` | Asks `rule` whether to keep, reprioritize or remove each item. Returns how many were `removed`, and how many `changed` priority | O(n) |
+| `size`, `capacity()`, `is_empty()`, `is_full()` | Say how many items there are, and how much room | O(1) |
 | `load(batch, report)` | Has the outcome of adding a copy of each item in turn, and tells `report` what became of each | O(k + log² n) for the k that fit, and as `add` for the rest |
-| `load_by(count, item_at, report)` | The same, for items that are made on demand and not copied | The same |
-| `move_to(slots)` | Moves the queue onto another array, with its items and their handles. Returns `:moved(old_slots)` or `:refused(slots)` | O(new capacity) |
-| `shrink_to(slots)` | Puts the best items that fit on a smaller array, with new handles. Returns the old array, which holds the rest | O(both capacities + n log n) |
-| `drain()` | Empties the queue, and lends you its array, sorted in place from best to worst. Read a slot's `priority` and `value()`, or call `take_item()`. A value that you don't take stays in its slot | O(n log n) |
-| `into_slots()` | Sorts in the same way, and gives you the whole array back. The queue is left with no items and no slots | O(capacity + n log n) |
+| `load_by(count, item_at, report)` | Does the same for items that are made on demand and not copied | The same |
 
-A lookup starts from where its key once was, so its n is the most items that the queue has held.
-In a queue of more than 2^24 slots, looking up a handle may take one search for each 2^24 of them.
-A drain does such a lookup for each item. A walk, a preview and a sweep do none, so their n is just
-the number of items that are queued now.
-
-A call returns none if the queue is empty, or if its handle's item has left. Use a handle only with
-the queue that it came from. Another queue may take it for one of its own, and act on the wrong
-item. So to change the capacity while old handles are about, don't start a new queue on a fresh
-array. To grow, use `move_to`, and to shrink, use `shrink_to`.
-
-A new queue learns of earlier ones only from its slots. So **one that's made on an array with no
-slots can't know of earlier queues**, and their handles may find its items once it has grown.
-
-You can copy a queue whose values can be copied, as in `saved = copy jobs`. **A copy is another
-queue, even under the old name, and only handles from before the copy may be used with it.** So if
-you roll back by `jobs = saved`, throw away the handles that were given out since. The copy can't
-know of them, and one could find or remove another job.
-
-`into_slots` changes the queue, so that has to be a `var` or an `edit` parameter. Afterward it
-refuses every newcomer, until `move_to` gives it another array.
-
-## Draining values that have to be closed
-`value()` only reads a drained value, and leaves it in its slot. **A value that's left there isn't
-dropped** until the queue next fills that slot, gives its array back (by `into_slots`, a move or a
-shrink) or is itself dropped. A quiet queue may never fill the slot, so a connection or a file can
-stay open for as long as the queue lives. To close each at once, take it out with `take_item()`.
-This is demo/closing.stet:
-
-```stet
-import my/twoends { Queue }
-
-unique type Connection { number: Int } cleanup Console.print("closed {number}")
-
-fn close_all(edit waiting: Queue<Connection>) {
-  for edit slot in waiting.drain() {
-    item = slot.take_item() else panic("a drained slot holds an item")
-    Console.print("turning away {item.value.number}")
-  }  // Each item is dropped here, which closes its connection.
-}
-
-fn main() {
-  var waiting = Queue<Connection>.new(twoends.empty_slots(4))
-  for number in 1..=3 { _ = waiting.add(number, Connection { number }) }
-  close_all(edit waiting)
-  Console.print("{waiting.size} waiting")
-}
-```
-
-That prints `turning away 1` and `closed 1`, the same for 2 and 3, and then `0 waiting`.
+A call returns none if the queue is empty, or if its handle's item has left.
 
 ## Seeing and sweeping what's queued
-You needn't keep handles to cancel, expire or age jobs. This is demo/aging.stet:
+| Call | What it does | Time |
+|-|-|-|
+| `walk()` | Returns an iterator that shows each item's handle, priority and value once, in no promised order | O(n) |
+| `preview(end, edit places)` | Fills k places with the handles and priorities that k pops at the `:best` or `:worst` end would give, and returns how many it filled | O(k log n) |
+| `sweep(rule, hand_back)` | Asks `rule` whether to keep, reprioritize or remove each item. Returns how many were `removed`, and how many `changed` priority | O(n) |
+
+With these, you needn't keep handles to cancel, expire or age jobs. This is demo/aging.stet:
 
 ```stet
 import my/twoends { Entry, Queue, Upcoming, Verdict }
@@ -134,22 +89,67 @@ fn main() {
 That prints `expired alert`, `1 removed, 1 aged`, `invoice expires soon`, `10 backup` and
 `30 invoice`.
 
-- **A sweep** asks its rule about each item once, in no promised order. An item that gets a new
-  priority keeps its handle and its arrival, and isn't counted if the priority is the one it had. An
-  item that's removed goes to `hand_back` with its handle, which then never finds anything.
+- A sweep asks its rule about each item once, in no promised order. An item that gets a new priority
+  keeps its arrival, and isn't counted if the priority is the one it had. An item that's removed
+  goes to `hand_back`, with the handle that it had.
 - The rule and `hand_back` may each keep state, but Stet won't let one change a variable that the
   other uses. Neither can fail or use the queue, so to add an item again, collect it and add it
   after the sweep.
 - A sweep puts the whole queue in order again, even if nothing changed. For just a few items whose
   handles you have, `remove` and `reprioritize` are quicker.
-- **A preview** fills an array or a List of `Upcoming` places, which you can use again. It also uses
+- A preview fills an array or a List of `Upcoming` places, which you can use again. It also uses
   them as working space, so read only as many as it returns.
-- A preview and **a walk** only read the queue. All three work with values that can't be copied.
+- A preview and a walk only read the queue. All three calls work with values that can't be copied.
 
-## Giving a queue more room
-`move_to` puts a running queue on another array, whose length becomes its capacity. Each item keeps
-its priority, its value, its place among its equals and its handle. This is demo/growing.stet, which
-doubles a queue that's full:
+## Emptying a queue
+| Call | What it does | Time |
+|-|-|-|
+| `drain()` | Empties the queue, and lends you its array, sorted in place from best to worst | O(n log n) |
+| `into_slots()` | Sorts in the same way, and gives you the whole array back. The queue is left with no items and no slots | O(capacity + n log n) |
+
+`into_slots` changes the queue, so that has to be a `var` or an `edit` parameter. Afterward it
+refuses every newcomer, until `move_to` gives it another array.
+
+You can read a slot's `priority` and `value()`, or take its item out with `take_item()`. **A drained
+value that's left in its slot isn't dropped** until the queue next fills that slot, gives its array
+back (by `into_slots`, a move or a shrink) or is itself dropped. A quiet queue may never fill the
+slot, so a connection or a file can stay open for as long as the queue lives. To close each at once,
+take it out. This is demo/closing.stet:
+
+```stet
+import my/twoends { Queue }
+
+unique type Connection { number: Int } cleanup Console.print("closed {number}")
+
+fn close_all(edit waiting: Queue<Connection>) {
+  for edit slot in waiting.drain() {
+    item = slot.take_item() else panic("a drained slot holds an item")
+    Console.print("turning away {item.value.number}")
+  }  // Each item is dropped here, which closes its connection.
+}
+
+fn main() {
+  var waiting = Queue<Connection>.new(twoends.empty_slots(4))
+  for number in 1..=3 { _ = waiting.add(number, Connection { number }) }
+  close_all(edit waiting)
+  Console.print("{waiting.size} waiting")
+}
+```
+
+That prints `turning away 1` and `closed 1`, the same for 2 and 3, and then `0 waiting`.
+
+## Changing the capacity
+| Call | What it does | Time |
+|-|-|-|
+| `move_to(slots)` | Moves the queue onto an array that's at least as long. Returns `:moved(old_slots)` or `:refused(slots)` | O(new capacity) |
+| `shrink_to(slots)` | Puts the best items that fit on a smaller array. Returns the old array, which holds the rest | O(both capacities + n log n) |
+
+The new array's length becomes the capacity, and any values that it held are dropped. The old array
+comes back at its full length, for you to drop or use again.
+
+### Growing
+After a move, each item has the same priority, value, handle and place among its equals, and every
+slot of the old array is empty. This is demo/growing.stet, which doubles a queue that's full:
 
 ```stet
 import my/twoends { Queue }
@@ -181,23 +181,14 @@ fn main() {
 
 That prints `grew from 1 to 2`, `grew from 2 to 4`, `1 backup`, `5 alert` and `5 invoice`.
 
-A move drops any values in the new array. The old one comes back at its full length, with every slot
-empty, for you to drop or use again. A handle from before the move finds nothing in a later queue on
-it. One from after the move is another queue's there, so don't use it with that queue.
-
-**A move is refused** in just three cases. The queue is then unchanged, and your array comes back as
-it was.
+A move is refused in just three cases. The queue is then unchanged, and your array comes back as it
+was.
 - The array has fewer slots than the queue's own, however few items are queued.
 - It has more than `max_capacity`, which is 2^32.
-- It has a slot from an earlier queue, which may have given out the same handle as a queued item
-  has. That old handle would then find the wrong item. A queue numbers its items as it admits them,
-  so this is when any queued item has a number that the earlier queue had already passed.
+- It has a slot from an earlier queue, and one of that queue's handles might find an item in this
+  one. "Using an array again", below, says when that is.
 
-The last never happens with an array from `empty_slots`, or to a queue that's empty. It does happen
-if a queue is offered its own old array, until the items that it had there have left. `Queue.new`
-takes a used array at any time.
-
-## Shrinking a queue
+### Shrinking
 Call `shrink_to` with the smaller array, and then take the items that didn't fit out of the old one.
 That works for any capacity, down to 0, and for values that can't be copied. This is
 demo/shrinking.stet:
@@ -223,68 +214,48 @@ fn main() {
 
 That prints `no room for cleanup`, `backup has a new handle`, `5 alert` and `60 backup`.
 
-- The best items stay, with their priorities and their order of arrival. **Each gets a new handle**,
-  which `walk` shows. No handle from before the shrink finds anything again, however the queue later
-  grows or shrinks.
-- The old array comes back at its full length. It holds the rest of the items, from best to worst,
-  with empty slots before and after them. If you drop it, you drop them.
-- A shrink drops any values in the new array, and is never refused. That array may have been used
-  before, and needn't be smaller. Like `Queue.new`, the call panics on more than 2^32 slots.
-- As with a move, a handle from after the shrink isn't for a later queue on the old array.
+- The best items stay, with their priorities and their order of arrival, but with new handles.
+- The old array holds the rest of the items, from best to worst, with empty slots before and after
+  them. If you drop it, you drop them.
+- A shrink is never refused. The new array may have been used before, and needn't be smaller. Like
+  `Queue.new`, the call panics on more than 2^32 slots.
 
-## How it works
-Each node of the heap has a low and a high key, which enclose everything in its four children. Only
-keys move (heap.stet, keys.stet), and a value stays in its slot (homes.stet). A drain brings each
-value to its key, and sorts the slots (draining.stet, sorting.stet).
+## What a handle is good for
+A handle finds its own item for as long as that's queued, through changes of priority, sweeps and
+moves. Once the item has left, the handle never finds anything again. **A shrink ends every handle**
+in the same way, however the queue later grows or shrinks. It gives each item that stays a new one,
+which `walk` shows.
 
-The root is wider. It has a sorted run of up to 64 keys at each end, which are kept in the `Queue`
-itself (tree.stet). In a busy queue, many items come and go without leaving the root. A run trades
-32 keys at a time with the heap, so that their cache misses overlap (popping.stet). That makes most
-calls very quick, but an occasional one does the work of a few dozen.
+**Use a handle only with the queue that it came from.** Another queue may take it for one of its
+own, and act on the wrong item. So to change the capacity while old handles are about, use `move_to`
+or `shrink_to`, and don't start a new queue on a fresh array.
 
-A walk counts through the keys where they lie (walking.stet). A sweep does too, and then rebuilds
-the heap once. A preview reads a run, and then searches the heap from the top, with its candidates
-in the caller's places (previewing.stet, candidates.stet). A move leaves each key and value at the
-same index in the new array, so nothing has to be put in order again. A shrink sorts the slots as a
-drain does, sorts those that stay by arrival, and admits them again in that order.
+### Copying a queue
+You can copy a queue whose values can be copied, as in `saved = copy jobs`. **A copy is another
+queue, even under the old name, and only handles from before the copy may be used with it.** So if
+you roll back by `jobs = saved`, throw away the handles that were given out since. The copy can't
+know of them, and one could find or remove another job.
 
-## Memory and speed
-A slot takes 23 bytes, those of a `T?` and any padding. That's 32 bytes for a u32 or an Int, and 48
-for a Text. The `Queue` itself takes about 3 KB, whatever its capacity. A preview's place takes 56
-bytes.
+### Using an array again
+The slots that you get from `into_slots`, `drain`, a move or a shrink guard against the handles that
+their queue had given out until then. Those handles find nothing in a later queue that's made on,
+moves onto or shrinks onto any of those slots.
 
-These times are from one core of a shared Xeon server. At a million items they depend mostly on
-memory, and vary by 2x with the machine's other work. To measure your own machine, run
-`stet build bench/main.stet -o tmp/bench && tmp/bench`, or the same with bench/work_queue.stet.
+`Queue.new` and `shrink_to` take a used array at any time. A move keeps its items' handles, so it's
+refused if the earlier queue may have given out one of the same. A queue numbers its items as it
+admits them, so that's when any queued item has a number that the earlier queue had already passed.
+It never happens with an array from `empty_slots`, or to a queue that's empty. It does happen if a
+queue is offered its own old array, until the items that it had there have left.
 
-bench/main.stet times each call alone. These are nanoseconds for an item, with random priorities and
-u32 values:
-
-| Items | `add` | `add`, evicting | `load` | pop | `remove` | `reprioritize` | `drain` |
-|-:|-:|-:|-:|-:|-:|-:|-:|
-| 1,000 | 50 | 100 | 20 | 50 | 55 | 65 | 40 |
-| 1,000,000 | 50 | 360 | 55 | 260 | 305 | 415 | 125 |
-
-The next are from a quieter run, in which a pop took 40 ns at a thousand items and 110 ns at a
-million. A preview's times are for each place, and it's quickest while its items are all in the
-root. A sweep's rule here does next to nothing.
-
-| Items | `walk` | `preview` of 10 | of 1,000 | of all | `sweep`, keeping all | changing all | removing all |
-|-:|-:|-:|-:|-:|-:|-:|-:|
-| 1,000 | 1 | 1 | 90 | 80 | 10 | 11 | 1 |
-| 1,000,000 | 4 | 1 | 75 | 320 | 20 | 18 | 3 |
-
-Doubling a full queue with `move_to` takes about 7 ns an item at a thousand items, and 35 ns at a
-million. That leaves out allocating the new array.
-
-bench/work_queue.stet is a busy queue that's often full. These are seconds for ten million mixed
-calls, eleven batches and a drain. About 0.2 s of each is the caller's own work.
-
-| Capacity | Eight levels | Deadlines | Random priorities |
-|-:|-:|-:|-:|
-| 1,000 | 0.5 | 0.8 | 0.5 |
-| 65,536 | 0.7 | 1.1 | 0.6 |
-| 1,000,000 | 2.2 | 2.8 | 2.0 |
+The guard has these limits:
+- Taking the items out of a used array leaves its guard in place. A move accepts it once you've
+  replaced each slot by `Slot.empty()`, but **that gives up the guard against the array's old
+  handles**, which may then find the wrong item.
+- A new queue learns of earlier ones only from its slots. So **one that's made on an array with no
+  slots can't know of earlier queues**, and their handles may find its items once it has grown.
+- A handle from after a move or a shrink isn't for a later queue on the old array.
+- A slot that you put among those that another queue's drain lent no longer guards against its first
+  queue's handles.
 
 ## What's proved
 rules.stet has a plain queue, which is just a list that's sorted by priority and then by arrival.
@@ -346,27 +317,89 @@ These are proved about how a call runs:
   them becomes an item. When a drained value is dropped is only tested too.
 - That old handles still find nothing in a new queue on a slot, once you've called `take_item()` on
   that, is only tested.
-- Old handles **can** find the wrong item if you make a new queue on no slots and later grow it, or
-  if you put a slot among those that another queue's drain lent.
-- Nothing is promised about a handle from any other queue, or about using a copy with a handle that
-  was given out after it was made.
-- The times in the table of calls are only tested, and the figures under "Memory and speed" are only
+- That a move accepts a used array whose slots you've replaced by `Slot.empty()` is only tested.
+- Nothing is promised about a handle beyond the limits under "What a handle is good for".
+- The times in the tables of calls are only tested, and the figures under "Memory and speed" are only
   measured.
 
-The claims are on the calls in twoends.stet, those about several calls are in proved.stet, and
+Each call has its claims at the top of its body, those about several calls are in proved.stet, and
 proofs/ has the lemmas. To read a file without them, run `stet doc heap.stet --code`.
 
 ## What's tested as well
 tests/model.tests compares every call with a second plain list, which shares nothing with
-rules.stet. test/busy.stet compares a busy queue with a plain sorted set, and test/large.stet and
-test/sweeps.stet make each kind of change to a million items, as test/huge.stet does to more than
-2^24. test/sweeps.stet also checks that walks and sweeps are quick once such a queue is nearly
-empty. test/moves.stet doubles a queue from one slot to a million, and then moves it past 2^24.
-test/shrinks.stet halves a queue of a million slots.
+rules.stet. test/busy.stet compares a busy queue with a plain sorted set. test/large.stet and
+test/sweeps.stet run the everyday calls, sweeps and a drain on a million items, as test/huge.stet
+does on more than 2^24. test/sweeps.stet also checks that walks and sweeps are quick once such a
+queue is nearly empty. test/moves.stet doubles a queue from one slot to a million, and then moves it
+past 2^24. test/shrinks.stet halves a queue of a million slots.
 
 test/times.stet times the calls on 2^10 items and on 2^18, with six patterns of priority. It catches
 a call that slows down in step with the queue's size, but not one that's a few times slower or that
 gains a factor of log n.
+
+## Memory and speed
+A slot takes 23 bytes, those of a `T?` and any padding. That's 32 bytes for a u32 or an Int, and 48
+for a Text. The `Queue` itself takes about 3 KB, whatever its capacity. A preview's place takes 56
+bytes.
+
+A lookup starts from where its key once was, so the n in its time is the most items that the queue
+has held. In a queue of more than 2^24 slots, looking up a handle may take one search for each 2^24
+of them. A drain does such a lookup for each item. A walk, a preview and a sweep do none, so their n
+is just the number of items that are queued now.
+
+These times are from one core of a shared Xeon server. At a million items they depend mostly on
+memory, and vary by 2x with the machine's other work. To measure your own machine, run
+`stet build bench/main.stet -o tmp/bench && tmp/bench`, or the same with bench/work_queue.stet.
+
+bench/main.stet times each call alone. These are nanoseconds for an item, with random priorities and
+u32 values:
+
+| Items | `add` | `add`, evicting | `load` | pop | `remove` | `reprioritize` | `drain` |
+|-:|-:|-:|-:|-:|-:|-:|-:|
+| 1,000 | 50 | 100 | 20 | 50 | 55 | 65 | 40 |
+| 1,000,000 | 50 | 360 | 55 | 260 | 305 | 415 | 125 |
+
+The next are from a quieter run, in which a pop took 40 ns at a thousand items and 110 ns at a
+million. A preview's times are for each place, and it's quickest while its items are all in the
+root. A sweep's rule here does next to nothing.
+
+| Items | `walk` | `preview` of 10 | of 1,000 | of all | `sweep`, keeping all | changing all | removing all |
+|-:|-:|-:|-:|-:|-:|-:|-:|
+| 1,000 | 1 | 1 | 90 | 80 | 10 | 11 | 1 |
+| 1,000,000 | 4 | 1 | 75 | 320 | 20 | 18 | 3 |
+
+Doubling a full queue with `move_to` takes about 7 ns an item at a thousand items, and 35 ns at a
+million. That leaves out allocating the new array.
+
+bench/work_queue.stet is a busy queue that's often full. These are seconds for ten million mixed
+calls, eleven batches and a drain. About 0.2 s of each is the caller's own work.
+
+| Capacity | Eight levels | Deadlines | Random priorities |
+|-:|-:|-:|-:|
+| 1,000 | 0.5 | 0.8 | 0.5 |
+| 65,536 | 0.7 | 1.1 | 0.6 |
+| 1,000,000 | 2.2 | 2.8 | 2.0 |
+
+## How it works
+Start with twoends.stet, which has the everyday calls and lists the other parts. The array is an
+interval heap, in which each node has a low and a high key that enclose everything in its four
+children. Only keys move (heap.stet, keys.stet), and a value stays in its slot (homes.stet).
+marks.stet has the guard against old handles.
+
+The root is wider. It has a sorted run of up to 64 keys at each end, which are kept in the `Queue`
+itself (tree.stet). In a busy queue, many items come and go without leaving the root. A run trades
+32 keys at a time with the heap, so that their cache misses overlap (popping.stet). That makes most
+calls very quick, but an occasional one does the work of a few dozen.
+
+A walk counts through the keys where they lie (walking.stet). A sweep does too, and then rebuilds
+the heap once (sweeping.stet), as a large batch does (loading.stet). A preview reads a run, and then
+searches the heap from the top, with its candidates in the caller's places (previewing.stet,
+candidates.stet).
+
+A drain brings each value to its key, and sorts the slots (draining.stet, sorting.stet). A move
+leaves each key and value at the same index in the new array, so nothing has to be put in order
+again. A shrink sorts the slots as a drain does, sorts those that stay by arrival, and admits them
+again in that order (resizing.stet).
 
 ## Where the tests are
 | Place | What it has | Run by |
