@@ -266,7 +266,6 @@ inline fn replace_on_side<T: Owned>(
   claim never panics
 
   if key.is_beyond(slots[position].key(), side) {
-    proof parent_encloses(keys_in(slots), size, whole_heap, position)
     hole = raise_hole(edit slots, position, key, side, 0, proof_only(size))
     proof stopping_restores_order(keys_in(slots), size, whole_heap, hole, key)
     proof heap_gains_key(layout(slots), Filled { end: size, hole }, Filled { end: size }, hole, key)
@@ -305,7 +304,6 @@ inline fn sink_hole<T: Owned>(
     // Each key that moves up leaves the heap in order, so the hole can go on.
     invariant can_sink(keys_in(slots), size, scope, hole)
     invariant family == below(hole) and (side_at(hole) == side or family >= size)
-    invariant changed_within(keys_in(old slots), keys_in(slots), size, scope)
     invariant now_holds(
       old slots,
       slots,
@@ -426,7 +424,6 @@ inline fn raise_hole<T: Owned>(
 
     // The key could go in the hole, if it weren't for the keys above.
     invariant can_rise(keys_in(slots), size, scope, hole, key)
-    invariant changed_within(keys_in(old slots), keys_in(slots), size, scope)
     invariant now_holds(
       old slots,
       slots,
@@ -436,7 +433,6 @@ inline fn raise_hole<T: Owned>(
     invariant not others.positions.has(hole)
 
     proof rising_keeps_order(keys_in(slots), size, scope, hole, key, side)
-    proof above_undoes_below(parent_of(hole, side), hole)
     proof moving_keeps_keys(layout(slots), Filled { ..filled, hole }, parent_of(hole, side))
     move_key(edit slots, parent_of(hole, side), hole)
     hole = parent_of(hole, side)
@@ -463,7 +459,6 @@ fn rebuild<T: Owned>(edit slots: [Slot<T>], start: Size, size: Size) {
     decreases first
     invariant 0 <= first <= last and is_settled(keys_in(slots), size, before_level(first, last))
     invariant changed_within(keys_in(old slots), keys_in(slots), size, whole_heap)
-    invariant now_holds(old slots, slots, Filled { end: size }, heap_table(old slots, size))
 
     for family in reverse first..last + 1 {
       invariant is_settled(keys_in(slots), size, Progress { first, last, family, nodes: 4 })
@@ -480,10 +475,8 @@ fn rebuild<T: Owned>(edit slots: [Slot<T>], start: Size, size: Size) {
       }
     }
 
-    spec level_done = Progress { first, last, family: first, nodes: 4 }
     if first == 0 { return }
     (first, last) = ((first - 1) / siblings, min((last - 1) / siblings, first - 1))
-    proof progress_is_the_same(keys_in(slots), size, level_done, before_level(first, last))
   }
 }
 

@@ -46,7 +46,6 @@ inline fn pop_keys<T: Owned>(edit slots: [Slot<T>], size: Size, side: Side, edit
       // wait until it's filled.
       if open > 0 and slots[hole].arrival == slots[parent_of(hole, side)].arrival { break }
       prefetch_side(slots, children_of(hole), side)
-      proof another_hole_waits(before.keys, before.keys, size - done, filled.holes, hole, side)
       key = shift_path_up(edit slots, hole, side, proof_only(filled))
       proof another_hole_waits(before.keys, keys_in(slots), size - done, filled.holes, hole, side)
       proof another_is_popped(table, before.table(filled), keys, keys.size - done - open, key, side)
@@ -164,7 +163,6 @@ inline fn sink_holes<T: Owned>(edit slots: [Slot<T>], size: Size, edit holes: [S
     invariant is_heap(keys_in(slots), size)
       and changed_within(keys_in(old slots), keys_in(slots), size, whole_heap)
     invariant now_holds(old slots, slots, Filled { end: size, holes }, table)
-    invariant next_level >= top_size and are_sinking(holes, 0, next_level, size, side)
 
     spec level = next_level
     next_level = children_of(next_level)
@@ -243,7 +241,6 @@ inline fn fill_holes<T: Owned>(edit slots: [Slot<T>], size: Size, edit holes: [S
       Filled { end: size - index, holes: holes[index..] },
       table,
     )
-    invariant can_fill_in_turn(holes[index..], size - index)
 
     proof first_hole_can_fill(layout(slots), holes[index..], size - index)
     proof less_is_ordered(

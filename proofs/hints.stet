@@ -168,9 +168,6 @@ proof fn moving_keeps_keys(heap: Layout, was: Filled, source: Int) {
 
   claim lists(heap.table(was), heap.keys[source])
   claim after.is_linked(now) and after.table(now) == heap.table(was)
-
-  between = Filled { ..was, holes: was.holes + [source] }
-  heap_gains_key(heap, between, now, was.hole, heap.keys[source])
 }
 
 // If it's straight beneath the hole, its hint can stay.
@@ -217,11 +214,6 @@ proof fn last_key_is_spare(heap: Layout, size: Int, position: Int) {
       and with_key(heap.table(rest), last) == without_key(table, heap.keys[position])
   } else {
     heap.table(rest) == without_key(table, last)
-  }
-
-  if position < size - 1 {
-    heap_loses_key(heap, Filled { end: size }, Filled { end: size, hole: position }, position)
-    heap_loses_key(heap, Filled { end: size, hole: position }, rest, size - 1)
   }
 }
 

@@ -89,17 +89,12 @@ proof fn listing_has_each_item_once<T: Owned>(queue: Queue<T>) {
   claim listing.all_distinct(queued => queued.handle)
   claim is_permutation(listing, queue.plain.items)
 
-  queue_is_sound(queue)
   prove every j in 0..listing.size {
     every i in 0..j { listing[i].handle != listing[j].handle }
   } by {
     nth_item_is_stored(queue, i)
     nth_item_is_stored(queue, j)
     nth_keys_differ(queue.tree, layout(queue.slots), i, j)
-  }
-
-  prove every i in 0..listing.size { queue.plain.items.count_of(listing[i]) > 0 } by {
-    nth_item_is_stored(queue, i)
   }
 
   enough_items_are_all(listing, queue.plain.items)

@@ -229,14 +229,11 @@ proof fn lifting_restores_order(keys: [Key], size: Int, scope: Scope, hole: Int,
 
   scope_has_relatives(scope, hole)
   pair_is_ordered(keys, size, scope, hole, child, partner)
-  pair_is_ordered(keys, size, scope, hole, partner, child)
   if hole >= scope.top() + 8 {
     partners_go_together(node_of(hole), 0)
     parent_encloses(keys, size, scope, partner)
     parent_encloses(keys, size, scope, child)
   }
-
-  filling_restores_order(keys, size, scope, hole, keys[child])
 }
 
 // In a whole family, only the keys on the hole's own side need comparing.
@@ -293,10 +290,7 @@ proof fn rising_keeps_order(keys: [Key], size: Int, scope: Scope, hole: Int, key
   claim can_rise(after, size, scope, parent, key) and stops_at(after, scope, parent, key, 1 - side)
   claim scope.has(hole)
 
-  scope_has_relatives(scope, hole)
-  partners_go_together(node_of(hole), 0)
   prove scope.has(parent)
-  pair_is_ordered(keys, size, scope, hole, partner_at(hole), above(hole) + 4)
 
   filling_restores_order(keys, size, scope, hole, keys[parent])
   parent_encloses(after, size, scope, parent)

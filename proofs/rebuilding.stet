@@ -46,15 +46,6 @@ proof fn parent_family(position: Int) {
   claim above(position) / 8 == (position / 8 - 1) / 4
 }
 
-proof fn progress_is_the_same(keys: [Key], size: Int, before: Progress, after: Progress) {
-  require is_settled(keys, size, before)
-  require every position in 0..size {
-    if before.is_pending(position) { after.is_pending(position) }
-  }
-
-  claim is_settled(keys, size, after)
-}
-
 // Whether the keys in `start..size` are in order among themselves.
 spec fn is_ordered_from(keys: [Key], start: Int, size: Int) -> Bool {
   opaque

@@ -126,7 +126,6 @@ proof fn run_takes_key(view: View, now: Filled, index: Int, key: Key, hint: Int)
   claim after.holds(with_key(view.table(), key))
 
   home_is_vacant(view, key.home)
-  prove after.heap.hints == view.heap.hints.with_item_at(key.home, hint)
   row_gains_key(view.near, view.heap.hints, now, index, key, hint)
   row_stays_linked(view.far, view.heap.hints, after.heap.hints)
   heap_is_the_same(view.heap, view.filled, after.heap, view.filled)
@@ -274,7 +273,6 @@ proof fn run_gives_innermost(view: View) {
   claim if view.is_ordered() { after.is_ordered() and after.suits_heap(key) }
 
   row_loses_key(view.near, view.heap.hints, after.near.filled, start)
-  row_is_bounded(after.near, view.heap.hints, key)
 }
 
 proof fn run_is_refilled(view: View, popped: Layout, after: View) {
@@ -406,10 +404,6 @@ spec fn Tree.key_in(self, heap: Layout, place: Place) -> Key? {
 proof fn placed_key_is_listed(tree: Tree, heap: Layout, place: Place) {
   require tree.is_linked(heap)
   claim if tree.key_in(heap, place) is some(key) { lists(tree.table(heap), key) }
-
-  if place is :in_run(side, index) and index < tree.runs[side].size {
-    run_gives_key(tree.view(heap, side), Filled { end: tree.runs[side].size, hole: index }, index)
-  }
 }
 
 // Whether a home's key is at or beyond its hint in one of the runs.
