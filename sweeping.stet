@@ -37,9 +37,9 @@ pub fn Queue.sweep(
   // This goes backward, so the key that fills a gap is one that has had its turn.
   for position in reverse 0..count {
     invariant @plain.follows(old @plain) and @slots.size == old @slots.size
-    invariant @tree.is_sweeping(@slots, @homes, @plain, items, position)
-      and @tree.count() == @size
-      and @size <= count
+    invariant @tree.count() == @size and @tree.heap_size == @size and position <= @size <= count
+    invariant is_sweeping(@slots, @size, @homes, @plain)
+    invariant every earlier in 0..position { keys_in(@slots)[earlier] == items[earlier].key() }
     invariant identical(@plain, (old @plain).after_verdicts(items, verdicts, position))
     invariant @plain.is_swept_from(items, verdicts, position)
     invariant count - @size == items[position..].count(queued => rule(queued.entry()) is :remove)
@@ -84,6 +84,10 @@ inline fn Tree.sweep_out<T: Owned>(
     keys_in(slots)[position] == key
   proved require key.home < slots.size, values(slots)[key.home] is not none
   claim is_linked(slots, @heap_size) and heap_table(slots, @heap_size) == without_key(table, key)
+  claim identical(values(slots), values(old slots).with_item_at(key.home, none))
+  claim keys_in(slots)[@heap_size].home == key.home and every other in 0..slots.size {
+    other == position or other == @heap_size or keys_in(slots)[other] == keys_in(old slots)[other]
+  }
 
   @swap_remove(edit slots, position)
   spec shorter = layout(slots)

@@ -19,22 +19,16 @@ spec fn PlainQueue.is_swept_from(
   }
 }
 
-// Whether a tree has a plain queue's items all in its heap, in any order, and the keys before
-// `first` are still those of `items`.
-spec fn Tree.is_sweeping<T: Owned>(
-  self,
+// Whether the first `size` positions have all of a plain queue's items, in any order.
+spec fn is_sweeping<T: Owned>(
   slots: [Slot<T>],
+  size: Int,
   homes: Homes,
   plain: PlainQueue<T>,
-  items: [Queued<T>],
-  first: Int,
 ) -> Bool {
-  @heap_size == @count()
-    and is_linked(slots, @heap_size)
-    and plain.is_stored(heap_table(slots, @heap_size), values(slots))
-    and lists_vacant(keys_in(slots), @heap_size, homes.used, plain.vacant)
-    and first <= min(@heap_size, items.size)
-    and every earlier in 0..first { keys_in(slots)[earlier] == items[earlier].key() }
+  is_linked(slots, size)
+    and plain.is_stored(heap_table(slots, size), values(slots))
+    and lists_vacant(keys_in(slots), size, homes.used, plain.vacant)
 }
 
 proof fn sweep_can_start<T: Owned>(queue: Queue<T>) {
