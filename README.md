@@ -318,12 +318,14 @@ These are proved about how a call runs:
 - That old handles still find nothing in a new queue on a slot, once you've called `take_item()` on
   that, is only tested.
 - That a move accepts a used array whose slots you've replaced by `Slot.empty()` is only tested.
-- Nothing is promised about a handle beyond the limits under "What a handle is good for".
-- The times in the tables of calls are only tested, and the figures under "Memory and speed" are only
+- Nothing is promised about a handle from any other queue, or in the cases that "What a handle is
+  good for" warns of.
+- The times in the tables of calls are only tested, and the figures for memory and speed are only
   measured.
 
-Each call has its claims at the top of its body, those about several calls are in proved.stet, and
-proofs/ has the lemmas. To read a file without them, run `stet doc heap.stet --code`.
+A call's claims are at the top of its body. Those about `drain` or about several calls are in
+proved.stet, and proofs/ has the lemmas. To read a file without them, run
+`stet doc heap.stet --code`.
 
 ## What's tested as well
 tests/model.tests compares every call with a second plain list, which shares nothing with
@@ -347,62 +349,17 @@ has held. In a queue of more than 2^24 slots, looking up a handle may take one s
 of them. A drain does such a lookup for each item. A walk, a preview and a sweep do none, so their n
 is just the number of items that are queued now.
 
-These times are from one core of a shared Xeon server. At a million items they depend mostly on
-memory, and vary by 2x with the machine's other work. To measure your own machine, run
-`stet build bench/main.stet -o tmp/bench && tmp/bench`, or the same with bench/work_queue.stet.
+A call that changes one item takes about 50 to 100 ns in a queue of a thousand items, and up to
+about 400 ns in one of a million. An occasional call does the work of a few dozen. bench/README.md
+has the measurements.
 
-bench/main.stet times each call alone. These are nanoseconds for an item, with random priorities and
-u32 values:
+## Reading the code
+Start with twoends.stet, which has the everyday calls and lists the other parts. Each part begins by
+saying how it works. The array is an interval heap whose nodes have four children (heap.stet), under
+a wider root whose keys are kept in the `Queue` itself (tree.stet). Only keys move, and a value
+stays in its slot (homes.stet). marks.stet has the guard against old handles.
 
-| Items | `add` | `add`, evicting | `load` | pop | `remove` | `reprioritize` | `drain` |
-|-:|-:|-:|-:|-:|-:|-:|-:|
-| 1,000 | 50 | 100 | 20 | 50 | 55 | 65 | 40 |
-| 1,000,000 | 50 | 360 | 55 | 260 | 305 | 415 | 125 |
-
-The next are from a quieter run, in which a pop took 40 ns at a thousand items and 110 ns at a
-million. A preview's times are for each place, and it's quickest while its items are all in the
-root. A sweep's rule here does next to nothing.
-
-| Items | `walk` | `preview` of 10 | of 1,000 | of all | `sweep`, keeping all | changing all | removing all |
-|-:|-:|-:|-:|-:|-:|-:|-:|
-| 1,000 | 1 | 1 | 90 | 80 | 10 | 11 | 1 |
-| 1,000,000 | 4 | 1 | 75 | 320 | 20 | 18 | 3 |
-
-Doubling a full queue with `move_to` takes about 7 ns an item at a thousand items, and 35 ns at a
-million. That leaves out allocating the new array.
-
-bench/work_queue.stet is a busy queue that's often full. These are seconds for ten million mixed
-calls, eleven batches and a drain. About 0.2 s of each is the caller's own work.
-
-| Capacity | Eight levels | Deadlines | Random priorities |
-|-:|-:|-:|-:|
-| 1,000 | 0.5 | 0.8 | 0.5 |
-| 65,536 | 0.7 | 1.1 | 0.6 |
-| 1,000,000 | 2.2 | 2.8 | 2.0 |
-
-## How it works
-Start with twoends.stet, which has the everyday calls and lists the other parts. The array is an
-interval heap, in which each node has a low and a high key that enclose everything in its four
-children. Only keys move (heap.stet, keys.stet), and a value stays in its slot (homes.stet).
-marks.stet has the guard against old handles.
-
-The root is wider. It has a sorted run of up to 64 keys at each end, which are kept in the `Queue`
-itself (tree.stet). In a busy queue, many items come and go without leaving the root. A run trades
-32 keys at a time with the heap, so that their cache misses overlap (popping.stet). That makes most
-calls very quick, but an occasional one does the work of a few dozen.
-
-A walk counts through the keys where they lie (walking.stet). A sweep does too, and then rebuilds
-the heap once (sweeping.stet), as a large batch does (loading.stet). A preview reads a run, and then
-searches the heap from the top, with its candidates in the caller's places (previewing.stet,
-candidates.stet).
-
-A drain brings each value to its key, and sorts the slots (draining.stet, sorting.stet). A move
-leaves each key and value at the same index in the new array, so nothing has to be put in order
-again. A shrink sorts the slots as a drain does, sorts those that stay by arrival, and admits them
-again in that order (resizing.stet).
-
-## Where the tests are
-| Place | What it has | Run by |
+| Tests in | What it has | Run by |
 |-|-|-|
 | twoends.tests | Examples of the everyday calls | `stet test` |
 | tests/ | Tests that use the package as a caller does, with a file for each topic | `stet test` |
