@@ -424,12 +424,6 @@ inline fn raise_hole<T: Owned>(
 
     // The key could go in the hole, if it weren't for the keys above.
     invariant can_rise(keys_in(slots), size, scope, hole, key)
-    invariant now_holds(
-      old slots,
-      slots,
-      Filled { ..filled, hole },
-      layout(old slots).table(filled),
-    )
     invariant not others.positions.has(hole)
 
     proof rising_keeps_order(keys_in(slots), size, scope, hole, key, side)

@@ -167,7 +167,7 @@ inline fn sink_holes<T: Owned>(edit slots: [Slot<T>], size: Size, edit holes: [S
     spec level = next_level
     next_level = children_of(next_level)
     for index in 0..holes.size {
-      invariant now_holds(old slots, slots, Filled { end: size, holes }, table)
+      // The holes before `index` have sunk into this level, and no two holes share a node.
       invariant are_sinking(holes, index, level, size, side)
 
       spec before = layout(slots)

@@ -138,11 +138,5 @@ proof fn items_are_spread_out<T: Owned>(plain: PlainQueue<T>, slots: [Slot<T>], 
   decreases j - i
   claim slot_of(slots, plain.items[j]) - slot_of(slots, plain.items[i]) >= j - i
 
-  if i < j {
-    (better, worse) = (plain.items[j - 1], plain.items[j])
-    (first, second) = (slots[slot_of(slots, better)].key(), slots[slot_of(slots, worse)].key())
-    prove rank(first) < rank(second)
-
-    items_are_spread_out(plain, slots, i, j - 1)
-  }
+  if i < j { items_are_spread_out(plain, slots, i, j - 1) }
 }

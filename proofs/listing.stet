@@ -47,18 +47,6 @@ spec fn PlainQueue.item_with(self, key: Key) -> Queued<T> {
   @items[@index_of(key.handle()) else 0]
 }
 
-proof fn listed_key_has_an_item<T: Owned>(
-  plain: PlainQueue<T>,
-  table: Table,
-  contents: [T?],
-  key: Key,
-) {
-  require plain.is_valid(), plain.is_stored(table, contents), lists(table, key)
-  claim plain.index_of(key.handle()) is some(index)
-    and plain.items[index].key() == key
-    and identical(contents[key.home], some(plain.items[index].item.value))
-}
-
 // The items in the order that their keys are stored.
 pub spec fn Queue.listing(self) -> List<Queued<T>> {
   opaque

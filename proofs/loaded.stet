@@ -39,7 +39,4 @@ proof fn offer_finds_room<T: Owned>(
     with_key(table, queued.key()),
     contents.with_item_at(plain.vacant[0], some(item.value)),
   )
-
-  newcomer_joins(plain, table, contents, item)
-  newcomer_spares_the_rest(plain, item)
 }

@@ -74,7 +74,6 @@ proof fn key_has_its_item<T: Owned>(
     and identical(contents[key.home], some(plain.items[index].item.value))
 
   key_is_listed(heap.keys, filled, heap.keys.size, position)
-  listed_key_has_an_item(plain, heap.table(filled), contents, key)
 }
 
 // What the array has to hold once the key at a position has had its verdict.
@@ -117,7 +116,6 @@ proof fn verdict_is_stored<T: Owned>(
       key_changes_in_place(heap, size, position, priority)
     } else {
       item_leaves(plain, table, contents, index)
-      removal_spares_the_rest(plain, index)
     }
   }
 }
