@@ -46,13 +46,14 @@ pub fn Queue.load_by(
     for index in 0..in_bulk {
       invariant identical(@plain, (old @plain).after_offers(batch, index))
       invariant @plain.follows(old @plain) and @slots.size == old @slots.size
-      invariant @tree.is_loading(@slots, @homes, @plain, start) and @tree.count() == @size
-      invariant @size == old @size + index and @tree.heap_size == start + index
+      invariant @tree.count() == @size == old @size + index and @tree.heap_size == start + index
+      invariant @tree.is_loading(@slots, @homes, @plain) and is_heap(keys_in(@slots), start)
 
-      item = item_at(index)
+      Item { priority, value } = item_at(index)
+      spec item = Item { priority, value }
       proof offer_finds_room(@plain, @tree.table(layout(@slots)), values(@slots), item)
       @plain = proof_only(@plain.admitting(item))
-      key = @homes.move_in(edit @slots, @size, item.priority, take item.value)
+      key = @homes.move_in(edit @slots, @size, priority, value)
       @size += 1
       @tree.append_newcomer(edit @slots, key, proof_only(start))
       report(index, :added(key.handle()))

@@ -2,21 +2,18 @@
 
 part of twoends
 
-// Whether a tree and its slots hold a plain queue's items, though only the heap's first `start`
-// keys need be in order.
+// Whether a tree and its slots hold a plain queue's items, in any order.
 spec fn Tree.is_loading<T: Owned>(
   self,
   slots: [Slot<T>],
   homes: Homes,
   plain: PlainQueue<T>,
-  start: Int,
 ) -> Bool {
   plain.is_valid()
     and plain.next_arrival == homes.next_arrival
+    and @is_linked(layout(slots))
     and plain.is_stored(@table(layout(slots)), values(slots))
     and lists_vacant(keys_in(slots), @count(), homes.used, plain.vacant)
-    and @is_linked(layout(slots))
-    and is_heap(keys_in(slots), start)
 }
 
 proof fn offer_finds_room<T: Owned>(
